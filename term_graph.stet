@@ -1,0 +1,66 @@
+// Numbers the subterms of the user's terms, and builds new terms from those numbers.
+
+import ./nodes { Node }
+import ./unify { Syntax }
+
+// `terms` and `nodes` have an item for each subterm. The terms are borrowed, and never copied.
+pub type TermGraph<Term: Owned + Copy, Variable: Key + Owned + Copy> {
+  pub readonly terms: List<read Term>,
+  pub readonly nodes: List<Node> = [],
+  pub readonly first_uses: Map<Variable, Size> = Map(),
+}
+
+// The roots become nodes 0, 1 and so on.
+pub fn TermGraph.of(
+  syntax: Syntax<Term, Variable>,
+  take roots: List<read Term>,
+) -> TermGraph<Term, Variable> {
+  var graph = TermGraph<Term, Variable> { terms: roots }
+  while graph.nodes.size < graph.terms.size {
+    at = graph.nodes.size
+    term = graph.terms[at]
+    if syntax.variable_of(term) is some(variable) {
+      graph.nodes.push(Node { first_use: graph.first_uses.get_or_insert(variable, at) })
+    } else {
+      children = syntax.children_of(term)
+      graph.nodes.push(Node { first_child: graph.terms.size, child_count: children.size })
+      graph.terms.append(children)
+    }
+  }
+
+  graph
+}
+
+type BuildStep = enter(Size) | assemble(Size)
+
+// Returns the term at `root`, with each subterm for which there's a `replacement` replaced. That's
+// asked from left to right, and not about what's inside a subterm that was replaced.
+pub fn TermGraph.build(
+  self,
+  syntax: Syntax<Term, Variable>,
+  root: Size,
+  replacement: fn(Size) -> Term?,
+) -> Term {
+  var steps: List<BuildStep> = [:enter(root)], built = List<Term>()
+  while steps.pop() is some(step) {
+    match step {
+      :enter(at) => {
+        node = @nodes[at]
+        if replacement(at) is some(term) {
+          built.push(term)
+        } else if node.child_count == 0 {
+          built.push(@terms[at])
+        } else {
+          steps.push(:assemble(at))
+          for index in reverse 0..node.child_count { steps.push(:enter(node.first_child + index)) }
+        }
+      }
+      :assemble(at) => {
+        children = built.split_off(built.size - @nodes[at].child_count)
+        built.push(syntax.rebuild(@terms[at], children))
+      }
+    }
+  }
+
+  built.pop() else panic("the root was built")
+}
