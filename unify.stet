@@ -5,6 +5,9 @@
 
 pub module
 
+part matching
+
+import ./pair_walk { PairWalk, find_difference }
 import ./term_graph { TermGraph }
 
 // Says how to take your terms apart and put them together. A Variable is whatever tells your
@@ -22,6 +25,9 @@ pub data Syntax<Term: Owned + Copy, Variable: Key + Owned + Copy> {
   // isn't called for a term that has none.
   rebuild: fn(Term, take List<Term>) -> Term,
 }
+
+// The position of a child at each level, from the root down. The root's own path is empty.
+pub type TermPath = List<Size>
 
 // Replaces the bound variables all at once. What's put in isn't searched again, so this can swap
 // two variables, or turn X into f(X).

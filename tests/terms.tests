@@ -73,3 +73,7 @@ pub fn parse_bindings(text: Str) -> Map<Text, Term> {
 
   bindings
 }
+
+pub fn show_bindings(bindings: Map<Text, Term>) -> Text {
+  bindings.map((name, term) => "{name} = {show(term)}").sorted().join("; ")
+}

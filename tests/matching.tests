@@ -1,0 +1,66 @@
+import random
+import ./model
+import ./samples { random_pair, random_term, small_terms }
+import ./terms { Term, parse, show, show_bindings, terms }
+
+fn matched(pattern_text: Str, subject_text: Str) -> Text {
+  (pattern, subject) = (parse(pattern_text), parse(subject_text))
+  bindings = terms.match_pattern(pattern, subject) catch e {
+    return "{show(e.expected)} isn't {show(e.found)} at {e.path}"
+  }
+
+  show_bindings(bindings)
+}
+
+test matched {
+  "a", "a"                               => ""
+  "f(X, g(Y))", "f(h(a), g(b))"          => "X = h(a); Y = b"
+  "f(X, X)", "f(g(a), g(a))"             => "X = g(a)"
+  "X", "X"                               => "X = X"
+  "X", "f(X)"                            => "X = f(X)"
+  "f(X, Y)", "f(Y, X)"                   => "X = Y; Y = X"
+  "a", "X"                               => "a isn't X at []"
+  "f(X, X)", "f(X, a)"                   => "X isn't a at [1]"
+  "f(X, X)", "f(Y, Z)"                   => "Y isn't Z at [1]"
+  "f(X)", "f(a, b)"                      => "f(X) isn't f(a, b) at []"
+  "f(g(X, a), b)", "f(g(c, c), c)"       => "a isn't c at [0, 1]"
+  "f(X, h(X))", "f(g(c, a), h(g(c, b)))" => "a isn't b at [1, 0, 1]"
+}
+
+test "a failed match says where" {
+  (pattern, subject) = (parse("f(X, g(a))"), parse("f(a, g(b))"))
+  var message = ""
+  _ = terms.match_pattern(pattern, subject) catch e { message = "{e}" }
+  expect message == "the subject doesn't match the pattern at path [1, 0]"
+}
+
+fn check_match(pattern: Term, subject: Term) {
+  bindings = terms.match_pattern(pattern, subject) catch e {
+    expect not model.is_instance(subject, pattern)
+    expect model.subterm(subject, e.path) == e.found
+    expect not model.same_root(e.expected, e.found)
+    return
+  }
+
+  expect Set.of(bindings.keys()) == model.variables(pattern)
+  expect model.substitute(pattern, bindings) == subject
+  expect terms.substitute(pattern, bindings) == subject
+}
+
+test "every small pattern matches just its instances" {
+  all = small_terms(4)
+  for pattern in all {
+    for subject in all { check_match(pattern, subject) }
+  }
+}
+
+test "random patterns match just their instances" (seed: Int) {
+  var rng = random.new(seed)
+  for _ in 0..20 {
+    (pattern, subject) = random_pair(edit rng)
+    check_match(pattern, subject)
+
+    bindings = Map.of(model.variables(pattern).keys(), name => (name, random_term(edit rng, 2)))
+    expect terms.match_pattern(pattern, model.substitute(pattern, bindings)) == bindings
+  }
+}

@@ -1,0 +1,44 @@
+// The textbook definitions, slow and recursive. They call nothing in the package.
+
+import ./terms { Term }
+
+pub fn substitute(term: Term, bindings: Map<Text, Term>) -> Term {
+  match term {
+    :variable(name) => bindings.get(name) else term
+    :node(name, children) => :node(name, children.map(child => substitute(child, bindings)))
+  }
+}
+
+pub fn variables(term: Term) -> Set<Text> {
+  match term {
+    :variable(name) => Set<Text>.of([name])
+    :node(_, children) => Set.of(children.flat_map(child => variables(child).keys()))
+  }
+}
+
+pub fn subterm(term: Term, path: [Size]) -> Term? {
+  [index, ..] = path else return term
+  :node(_, children) = term else return none
+  subterm(try children.get(index), path[1..])
+}
+
+// Whether two terms are the same variable, or the same constructor with as many children.
+pub fn same_root(a: Term, b: Term) -> Bool {
+  if a is :node(f, xs) and b is :node(g, ys) { f == g and xs.size == ys.size } else { a == b }
+}
+
+// Whether some substitution turns `general` into `special`. The only one that could gives each
+// variable the subterm that's opposite it.
+pub fn is_instance(special: Term, general: Term) -> Bool {
+  substitute(general, Map.of_pairs(opposites(general, special))) == special
+}
+
+fn opposites(general: Term, special: Term) -> List<(Text, Term)> {
+  if general is :variable(name) { return [(name, special)] }
+  var all = List<(Text, Term)>()
+  if general is :node(_, xs) and special is :node(_, ys) and xs.size == ys.size {
+    for index, x in xs { all.append(opposites(x, ys[index])) }
+  }
+
+  all
+}
