@@ -6,3 +6,55 @@
 pub data Node { first_child: Size = 0, child_count: Size = 0, first_use: Size? = none }
 
 pub fn Node.is_variable(self) -> Bool { @first_use is not none }
+
+// A variable's first use, and the node that it stands for, which may hold other bound variables.
+pub data Binding { variable: Size, value: Size }
+
+// Returns a link from each node to one that it stands for, or else to itself.
+pub fn links_of(nodes: [Node], bindings: [Binding]) -> List<Size> {
+  var links = List<Size>.filled_by(nodes.size, at => nodes[at].first_use else at)
+  for binding in bindings { links[binding.variable] = binding.value }
+  links
+}
+
+// Returns the node where the links from `start` end, and halves the way there for the next call.
+pub fn follow(edit links: List<Size>, start: Size) -> Size {
+  var at = start
+  while links[at] != at {
+    links[at] = links[links[at]]
+    at = links[at]
+  }
+
+  at
+}
+
+// Orders the nodes so that each comes before its children and what it stands for. Returns none if
+// there's no such order, which is when the bindings make a variable contain itself.
+pub fn parents_first(nodes: [Node], bindings: [Binding]) -> List<Size>? {
+  links = links_of(nodes, bindings)
+  var parent_counts = List.filled(nodes.size, 0)
+  for at in 0..nodes.size {
+    for_each_below(nodes, links, at, below => parent_counts[below] += 1)
+  }
+
+  var order = List<Size>(), done = 0
+  for at, count in parent_counts {
+    if count == 0 { order.push(at) }
+  }
+
+  while done < order.size {
+    for_each_below(nodes, links, order[done], below => {
+      parent_counts[below] -= 1
+      if parent_counts[below] == 0 { order.push(below) }
+    })
+
+    done += 1
+  }
+
+  if order.size == nodes.size { order } else { none }
+}
+
+fn for_each_below(nodes: [Node], links: [Size], at: Size, visit: fn(Size)) {
+  if links[at] != at { visit(links[at]) }
+  for index in 0..nodes[at].child_count { visit(nodes[at].first_child + index) }
+}

@@ -1,6 +1,6 @@
 // Numbers the subterms of the user's terms, and builds new terms from those numbers.
 
-import ./nodes { Node }
+import ./nodes { Binding, Node }
 import ./unify { Syntax }
 
 // `terms` and `nodes` have an item for each subterm. The terms are borrowed, and never copied.
@@ -8,19 +8,26 @@ pub type TermGraph<Term: Owned + Copy, Variable: Key + Owned + Copy> {
   pub readonly terms: List<read Term>,
   pub readonly nodes: List<Node> = [],
   pub readonly first_uses: Map<Variable, Size> = Map(),
+  pub readonly bindings: List<Binding> = [],
 }
 
-// The roots become nodes 0, 1 and so on.
+// The roots become nodes 0, 1 and so on. The graph takes in just the bindings that they lead to.
 pub fn TermGraph.of(
   syntax: Syntax<Term, Variable>,
   take roots: List<read Term>,
+  bindings: Map<Variable, Term>,
 ) -> TermGraph<Term, Variable> {
   var graph = TermGraph<Term, Variable> { terms: roots }
   while graph.nodes.size < graph.terms.size {
     at = graph.nodes.size
     term = graph.terms[at]
     if syntax.variable_of(term) is some(variable) {
-      graph.nodes.push(Node { first_use: graph.first_uses.get_or_insert(variable, at) })
+      first_use: Size = graph.first_uses.get_or_insert(variable, at)
+      graph.nodes.push(Node { first_use })
+      if first_use == at and bindings.get(variable) is some(value) {
+        graph.bindings.push(Binding { variable: at, value: graph.terms.size })
+        graph.terms.push(value)
+      }
     } else {
       children = syntax.children_of(term)
       graph.nodes.push(Node { first_child: graph.terms.size, child_count: children.size })

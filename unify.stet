@@ -5,9 +5,11 @@
 
 pub module
 
-part matching
+part matching, unifying
 
+import ./nodes { Binding, follow, links_of, parents_first }
 import ./pair_walk { PairWalk, find_difference }
+import ./solver
 import ./term_graph { TermGraph }
 
 // Says how to take your terms apart and put them together. A Variable is whatever tells your
@@ -32,6 +34,7 @@ pub type TermPath = List<Size>
 // Replaces the bound variables all at once. What's put in isn't searched again, so this can swap
 // two variables, or turn X into f(X).
 pub fn Syntax.substitute(self, term: Term, bindings: Map<Variable, Term>) -> Term {
-  graph = TermGraph.of(self, [term])
+  no_bindings = Map<Variable, Term>()
+  graph = TermGraph.of(self, [term], no_bindings)
   graph.build(self, 0, at => bindings.get(try @variable_of(graph.terms[at])))
 }

@@ -42,3 +42,36 @@ fn opposites(general: Term, special: Term) -> List<(Text, Term)> {
 
   all
 }
+
+// If there's a `stuck_at`, the bindings are those that were made before it.
+pub data Unification { bindings: Map<Text, Term> = Map(), stuck_at: List<Size>? = none }
+
+// Robinson's algorithm: apply the bindings, and bind a variable at the first disagreement.
+pub fn unify(left: Term, right: Term) -> Unification {
+  var bindings = Map<Text, Term>()
+  loop {
+    (a, b) = (substitute(left, bindings), substitute(right, bindings))
+    path = disagreement(a, b) else return Unification { bindings }
+    (name, value) = match (subterm(a, path), subterm(b, path)) {
+      (some(:variable(x)), some(other)) => (x, other)
+      (some(other), some(:variable(x))) => (x, other)
+      else => return Unification { bindings, stuck_at: path }
+    }
+
+    if variables(value).has(name) { return Unification { bindings, stuck_at: path } }
+    step = Map<Text, Term>.of_pairs([(name, value)])
+    for _, edit term in bindings { term = substitute(term, step) }
+    bindings[name] = value
+  }
+}
+
+fn disagreement(left: Term, right: Term) -> List<Size>? {
+  if not same_root(left, right) { return [] }
+  if left is :node(_, xs) and right is :node(_, ys) {
+    for index, x in xs {
+      if disagreement(x, ys[index]) is some(rest) { return [index] + rest }
+    }
+  }
+
+  none
+}

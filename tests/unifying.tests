@@ -1,0 +1,115 @@
+import random
+import unify { Unifier }
+import ./model
+import ./samples { random_pair, small_terms }
+import ./terms { Term, parse, show, show_bindings, terms }
+
+fn expanded(unifier: Unifier<Term, Text>) -> Map<Text, Term> {
+  Map.of(unifier.bound_variables(), name => (name, unifier.get(name) else panic("it's bound")))
+}
+
+fn unified(left_text: Str, right_text: Str) -> Text {
+  (left, right) = (parse(left_text), parse(right_text))
+  unifier = terms.unify(left, right) catch e {
+    return match e.reason {
+      :clash => "{show(e.left)} isn't {show(e.right)} at {e.path}"
+      :occurs(name) => "{name} occurs at {e.path}"
+    }
+  }
+
+  show_bindings(expanded(unifier))
+}
+
+test unified {
+  "a", "a"                               => ""
+  "X", "X"                               => ""
+  "X", "Y"                               => "X = Y"
+  "f(X, b)", "f(a, Y)"                   => "X = a; Y = b"
+  "f(X, Y, Z)", "f(Y, Z, X)"             => "X = Z; Y = Z"
+  "f(X, Y)", "f(g(Y, Y), h(Z))"          => "X = g(h(Z), h(Z)); Y = h(Z)"
+  "f(X, X, Y)", "f(s(s(a)), s(Y), s(Z))" => "X = s(s(a)); Y = s(a); Z = a"
+  "a", "b"                               => "a isn't b at []"
+  "f(a)", "f(a, a)"                      => "f(a) isn't f(a, a) at []"
+  "f(X, X)", "f(g(a), g(b))"             => "a isn't b at [1, 0]"
+  "X", "f(X)"                            => "X occurs at []"
+  "f(a, g(X))", "f(a, X)"                => "X occurs at [1]"
+  "f(X, Y)", "f(g(Y), g(X))"             => "Y occurs at [1]"
+  // Whichever failure comes first is the one that's reported.
+  "f(X, a)", "f(g(X), b)"                => "X occurs at [0]"
+  "f(a, X)", "f(b, g(X))"                => "a isn't b at [0]"
+  // Comparing these two cycles would never end.
+  "f(X, Y, X)", "f(g(X), g(Y), Y)"       => "X occurs at [0]"
+}
+
+test "a failed unification says what and where" {
+  for (right_text, expected) in [
+    ("f(a, g(b))", "the terms clash at path [1, 0]"),
+    ("f(g(X), Y)", "the variable at path [0] would have to contain itself"),
+  ] {
+    (left, right) = (parse("f(X, g(a))"), parse(right_text))
+    var message = ""
+    _ = terms.unify(left, right) catch e { message = "{e}" }
+    expect message == expected
+  }
+}
+
+fn check_unify(left: Term, right: Term) {
+  expected = model.unify(left, right)
+  unifier = terms.unify(left, right) catch e {
+    expect expected.stuck_at == e.path
+    expect expanded(e.so_far) == expected.bindings
+
+    (a, b) = (e.so_far.apply(e.left), e.so_far.apply(e.right))
+    expect model.subterm(e.so_far.apply(left), e.path) == a
+    expect model.subterm(e.so_far.apply(right), e.path) == b
+    expect not model.same_root(a, b)
+    match e.reason {
+      :clash => expect a is :node(_, _) and b is :node(_, _)
+      :occurs(name) => {
+        expect a == :variable(name) or b == :variable(name)
+        expect model.variables(a).has(name) and model.variables(b).has(name)
+      }
+    }
+
+    return
+  }
+
+  expect expected.stuck_at is none
+  expect expanded(unifier) == expected.bindings
+  expect unifier.apply(left) == unifier.apply(right)
+  expect unifier.apply(left) == model.substitute(left, expected.bindings)
+}
+
+test "every small pair unifies as in the textbook" {
+  all = small_terms(4)
+  for left in all {
+    for right in all { check_unify(left, right) }
+  }
+}
+
+test "random pairs unify as in the textbook" (seed: Int) {
+  var rng = random.new(seed)
+  for _ in 0..20 {
+    (left, right) = random_pair(edit rng)
+    check_unify(left, right)
+  }
+}
+
+// This uses the definition of a most general unifier, and no algorithm.
+test "every other small unifier is a special case" {
+  (all, values) = (small_terms(3), small_terms(2))
+  both = parse("t(X, Y)")
+  for left in all {
+    for right in all {
+      general: Term? = terms.unify(left, right).apply(both) catch _ { none }
+      for x in values {
+        for y in values {
+          other = Map<Text, Term>.of_pairs([("X", x), ("Y", y)])
+          if model.substitute(left, other) == model.substitute(right, other) {
+            expect general is some(term) and model.is_instance(:node("t", [x, y]), term)
+          }
+        }
+      }
+    }
+  }
+}

@@ -1,0 +1,122 @@
+part of unify
+
+// A most general unifier. A variable's value may hold other bound variables, though never in a
+// cycle, which keeps this small even when the fully substituted terms are exponentially large.
+pub type Unifier<Term: Owned + Copy, Variable: Key + Owned + Copy> {
+  syntax: Syntax<Term, Variable>,
+  bindings: Map<Variable, Term>,
+}
+
+// Either two constructors differ, or this variable would have to contain itself.
+pub type Reason<Variable> = clash | occurs(Variable)
+
+// The first place, from left to right, where two terms can't be made equal. `so_far` has the
+// bindings that were in force there. With those applied, `left` and `right` are what's at `path` in
+// the two terms.
+pub data NoUnifier<Term: Owned + Copy, Variable: Key + Owned + Copy> {
+  reason: Reason<Variable>,
+  path: TermPath,
+  left: Term,
+  right: Term,
+  so_far: Unifier<Term, Variable>,
+}
+
+NoUnifier<Term: Owned + Copy, Variable: Key + Owned + Copy> is Shown {
+  fn text(self) -> Text {
+    match @reason {
+      :clash => "the terms clash at path {@path}"
+      :occurs(_) => "the variable at path {@path} would have to contain itself"
+    }
+  }
+}
+
+// Returns the most general unifier of two terms. Where two free variables meet, it binds the left.
+pub fn Syntax.unify(self, left: Term, right: Term) -> Unifier<Term, Variable>
+    fails NoUnifier<Term, Variable> {
+  no_bindings = Map<Variable, Term>()
+  graph = TermGraph.of(self, [left, right], no_bindings)
+  solution = solver.solve(graph.nodes, graph.bindings, (a, b) => {
+    @same_constructor(graph.terms[a], graph.terms[b])
+  })
+
+  found = Unifier { syntax: self, bindings: @compact_bindings(graph, solution.bindings) }
+  conflict = solution.conflict else return found
+  (left_part, right_part) = (graph.terms[conflict.left], graph.terms[conflict.right])
+  variable = @variable_of(left_part) else @variable_of(right_part)
+  fail NoUnifier<Term, Variable> {
+    reason: if variable is some(name) { :occurs(name) } else { :clash },
+    path: conflict.path,
+    left: left_part,
+    right: right_part,
+    so_far: found,
+  }
+}
+
+// Turns bindings of nodes into bindings of terms, without copying any node twice. The first
+// variable that stands for a constructor owns it, and everything else names that variable.
+fn Syntax.compact_bindings(
+  self,
+  graph: TermGraph<Term, Variable>,
+  bindings: [Binding],
+) -> Map<Variable, Term> {
+  var links = links_of(graph.nodes, bindings), owners = List<Size?>.filled(graph.nodes.size, none)
+  for binding in bindings {
+    end = follow(edit links, binding.variable)
+    if owners[end] is none and not graph.nodes[end].is_variable() { owners[end] = binding.variable }
+  }
+
+  var compact = Map<Variable, Term>()
+  for binding in bindings {
+    variable = @variable_of(graph.terms[binding.variable]) else panic("only variables are bound")
+    end = follow(edit links, binding.variable)
+    compact[variable] = graph.build(self, end, at => {
+      owner = try owners[at]
+      if owner == binding.variable { none } else { graph.terms[owner] }
+    })
+  }
+
+  compact
+}
+
+// Replaces bound variables until none is left. The result can be exponentially larger than the
+// terms that were unified. But each variable's value is built once and then copied, so a type that
+// keeps its children in a Frozen stays small.
+pub fn Unifier.apply(self, term: Term) -> Term {
+  graph = TermGraph.of(@syntax, [term], @bindings)
+  links = links_of(graph.nodes, graph.bindings)
+  var uses_left = List.filled(graph.nodes.size, 0)
+  for node in graph.nodes {
+    if node.first_use is some(variable) { uses_left[variable] += 1 }
+  }
+
+  var values = Map<Size, Term>()
+  order = parents_first(graph.nodes, graph.bindings) else panic("a unifier has no cycle")
+  for _, at in reverse order {
+    if graph.nodes[at].first_use != at or links[at] == at { continue }
+    value = graph.build(@syntax, links[at], part => {
+      use_value(edit values, edit uses_left, try graph.nodes[part].first_use)
+    })
+
+    values[at] = value
+  }
+
+  graph.build(@syntax, 0, part => {
+    use_value(edit values, edit uses_left, try graph.nodes[part].first_use)
+  })
+}
+
+// Returns none for a free variable. The last use takes the value, since copying it every time would
+// make a chain of variables quadratic.
+fn use_value<Term: Owned + Copy>(
+  edit values: Map<Size, Term>,
+  edit uses_left: List<Int>,
+  variable: Size,
+) -> Term? {
+  uses_left[variable] -= 1
+  if uses_left[variable] == 0 { values.swap_remove(variable) } else { values.get(variable) }
+}
+
+// Returns the variable's fully substituted value, or none if it's free.
+pub fn Unifier.get(self, variable: Variable) -> Term? { @apply(try @bindings.get(variable)) }
+
+pub fn Unifier.bound_variables(self) -> List<Variable> { @bindings.keys() }
