@@ -11,8 +11,8 @@ pub type Unifier<Term: Owned + Copy, Variable: Key + Owned + Copy> {
 pub type Reason<Variable> = clash | occurs(Variable)
 
 // The first place, from left to right, where two terms can't be made equal. `so_far` has the
-// bindings that were in force there. With those applied, `left` and `right` are what's at `path` in
-// the two terms.
+// bindings that were in force there, apart from older ones that neither term leads to. With those
+// applied, `left` and `right` are what's at `path` in the two terms.
 pub data NoUnifier<Term: Owned + Copy, Variable: Key + Owned + Copy> {
   reason: Reason<Variable>,
   path: TermPath,
@@ -33,22 +33,45 @@ NoUnifier<Term: Owned + Copy, Variable: Key + Owned + Copy> is Shown {
 // Returns the most general unifier of two terms. Where two free variables meet, it binds the left.
 pub fn Syntax.unify(self, left: Term, right: Term) -> Unifier<Term, Variable>
     fails NoUnifier<Term, Variable> {
-  no_bindings = Map<Variable, Term>()
-  graph = TermGraph.of(self, [left, right], no_bindings)
+  var unifier = Unifier.new(self)
+  unifier.unify(left, right)
+  unifier
+}
+
+// Returns a unifier that binds nothing.
+pub fn Unifier.new(take syntax: Syntax<Term, Variable>) -> Unifier<Term, Variable> {
+  Unifier { syntax, bindings: Map() }
+}
+
+// Makes these two terms equal as well as all that were unified before. A failure changes nothing.
+// The time that it takes depends on the terms and the bindings that they lead to, and on no others.
+pub fn Unifier.unify(edit self, left: Term, right: Term) fails NoUnifier<Term, Variable> {
+  claim if fails { identical(self, old self) }
+
+  // This saves the old bindings that were reached too, which shortens their chains of variables.
+  for (variable, value) in take @bindings_for(left, right).into_list() {
+    @bindings[variable] = value
+  }
+}
+
+// Returns the bindings that the terms lead to, with those that it takes to make them equal.
+fn Unifier.bindings_for(self, left: Term, right: Term) -> Map<Variable, Term>
+    fails NoUnifier<Term, Variable> {
+  graph = TermGraph.of(@syntax, [left, right], @bindings)
   solution = solver.solve(graph.nodes, graph.bindings, (a, b) => {
-    @same_constructor(graph.terms[a], graph.terms[b])
+    @syntax.same_constructor(graph.terms[a], graph.terms[b])
   })
 
-  found = Unifier { syntax: self, bindings: @compact_bindings(graph, solution.bindings) }
-  conflict = solution.conflict else return found
+  bindings = @syntax.compact_bindings(graph, solution.bindings)
+  conflict = solution.conflict else return bindings
   (left_part, right_part) = (graph.terms[conflict.left], graph.terms[conflict.right])
-  variable = @variable_of(left_part) else @variable_of(right_part)
+  variable = @syntax.variable_of(left_part) else @syntax.variable_of(right_part)
   fail NoUnifier<Term, Variable> {
     reason: if variable is some(name) { :occurs(name) } else { :clash },
     path: conflict.path,
     left: left_part,
     right: right_part,
-    so_far: found,
+    so_far: Unifier { syntax: @syntax, bindings },
   }
 }
 
@@ -118,5 +141,16 @@ fn use_value<Term: Owned + Copy>(
 
 // Returns the variable's fully substituted value, or none if it's free.
 pub fn Unifier.get(self, variable: Variable) -> Term? { @apply(try @bindings.get(variable)) }
+
+// Follows a bound variable to a constructor or a free variable, and substitutes nothing below that.
+// It lets you look into a term that would be too large to `apply`.
+pub fn Unifier.resolve(self, term: Term) -> read Term {
+  var current: read Term = term
+  while @syntax.variable_of(current) is some(variable) and @bindings.get(variable) is some(value) {
+    current = value
+  }
+
+  current
+}
 
 pub fn Unifier.bound_variables(self) -> List<Variable> { @bindings.keys() }

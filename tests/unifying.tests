@@ -1,7 +1,7 @@
 import random
-import unify { Unifier }
+import unify { NoUnifier, Unifier }
 import ./model
-import ./samples { random_pair, small_terms }
+import ./samples { random_pair, random_term, small_terms }
 import ./terms { Term, parse, show, show_bindings, terms }
 
 fn expanded(unifier: Unifier<Term, Text>) -> Map<Text, Term> {
@@ -111,5 +111,54 @@ test "every other small unifier is a special case" {
         }
       }
     }
+  }
+}
+
+test "a failure undoes the bindings that came before it in the same call" {
+  var unifier = Unifier.new(terms)
+  unifier.unify(parse("X"), parse("g(Y)"))
+  (left, right) = (parse("f(Y, Z, X)"), parse("f(a, a, g(b))"))
+  expect unifier.unify(left, right) fails NoUnifier { reason: :clash, path: [2, 0], .. }
+  expect show_bindings(expanded(unifier)) == "X = g(Y)"
+
+  unifier.unify(parse("Y"), parse("b"))
+  expect show_bindings(expanded(unifier)) == "X = g(b); Y = b"
+}
+
+test "a cycle through earlier bindings is refused" {
+  var unifier = terms.unify(parse("f(X, Y)"), parse("f(g(Y), g(Z))"))
+  (left, right) = (parse("h(Z)"), parse("h(X)"))
+  expect unifier.unify(left, right) fails NoUnifier { reason: :occurs("Z"), path: [0], .. }
+}
+
+test "resolve looks one constructor deep" {
+  var unifier = terms.unify(parse("X"), parse("Y"))
+  unifier.unify(parse("Y"), parse("g(Z)"))
+  unifier.unify(parse("Z"), parse("a"))
+  for (term, expected) in [("X", "g(Z)"), ("Z", "a"), ("W", "W"), ("f(X)", "f(X)")] {
+    expect show(unifier.resolve(parse(term))) == expected
+  }
+
+  expect unifier.get("W") is none
+}
+
+test "unifying step by step is the same as unifying the accepted steps at once" (seed: Int) {
+  var rng = random.new(seed), unifier = Unifier.new(terms)
+  var lefts = List<Term>(), rights = List<Term>()
+  for _ in 0..20 {
+    (left, right) = (random_term(edit rng, 1), random_term(edit rng, 2))
+    expected = model.unify(:node("t", lefts + [left]), :node("t", rights + [right]))
+    before = expanded(unifier)
+    unifier.unify(left, right) catch e {
+      expect expected.stuck_at == [lefts.size] + e.path
+      expect model.subterm(e.so_far.apply(left), e.path) == e.so_far.apply(e.left)
+      expect model.subterm(e.so_far.apply(right), e.path) == e.so_far.apply(e.right)
+      expect expanded(unifier) == before
+      continue
+    }
+
+    expect expected.stuck_at is none and expanded(unifier) == expected.bindings
+    lefts.push(left)
+    rights.push(right)
   }
 }
