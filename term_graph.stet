@@ -38,10 +38,18 @@ pub fn TermGraph.of(
   graph
 }
 
+// Whether two nodes are the same variable, or the same constructor with as many children.
+pub fn TermGraph.same_root(self, syntax: Syntax<Term, Variable>, a: Size, b: Size) -> Bool {
+  @nodes[a].first_use == @nodes[b].first_use
+    and @nodes[a].child_count == @nodes[b].child_count
+    and (@nodes[a].is_variable() or syntax.same_constructor(@terms[a], @terms[b]))
+}
+
 type BuildStep = enter(Size) | assemble(Size)
 
 // Returns the term at `root`, with each subterm for which there's a `replacement` replaced. That's
-// asked from left to right, and not about what's inside a subterm that was replaced.
+// asked parents first and from left to right, and not about what's inside a subterm that was
+// replaced.
 pub fn TermGraph.build(
   self,
   syntax: Syntax<Term, Variable>,

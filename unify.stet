@@ -5,7 +5,7 @@
 
 pub module
 
-part matching, unifying
+part generalising, matching, unifying
 
 import ./nodes { Binding, follow, links_of, parents_first }
 import ./pair_walk { PairWalk, find_difference }

@@ -75,3 +75,13 @@ fn disagreement(left: Term, right: Term) -> List<Size>? {
 
   none
 }
+
+// Plotkin's least general generalisation. A variable is named after the pair that it stands for.
+pub fn generalise(left: Term, right: Term) -> Term {
+  if left == right { return left }
+  if left is :node(name, xs) and right is :node(_, ys) and same_root(left, right) {
+    return :node(name, List.filled_by(xs.size, index => generalise(xs[index], ys[index])))
+  }
+
+  :variable("{left} or {right}")
+}

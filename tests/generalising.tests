@@ -1,0 +1,83 @@
+import random
+import sim
+import tasks
+import unify { Generalisation }
+import ./model
+import ./samples { random_pair, small_terms }
+import ./terms { Term, parse, show, show_bindings, terms }
+
+// The supply starts with names that the terms may have too, and goes on with H1, H2 and so on.
+fn generalise(left: Term, right: Term, first_names: [Str] = []) -> Generalisation<Term, Text> {
+  var count = 0
+  terms.generalise(left, right, () => {
+    count += 1
+    if first_names.get(count - 1) is some(name) { :variable(name) } else { :variable("H{count}") }
+  })
+}
+
+fn generalised(left: Str, right: Str) -> Text {
+  found = generalise(parse(left), parse(right))
+  "{show(found.template)} [{show_bindings(found.left)}] [{show_bindings(found.right)}]"
+}
+
+test generalised {
+  "f(a, X)", "f(a, X)"       => "f(a, X) [] []"
+  "a", "b"                   => "H1 [H1 = a] [H1 = b]"
+  "f(a)", "f(a, a)"          => "H1 [H1 = f(a)] [H1 = f(a, a)]"
+  "f(a, g(a))", "f(b, g(b))" => "f(H1, g(H1)) [H1 = a] [H1 = b]"
+  "f(a, b)", "f(b, a)"       => "f(H1, H2) [H1 = a; H2 = b] [H1 = b; H2 = a]"
+  "f(a, a)", "f(b, c)"       => "f(H1, H2) [H1 = a; H2 = a] [H1 = b; H2 = c]"
+  "f(g(a), g(b))", "f(c, c)" => "f(H1, H2) [H1 = g(a); H2 = g(b)] [H1 = c; H2 = c]"
+  "f(X, X)", "f(X, Y)"       => "f(X, H1) [H1 = X] [H1 = Y]"
+  "f(H1, a)", "f(H1, H2)"    => "f(H1, H3) [H3 = a] [H3 = H2]"
+}
+
+test "a supply that repeats itself, or gives no variable, is a panic" {
+  (left, right) = (parse("f(a, b)"), parse("f(b, a)"))
+  supplied = parse(each("H", "a"))
+  sim.allow_panics(1)
+  expect tasks.isolated(
+    () => terms.generalise(left, right, () => supplied)
+  ) fails tasks.StopReport { .. }
+}
+
+fn check_generalise(left: Term, right: Term) {
+  found = generalise(left, right, ["X", "Y"])
+  expect model.substitute(found.template, found.left) == left
+  expect model.substitute(found.template, found.right) == right
+
+  given = model.variables(left).union(model.variables(right))
+  expect Set.of(found.left.keys()) == model.variables(found.template).difference(given)
+  expect found.left.keys() == found.right.keys()
+
+  expected = model.generalise(left, right)
+  expect model.is_instance(found.template, expected) and model.is_instance(expected, found.template)
+}
+
+test "every small pair generalises as in the textbook" {
+  all = small_terms(4)
+  for left in all {
+    for right in all { check_generalise(left, right) }
+  }
+}
+
+test "random pairs generalise as in the textbook" (seed: Int) {
+  var rng = random.new(seed)
+  for _ in 0..20 {
+    (left, right) = random_pair(edit rng)
+    check_generalise(left, right)
+  }
+}
+
+// This uses the definition of a most specific template, and no algorithm.
+test "every other small template is more general" {
+  all = small_terms(4)
+  for other in all {
+    instances = all.filter(term => model.is_instance(term, other))
+    for left in instances {
+      for right in instances {
+        expect model.is_instance(generalise(left, right).template, other)
+      }
+    }
+  }
+}
