@@ -52,6 +52,8 @@ type Hole<Term: Owned, Variable: Owned> { term: Term, variable: Variable, left: 
 type Holes<Term: Owned + Copy, Variable: Key + Owned + Copy> {
   all: List<Hole<Term, Variable>> = [],
   supplied: Set<Variable> = Set(),
+  // Positions in `all`, by the sketches of a hole's two sides.
+  by_sketch: Map<(Text, Text), List<Size>> = Map(),
 }
 
 // Returns the variable for this pair of subterms, which is new unless an equal pair has one.
@@ -63,7 +65,10 @@ fn Holes.variable_for(
   right: Size,
   fresh: fn() -> Term,
 ) -> Term {
-  for hole in @all {
+  sketches = (graph.sketch(syntax, left), graph.sketch(syntax, right))
+  edit similar = @by_sketch.get_or_insert(sketches, [])
+  for position in similar {
+    hole = @all[position]
     if find_difference(syntax, graph.terms[hole.left], graph.terms[left]) is none
         and find_difference(syntax, graph.terms[hole.right], graph.terms[right]) is none {
       return hole.term
@@ -75,6 +80,7 @@ fn Holes.variable_for(
     variable = syntax.variable_of(term) else panic("`fresh` returned a term that isn't a variable")
     if not @supplied.add(variable) { panic("`fresh` returned the same variable twice") }
     if graph.first_uses.has(variable) { continue }
+    similar.push(@all.size)
     @all.push(Hole { term, variable, left, right })
     return term
   }

@@ -45,6 +45,23 @@ pub fn TermGraph.same_root(self, syntax: Syntax<Term, Variable>, a: Size, b: Siz
     and (@nodes[a].is_variable() or syntax.same_constructor(@terms[a], @terms[b]))
 }
 
+// Returns a text that's the same for equal subterms. With labels, it's seldom the same for others.
+pub fn TermGraph.sketch(self, syntax: Syntax<Term, Variable>, root: Size) -> Text {
+  var text = "", pending: List<Size> = [root]
+  while pending.pop() is some(at) {
+    node = @nodes[at]
+    if node.first_use is some(variable) {
+      text.add("?{variable} ")
+    } else {
+      if syntax.label_of is some(label_of) { text.add(label_of(@terms[at])) }
+      text.add("/{node.child_count} ")
+      for index in 0..node.child_count { pending.push(node.first_child + index) }
+    }
+  }
+
+  text
+}
+
 type BuildStep = enter(Size) | assemble(Size)
 
 // Returns the term at `root`, with each subterm for which there's a `replacement` replaced. That's

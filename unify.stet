@@ -26,6 +26,9 @@ pub data Syntax<Term: Owned + Copy, Variable: Key + Owned + Copy> {
   // Returns a term like this one, with other children. It's given as many as the term has, and
   // isn't called for a term that has none.
   rebuild: fn(Term, take List<Term>) -> Term,
+  // Names a term's constructor, so that `generalise` can look differences up instead of comparing
+  // each with the others. Terms with the same constructor must have the same label. Others may too.
+  label_of: (fn(Term) -> Text)? = none,
 }
 
 // The position of a child at each level, from the root down. The root's own path is empty.

@@ -1,15 +1,27 @@
 import random
 import sim
 import tasks
-import unify { Generalisation }
+import unify { Generalisation, Syntax }
 import ./model
 import ./samples { random_pair, small_terms }
-import ./terms { Term, parse, show, show_bindings, terms }
+import ./terms { Term, labelled_terms, parse, show, show_bindings, terms }
 
+// Labels mustn't change the answer, so this tries it with and without them.
 // The supply starts with names that the terms may have too, and goes on with H1, H2 and so on.
 fn generalise(left: Term, right: Term, first_names: [Str] = []) -> Generalisation<Term, Text> {
+  found = generalise_in(terms, left, right, first_names)
+  expect generalise_in(labelled_terms, left, right, first_names) == found
+  found
+}
+
+fn generalise_in(
+  syntax: Syntax<Term, Text>,
+  left: Term,
+  right: Term,
+  first_names: [Str],
+) -> Generalisation<Term, Text> {
   var count = 0
-  terms.generalise(left, right, () => {
+  syntax.generalise(left, right, () => {
     count += 1
     if first_names.get(count - 1) is some(name) { :variable(name) } else { :variable("H{count}") }
   })
@@ -28,6 +40,7 @@ test generalised {
   "f(a, b)", "f(b, a)"       => "f(H1, H2) [H1 = a; H2 = b] [H1 = b; H2 = a]"
   "f(a, a)", "f(b, c)"       => "f(H1, H2) [H1 = a; H2 = a] [H1 = b; H2 = c]"
   "f(g(a), g(b))", "f(c, c)" => "f(H1, H2) [H1 = g(a); H2 = g(b)] [H1 = c; H2 = c]"
+  "f(a1, a2)", "f(b, b)"     => "f(H1, H2) [H1 = a1; H2 = a2] [H1 = b; H2 = b]"
   "f(X, X)", "f(X, Y)"       => "f(X, H1) [H1 = X] [H1 = Y]"
   "f(H1, a)", "f(H1, H2)"    => "f(H1, H3) [H3 = a] [H3 = H2]"
 }

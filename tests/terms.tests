@@ -7,6 +7,8 @@ pub type Term = variable(Text) | node(Text, List<Term>)
 
 pub const terms: Syntax<Term, Text> = Syntax { variable_of, same_constructor, children_of, rebuild }
 
+pub const labelled_terms: Syntax<Term, Text> = Syntax { ..terms, label_of: first_letter }
+
 // These panic at any call that Syntax promises not to make.
 
 fn variable_of(term: Term) -> Text? {
@@ -17,6 +19,9 @@ fn name_of(term: Term) -> Str {
   :node(name, _) = term else panic("a variable has no constructor")
   name
 }
+
+// f and f2 share a label, though they aren't the same constructor.
+fn first_letter(term: Term) -> Text { name_of(term).first_bytes(1) }
 
 fn same_constructor(a: Term, b: Term) -> Bool { name_of(a) == name_of(b) }
 
