@@ -1,0 +1,148 @@
+// Runs each call on terms that are very deep, very wide or exponential once they're substituted.
+// A recursion would overflow the stack here, and a quadratic step would miss the time limit.
+
+import unify { Syntax, Unifier }
+
+const size = 200_000
+const time_limit = 60s
+
+// `node` owns its children, and `pair` shares them.
+type Term = variable(Int) | node(Int, List<Term>) | pair(Frozen<Term>, Frozen<Term>)
+
+const terms: Syntax<Term, Int> = Syntax {
+  variable_of,
+  same_constructor,
+  children_of,
+  rebuild,
+  label_of,
+}
+
+fn variable_of(term: Term) -> Int? {
+  if term is :variable(number) { number } else { none }
+}
+
+fn symbol_of(term: Term) -> Int? {
+  if term is :node(symbol, _) { symbol } else { none }
+}
+
+fn same_constructor(a: Term, b: Term) -> Bool { symbol_of(a) == symbol_of(b) }
+
+fn label_of(term: Term) -> Text {
+  if term is :node(symbol, _) { "{symbol}" } else { "pair" }
+}
+
+fn children_of(term: Term) -> List<read Term> {
+  match term {
+    :variable(_) => []
+    :node(_, children) => children.map(child => child)
+    :pair(first, second) => [first, second]
+  }
+}
+
+fn rebuild(term: Term, take children: List<Term>) -> Term {
+  if term is :node(symbol, _) { :node(symbol, children) } else { pair(children[0], children[1]) }
+}
+
+fn pair(take first: Term, take second: Term) -> Term { :pair(Frozen.of(first), Frozen.of(second)) }
+
+fn leaf(symbol: Int) -> Term { :node(symbol, []) }
+
+fn wide(child_at: fn(Int) -> Term) -> Term { :node(0, List.filled_by(size, at => child_at(at))) }
+
+fn nested(depth: Int, take bottom: Term) -> Term {
+  var term = bottom
+  for _ in 0..depth { term = :node(0, [term]) }
+  term
+}
+
+// Counts the levels down through each first child.
+fn depth_of(term: Term) -> Int {
+  var depth = 0, current: read Term = term
+  while children_of(current).first() is some(child) {
+    current = child
+    depth += 1
+  }
+
+  depth
+}
+
+fn failure_path(left: Term, right: Term) -> List<Size>? {
+  _ = terms.unify(left, right) catch e { return e.path }
+  none
+}
+
+fn deep_terms() -> Bool {
+  (pattern, one, two) = (nested(size, :variable(0)), nested(size, leaf(1)), nested(size, leaf(2)))
+  found = terms.generalise(one, two, () => :variable(0))
+  terms.unify(pattern, one).apply(pattern) == one
+    and terms.substitute(pattern, terms.match_pattern(pattern, one)) == one
+    and found.template == pattern
+    and failure_path(one, two)?.size == size
+    and failure_path(:variable(0), pattern)?.size == 0
+}
+
+fn wide_terms() -> Bool {
+  (pattern, one) = (wide(at => :variable(at)), wide(at => leaf(at)))
+  var count = 0
+  found = terms.generalise(one, wide(at => leaf(at + 1)), () => {
+    count += 1
+    :variable(count - 1)
+  })
+
+  terms.unify(pattern, one).apply(pattern) == one
+    and terms.match_pattern(pattern, one) == found.left
+    and found.template == pattern
+}
+
+// X1 = pair(X0, X0), X2 = pair(X1, X1) and so on, where X0 is the variable `first`.
+fn doubling(first: Int) -> (Term, Term) {
+  (
+    wide(at => :variable(first + at + 1)),
+    wide(at => pair(:variable(first + at), :variable(first + at))),
+  )
+}
+
+fn exponential_terms() -> Bool {
+  (xs, x_values) = doubling(0)
+  (ys, y_values) = doubling(size + 1)
+  (last_x, last_y) = (Term.variable(size), Term.variable(2 * size + 1))
+  unifier = terms.unify(:node(0, [xs, ys, last_x]), :node(0, [x_values, y_values, last_y]))
+  unifier.resolve(:variable(0)) == :variable(size + 1)
+    and depth_of(unifier.apply(last_x)) == size
+    and failure_path(:node(0, [xs, :variable(0)]), :node(0, [x_values, last_x])) is some([1])
+}
+
+// X0 is a deep term, and X0 = s(X1), X1 = s(X2) and so on bind a variable to each of its subterms.
+fn nested_values() -> Bool {
+  deep = nested(size, leaf(1))
+  unifier = terms.unify(
+    :node(0, [:variable(0), wide(at => :variable(at))]),
+    :node(0, [deep, wide(at => nested(1, :variable(at + 1)))]),
+  )
+
+  unifier.get(0) == deep and unifier.get(size) == leaf(1)
+}
+
+// Each call puts another variable at the end of the chain that starts at X0.
+fn many_calls() -> Bool {
+  var unifier = Unifier.new(terms)
+  for at in 1..=size { unifier.unify(:variable(0), :variable(at)) }
+  unifier.unify(:variable(size / 2), leaf(1))
+  unifier.get(0) == leaf(1) and unifier.get(1) == leaf(1)
+}
+
+fn run<E>(name: Str, is_right: fn() -> Bool fails E) fails E {
+  start = Clock.monotonic()
+  if not is_right() { panic("a wrong answer") }
+  elapsed = Clock.monotonic() - start
+  Console.print("{name}: {elapsed.ms()} ms")
+  if elapsed > time_limit { panic("too slow") }
+}
+
+fn main() {
+  run("deep terms", deep_terms)
+  run("wide terms", wide_terms)
+  run("exponential terms", exponential_terms)
+  run("nested values", nested_values)
+  run("many calls", many_calls)
+}
