@@ -66,6 +66,21 @@ fn depth_of(term: Term) -> Int {
   depth
 }
 
+// `==` on a Term recurses, and would overflow the stack.
+fn is_same(left: Term, right: Term) -> Bool {
+  var pending: List<(read Term, read Term)> = [(left, right)]
+  while pending.pop() is some((a, b)) {
+    (xs, ys) = (children_of(a), children_of(b))
+    if variable_of(a) != variable_of(b) or not same_constructor(a, b) or xs.size != ys.size {
+      return false
+    }
+
+    for index, x in xs { pending.push((x, ys[index])) }
+  }
+
+  true
+}
+
 fn failure_path(left: Term, right: Term) -> List<Size>? {
   _ = terms.unify(left, right) catch e { return e.path }
   none
@@ -74,9 +89,9 @@ fn failure_path(left: Term, right: Term) -> List<Size>? {
 fn deep_terms() -> Bool {
   (pattern, one, two) = (nested(size, :variable(0)), nested(size, leaf(1)), nested(size, leaf(2)))
   found = terms.generalise(one, two, () => :variable(0))
-  terms.unify(pattern, one).apply(pattern) == one
-    and terms.substitute(pattern, terms.match_pattern(pattern, one)) == one
-    and found.template == pattern
+  is_same(terms.unify(pattern, one).apply(pattern), one)
+    and is_same(terms.substitute(pattern, terms.match_pattern(pattern, one)), one)
+    and is_same(found.template, pattern)
     and failure_path(one, two)?.size == size
     and failure_path(:variable(0), pattern)?.size == 0
 }
@@ -120,7 +135,7 @@ fn nested_values() -> Bool {
     :node(0, [deep, wide(at => nested(1, :variable(at + 1)))]),
   )
 
-  unifier.get(0) == deep and unifier.get(size) == leaf(1)
+  is_same(unifier.apply(:variable(0)), deep) and unifier.get(size) == leaf(1)
 }
 
 // Each call puts another variable at the end of the chain that starts at X0.
