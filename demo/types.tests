@@ -1,0 +1,12 @@
+import system { FakeStdout }
+
+test "the demo prints what it found" {
+  var stdout = FakeStdout.new()
+  with Console = edit stdout { main() }
+  expect stdout.out.utf8_lossy().lines() == [
+    "map(is_even): ([Int] -> [Bool])",
+    "map(is_even)([true]) needs Int to be Bool: the terms clash at path [0, 0]",
+    "map(is_even)([1]): [Bool]",
+    "x(x) needs x to be (x -> the type of x(x)): the variable at path [] would have to contain itself",
+  ]
+}
