@@ -12,6 +12,10 @@ pub data Binding { variable: Size, value: Size }
 
 // Returns a link from each node to one that it stands for, or else to itself.
 pub fn links_of(nodes: [Node], bindings: [Binding]) -> List<Size> {
+  claim every ids: List<Int> {
+    if names_variables(ids, nodes) and satisfies(ids, bindings) { respects(ids, result) }
+  }
+
   var links = List<Size>.filled_by(nodes.size, at => nodes[at].first_use else at)
   for binding in bindings { links[binding.variable] = binding.value }
   links
@@ -19,8 +23,16 @@ pub fn links_of(nodes: [Node], bindings: [Binding]) -> List<Size> {
 
 // Returns the node where the links from `start` end, and halves the way there for the next call.
 pub fn follow(edit links: List<Size>, start: Size) -> Size {
+  claim every ids: List<Int> {
+    if respects(ids, old links) { respects(ids, links) and equal(ids, start, result) }
+  }
+
   var at = start
   while links[at] != at {
+    invariant every ids: List<Int> {
+      if respects(ids, old links) { respects(ids, links) and equal(ids, start, at) }
+    }
+
     links[at] = links[links[at]]
     at = links[at]
   }
@@ -57,4 +69,24 @@ pub fn parents_first(nodes: [Node], bindings: [Binding]) -> List<Size>? {
 fn for_each_below(nodes: [Node], links: [Size], at: Size, visit: fn(Size)) {
   if links[at] != at { visit(links[at]) }
   for index in 0..nodes[at].child_count { visit(nodes[at].first_child + index) }
+}
+
+// The claims describe a substitution by `ids`, which numbers the nodes. Two nodes have the same
+// number just when the substitution turns them into equal terms.
+
+pub spec fn equal(ids: [Int], a: Int, b: Int) -> Bool { ids.get(a) == ids.get(b) }
+
+// All the occurrences of a variable are equal.
+pub spec fn names_variables(ids: [Int], nodes: [Node]) -> Bool {
+  every at, node in nodes {
+    if node.first_use is some(first) { equal(ids, at, first) }
+  }
+}
+
+pub spec fn satisfies(ids: [Int], bindings: [Binding]) -> Bool {
+  every binding in bindings { equal(ids, binding.variable, binding.value) }
+}
+
+pub spec fn respects(ids: [Int], links: [Size]) -> Bool {
+  every at, link in links { equal(ids, at, link) }
 }
