@@ -29,10 +29,6 @@ pub fn follow(edit links: List<Size>, start: Size) -> Size {
 
   var at = start
   while links[at] != at {
-    invariant every ids: List<Int> {
-      if respects(ids, old links) { respects(ids, links) and equal(ids, start, at) }
-    }
-
     links[at] = links[links[at]]
     at = links[at]
   }

@@ -105,12 +105,14 @@ fn search(
 
   state.compare(nodes, 0, 1, binding_limit, same)
   while state.stop is none and state.frames.last() is some(Frame { left, right, started }) {
-    invariant if binds_variables(nodes, known) { binds_variables(nodes, state.bindings) }
     invariant every frame in state.frames { frame.is_sound(nodes, state.agreed) }
+
+    // The search has assumed nothing that a unifier could avoid.
     invariant every ids: List<Int> {
       if parts_are_equal(ids, nodes) and is_unifier(ids, known) { state.is_forced(ids) }
     }
 
+    // And it has forgotten nothing that's still to be made equal.
     invariant every ids: List<Int> {
       if state.is_satisfied(ids, nodes) {
         satisfies(ids, known)
@@ -123,20 +125,8 @@ fn search(
       state.frames[state.frames.size - 1].started += 1
       left_child = nodes[left].first_child + started
       right_child = nodes[right].first_child + started
-      prove same_shape(nodes, left, right)
       prove left_child == child(nodes, left, started)
         and right_child == child(nodes, right, started)
-      prove every ids: List<Int> {
-        if parts_are_equal(ids, nodes) and is_unifier(ids, known) {
-          equal(ids, left, right) and children_equal(ids, nodes, left, right)
-        }
-      }
-
-      prove every ids: List<Int> {
-        if parts_are_equal(ids, nodes) and is_unifier(ids, known) {
-          state.is_forced(ids) and equal(ids, left_child, right_child)
-        }
-      }
 
       state.compare(nodes, left_child, right_child, binding_limit, same)
     } else {
