@@ -13,3 +13,12 @@
 5. A failure's path leads to a real clash, or to a variable that would have to contain itself.
 6. A failed unification leaves what I had already unified as it was.
 7. Only asking for a fully substituted term can take exponential time or memory, and no term is too deep.
+
+## Other rules
+- Two nodes with different numbers of children clash, whatever `same_constructor` says.
+- Where two free variables meet, the left one is bound to the right one.
+- A variable that both terms have in the same place stays in the template, and neither substitution binds it.
+- A supplied variable that either term already has is skipped.
+- A template keeps the left term's nodes, so anything that `same_constructor` ignores, such as a source position, comes from there.
+- After a failed call on a Unifier, `so_far` leaves out the earlier bindings that neither term leads to.
+- Printing a failure shows its kind and path, but no terms, since the user's type may not be printable.
