@@ -95,6 +95,21 @@ test "random pairs unify as in the textbook" (seed: Int) {
   }
 }
 
+fn tangle(edit rng: random.Rng, depth: Int) -> Term {
+  if depth == 0 or rng.below(2) == 0 { return :variable("X{rng.below(12)}") }
+  :node("f", [tangle(edit rng, depth - 1), tangle(edit rng, depth - 1)])
+}
+
+// With one constructor nothing clashes, so the search runs on through many cycles.
+test "the first of several cycles is the one that's reported" (seed: Int) {
+  var rng = random.new(seed), lefts = List<Term>(), rights = List<Term>()
+  for _ in 0..10 {
+    lefts.push(tangle(edit rng, 2))
+    rights.push(tangle(edit rng, 2))
+    check_unify(:node("t", lefts), :node("t", rights))
+  }
+}
+
 // This uses the definition of a most general unifier, and no algorithm.
 test "every other small unifier is a special case" {
   (all, values) = (small_terms(3), small_terms(2))
