@@ -146,6 +146,13 @@ fn many_calls() -> Bool {
   unifier.get(0) == leaf(1) and unifier.get(1) == leaf(1)
 }
 
+// No call here leads to an earlier binding, so the chain from X0 is never shortened.
+fn long_chain() -> Bool {
+  var unifier = Unifier.new(terms)
+  for at in 0..size { unifier.unify(:variable(at), :variable(at + 1)) }
+  unifier.resolve(:variable(0)) == :variable(size) and unifier.get(0) == :variable(size)
+}
+
 fn run<E>(name: Str, is_right: fn() -> Bool fails E) fails E {
   start = Clock.monotonic()
   if not is_right() { panic("a wrong answer") }
@@ -160,4 +167,5 @@ fn main() {
   run("exponential terms", exponential_terms)
   run("nested values", nested_values)
   run("many calls", many_calls)
+  run("a long chain", long_chain)
 }

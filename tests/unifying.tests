@@ -157,6 +157,44 @@ test "resolve looks one constructor deep" {
   expect unifier.get("W") is none
 }
 
+// Each call binds the end of the chain, and reaches no earlier link that it could shorten.
+test "resolve follows a chain of any length" {
+  length = each(1..40)
+  end = parse(each("Y", "g(Y)"))
+  var unifier = Unifier.new(terms)
+  for at in 1..length { unifier.unify(:variable("X{at}"), :variable("X{at + 1}")) }
+  unifier.unify(:variable("X{length}"), end)
+  for at in 1..=length {
+    start = Term.variable("X{at}")
+    expect unifier.resolve(start) == end and unifier.apply(start) == end
+  }
+}
+
+// Substitutes in the way that the README suggests for large terms, with `resolve` alone.
+fn walked(unifier: Unifier<Term, Text>, term: Term) -> Term {
+  resolved = unifier.resolve(term)
+  :node(name, children) = resolved else return resolved
+  :node(name, children.map(child => walked(unifier, child)))
+}
+
+// Most of these equations join two variables, so chains grow, meet and are shortened.
+test "walking with resolve gives the textbook's terms" (seed: Int) {
+  var rng = random.new(seed), unifier = Unifier.new(terms)
+  all = Term.node("t", List.filled_by(12, at => :variable("X{at}")))
+  var expected = copy all
+  for _ in 0..16 {
+    (left, right) = (tangle(edit rng, 0), tangle(edit rng, rng.below(2)))
+    step = model.unify(walked(unifier, left), walked(unifier, right))
+    unifier.unify(left, right) catch e {
+      expect step.stuck_at == e.path
+      continue
+    }
+
+    expected = model.substitute(expected, step.bindings)
+    expect step.stuck_at is none and walked(unifier, all) == expected
+  }
+}
+
 test "unifying step by step is the same as unifying the accepted steps at once" (seed: Int) {
   var rng = random.new(seed), unifier = Unifier.new(terms)
   var lefts = List<Term>(), rights = List<Term>()
