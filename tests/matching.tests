@@ -1,6 +1,6 @@
 import random
 import ./model
-import ./samples { random_pair, random_term, small_terms }
+import ./samples { random_pair, random_term, small_terms, with_slips }
 import ./terms { Term, parse, show, show_bindings, terms }
 
 fn matched(pattern_text: Str, subject_text: Str) -> Text {
@@ -25,6 +25,12 @@ test matched {
   "f(X)", "f(a, b)"                      => "f(X) isn't f(a, b) at []"
   "f(g(X, a), b)", "f(g(c, c), c)"       => "a isn't c at [0, 1]"
   "f(X, h(X))", "f(g(c, a), h(g(c, b)))" => "a isn't b at [1, 0, 1]"
+  "f(X, X)", "f(g(h(a)), g(h(b)))"       => "a isn't b at [1, 0, 0]"
+  // Whichever failure comes first is the one that's reported, however deep it is.
+  "f(X, X)", "f(g(h(a), a), g(h(b), c))" => "a isn't b at [1, 0, 0]"
+  "f(X, X, a)", "f(g(a), g(b), c)"       => "a isn't b at [1, 0]"
+  "f(X, a, X)", "f(g(a), c, g(b))"       => "a isn't c at [1]"
+  "f(g(X), X)", "f(g(a), b)"             => "a isn't b at [1]"
 }
 
 test "a failed match says where" {
@@ -39,6 +45,8 @@ fn check_match(pattern: Term, subject: Term) {
     expect not model.is_instance(subject, pattern)
     expect model.subterm(subject, e.path) == e.found
     expect not model.same_root(e.expected, e.found)
+    expect model.mismatch(pattern, subject)
+      == model.Mismatch { path: e.path, expected: e.expected, found: e.found }
     return
   }
 
@@ -62,5 +70,18 @@ test "random patterns match just their instances" (seed: Int) {
 
     bindings = Map.of(model.variables(pattern).keys(), name => (name, random_term(edit rng, 2)))
     expect terms.match_pattern(pattern, model.substitute(pattern, bindings)) == bindings
+  }
+}
+
+// Each occurrence of a variable gets its own slips, so most failures lie deep inside a repeat.
+test "a near miss fails at its first difference" (seed: Int) {
+  var rng = random.new(seed)
+  for _ in 0..20 {
+    (x, y) = (Term.variable("X"), Term.variable("Y"))
+    var parts: List<Term> = [x, :node("g", [x]), y, :node("f", [y, x]), random_term(edit rng, 3)]
+    rng.shuffle(edit parts)
+    pattern = Term.node("t", parts)
+    bindings = Map.of(model.variables(pattern).keys(), name => (name, random_term(edit rng, 6)))
+    check_match(pattern, with_slips(edit rng, model.substitute(pattern, bindings)))
   }
 }

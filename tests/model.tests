@@ -43,6 +43,23 @@ fn opposites(general: Term, special: Term) -> List<(Text, Term)> {
   all
 }
 
+pub data Mismatch { path: List<Size>, expected: Term, found: Term }
+
+// Gives each variable the first subterm that's opposite it, and returns the first place where the
+// pattern then differs from the subject. A constructor of the pattern's is given as it's written.
+pub fn mismatch(pattern: Term, subject: Term) -> Mismatch? {
+  var bindings = Map<Text, Term>()
+  for (name, term) in opposites(pattern, subject) { _ = bindings.get_or_insert(name, term) }
+  filled = substitute(pattern, bindings)
+  path = try disagreement(filled, subject)
+  source = if subterm(pattern, path) is some(:node(_, _)) { pattern } else { filled }
+  Mismatch {
+    path,
+    expected: subterm(source, path) else panic("both terms have the path"),
+    found: subterm(subject, path) else panic("both terms have the path"),
+  }
+}
+
 // If there's a `stuck_at`, the bindings are those that were made before it.
 pub data Unification { bindings: Map<Text, Term> = Map(), stuck_at: List<Size>? = none }
 

@@ -62,3 +62,14 @@ fn vary(edit rng: random.Rng, term: Term) -> Term {
 
   :node(name, varied)
 }
+
+// Replaces about one leaf in six, and leaves the constructors above the leaves alone.
+pub fn with_slips(edit rng: random.Rng, term: Term) -> Term {
+  if term is :node(name, children) and not children.is_empty() {
+    :node(name, children.map(child => with_slips(edit rng, child)))
+  } else if rng.below(6) == 0 {
+    random_term(edit rng, 1)
+  } else {
+    term
+  }
+}
