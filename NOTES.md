@@ -4,6 +4,7 @@
 - **Which term is a path in?** A clash can lie inside what a variable stands for, as in `f(X, X)` against `f(g(a), g(b))`, and then neither term need have the whole path as it's written. Here a path carries on through the variables that were bound before the failure, and the failure holds those bindings.
 - **Where does the path of a variable that would contain itself end?** Here it ends where the variable meets the term that contains it, and not at the variable's place inside that term.
 - **Is `X` in one term the same variable as `X` in the other?** Here it is when unifying and generalising. When matching, the subject's variables are constants, whatever they're called.
+- **Should a term that shares its children cost only what it takes in memory?** Here it costs its size as a tree, since the spec's four functions can't tell that two children are one. With children in a `Frozen`, and X1 = pair(X0, X0) and so on up to X22, `apply(X22)` is small, but passing it to any call reads eight million nodes. Passing X22 itself is cheap. To do better, a Syntax would have to give each node an identity.
 
 ## Rules that must always hold
 1. Applying a unifier makes both terms equal.
@@ -12,7 +13,7 @@
 4. A generalisation is the most specific one, and its two substitutions give my terms back.
 5. A failure's path leads to a real clash, or to a variable that would have to contain itself.
 6. A failed unification leaves what I had already unified as it was.
-7. Only asking for a fully substituted term can take exponential time or memory, and no term is too deep.
+7. Only asking for a fully substituted term can take time or memory that's exponential in the size of the terms that I passed, and no term is too deep. A term's size is that of its tree, so a subterm that it shares counts each time, even if `apply` made it.
 
 ## Other rules
 - Two nodes with different numbers of children clash, whatever `same_constructor` says.

@@ -127,6 +127,16 @@ fn exponential_terms() -> Bool {
     and failure_path(:node(0, [xs, :variable(0)]), :node(0, [x_values, last_x])) is some([1])
 }
 
+// Later calls can name an exponential value by its variable, and what they save stays small.
+fn exponential_values_reused() -> Bool {
+  (xs, values) = doubling(0)
+  (last, first_new) = (Term.variable(size), size + 1)
+  var unifier = terms.unify(xs, values)
+  unifier.unify(:variable(first_new), last)
+  unifier.unify(pair(:variable(first_new + 1), :variable(first_new + 2)), :variable(first_new))
+  depth_of(unifier.apply(:variable(first_new + 2))) == size - 1
+}
+
 // X0 is a deep term, and X0 = s(X1), X1 = s(X2) and so on bind a variable to each of its subterms.
 fn nested_values() -> Bool {
   deep = nested(size, leaf(1))
@@ -165,6 +175,7 @@ fn main() {
   run("deep terms", deep_terms)
   run("wide terms", wide_terms)
   run("exponential terms", exponential_terms)
+  run("exponential values reused", exponential_values_reused)
   run("nested values", nested_values)
   run("many calls", many_calls)
   run("a long chain", long_chain)
