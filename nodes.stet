@@ -7,22 +7,41 @@ pub data Node { first_child: Size = 0, child_count: Size = 0, first_use: Size? =
 
 pub fn Node.is_variable(self) -> Bool { @first_use is not none }
 
+// Whether this can be node `at` of a list of this size.
+pub fn Node.fits(self, at: Size, size: Size) -> Bool {
+  @first_child + @child_count <= size
+    and (@child_count == 0 or (at < @first_child and @first_use is none))
+    and (@first_use is not some(first) or first <= at)
+}
+
+pub type Nodes = List<Node> where every at in 0..it.size { it[at].fits(at, it.size) }
+
+// A link from each node to one that it stands for, or else to itself.
+pub type Links = List<Size> where it.all(link => link < it.size)
+
 // A variable's first use, and the node that it stands for, which may hold other bound variables.
 pub data Binding { variable: Size, value: Size }
 
-// Returns a link from each node to one that it stands for, or else to itself.
-pub fn links_of(nodes: [Node], bindings: [Binding]) -> List<Size> {
+pub fn are_within(bindings: [Binding], size: Size) -> Bool {
+  bindings.all(binding => binding.variable < size and binding.value < size)
+}
+
+pub fn links_of(nodes: Nodes, bindings: [Binding]) -> Links {
+  require are_within(bindings, nodes.size)
+  claim result.size == nodes.size
   claim every ids: List<Int> {
     if names_variables(ids, nodes) and satisfies(ids, bindings) { respects(ids, result) }
   }
 
-  var links = List<Size>.filled_by(nodes.size, at => nodes[at].first_use else at)
+  var links: Links = List<Size>.filled_by(nodes.size, at => nodes[at].first_use else at)
   for binding in bindings { links[binding.variable] = binding.value }
   links
 }
 
 // Returns the node where the links from `start` end, and halves the way there for the next call.
-pub fn follow(edit links: List<Size>, start: Size) -> Size {
+pub fn follow(edit links: Links, start: Size) -> Size {
+  require start < links.size
+  claim links.size == old links.size and result < links.size
   claim every ids: List<Int> {
     if respects(ids, old links) { respects(ids, links) and equal(ids, start, result) }
   }
@@ -38,7 +57,10 @@ pub fn follow(edit links: List<Size>, start: Size) -> Size {
 
 // Orders the nodes so that each comes before its children and what it stands for. Returns none if
 // there's no such order, which is when the bindings make a variable contain itself.
-pub fn parents_first(nodes: [Node], bindings: [Binding]) -> List<Size>? {
+pub fn parents_first(nodes: Nodes, bindings: [Binding]) -> List<Size>? {
+  require are_within(bindings, nodes.size)
+  claim if result is some(order) { order.all(at => at < nodes.size) }
+
   links = links_of(nodes, bindings)
   var parent_counts = List.filled(nodes.size, 0)
   for at in 0..nodes.size {
@@ -51,6 +73,8 @@ pub fn parents_first(nodes: [Node], bindings: [Binding]) -> List<Size>? {
   }
 
   while done < order.size {
+    invariant order.all(at => at < nodes.size)
+
     for_each_below(nodes, links, order[done], below => {
       parent_counts[below] -= 1
       if parent_counts[below] == 0 { order.push(below) }
@@ -62,7 +86,7 @@ pub fn parents_first(nodes: [Node], bindings: [Binding]) -> List<Size>? {
   if order.size == nodes.size { order } else { none }
 }
 
-fn for_each_below(nodes: [Node], links: [Size], at: Size, visit: fn(Size)) {
+inline fn for_each_below(nodes: Nodes, links: Links, at: Size, visit: fn(Size)) {
   if links[at] != at { visit(links[at]) }
   for index in 0..nodes[at].child_count { visit(nodes[at].first_child + index) }
 }

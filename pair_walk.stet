@@ -2,23 +2,21 @@
 
 import ./unify { Syntax, TermPath }
 
-// The subterms at one place. `index` is their position among their siblings.
-pub type Pair<Term> { pub left: read Term, pub right: read Term, depth: Size, index: Size }
+// The subterms at one place. Their parents' path has `parent_depth` steps, and `index` is their
+// position among their siblings, or none for the roots.
+pub type Pair<Term> { pub left: read Term, pub right: read Term, parent_depth: Size, index: Size? }
 
 // `path` leads to the pair that `next` last returned.
 pub type PairWalk<Term> { pending: List<Pair<Term>>, pub readonly path: TermPath = [] }
 
 pub fn PairWalk.new(left: read Term, right: read Term) -> PairWalk<Term> {
-  PairWalk { pending: [Pair { left, right, depth: 0, index: 0 }] }
+  PairWalk { pending: [Pair { left, right, parent_depth: 0, index: none }] }
 }
 
 pub fn PairWalk.next(edit self) -> Pair<Term>? {
   pair = try @pending.pop()
-  if pair.depth > 0 {
-    @path.truncate(pair.depth - 1)
-    @path.push(pair.index)
-  }
-
+  @path.truncate(pair.parent_depth)
+  if pair.index is some(index) { @path.push(index) }
   pair
 }
 
@@ -40,7 +38,12 @@ pub fn PairWalk.descend<Term: Owned + Copy, Variable: Key + Owned + Copy>(
   rights = syntax.children_of(pair.right)
   if lefts.size != rights.size { return false }
   for index in reverse 0..lefts.size {
-    @pending.push(Pair { left: lefts[index], right: rights[index], depth: pair.depth + 1, index })
+    @pending.push(Pair {
+      left: lefts[index],
+      right: rights[index],
+      parent_depth: @path.size,
+      index,
+    })
   }
 
   true

@@ -5,7 +5,8 @@
 // The occurs check is made once at the end, since making it for each binding is quadratic.
 
 import ./nodes {
-  Binding, Node, equal, follow, links_of, names_variables, parents_first, respects, satisfies,
+  Binding, Links, Node, Nodes, are_within, equal, follow, links_of, names_variables, parents_first,
+  respects, satisfies,
 }
 
 // The two nodes that couldn't be made equal, and the way to them.
@@ -21,7 +22,13 @@ pub data Solution {
 
 // The `known` bindings can't make a variable contain itself. If one side of a conflict is a
 // variable, the other side contains it.
-pub fn solve(nodes: [Node], known: [Binding], same: fn(Size, Size) -> Bool) -> Solution {
+pub fn solve(nodes: Nodes, known: [Binding], same: fn(Size, Size) -> Bool) -> Solution {
+  require nodes.size >= 2, are_within(known, nodes.size)
+  claim result.bindings.all(binding => binding.variable < nodes.size and binding.value < nodes.size)
+  claim if result.conflict is some(conflict) {
+    conflict.left < nodes.size and conflict.right < nodes.size
+  }
+
   claim if binds_variables(nodes, known) { binds_variables(nodes, result.bindings) }
 
   // Whatever satisfies the bindings is a unifier.
@@ -50,7 +57,9 @@ pub fn solve(nodes: [Node], known: [Binding], same: fn(Size, Size) -> Bool) -> S
 }
 
 // Returns how many bindings come before the one that first closes a cycle, which one of them must.
-fn count_acyclic(nodes: [Node], bindings: [Binding]) -> Size {
+fn count_acyclic(nodes: Nodes, bindings: [Binding]) -> Size {
+  require are_within(bindings, nodes.size)
+
   var acyclic: Size = 0, cyclic = bindings.size
   while cyclic - acyclic > 1 {
     middle = (acyclic + cyclic) / 2
@@ -70,7 +79,7 @@ data Frame { left: Size, right: Size, started: Size }
 type Stop = conflict(Size, Size) | looped
 
 type Search {
-  links: List<Size>,
+  links: Links,
   bindings: List<Binding>,
   // Whether each node has been the left side of a frame.
   is_opened: List<Bool>,
@@ -81,11 +90,13 @@ type Search {
 
 // Unifies with no occurs check. Needing more than `binding_limit` bindings counts as a conflict.
 fn search(
-  nodes: [Node],
+  nodes: Nodes,
   known: [Binding],
   binding_limit: Size?,
   same: fn(Size, Size) -> Bool,
 ) -> Search {
+  require nodes.size >= 2, are_within(known, nodes.size)
+  claim result.fits(nodes)
   claim if binds_variables(nodes, known) { binds_variables(nodes, result.bindings) }
   claim every ids: List<Int> {
     if parts_are_equal(ids, nodes) and is_unifier(ids, known) { result.is_forced(ids) }
@@ -104,7 +115,8 @@ fn search(
   }
 
   state.compare(nodes, 0, 1, binding_limit, same)
-  while state.stop is none and state.frames.last() is some(Frame { left, right, started }) {
+  while state.stop is none and not state.frames.is_empty() {
+    invariant state.fits(nodes)
     invariant every frame in state.frames { frame.is_sound(nodes, state.agreed) }
 
     // The search has assumed nothing that a unifier could avoid.
@@ -121,6 +133,7 @@ fn search(
       }
     }
 
+    Frame { left, right, started } = state.frames[state.frames.size - 1]
     if started < nodes[left].child_count {
       state.frames[state.frames.size - 1].started += 1
       left_child = nodes[left].first_child + started
@@ -142,13 +155,16 @@ fn search(
 // Binds a variable, opens a frame or stops, unless the two nodes are already known to be equal.
 fn Search.compare(
   edit self,
-  nodes: [Node],
+  nodes: Nodes,
   first: Size,
   second: Size,
   binding_limit: Size?,
   same: fn(Size, Size) -> Bool,
 ) {
   spec depth = old @frames.size
+
+  require @fits(nodes), first < nodes.size, second < nodes.size
+  claim @fits(nodes)
 
   claim if binds_variables(nodes, old @bindings) { binds_variables(nodes, @bindings) }
   claim (@frames == old @frames and @agreed == old @agreed)
@@ -196,7 +212,23 @@ fn Search.compare(
   }
 }
 
-fn Search.solution(take self) -> Solution {
+fn Search.fits(self, nodes: Nodes) -> Bool {
+  @links.size == nodes.size
+    and @is_opened.size == nodes.size
+    and are_within(@bindings, nodes.size)
+    and (if @stop is :conflict(left, right) {
+      left < nodes.size and right < nodes.size
+    } else {
+      true
+    })
+    and @frames.all(
+      frame => frame.left < nodes.size
+        and frame.right < nodes.size
+        and nodes[frame.left].child_count == nodes[frame.right].child_count
+    )
+}
+
+inline fn Search.solution(take self) -> Solution {
   if @stop is :looped { panic("only a cycle leads back to an open node") }
   :conflict(left, right) = @stop
     else return Solution { bindings: @bindings, conflict: none, agreed: @agreed }

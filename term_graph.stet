@@ -1,15 +1,15 @@
 // Numbers the subterms of the user's terms, and builds new terms from those numbers.
 
-import ./nodes { Binding, Node }
+import ./nodes { Binding, Node, Nodes, are_within }
 import ./unify { Syntax }
 
 // `terms` and `nodes` have an item for each subterm. The terms are borrowed, and never copied.
 pub type TermGraph<Term: Owned + Copy, Variable: Key + Owned + Copy> {
   pub readonly terms: List<read Term>,
-  pub readonly nodes: List<Node> = [],
-  pub readonly first_uses: Map<Variable, Size> = Map(),
-  pub readonly bindings: List<Binding> = [],
-}
+  pub readonly nodes: Nodes,
+  pub readonly first_uses: Map<Variable, Size>,
+  pub readonly bindings: List<Binding>,
+} where terms.size == nodes.size and are_within(bindings, nodes.size)
 
 // The roots become nodes 0, 1 and so on. The graph takes in just the bindings that they lead to.
 pub fn TermGraph.of(
@@ -17,29 +17,42 @@ pub fn TermGraph.of(
   take roots: List<read Term>,
   bindings: Map<Variable, Term>,
 ) -> TermGraph<Term, Variable> {
-  var graph = TermGraph<Term, Variable> { terms: roots }
-  while graph.nodes.size < graph.terms.size {
-    at = graph.nodes.size
-    term = graph.terms[at]
+  claim result.nodes.size >= roots.size
+
+  var terms = roots, nodes = List<Node>()
+  var first_uses = Map<Variable, Size>(), reached = List<Binding>()
+  while nodes.size < terms.size {
+    invariant nodes.size <= terms.size and are_within(reached, terms.size)
+    invariant every at in 0..nodes.size { nodes[at].fits(at, terms.size) }
+
+    at = nodes.size
+    term = terms[at]
     if syntax.variable_of(term) is some(variable) {
-      first_use: Size = graph.first_uses.get_or_insert(variable, at)
-      graph.nodes.push(Node { first_use })
-      if first_use == at and bindings.get(variable) is some(value) {
-        graph.bindings.push(Binding { variable: at, value: graph.terms.size })
-        graph.terms.push(value)
+      first_use: Size = first_uses.get_or_insert(variable, at)
+      if first_use < at {
+        nodes.push(Node { first_use })
+        continue
+      }
+
+      nodes.push(Node { first_use: at })
+      if bindings.get(variable) is some(value) {
+        reached.push(Binding { variable: at, value: terms.size })
+        terms.push(value)
       }
     } else {
       children = syntax.children_of(term)
-      graph.nodes.push(Node { first_child: graph.terms.size, child_count: children.size })
-      graph.terms.append(children)
+      nodes.push(Node { first_child: terms.size, child_count: children.size })
+      terms.append(children)
     }
   }
 
-  graph
+  TermGraph { terms, nodes, first_uses, bindings: reached }
 }
 
 // Whether two nodes are the same variable, or the same constructor with as many children.
 pub fn TermGraph.same_root(self, syntax: Syntax<Term, Variable>, a: Size, b: Size) -> Bool {
+  require a < @nodes.size, b < @nodes.size
+
   @nodes[a].first_use == @nodes[b].first_use
     and @nodes[a].child_count == @nodes[b].child_count
     and (@nodes[a].is_variable() or syntax.same_constructor(@terms[a], @terms[b]))
@@ -47,8 +60,12 @@ pub fn TermGraph.same_root(self, syntax: Syntax<Term, Variable>, a: Size, b: Siz
 
 // Returns a text that's the same for equal subterms. With labels, it's seldom the same for others.
 pub fn TermGraph.sketch(self, syntax: Syntax<Term, Variable>, root: Size) -> Text {
+  require root < @nodes.size
+
   var text = "", pending: List<Size> = [root]
   while pending.pop() is some(at) {
+    invariant pending.all(next => next < @nodes.size)
+
     node = @nodes[at]
     if node.first_use is some(variable) {
       text.add("?{variable} ")

@@ -82,7 +82,10 @@ fn Syntax.compact_bindings(
   graph: TermGraph<Term, Variable>,
   bindings: [Binding],
 ) -> Map<Variable, Term> {
-  var links = links_of(graph.nodes, bindings), owners = List<Size?>.filled(graph.nodes.size, none)
+  require are_within(bindings, graph.nodes.size)
+
+  var links: Links = links_of(graph.nodes, bindings)
+  var owners = List<Size?>.filled(graph.nodes.size, none)
   for binding in bindings {
     end = follow(edit links, binding.variable)
     if owners[end] is none and not graph.nodes[end].is_variable() { owners[end] = binding.variable }
