@@ -29,66 +29,117 @@ pub fn are_within(bindings: [Binding], size: Size) -> Bool {
 pub fn links_of(nodes: Nodes, bindings: [Binding]) -> Links {
   require are_within(bindings, nodes.size)
   claim result.size == nodes.size
+  claim if binds_variables(nodes, bindings) { are_links_of(result, nodes, bindings) }
   claim every ids: List<Int> {
     if names_variables(ids, nodes) and satisfies(ids, bindings) { respects(ids, result) }
   }
 
   var links: Links = List<Size>.filled_by(nodes.size, at => nodes[at].first_use else at)
-  for binding in bindings { links[binding.variable] = binding.value }
+  for done, binding in bindings {
+    invariant if binds_variables(nodes, bindings) { are_links_of(links, nodes, bindings[..done]) }
+
+    links[binding.variable] = binding.value
+  }
+
   links
 }
 
-// Returns the node where the links from `start` end, and halves the way there for the next call.
+// Returns the node where the links from `start` end, and links each node on the way straight to it.
 pub fn follow(edit links: Links, start: Size) -> Size {
   require start < links.size
+  claim terminates
   claim links.size == old links.size and result < links.size
-  claim every ids: List<Int> {
-    if respects(ids, old links) { respects(ids, links) and equal(ids, start, result) }
+  claim links[start] == result and links[result] == result
+  claim every at in 0..links.size {
+    (links[at] == at) == ((old links)[at] == at)
+      and (links[at] == (old links)[at] or links[at] == result)
+  }
+
+  claim every ids: List<Int> { respects(ids, links) == respects(ids, old links) }
+
+  var end = start, length: Size = 0
+  spec var way: List<Size> = [start]
+  while links[end] != end {
+    invariant length < links.size
+      and way.size == length + 1
+      and way[0] == start
+      and way[length] == end
+    invariant every step in 0..length {
+      links.get(way[step]) == way[step + 1] and way[step] != way[step + 1]
+    }
+
+    decreases links.size - length
+
+    if length + 1 == links.size { panic("links have no cycle") }
+    end = links[end]
+    length += 1
+    spec way = way + [end]
   }
 
   var at = start
-  while links[at] != at {
-    links[at] = links[links[at]]
-    at = links[at]
+  for step in 0..length {
+    invariant links.size == (old links).size
+      and links[end] == end
+      and (at == end or at == way[step])
+    invariant (step == 0 and at == start) or links[start] == end
+    invariant every other in 0..links.size {
+      links[other] == (old links)[other] or (links[other] == end and (old links)[other] != other)
+    }
+
+    invariant every ids: List<Int> { respects(ids, links) == respects(ids, old links) }
+
+    spec before = links
+    spec here = at
+    next = links[at]
+    links[at] = end
+    at = next
+    prove every ids: List<Int> {
+      if respects(ids, before) { respects(ids, links) }
+    } by {
+      way_is_equal(ids, before, way, step)
+    }
+
+    prove every ids: List<Int> {
+      if respects(ids, links) { respects(ids, before) }
+    } by {
+      way_is_equal(ids, links, way, step + 1)
+      prove equal(ids, here, next)
+    }
   }
 
-  at
+  end
 }
 
-// Orders the nodes so that each comes before its children and what it stands for. Returns none if
-// there's no such order, which is when the bindings make a variable contain itself.
-pub fn parents_first(nodes: Nodes, bindings: [Binding]) -> List<Size>? {
-  require are_within(bindings, nodes.size)
-  claim if result is some(order) { order.all(at => at < nodes.size) }
-
-  links = links_of(nodes, bindings)
-  var parent_counts = List.filled(nodes.size, 0)
-  for at in 0..nodes.size {
-    for_each_below(nodes, links, at, below => parent_counts[below] += 1)
+proof fn way_is_equal(ids: [Int], links: [Size], way: [Size], from: Int) {
+  require 0 <= from < way.size, respects(ids, links)
+  require every step in 0..way.size - 1 {
+    links.get(way[step]) == way[step + 1] or links.get(way[step]) == way[way.size - 1]
   }
 
-  var order = List<Size>(), done = 0
-  for at, count in parent_counts {
-    if count == 0 { order.push(at) }
-  }
+  decreases way.size - from
+  claim equal(ids, way[from], way[way.size - 1])
 
-  while done < order.size {
-    invariant order.all(at => at < nodes.size)
-
-    for_each_below(nodes, links, order[done], below => {
-      parent_counts[below] -= 1
-      if parent_counts[below] == 0 { order.push(below) }
-    })
-
-    done += 1
-  }
-
-  if order.size == nodes.size { order } else { none }
+  if from + 1 < way.size { way_is_equal(ids, links, way, from + 1) }
 }
 
-inline fn for_each_below(nodes: Nodes, links: Links, at: Size, visit: fn(Size)) {
-  if links[at] != at { visit(links[at]) }
-  for index in 0..nodes[at].child_count { visit(nodes[at].first_child + index) }
+// Each binding is of another variable, and none is to itself.
+pub spec fn binds_variables(nodes: [Node], bindings: [Binding]) -> Bool {
+  every index, binding in bindings {
+    nodes.get(binding.variable) is some(node)
+      and node.first_use == binding.variable
+      and binding.value != binding.variable
+      and every earlier in 0..index { bindings[earlier].variable != binding.variable }
+  }
+}
+
+// A bound variable leads to its value, and any other occurrence of a variable to its first use.
+pub spec fn are_links_of(links: [Size], nodes: [Node], bindings: [Binding]) -> Bool {
+  links.size == nodes.size
+    and (every binding in bindings { links.get(binding.variable) == binding.value })
+    and every at in 0..nodes.size {
+      links[at] == (nodes[at].first_use else at)
+        or any binding in bindings { binding.variable == at }
+    }
 }
 
 // The claims describe a substitution by `ids`, which numbers the nodes. Two nodes have the same

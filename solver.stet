@@ -4,9 +4,10 @@
 // time. Two constructors are linked once their children agree, so they're never compared again.
 // The occurs check is made once at the end, since making it for each binding is quadratic.
 
+import ./cycles { parents_first }
 import ./nodes {
-  Binding, Links, Node, Nodes, are_within, equal, follow, links_of, names_variables, parents_first,
-  respects, satisfies,
+  Binding, Links, Node, Nodes, are_within, equal, follow, links_of, names_variables, respects,
+  satisfies,
 }
 
 // The two nodes that couldn't be made equal, and the way to them.
@@ -50,7 +51,7 @@ pub fn solve(nodes: Nodes, known: [Binding], same: fn(Size, Size) -> Bool) -> So
   }
 
   whole = search(nodes, known, none, same)
-  if parents_first(nodes, whole.bindings) is not none { return whole.solution() }
+  if parents_first(nodes, links_of(nodes, whole.bindings)) is not none { return whole.solution() }
 
   // Search again, and stop where an occurs check at each binding would have.
   search(nodes, known, count_acyclic(nodes, whole.bindings), same).solution()
@@ -63,7 +64,7 @@ fn count_acyclic(nodes: Nodes, bindings: [Binding]) -> Size {
   var acyclic: Size = 0, cyclic = bindings.size
   while cyclic - acyclic > 1 {
     middle = (acyclic + cyclic) / 2
-    if parents_first(nodes, bindings[..middle]) is none {
+    if parents_first(nodes, links_of(nodes, bindings[..middle])) is none {
       cyclic = middle
     } else {
       acyclic = middle

@@ -7,7 +7,8 @@ pub module
 
 part generalising, matching, unifying
 
-import ./nodes { Binding, Links, are_within, follow, links_of, parents_first }
+import ./cycles { parents_first }
+import ./nodes { Binding, Links, are_within, follow, links_of }
 import ./pair_walk { PairWalk, find_difference }
 import ./solver
 import ./term_graph { TermGraph }

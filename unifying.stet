@@ -116,7 +116,7 @@ pub fn Unifier.apply(self, term: Term) -> Term {
   }
 
   var values = Map<Size, Term>()
-  order = parents_first(graph.nodes, graph.bindings) else panic("a unifier has no cycle")
+  order = parents_first(graph.nodes, links) else panic("a unifier has no cycle")
   for _, at in reverse order {
     if graph.nodes[at].first_use != at or links[at] == at { continue }
     value = graph.build(@syntax, links[at], part => {
