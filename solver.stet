@@ -6,39 +6,47 @@
 
 import ./cycles { parents_first }
 import ./nodes {
-  Binding, Links, Node, Nodes, are_within, equal, follow, links_of, names_variables, respects,
-  satisfies,
+  Binding, Links, Node, Nodes, are_within, binds_variables, equal, follow, links_of,
+  names_variables, respects, satisfies,
 }
 
-// The two nodes that couldn't be made equal, and the way to them.
-pub data Conflict { path: List<Size>, left: Size, right: Size }
+// The two nodes that couldn't be made equal, and the way to them. `route` has the constructors that
+// the path goes through.
+pub data Conflict { path: List<Size>, left: Size, right: Size, route: ProofOnly<List<Frame>> }
+
+// Two constructors whose children are being unified, and the position of those that are under way.
+pub data Frame { left: Size, right: Size, index: Size }
 
 // `bindings` starts with those that were known. After a conflict, it has those made before it.
-// `agreed` has the pairs of nodes that `same` said have the same constructor.
-pub data Solution {
-  bindings: List<Binding>,
-  conflict: Conflict?,
-  agreed: ProofOnly<List<(Size, Size)>>,
-}
+pub data Solution { bindings: List<Binding>, conflict: Conflict? }
 
 // The `known` bindings can't make a variable contain itself. If one side of a conflict is a
 // variable, the other side contains it.
-pub fn solve(nodes: Nodes, known: [Binding], same: fn(Size, Size) -> Bool) -> Solution {
+pub fn solve(nodes: Nodes, known: [Binding], same: pure fn(Size, Size) -> Bool) -> Solution {
   require nodes.size >= 2, are_within(known, nodes.size)
-  claim result.bindings.all(binding => binding.variable < nodes.size and binding.value < nodes.size)
+  proved require binds_variables(nodes, known)
+  claim terminates
+  claim are_within(result.bindings, nodes.size)
   claim if result.conflict is some(conflict) {
     conflict.left < nodes.size and conflict.right < nodes.size
   }
 
-  claim if binds_variables(nodes, known) { binds_variables(nodes, result.bindings) }
+  claim binds_variables(nodes, result.bindings) and known.is_prefix_of(result.bindings)
 
-  // Whatever satisfies the bindings is a unifier.
-  claim if result.conflict is none {
-    every ids: List<Int> {
-      if equal_by_parts(ids, nodes, result.agreed) and satisfies(ids, result.bindings) {
-        is_unifier(ids, known)
+  // Whatever satisfies the bindings is a unifier. After a conflict, it makes the path lead to the
+  // conflict's two sides, and makes all that's to the left of the path equal.
+  claim every ids: List<Int> {
+    if equal_by_parts(ids, nodes, same) and satisfies(ids, result.bindings) {
+      if result.conflict is some(conflict) {
+        leads_to(ids, nodes, conflict.route, conflict.left, conflict.right)
+      } else {
+        equal(ids, 0, 1)
       }
     }
+  }
+
+  claim if result.conflict is some(conflict) {
+    conflict.path == conflict.route.map(frame => frame.index)
   }
 
   // Every unifier satisfies the bindings, so it's a special case of them. It would also have to
@@ -74,19 +82,18 @@ fn count_acyclic(nodes: Nodes, bindings: [Binding]) -> Size {
   acyclic
 }
 
-// Two constructors whose children are being unified. `started` counts the one that's under way.
-data Frame { left: Size, right: Size, started: Size }
-
-type Stop = conflict(Size, Size) | looped
+type Stop = unified | clashed | looped
 
 type Search {
   links: Links,
   bindings: List<Binding>,
-  // Whether each node has been the left side of a frame.
+  // Whether each node has been the left one of two constructors that agreed.
   is_opened: List<Bool>,
   frames: List<Frame> = [],
+  // The two nodes to compare next. Neither has a link to another.
+  left: Size,
+  right: Size,
   stop: Stop? = none,
-  agreed: ProofOnly<List<(Size, Size)>> = proof_only([]),
 }
 
 // Unifies with no occurs check. Needing more than `binding_limit` bindings counts as a conflict.
@@ -94,163 +101,228 @@ fn search(
   nodes: Nodes,
   known: [Binding],
   binding_limit: Size?,
-  same: fn(Size, Size) -> Bool,
+  same: pure fn(Size, Size) -> Bool,
 ) -> Search {
   require nodes.size >= 2, are_within(known, nodes.size)
+  proved require binds_variables(nodes, known)
+  claim terminates
   claim result.fits(nodes)
-  claim if binds_variables(nodes, known) { binds_variables(nodes, result.bindings) }
-  claim every ids: List<Int> {
-    if parts_are_equal(ids, nodes) and is_unifier(ids, known) { result.is_forced(ids) }
-  }
+  claim result.is_sound(nodes, known, same)
 
-  claim if result.stop is none {
-    every ids: List<Int> {
-      if result.is_satisfied(ids, nodes) { is_unifier(ids, known) }
-    }
-  }
-
-  var state = Search {
-    links: links_of(nodes, known),
-    bindings: known,
-    is_opened: List.filled(nodes.size, false),
-  }
-
-  state.compare(nodes, 0, 1, binding_limit, same)
-  while state.stop is none and not state.frames.is_empty() {
+  var state = Search.start(nodes, known)
+  while state.stop is none
+      and not (state.bindings.size == binding_limit and state.will_bind(nodes)) {
     invariant state.fits(nodes)
-    invariant every frame in state.frames { frame.is_sound(nodes, state.agreed) }
+    invariant state.is_sound(nodes, known, same)
+    decreases (Int(state.stop is none), state.unopened(), children_left(nodes, state.frames))
 
-    // The search has assumed nothing that a unifier could avoid.
-    invariant every ids: List<Int> {
-      if parts_are_equal(ids, nodes) and is_unifier(ids, known) { state.is_forced(ids) }
-    }
-
-    // And it has forgotten nothing that's still to be made equal.
-    invariant every ids: List<Int> {
-      if state.is_satisfied(ids, nodes) {
-        satisfies(ids, known)
-          and respects(ids, state.links)
-          and frames_suffice(ids, nodes, state.frames)
-      }
-    }
-
-    Frame { left, right, started } = state.frames[state.frames.size - 1]
-    if started < nodes[left].child_count {
-      state.frames[state.frames.size - 1].started += 1
-      left_child = nodes[left].first_child + started
-      right_child = nodes[right].first_child + started
-      prove left_child == child(nodes, left, started)
-        and right_child == child(nodes, right, started)
-
-      state.compare(nodes, left_child, right_child, binding_limit, same)
-    } else {
-      _ = state.frames.pop()
-      end = follow(edit state.links, right)
-      state.links[left] = end
-    }
+    state.step(nodes, same)
   }
 
   state
 }
 
-// Binds a variable, opens a frame or stops, unless the two nodes are already known to be equal.
-fn Search.compare(
-  edit self,
-  nodes: Nodes,
-  first: Size,
-  second: Size,
-  binding_limit: Size?,
-  same: fn(Size, Size) -> Bool,
-) {
-  spec depth = old @frames.size
-
-  require @fits(nodes), first < nodes.size, second < nodes.size
-  claim @fits(nodes)
-
-  claim if binds_variables(nodes, old @bindings) { binds_variables(nodes, @bindings) }
-  claim (@frames == old @frames and @agreed == old @agreed)
-    or (@frames.size == depth + 1
-      and @frames[..depth] == old @frames
-      and @frames[depth].started == 0
-      and @frames[depth].is_sound(nodes, @agreed)
-      and @agreed == old @agreed + [(@frames[depth].left, @frames[depth].right)])
-
+fn Search.start(nodes: Nodes, known: [Binding]) -> Search {
+  require nodes.size >= 2, are_within(known, nodes.size)
+  claim result.fits(nodes)
+  claim result.stop is none and result.bindings == known and result.frames.is_empty()
+  claim if binds_variables(nodes, known) { result.is_tidy(nodes) }
   claim every ids: List<Int> {
-    if (old self).is_forced(ids) and equal(ids, first, second) { @is_forced(ids) }
-  }
-
-  claim every ids: List<Int> {
-    if @is_satisfied(ids, nodes) { (old self).is_satisfied(ids, nodes) }
-  }
-
-  claim every ids: List<Int> {
-    if @is_satisfied(ids, nodes) and respects(ids, old @links) {
-      respects(ids, @links) and is_covered(ids, @frames, depth, first, second)
+    if names_variables(ids, nodes) and satisfies(ids, known) {
+      respects(ids, result.links) and equal(ids, 0, result.left) and equal(ids, 1, result.right)
     }
   }
 
-  left = follow(edit @links, first)
-  right = follow(edit @links, second)
-  if left == right { return }
+  var links: Links = links_of(nodes, known)
+  left = follow(edit links, 0)
+  right = follow(edit links, 1)
+  Search { links, bindings: known, is_opened: List.filled(nodes.size, false), left, right }
+}
 
-  if nodes[left].is_variable() or nodes[right].is_variable() {
-    if @bindings.size == binding_limit {
-      @stop = :conflict(left, right)
-    } else {
-      (variable, value) = if nodes[left].is_variable() { (left, right) } else { (right, left) }
-      @links[variable] = value
-      @bindings.push(Binding { variable, value })
-    }
-  } else if nodes[left].child_count != nodes[right].child_count or not same(left, right) {
-    @stop = :conflict(left, right)
-  } else if @is_opened[left] {
-    // Without a cycle, a node is linked away when its frame ends, and isn't met before that.
-    @stop = :looped
+fn Search.will_bind(self, nodes: Nodes) -> Bool {
+  require @left < nodes.size, @right < nodes.size
+
+  @left != @right and (nodes[@left].is_variable() or nodes[@right].is_variable())
+}
+
+// Of two variables, it's the left one that's bound.
+fn binding_for(nodes: Nodes, left: Size, right: Size) -> Binding {
+  require left < nodes.size
+
+  if nodes[left].is_variable() {
+    Binding { variable: left, value: right }
   } else {
-    @is_opened[left] = true
-    @agreed = proof_only(@agreed + [(left, right)])
-    @frames.push(Frame { left, right, started: 0 })
+    Binding { variable: right, value: left }
   }
+}
+
+// Compares the two nodes, and then stops or moves on to the next two.
+fn Search.step(edit self, nodes: Nodes, same: pure fn(Size, Size) -> Bool) {
+  spec was = old self
+
+  require @fits(nodes)
+  proved require @stop is none
+  claim terminates
+  claim @fits(nodes)
+  claim if was.is_tidy(nodes) { @is_tidy(nodes) }
+  claim @bindings
+    == if was.will_bind(nodes) {
+      was.bindings + [binding_for(nodes, was.left, was.right)]
+    } else {
+      was.bindings
+    }
+
+  claim if @stop is :clashed { is_clash(nodes, @left, @right, same) }
+  claim every ids: List<Int> {
+    if parts_are_equal(ids, nodes) and was.is_forced(ids) { @is_forced(ids) }
+  }
+
+  claim every ids: List<Int> {
+    if equal_by_parts(ids, nodes, same)
+        and satisfies(ids, @bindings)
+        and was.is_on_course(ids, nodes) {
+      @is_on_course(ids, nodes)
+    }
+  }
+
+  claim @stop is not none
+    or @unopened() < was.unopened()
+    or (@unopened() == was.unopened()
+      and children_left(nodes, @frames) < children_left(nodes, was.frames))
+
+  (left, right) = (@left, @right)
+  if @will_bind(nodes) {
+    binding = binding_for(nodes, left, right)
+    @links[binding.variable] = binding.value
+    @bindings.push(binding)
+  } else if left != right {
+    if nodes[left].child_count != nodes[right].child_count or not same(left, right) {
+      @stop = :clashed
+      return
+    }
+
+    // Without a cycle, a node is linked away when its frame ends, and isn't met before that.
+    if @is_opened[left] {
+      @stop = :looped
+      return
+    }
+
+    @is_opened[left] = true
+    if nodes[left].child_count > 0 {
+      @enter(nodes, Frame { left, right, index: 0 })
+      return
+    }
+
+    @links[left] = right
+  }
+
+  @move_on(nodes)
+}
+
+// Goes on to the two children that the frame names.
+fn Search.enter(edit self, nodes: Nodes, frame: Frame) {
+  spec was = old self
+
+  require @fits(nodes), frame.fits(nodes)
+  claim terminates
+  claim @fits(nodes)
+  claim @frames == was.frames + [frame]
+  claim if was.links_its_bindings(nodes) { @is_tidy(nodes) }
+  claim every ids: List<Int> {
+    if respects(ids, was.links) {
+      respects(ids, @links)
+        and equal(ids, child(nodes, frame.left, frame.index), @left)
+        and equal(ids, child(nodes, frame.right, frame.index), @right)
+    }
+  }
+
+  @frames.push(frame)
+  @left = follow(edit @links, nodes[frame.left].first_child + frame.index)
+  @right = follow(edit @links, nodes[frame.right].first_child + frame.index)
+}
+
+// Leaves two nodes that have been made equal, and links the constructors that this finishes.
+fn Search.move_on(edit self, nodes: Nodes) {
+  spec was = old self
+
+  require @fits(nodes)
+  proved require @stop is none
+  claim terminates
+  claim @fits(nodes)
+  claim if was.links_its_bindings(nodes) { @is_tidy(nodes) }
+  claim @stop is :unified
+    or (@stop is none and children_left(nodes, @frames) < children_left(nodes, was.frames))
+  claim every ids: List<Int> {
+    if parts_are_equal(ids, nodes) and was.is_forced(ids) { @is_forced(ids) }
+  }
+
+  claim every ids: List<Int> {
+    if was.is_on_course(ids, nodes) and equal(ids, was.left, was.right) {
+      @is_on_course(ids, nodes)
+    }
+  }
+
+  while not @frames.is_empty() {
+    invariant @fits(nodes)
+    invariant if was.links_its_bindings(nodes) { @links_its_bindings(nodes) }
+    invariant children_left(nodes, @frames) <= children_left(nodes, was.frames)
+    invariant every ids: List<Int> {
+      if was.is_forced(ids) { @is_forced(ids) }
+    }
+
+    invariant every ids: List<Int> {
+      if was.is_on_course(ids, nodes) and equal(ids, was.left, was.right) {
+        @is_on_course(ids, nodes) and equal(ids, @left, @right)
+      }
+    }
+
+    frame = @frames[@frames.size - 1]
+    @frames.truncate(@frames.size - 1)
+    if frame.index + 1 < nodes[frame.left].child_count {
+      @enter(nodes, Frame { ..frame, index: frame.index + 1 })
+      return
+    }
+
+    (@left, @right) = (frame.left, frame.right)
+    end = follow(edit @links, frame.right)
+    @links[frame.left] = end
+  }
+
+  @stop = :unified
+}
+
+inline fn Search.solution(take self) -> Solution {
+  if @stop is :looped { panic("only a cycle leads back to an open node") }
+  if @stop is :unified { return Solution { bindings: @bindings, conflict: none } }
+  path = @frames.map(frame => frame.index)
+  conflict = Conflict { path, left: @left, right: @right, route: proof_only(@frames) }
+  Solution { bindings: @bindings, conflict }
+}
+
+fn Frame.fits(self, nodes: Nodes) -> Bool {
+  @left < nodes.size
+    and @right < nodes.size
+    and @index < nodes[@left].child_count
+    and nodes[@left].child_count == nodes[@right].child_count
 }
 
 fn Search.fits(self, nodes: Nodes) -> Bool {
   @links.size == nodes.size
     and @is_opened.size == nodes.size
+    and @left < nodes.size
+    and @right < nodes.size
     and are_within(@bindings, nodes.size)
-    and (if @stop is :conflict(left, right) {
-      left < nodes.size and right < nodes.size
-    } else {
-      true
-    })
-    and @frames.all(
-      frame => frame.left < nodes.size
-        and frame.right < nodes.size
-        and nodes[frame.left].child_count == nodes[frame.right].child_count
-    )
-}
-
-inline fn Search.solution(take self) -> Solution {
-  if @stop is :looped { panic("only a cycle leads back to an open node") }
-  :conflict(left, right) = @stop
-    else return Solution { bindings: @bindings, conflict: none, agreed: @agreed }
-  path = @frames.map(frame => Size(frame.started - 1))
-  Solution { bindings: @bindings, conflict: Conflict { path, left, right }, agreed: @agreed }
+    and @frames.all(frame => frame.fits(nodes))
 }
 
 // The claims above use these definitions. nodes.stet explains `ids`.
 
-spec fn binds_variables(nodes: [Node], bindings: [Binding]) -> Bool {
-  every binding in bindings {
-    nodes.get(binding.variable) is some(node) and node.first_use is not none
-  }
-}
-
-spec fn child(nodes: [Node], parent: Int, index: Int) -> Int {
+pub spec fn child(nodes: [Node], parent: Int, index: Int) -> Int {
   (nodes.get(parent)?.first_child else 0) + index
 }
 
 // Both nodes are constructors, with as many children.
-spec fn same_shape(nodes: [Node], a: Int, b: Int) -> Bool {
+pub spec fn same_shape(nodes: [Node], a: Int, b: Int) -> Bool {
   nodes.get(a) is some(x)
     and nodes.get(b) is some(y)
     and x.first_use is none
@@ -258,7 +330,7 @@ spec fn same_shape(nodes: [Node], a: Int, b: Int) -> Bool {
     and x.child_count == y.child_count
 }
 
-spec fn children_equal(ids: [Int], nodes: [Node], a: Int, b: Int) -> Bool {
+pub spec fn children_equal(ids: [Int], nodes: [Node], a: Int, b: Int) -> Bool {
   every index in 0..(nodes.get(a)?.child_count else 0) {
     equal(ids, child(nodes, a, index), child(nodes, b, index))
   }
@@ -267,7 +339,7 @@ spec fn children_equal(ids: [Int], nodes: [Node], a: Int, b: Int) -> Bool {
 // The two halves of structural equality, which both hold for any substitution. Equal constructors
 // have equal children, and constructors that agree are equal if their children are.
 
-spec fn parts_are_equal(ids: [Int], nodes: [Node]) -> Bool {
+pub spec fn parts_are_equal(ids: [Int], nodes: [Node]) -> Bool {
   names_variables(ids, nodes) and every a in 0..nodes.size {
     every b in 0..nodes.size {
       if same_shape(nodes, a, b) and equal(ids, a, b) { children_equal(ids, nodes, a, b) }
@@ -275,51 +347,106 @@ spec fn parts_are_equal(ids: [Int], nodes: [Node]) -> Bool {
   }
 }
 
-spec fn equal_by_parts(ids: [Int], nodes: [Node], agreed: [(Size, Size)]) -> Bool {
-  names_variables(ids, nodes) and every pair in agreed {
-    if same_shape(nodes, pair.0, pair.1) and children_equal(ids, nodes, pair.0, pair.1) {
-      equal(ids, pair.0, pair.1)
+pub spec fn equal_by_parts(ids: [Int], nodes: [Node], same: fn(Size, Size) -> Bool) -> Bool {
+  names_variables(ids, nodes) and every a: Size, b: Size {
+    if same_shape(nodes, a, b) and same(a, b) and children_equal(ids, nodes, a, b) {
+      equal(ids, a, b)
     }
   }
 }
 
-spec fn is_unifier(ids: [Int], known: [Binding]) -> Bool {
+pub spec fn is_unifier(ids: [Int], known: [Binding]) -> Bool {
   satisfies(ids, known) and equal(ids, 0, 1)
 }
 
-spec fn Frame.is_sound(self, nodes: [Node], agreed: [(Size, Size)]) -> Bool {
-  same_shape(nodes, @left, @right) and agreed.has((@left, @right))
+// Both nodes are constructors, and they differ or have different numbers of children.
+pub spec fn is_clash(nodes: [Node], a: Size, b: Size, same: fn(Size, Size) -> Bool) -> Bool {
+  nodes.get(a) is some(x)
+    and nodes.get(b) is some(y)
+    and x.first_use is none
+    and y.first_use is none
+    and (x.child_count != y.child_count or not same(a, b))
+}
+
+// The route goes down from the two roots to these two nodes, and all that's to its left is equal.
+pub spec fn leads_to(ids: [Int], nodes: [Node], route: [Frame], left: Int, right: Int) -> Bool {
+  if route.size == 0 { return equal(ids, 0, left) and equal(ids, 1, right) }
+  frame = route[route.size - 1]
+  leads_to(ids, nodes, route[..route.size - 1], frame.left, frame.right)
+    and frame.is_under_way(ids, nodes)
+    and equal(ids, child(nodes, frame.left, frame.index), left)
+    and equal(ids, child(nodes, frame.right, frame.index), right)
+}
+
+// The children before `index` are equal, and the two constructors will be if the rest are.
+pub spec fn Frame.is_under_way(self, ids: [Int], nodes: [Node]) -> Bool {
+  same_shape(nodes, @left, @right)
+    and @index < nodes[@left].child_count
+    and (every index in 0..@index {
+      equal(ids, child(nodes, @left, index), child(nodes, @right, index))
+    })
+    and if children_equal(ids, nodes, @left, @right) { equal(ids, @left, @right) }
+}
+
+spec fn Search.is_sound(
+  self,
+  nodes: [Node],
+  known: [Binding],
+  same: fn(Size, Size) -> Bool,
+) -> Bool {
+  @is_tidy(nodes)
+    and known.is_prefix_of(@bindings)
+    and (if @stop is :clashed { is_clash(nodes, @left, @right, same) })
+    // The search has assumed nothing that a unifier could avoid.
+    and (every ids: List<Int> {
+      if parts_are_equal(ids, nodes) and is_unifier(ids, known) { @is_forced(ids) }
+    })
+    // And it has forgotten nothing that's still to be made equal.
+    and every ids: List<Int> {
+      if equal_by_parts(ids, nodes, same) and satisfies(ids, @bindings) {
+        @is_on_course(ids, nodes)
+      }
+    }
+}
+
+// A variable's links only end at the first use of one that's free, so none is bound twice.
+spec fn Search.links_its_bindings(self, nodes: [Node]) -> Bool {
+  binds_variables(nodes, @bindings)
+    and (every binding in @bindings { @links.get(binding.variable) != binding.variable })
+    and every at, node in nodes {
+      if @links.get(at) == at { (node.first_use else at) == at }
+    }
+}
+
+spec fn Search.is_tidy(self, nodes: [Node]) -> Bool {
+  @links_its_bindings(nodes)
+    and (@stop is :unified or (@links.get(@left) == @left and @links.get(@right) == @right))
 }
 
 // All that the search has tried to make equal is equal under `ids`.
 spec fn Search.is_forced(self, ids: [Int]) -> Bool {
   respects(ids, @links)
     and satisfies(ids, @bindings)
-    and (every frame in @frames { equal(ids, frame.left, frame.right) })
-    and if @stop is :conflict(left, right) { equal(ids, left, right) }
+    and equal(ids, @left, @right)
+    and every frame in @frames { equal(ids, frame.left, frame.right) }
 }
 
-// The search hasn't failed, and `ids` is a substitution that satisfies its bindings.
-spec fn Search.is_satisfied(self, ids: [Int], nodes: [Node]) -> Bool {
-  @stop is none and equal_by_parts(ids, nodes, @agreed) and satisfies(ids, @bindings)
-}
-
-// Two nodes are equal, or will be once the frame at `depth` has made its own two equal.
-spec fn is_covered(ids: [Int], frames: [Frame], depth: Int, a: Int, b: Int) -> Bool {
-  equal(ids, a, b) or (frames.get(depth) is some(frame) and not equal(ids, frame.left, frame.right))
-}
-
-// Finishing the frames is all that's left to do.
-spec fn frames_suffice(ids: [Int], nodes: [Node], frames: [Frame]) -> Bool {
-  is_covered(ids, frames, 0, 0, 1) and every depth, frame in frames {
-    every index in 0..frame.started {
-      is_covered(
-        ids,
-        frames,
-        depth + 1,
-        child(nodes, frame.left, index),
-        child(nodes, frame.right, index),
-      )
+// Under `ids`, finishing the frames is all that's left to do.
+spec fn Search.is_on_course(self, ids: [Int], nodes: [Node]) -> Bool {
+  respects(ids, @links)
+    and if @stop is :unified {
+      equal(ids, 0, 1)
+    } else {
+      leads_to(ids, nodes, @frames, @left, @right)
     }
-  }
+}
+
+spec fn Search.unopened(self) -> Int { @is_opened.count(is_opened => not is_opened) }
+
+spec fn children_left(nodes: [Node], frames: [Frame]) -> Int {
+  claim result >= 0
+
+  frame = frames.last() else return 0
+  children_left(nodes, frames[..frames.size - 1])
+    + max((nodes.get(frame.left)?.child_count else 0) - frame.index, 0)
 }

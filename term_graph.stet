@@ -1,6 +1,6 @@
 // Numbers the subterms of the user's terms, and builds new terms from those numbers.
 
-import ./nodes { Binding, Node, Nodes, are_within }
+import ./nodes { Binding, Node, Nodes, are_within, binds_variables }
 import ./unify { Syntax }
 
 // `terms` and `nodes` have an item for each subterm. The terms are borrowed, and never copied.
@@ -10,6 +10,7 @@ pub type TermGraph<Term: Owned + Copy, Variable: Key + Owned + Copy> {
   pub readonly first_uses: Map<Variable, Size>,
   pub readonly bindings: List<Binding>,
 } where terms.size == nodes.size and are_within(bindings, nodes.size)
+  claim binds_variables(@nodes, @bindings)
 
 // The roots become nodes 0, 1 and so on. The graph takes in just the bindings that they lead to.
 pub fn TermGraph.of(
@@ -24,6 +25,7 @@ pub fn TermGraph.of(
   while nodes.size < terms.size {
     invariant nodes.size <= terms.size and are_within(reached, terms.size)
     invariant every at in 0..nodes.size { nodes[at].fits(at, terms.size) }
+    invariant binds_variables(nodes, reached)
 
     at = nodes.size
     term = terms[at]
@@ -49,11 +51,11 @@ pub fn TermGraph.of(
   TermGraph { terms, nodes, first_uses, bindings: reached }
 }
 
-// Whether two nodes are the same variable, or the same constructor with as many children.
+// Whether both are nodes, with the same variable or the same constructor with as many children.
 pub fn TermGraph.same_root(self, syntax: Syntax<Term, Variable>, a: Size, b: Size) -> Bool {
-  require a < @nodes.size, b < @nodes.size
-
-  @nodes[a].first_use == @nodes[b].first_use
+  a < @nodes.size
+    and b < @nodes.size
+    and @nodes[a].first_use == @nodes[b].first_use
     and @nodes[a].child_count == @nodes[b].child_count
     and (@nodes[a].is_variable() or syntax.same_constructor(@terms[a], @terms[b]))
 }

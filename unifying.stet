@@ -58,9 +58,7 @@ pub fn Unifier.unify(edit self, left: Term, right: Term) fails NoUnifier<Term, V
 fn Unifier.bindings_for(self, left: Term, right: Term) -> Map<Variable, Term>
     fails NoUnifier<Term, Variable> {
   graph = TermGraph.of(@syntax, [left, right], @bindings)
-  solution = solver.solve(graph.nodes, graph.bindings, (a, b) => {
-    @syntax.same_constructor(graph.terms[a], graph.terms[b])
-  })
+  solution = solver.solve(graph.nodes, graph.bindings, (a, b) => graph.same_root(@syntax, a, b))
 
   bindings = @syntax.compact_bindings(graph, solution.bindings)
   conflict = solution.conflict else return bindings
