@@ -1,42 +1,50 @@
 // The occurs check, which finds out whether some bindings make a variable contain itself.
 
-import ./nodes { Binding, Links, Node, Nodes }
+part proofs/cycles
 
-// A node's children, or else the one node that it stands for, are below it.
-pub spec fn is_below(nodes: [Node], links: [Size], below: Int, above: Int) -> Bool {
-  0 <= above < nodes.size
-    and above < links.size
-    and if links[above] != above {
-      below == links[above]
-    } else {
-      nodes[above].first_child <= below < nodes[above].first_child + nodes[above].child_count
-    }
+import ./nodes {
+  Binding, Links, Node, Nodes, are_within, binds_variables, has_first_uses, links_of,
 }
 
-// Each node has a later rank than those above it, which a cycle would make impossible.
-pub spec fn is_ranked(ranks: [Int], nodes: [Node], links: [Size]) -> Bool {
-  ranks.size == nodes.size and every above in 0..nodes.size, below in 0..nodes.size {
-    if is_below(nodes, links, below, above) { ranks[above] < ranks[below] }
+// Returns how many bindings come before the one that first closes a cycle, or all if none does.
+pub fn count_acyclic(nodes: Nodes, bindings: [Binding]) -> Size {
+  require are_within(bindings, nodes.size)
+  proved require has_first_uses(nodes), binds_variables(nodes, bindings)
+  claim terminates
+  claim result <= bindings.size
+  claim has_no_cycle(nodes, bindings[..result])
+  claim if bindings.get(result) is some(closing) {
+    reaches(nodes, bindings[..result], closing.value, closing.variable)
   }
+
+  if is_acyclic(nodes, bindings) { return bindings.size }
+
+  proof terms_have_no_cycle(nodes, bindings[..0])
+  var acyclic: Size = 0, cyclic = bindings.size
+  while cyclic - acyclic > 1 {
+    invariant acyclic <= cyclic <= bindings.size
+    invariant has_no_cycle(nodes, bindings[..acyclic]) and has_cycle(nodes, bindings[..cyclic])
+
+    middle = (acyclic + cyclic) / 2
+    if is_acyclic(nodes, bindings[..middle]) { acyclic = middle } else { cyclic = middle }
+  }
+
+  proof no_cycle_is_found(nodes, bindings[..acyclic])
+  proof closes_cycle(nodes, bindings[..acyclic], bindings[..cyclic], bindings[acyclic])
+  acyclic
 }
 
-// Some nodes, each of which is below one of them. So going up through them never ends.
-pub spec fn is_knot(members: [Bool], nodes: [Node], links: [Size]) -> Bool {
-  members.size == nodes.size
-    and (any at in 0..nodes.size { members[at] })
-    and every below in 0..nodes.size {
-      if members[below] {
-        any above in 0..nodes.size { members[above] and is_below(nodes, links, below, above) }
-      }
-    }
-}
+fn is_acyclic(nodes: Nodes, bindings: [Binding]) -> Bool {
+  require are_within(bindings, nodes.size)
+  proved require binds_variables(nodes, bindings)
+  claim if result { has_no_cycle(nodes, bindings) } else { has_cycle(nodes, bindings) }
 
-pub spec fn is_acyclic(nodes: [Node], links: [Size]) -> Bool {
-  any ranks: List<Int> { is_ranked(ranks, nodes, links) }
-}
+  links = links_of(nodes, bindings)
+  prove every above in 0..nodes.size, below in 0..nodes.size {
+    is_below(nodes, links, below, above) == leads_down(nodes, bindings, above, below)
+  }
 
-pub spec fn has_cycle(nodes: [Node], links: [Size]) -> Bool {
-  any members: List<Bool> { is_knot(members, nodes, links) }
+  parents_first(nodes, links) is not none
 }
 
 // Orders the nodes so that each comes before those below it. Returns none if there's no such order.
@@ -44,8 +52,13 @@ pub fn parents_first(nodes: Nodes, links: Links) -> List<Size>? {
   require links.size == nodes.size
   claim terminates
   claim if result is some(order) { order.all(at => at < nodes.size) }
-  claim if result is not none { is_acyclic(nodes, links) }
-  claim if result is none { has_cycle(nodes, links) }
+  claim if result is not none {
+    any ranks: List<Int> { is_ranked(ranks, nodes, links) }
+  }
+
+  claim if result is none {
+    any members: List<Bool> { is_knot(members, nodes, links) }
+  }
 
   var parent_counts = count_parents(nodes, links)
   spec var is_waiting: List<Bool> = all_nodes(nodes)
@@ -170,52 +183,69 @@ fn range_below(nodes: Nodes, links: Links, at: Size) -> (Size, Size) {
   (nodes[at].first_child, nodes[at].first_child + nodes[at].child_count)
 }
 
-spec fn all_nodes(nodes: [Node]) -> [Bool] { nodes.map(_ => true) }
-
-// How many of the members before `limit` are above this node.
-spec fn parents_among(
-  members: [Bool],
-  nodes: [Node],
-  links: [Size],
-  below: Int,
-  limit: Int,
-) -> Int {
-  claim result >= 0
-  claim (result > 0) == any above in 0..limit {
-    members.get(above) == true and is_below(nodes, links, below, above)
-  }
-
-  if limit <= 0 { return 0 }
-  parents_among(members, nodes, links, below, limit - 1)
-    + Int(members.get(limit - 1) == true and is_below(nodes, links, below, limit - 1))
+// One step from a constructor to a child, from a variable to its first use, or from there to its
+// value.
+pub spec fn leads_down(nodes: [Node], bindings: [Binding], above: Int, below: Int) -> Bool {
+  node = nodes.get(above) else return false
+  node.first_child <= below < node.first_child + node.child_count
+    or (node.first_use is some(first) and first == below and below != above)
+    or any binding in bindings { binding.variable == above and binding.value == below }
 }
 
-proof fn one_parent_fewer(
-  members: [Bool],
-  nodes: [Node],
-  links: [Size],
-  below: Int,
-  limit: Int,
-  gone: Int,
-) {
-  require 0 <= gone < members.size, members[gone]
-  claim parents_among(members.with_item_at(gone, false), nodes, links, below, limit)
-    == parents_among(members, nodes, links, below, limit)
-      - Int(gone < limit and is_below(nodes, links, below, gone))
+// The nodes can be ranked so that each step down leads to a later one.
+pub spec fn has_no_cycle(nodes: [Node], bindings: [Binding]) -> Bool {
+  any ranks: List<Int> { steps_rise(ranks, nodes, bindings) }
+}
 
-  if limit > 0 {
-    one_parent_fewer(members, nodes, links, below, limit - 1, gone)
+pub spec fn steps_rise(ranks: [Int], nodes: [Node], bindings: [Binding]) -> Bool {
+  ranks.size == nodes.size and every above in 0..nodes.size, below in 0..nodes.size {
+    if leads_down(nodes, bindings, above, below) { ranks[above] < ranks[below] }
   }
 }
 
-// The order has just the nodes with no parents left, and each one's rank is its position there.
-spec fn lists_the_ready(order: [Size], ranks: [Int], parent_counts: [Int]) -> Bool {
-  ranks.size == parent_counts.size
-    and (every rank in ranks { 0 <= rank <= order.size })
-    and (every rank, at in order {
-      at < ranks.size and ranks[at] == rank and parent_counts[at] == 0
-    })
-    and every at in 0..ranks.size {
-      if parent_counts[at] == 0 { order.get(ranks[at]) == at }
+spec fn has_cycle(nodes: [Node], bindings: [Binding]) -> Bool {
+  any members: List<Bool> {
+    go_round(members, nodes, bindings) and any at in 0..nodes.size { members[at] }
+  }
+}
+
+// Each of the members is a step down from one of them.
+spec fn go_round(members: [Bool], nodes: [Node], bindings: [Binding]) -> Bool {
+  members.size == nodes.size and every below in 0..nodes.size {
+    if members[below] {
+      any above in 0..nodes.size { members[above] and leads_down(nodes, bindings, above, below) }
     }
+  }
+}
+
+// The variable is free, and the constructor contains it once the bindings are applied.
+pub spec fn occurs_in(
+  nodes: [Node],
+  bindings: [Binding],
+  variable: Size,
+  constructor: Size,
+) -> Bool {
+  is_free(nodes, bindings, variable)
+    and reaches(nodes, bindings, constructor, variable)
+    and nodes[constructor].first_use is none
+}
+
+pub spec fn is_free(nodes: [Node], bindings: [Binding], variable: Size) -> Bool {
+  variable < nodes.size
+    and nodes[variable].first_use == variable
+    and every binding in bindings { binding.variable != variable }
+}
+
+// Some steps down lead from one node to the other. That is, every set of nodes that has the first,
+// and that no step leaves, has the second too.
+pub spec fn reaches(nodes: [Node], bindings: [Binding], from: Size, to: Size) -> Bool {
+  from < nodes.size and to < nodes.size and every members: List<Bool> {
+    if is_closed(members, nodes, bindings) and members[from] { members[to] }
+  }
+}
+
+pub spec fn is_closed(members: [Bool], nodes: [Node], bindings: [Binding]) -> Bool {
+  members.size == nodes.size and every above in 0..nodes.size, below in 0..nodes.size {
+    if members[above] and leads_down(nodes, bindings, above, below) { members[below] }
+  }
 }

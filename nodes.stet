@@ -122,6 +122,13 @@ proof fn way_is_equal(ids: [Int], links: [Size], way: [Size], from: Int) {
   if from + 1 < way.size { way_is_equal(ids, links, way, from + 1) }
 }
 
+// A variable's first use is its own first use.
+pub spec fn has_first_uses(nodes: [Node]) -> Bool {
+  every node in nodes {
+    if node.first_use is some(first) { first < nodes.size and nodes[first].first_use == first }
+  }
+}
+
 // Each binding is of another variable, and none is to itself.
 pub spec fn binds_variables(nodes: [Node], bindings: [Binding]) -> Bool {
   every index, binding in bindings {

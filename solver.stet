@@ -4,9 +4,9 @@
 // time. Two constructors are linked once their children agree, so they're never compared again.
 // The occurs check is made once at the end, since making it for each binding is quadratic.
 
-import ./cycles { parents_first }
+import ./cycles { count_acyclic, free_variable_is_a_leaf, has_no_cycle, occurs_in }
 import ./nodes {
-  Binding, Links, Node, Nodes, are_within, binds_variables, equal, follow, links_of,
+  Binding, Links, Node, Nodes, are_within, binds_variables, equal, follow, has_first_uses, links_of,
   names_variables, respects, satisfies,
 }
 
@@ -22,9 +22,9 @@ pub data Solution { bindings: List<Binding>, conflict: Conflict? }
 
 // The `known` bindings can't make a variable contain itself. If one side of a conflict is a
 // variable, the other side contains it.
-pub fn solve(nodes: Nodes, known: [Binding], same: pure fn(Size, Size) -> Bool) -> Solution {
+pub fn solve(nodes: Nodes, known: [Binding], same: fn(Size, Size) -> Bool) -> Solution {
   require nodes.size >= 2, are_within(known, nodes.size)
-  proved require binds_variables(nodes, known)
+  proved require has_first_uses(nodes), binds_variables(nodes, known)
   claim terminates
   claim are_within(result.bindings, nodes.size)
   claim if result.conflict is some(conflict) {
@@ -58,28 +58,27 @@ pub fn solve(nodes: Nodes, known: [Binding], same: pure fn(Size, Size) -> Bool) 
     }
   }
 
-  whole = search(nodes, known, none, same)
-  if parents_first(nodes, links_of(nodes, whole.bindings)) is not none { return whole.solution() }
+  // No variable contains itself through the bindings, whether or not there's a conflict.
+  claim has_no_cycle(nodes, result.bindings)
 
-  // Search again, and stop where an occurs check at each binding would have.
-  search(nodes, known, count_acyclic(nodes, whole.bindings), same).solution()
-}
-
-// Returns how many bindings come before the one that first closes a cycle, which one of them must.
-fn count_acyclic(nodes: Nodes, bindings: [Binding]) -> Size {
-  require are_within(bindings, nodes.size)
-
-  var acyclic: Size = 0, cyclic = bindings.size
-  while cyclic - acyclic > 1 {
-    middle = (acyclic + cyclic) / 2
-    if parents_first(nodes, links_of(nodes, bindings[..middle])) is none {
-      cyclic = middle
-    } else {
-      acyclic = middle
-    }
+  // A conflict is real.
+  claim if result.conflict is some(conflict) {
+    is_clash(nodes, conflict.left, conflict.right, same)
+      or occurs_in(nodes, result.bindings, conflict.left, conflict.right)
+      or occurs_in(nodes, result.bindings, conflict.right, conflict.left)
   }
 
-  acyclic
+  (whole, history) = search(nodes, known, same)
+  acyclic = count_acyclic(nodes, whole.bindings)
+  if acyclic == whole.bindings.size { return whole.solution() }
+  if acyclic < known.size { panic("a unifier has no cycle") }
+
+  // Search again, and stop where an occurs check at each binding would have.
+  stopped = search_again(nodes, known, acyclic, same, history)
+  prove stopped.bindings == whole.bindings[..acyclic]
+  prove binding_for(nodes, stopped.left, stopped.right) == whole.bindings[acyclic]
+  proof free_variable_is_a_leaf(nodes, stopped.bindings, stopped.right, stopped.left)
+  stopped.solution()
 }
 
 type Stop = unified | clashed | looped
@@ -96,29 +95,75 @@ type Search {
   stop: Stop? = none,
 }
 
-// Unifies with no occurs check. Needing more than `binding_limit` bindings counts as a conflict.
+// Unifies with no occurs check. For the proof, it also returns each state that it went through.
 fn search(
   nodes: Nodes,
   known: [Binding],
-  binding_limit: Size?,
-  same: pure fn(Size, Size) -> Bool,
-) -> Search {
+  same: fn(Size, Size) -> Bool,
+) -> (Search, ProofOnly<List<Search>>) {
   require nodes.size >= 2, are_within(known, nodes.size)
   proved require binds_variables(nodes, known)
   claim terminates
-  claim result.fits(nodes)
-  claim result.is_sound(nodes, known, same)
+  claim result.0.fits(nodes)
+  claim result.0.is_sound(nodes, known, same) and result.0.stop is not none
+  claim is_history(result.1, nodes, known, same)
+    and identical(result.1[result.1.size - 1], result.0)
 
   var state = Search.start(nodes, known)
-  while state.stop is none
-      and not (state.bindings.size == binding_limit and state.will_bind(nodes)) {
+  spec var history: List<Search> = [state]
+  while state.stop is none {
     invariant state.fits(nodes)
     invariant state.is_sound(nodes, known, same)
+    invariant is_history(history, nodes, known, same)
+      and identical(history[history.size - 1], state)
     decreases (Int(state.stop is none), state.unopened(), children_left(nodes, state.frames))
 
-    state.step(nodes, same)
+    state = stepped(state, nodes, same)
+    spec history = history + [state]
   }
 
+  (state, proof_only(history))
+}
+
+// Takes the same steps as `search` did, until it has `binding_count` bindings and needs another.
+fn search_again(
+  nodes: Nodes,
+  known: [Binding],
+  binding_count: Size,
+  same: fn(Size, Size) -> Bool,
+  history: ProofOnly<List<Search>>,
+) -> Search {
+  spec all = history[history.size - 1].bindings
+
+  require nodes.size >= 2, are_within(known, nodes.size)
+  proved require is_history(history, nodes, known, same), known.size <= binding_count < all.size
+  proved require binds_variables(nodes, known)
+  claim terminates
+  claim result.fits(nodes)
+  claim result.is_sound(nodes, known, same) and result.stop is none and result.will_bind(nodes)
+  claim result.bindings.size == binding_count and result.next_bindings(nodes).is_prefix_of(all)
+
+  var state = Search.start(nodes, known)
+  spec var steps = 0
+  while state.bindings.size < binding_count or not state.will_bind(nodes) {
+    invariant state.fits(nodes)
+    invariant state.is_sound(nodes, known, same) and state.bindings.size <= binding_count
+    invariant 0 <= steps < history.size - 1 and identical(state, history[steps])
+    decreases history.size - steps
+
+    state = stepped(state, nodes, same)
+    spec steps += 1
+  }
+
+  state
+}
+
+fn stepped(take state: Search, nodes: Nodes, same: fn(Size, Size) -> Bool) -> Search {
+  require state.fits(nodes)
+  proved require state.stop is none
+  claim result.fits(nodes)
+
+  state.step(nodes, same)
   state
 }
 
@@ -157,7 +202,7 @@ fn binding_for(nodes: Nodes, left: Size, right: Size) -> Binding {
 }
 
 // Compares the two nodes, and then stops or moves on to the next two.
-fn Search.step(edit self, nodes: Nodes, same: pure fn(Size, Size) -> Bool) {
+fn Search.step(edit self, nodes: Nodes, same: fn(Size, Size) -> Bool) {
   spec was = old self
 
   require @fits(nodes)
@@ -165,13 +210,7 @@ fn Search.step(edit self, nodes: Nodes, same: pure fn(Size, Size) -> Bool) {
   claim terminates
   claim @fits(nodes)
   claim if was.is_tidy(nodes) { @is_tidy(nodes) }
-  claim @bindings
-    == if was.will_bind(nodes) {
-      was.bindings + [binding_for(nodes, was.left, was.right)]
-    } else {
-      was.bindings
-    }
-
+  claim @bindings == was.next_bindings(nodes)
   claim if @stop is :clashed { is_clash(nodes, @left, @right, same) }
   claim every ids: List<Int> {
     if parts_are_equal(ids, nodes) and was.is_forced(ids) { @is_forced(ids) }
@@ -438,6 +477,33 @@ spec fn Search.is_on_course(self, ids: [Int], nodes: [Node]) -> Bool {
       equal(ids, 0, 1)
     } else {
       leads_to(ids, nodes, @frames, @left, @right)
+    }
+}
+
+// The bindings after one more step.
+spec fn Search.next_bindings(self, nodes: Nodes) -> [Binding] {
+  require @left < nodes.size, @right < nodes.size
+
+  if @will_bind(nodes) { @bindings + [binding_for(nodes, @left, @right)] } else { @bindings }
+}
+
+// The states of a search from its start. The last one has all the bindings that the others made.
+spec fn is_history(
+  history: [Search],
+  nodes: Nodes,
+  known: [Binding],
+  same: fn(Size, Size) -> Bool,
+) -> Bool {
+  require nodes.size >= 2, are_within(known, nodes.size)
+
+  history.size > 0
+    and identical(history[0], Search.start(nodes, known))
+    and every at in 0..history.size - 1 {
+      state = history[at]
+      state.fits(nodes)
+        and state.stop is none
+        and identical(history[at + 1], stepped(state, nodes, same))
+        and state.next_bindings(nodes).is_prefix_of(history[history.size - 1].bindings)
     }
 }
 

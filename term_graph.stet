@@ -1,6 +1,6 @@
 // Numbers the subterms of the user's terms, and builds new terms from those numbers.
 
-import ./nodes { Binding, Node, Nodes, are_within, binds_variables }
+import ./nodes { Binding, Node, Nodes, are_within, binds_variables, has_first_uses }
 import ./unify { Syntax }
 
 // `terms` and `nodes` have an item for each subterm. The terms are borrowed, and never copied.
@@ -10,7 +10,7 @@ pub type TermGraph<Term: Owned + Copy, Variable: Key + Owned + Copy> {
   pub readonly first_uses: Map<Variable, Size>,
   pub readonly bindings: List<Binding>,
 } where terms.size == nodes.size and are_within(bindings, nodes.size)
-  claim binds_variables(@nodes, @bindings)
+  claim has_first_uses(@nodes) and binds_variables(@nodes, @bindings)
 
 // The roots become nodes 0, 1 and so on. The graph takes in just the bindings that they lead to.
 pub fn TermGraph.of(
@@ -25,7 +25,10 @@ pub fn TermGraph.of(
   while nodes.size < terms.size {
     invariant nodes.size <= terms.size and are_within(reached, terms.size)
     invariant every at in 0..nodes.size { nodes[at].fits(at, terms.size) }
-    invariant binds_variables(nodes, reached)
+    invariant has_first_uses(nodes) and binds_variables(nodes, reached)
+    invariant every _, first in first_uses {
+      first < nodes.size and nodes[first].first_use == first
+    }
 
     at = nodes.size
     term = terms[at]
