@@ -23,22 +23,26 @@ pub fn Syntax.generalise(
   graph = TermGraph.of(self, [left, right], no_bindings)
   var holes = Holes<Term, Variable> {}
 
-  // The template is the left term with holes in it. Each node that's reached learns from its parent
-  // which node of the right term is opposite.
-  var opposites = List<Size>.filled(graph.nodes.size, 1)
-  template = graph.build(self, 0, at => {
-    opposite = opposites[at]
-    if not graph.same_root(self, at, opposite) {
-      return holes.variable_for(self, graph, at, opposite, fresh)
+  // The template is the left term with holes in it.
+  var hole_at = List<Term?>.filled(graph.nodes.size, none)
+  var pending: List<(Size, Size)> = [(0, 1)]
+  while pending.pop() is some((at, opposite)) {
+    invariant hole_at.size == graph.nodes.size
+    invariant pending.all(pair => pair.0 < graph.nodes.size and pair.1 < graph.nodes.size)
+
+    if graph.same_root(self, at, opposite) {
+      for index in reverse 0..graph.nodes[at].child_count {
+        pending.push(
+          (graph.nodes[at].first_child + index, graph.nodes[opposite].first_child + index)
+        )
+      }
+    } else {
+      hole_at[at] = holes.variable_for(self, graph, at, opposite, fresh)
     }
+  }
 
-    for index in 0..graph.nodes[at].child_count {
-      opposites[graph.nodes[at].first_child + index] = graph.nodes[opposite].first_child + index
-    }
-
-    none
-  })
-
+  lent = List<read Term?>.filled_by(hole_at.size, at => try hole_at[at])
+  template = graph.build(self, 0, lent)
   Generalisation {
     template,
     left: Map.of(holes.all, hole => (hole.variable, copy graph.terms[hole.left])),

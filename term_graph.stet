@@ -1,7 +1,9 @@
 // Numbers the subterms of the user's terms, and builds new terms from those numbers.
 
+part proofs/term_graph
+
 import ./nodes { Binding, Node, Nodes, are_within, binds_variables, has_first_uses }
-import ./unify { Syntax }
+import ./unify { Instance, Syntax }
 
 // `terms` and `nodes` have an item for each subterm. The terms are borrowed, and never copied.
 pub type TermGraph<Term: Owned + Copy, Variable: Key + Owned + Copy> {
@@ -19,6 +21,8 @@ pub fn TermGraph.of(
   bindings: Map<Variable, Term>,
 ) -> TermGraph<Term, Variable> {
   claim result.nodes.size >= roots.size
+  claim every at, root in roots { identical(result.terms[at], root) }
+  claim result.is_read_by(syntax) and result.takes_in(syntax, bindings)
 
   var terms = roots, nodes = List<Node>()
   var first_uses = Map<Variable, Size>(), reached = List<Binding>()
@@ -26,9 +30,11 @@ pub fn TermGraph.of(
     invariant nodes.size <= terms.size and are_within(reached, terms.size)
     invariant every at in 0..nodes.size { nodes[at].fits(at, terms.size) }
     invariant has_first_uses(nodes) and binds_variables(nodes, reached)
-    invariant every _, first in first_uses {
-      first < nodes.size and nodes[first].first_use == first
-    }
+    invariant terms.size >= (old roots).size
+      and every at, root in old roots { identical(terms[at], root) }
+    invariant are_first_uses(syntax, first_uses, terms, nodes)
+    invariant have_shapes(syntax, terms, nodes)
+    invariant are_reached(syntax, reached, bindings, terms, nodes)
 
     at = nodes.size
     term = terms[at]
@@ -84,37 +90,178 @@ pub fn TermGraph.sketch(self, syntax: Syntax<Term, Variable>, root: Size) -> Tex
   text
 }
 
-type BuildStep = enter(Size) | assemble(Size)
-
-// Returns the term at `root`, with each subterm for which there's a `replacement` replaced. That's
-// asked parents first and from left to right, and not about what's inside a subterm that was
-// replaced.
+// Returns the term at `root`, with each subterm that has a replacement replaced.
 pub fn TermGraph.build(
   self,
   syntax: Syntax<Term, Variable>,
   root: Size,
-  replacement: fn(Size) -> Term?,
+  replacements: [read Term?],
 ) -> Term {
-  var steps: List<BuildStep> = [:enter(root)], built = List<Term>()
-  while steps.pop() is some(step) {
-    match step {
-      :enter(at) => {
-        node = @nodes[at]
-        if replacement(at) is some(term) {
-          built.push(term)
-        } else if node.child_count == 0 {
-          built.push(@terms[at])
-        } else {
-          steps.push(:assemble(at))
-          for index in reverse 0..node.child_count { steps.push(:enter(node.first_child + index)) }
-        }
+  require root < @nodes.size, replacements.size == @nodes.size
+  proved require @is_read_by(syntax)
+  claim if syntax.is_lawful() { @is_built(syntax, root, replacements, result) }
+
+  if replacements[root] is some(term) { term } else { @build_below(syntax, root, replacements) }
+}
+
+// A constructor, and the children that have been built for it so far.
+type Partial<Term: Owned> { at: Size, children: List<Term> }
+
+// Like `build`, but the root itself stays.
+pub fn TermGraph.build_below(
+  self,
+  syntax: Syntax<Term, Variable>,
+  root: Size,
+  replacements: [read Term?],
+) -> Term {
+  require root < @nodes.size, replacements.size == @nodes.size
+  proved require @is_read_by(syntax)
+  claim terminates
+  claim if syntax.is_lawful() { @is_built_below(syntax, root, replacements, result) }
+
+  if @nodes[root].child_count == 0 { return @terms[root] }
+
+  var at = root, children = List<Term>(), parents = List<Partial<Term>>()
+  loop {
+    invariant at < @nodes.size and parents.all(parent => parent.at < @nodes.size)
+    invariant @nodes[at].child_count > 0 and at == next_below(@nodes, root, parents, parents.size)
+    invariant every depth, parent in parents {
+      parent.at == next_below(@nodes, root, parents, depth)
+        and parent.children.size < @nodes[parent.at].child_count
+    }
+
+    invariant children.size <= @nodes[at].child_count
+    invariant if syntax.is_lawful() { @are_built(syntax, at, replacements, children) }
+    invariant if syntax.is_lawful() {
+      every parent in parents { @are_built(syntax, parent.at, replacements, parent.children) }
+    }
+
+    decreases work_from(@nodes, at, children.size) + work_above(@nodes, parents)
+
+    if children.size < @nodes[at].child_count {
+      next = @nodes[at].first_child + children.size
+      if replacements[next] is some(term) {
+        children.push(term)
+      } else if @nodes[next].child_count == 0 {
+        children.push(@terms[next])
+      } else {
+        parents.push(Partial { at, children })
+        at = next
+        children = []
       }
-      :assemble(at) => {
-        children = built.split_off(built.size - @nodes[at].child_count)
-        built.push(syntax.rebuild(@terms[at], children))
-      }
+    } else {
+      proof syntax.rebuild_keeps_parts(@terms[at], children)
+      term = syntax.rebuild(@terms[at], children)
+      prove if syntax.is_lawful() { @is_built_below(syntax, at, replacements, term) }
+      parent = parents.pop() else return term
+      at = parent.at
+      children = take parent.children
+      children.push(term)
     }
   }
+}
 
-  built.pop() else panic("the root was built")
+// The claims above use these definitions.
+
+// The nodes say just what the Syntax says about the terms.
+pub spec fn TermGraph.is_read_by(self, syntax: Syntax<Term, Variable>) -> Bool {
+  have_shapes(syntax, @terms, @nodes) and are_first_uses(syntax, @first_uses, @terms, @nodes)
+}
+
+// The graph has a binding for each of its variables that has a value, and for no others.
+pub spec fn TermGraph.takes_in(
+  self,
+  syntax: Syntax<Term, Variable>,
+  values: Map<Variable, Term>,
+) -> Bool {
+  are_reached(syntax, @bindings, values, @terms, @nodes)
+}
+
+spec fn have_shapes<Term: Owned + Copy, Variable: Key + Owned + Copy>(
+  syntax: Syntax<Term, Variable>,
+  terms: [read Term],
+  nodes: [Node],
+) -> Bool {
+  nodes.size <= terms.size and every at, node in nodes {
+    (node.first_use is none) == (syntax.variable_of(terms[at]) is none)
+      and node.child_count == syntax.arity(terms[at])
+      and node.first_child + node.child_count <= terms.size
+      and every index in 0..node.child_count {
+        identical(terms[node.first_child + index], syntax.child(terms[at], index))
+      }
+  }
+}
+
+spec fn are_first_uses<Term: Owned + Copy, Variable: Key + Owned + Copy>(
+  syntax: Syntax<Term, Variable>,
+  first_uses: Map<Variable, Size>,
+  terms: [read Term],
+  nodes: [Node],
+) -> Bool {
+  nodes.size <= terms.size
+    and (every variable, first in first_uses {
+      first < nodes.size
+        and nodes[first].first_use == first
+        and syntax.variable_of(terms[first]) == variable
+    })
+    and every at, node in nodes {
+      if syntax.variable_of(terms[at]) is some(variable) {
+        first_uses.get(variable) is some(first) and node.first_use == first
+      }
+    }
+}
+
+spec fn are_reached<Term: Owned + Copy, Variable: Key + Owned + Copy>(
+  syntax: Syntax<Term, Variable>,
+  reached: [Binding],
+  values: Map<Variable, Term>,
+  terms: [read Term],
+  nodes: [Node],
+) -> Bool {
+  nodes.size <= terms.size
+    and (every binding in reached {
+      binding.variable < terms.size
+        and binding.value < terms.size
+        and syntax.value_in(values, terms[binding.variable]) is some(value)
+        and identical(value, terms[binding.value])
+    })
+    and every at, node in nodes {
+      if node.first_use == at and syntax.value_in(values, terms[at]) is not none {
+        any binding in reached { binding.variable == at }
+      }
+    }
+}
+
+pub spec fn TermGraph.is_built(
+  self,
+  syntax: Syntax<Term, Variable>,
+  at: Int,
+  replacements: [read Term?],
+  term: Term,
+) -> Bool {
+  decreases (@nodes.size - at, 1)
+
+  0 <= at < replacements.size
+    and at < @nodes.size
+    and if replacements[at] is some(replacement) {
+      identical(term, replacement)
+    } else {
+      @is_built_below(syntax, at, replacements, term)
+    }
+}
+
+pub spec fn TermGraph.is_built_below(
+  self,
+  syntax: Syntax<Term, Variable>,
+  at: Int,
+  replacements: [read Term?],
+  term: Term,
+) -> Bool {
+  decreases (@nodes.size - at, 0)
+
+  node = @nodes.get(at) else return false
+  if node.child_count == 0 { return identical(term, @terms[at]) }
+  syntax.same_root(@terms[at], term) and every index in 0..node.child_count {
+    @is_built(syntax, node.first_child + index, replacements, syntax.child(term, index))
+  }
 }

@@ -5,9 +5,10 @@
 
 pub module
 
-part generalising, matching, unifying
+part generalising, laws, matching, meaning, unifying
+part proofs/equality, proofs/substituting
 
-import ./cycles { parents_first }
+import ./cycles { count_parents, parents_first }
 import ./nodes { Binding, Links, are_within, follow, links_of }
 import ./pair_walk { PairWalk, find_difference }
 import ./solver
@@ -38,7 +39,15 @@ pub type TermPath = List<Size>
 // Replaces the bound variables all at once. What's put in isn't searched again, so this can swap
 // two variables, or turn X into f(X).
 pub fn Syntax.substitute(self, term: Term, bindings: Map<Variable, Term>) -> Term {
+  claim if @is_lawful() { @turns_into(bindings, term, result) }
+
   no_bindings = Map<Variable, Term>()
   graph = TermGraph.of(self, [term], no_bindings)
-  graph.build(self, 0, at => bindings.get(try @variable_of(graph.terms[at])))
+  values = List<read Term?>.filled_by(
+    graph.terms.size,
+    at => bindings.get(try @variable_of(graph.terms[at])),
+  )
+  built = graph.build(self, 0, values)
+  proof if @is_lawful() { @building_substitutes(graph, bindings, values, built) }
+  built
 }

@@ -81,6 +81,7 @@ fn Syntax.compact_bindings(
   bindings: [Binding],
 ) -> Map<Variable, Term> {
   require are_within(bindings, graph.nodes.size)
+  proved require graph.is_read_by(self)
 
   var links: Links = links_of(graph.nodes, bindings)
   var owners = List<Size?>.filled(graph.nodes.size, none)
@@ -89,14 +90,16 @@ fn Syntax.compact_bindings(
     if owners[end] is none and not graph.nodes[end].is_variable() { owners[end] = binding.variable }
   }
 
+  names = List<read Term?>.filled_by(owners.size, at => graph.terms[try owners[at]])
   var compact = Map<Variable, Term>()
   for binding in bindings {
     variable = @variable_of(graph.terms[binding.variable]) else panic("only variables are bound")
     end = follow(edit links, binding.variable)
-    compact[variable] = graph.build(self, end, at => {
-      owner = try owners[at]
-      if owner == binding.variable { none } else { graph.terms[owner] }
-    })
+    compact[variable] = if owners[end] == binding.variable {
+      graph.build_below(self, end, names)
+    } else {
+      graph.build(self, end, names)
+    }
   }
 
   compact
@@ -108,36 +111,40 @@ fn Syntax.compact_bindings(
 pub fn Unifier.apply(self, term: Term) -> Term {
   graph = TermGraph.of(@syntax, [term], @bindings)
   links = links_of(graph.nodes, graph.bindings)
-  var uses_left = List.filled(graph.nodes.size, 0)
-  for node in graph.nodes {
-    if node.first_use is some(variable) { uses_left[variable] += 1 }
-  }
-
-  var values = Map<Size, Term>()
   order = parents_first(graph.nodes, links) else panic("a unifier has no cycle")
+  var uses_left = count_parents(graph.nodes, links)
+  var values = List<Term?>.filled(graph.nodes.size, none)
   for _, at in reverse order {
-    if graph.nodes[at].first_use != at or links[at] == at { continue }
-    value = graph.build(@syntax, links[at], part => {
-      use_value(edit values, edit uses_left, try graph.nodes[part].first_use)
-    })
+    node = graph.nodes[at]
+    value = if links[at] != at {
+      use_value(edit values, edit uses_left, links[at])
+    } else if node.child_count == 0 {
+      copy graph.terms[at]
+    } else {
+      children = List<Term>.filled_by(
+        node.child_count,
+        index => use_value(edit values, edit uses_left, node.first_child + index),
+      )
+      @syntax.rebuild(graph.terms[at], children)
+    }
 
     values[at] = value
   }
 
-  graph.build(@syntax, 0, part => {
-    use_value(edit values, edit uses_left, try graph.nodes[part].first_use)
-  })
+  values[0].take() else panic("nothing is above the root")
 }
 
-// Returns none for a free variable. The last use takes the value, since copying it every time would
-// make a chain of variables quadratic.
+// The last use takes the value, since copying it every time would make a deep term quadratic.
 fn use_value<Term: Owned + Copy>(
-  edit values: Map<Size, Term>,
+  edit values: List<Term?>,
   edit uses_left: List<Int>,
-  variable: Size,
-) -> Term? {
-  uses_left[variable] -= 1
-  if uses_left[variable] == 0 { values.swap_remove(variable) } else { values.get(variable) }
+  at: Size,
+) -> Term {
+  require at < values.size, at < uses_left.size
+
+  uses_left[at] -= 1
+  value = if uses_left[at] == 0 { values[at].take() } else { copy values[at] }
+  value else panic("a value is built before it's used")
 }
 
 // Returns the variable's fully substituted value, or none if it's free.

@@ -1,0 +1,62 @@
+// The package's rules for one ordinary term type, with no condition on the Syntax. They show that a
+// Syntax can be lawful, and that the claims on each call add up to the rules. None of this runs.
+//
+// It's a part, and not a proved.stet, so that every program has a real type to prove the calls for.
+// Stet would otherwise try Int, for which there's no Syntax.
+
+part of unify
+
+type Tree = variable(Int) | node(Int, List<Tree>)
+
+fn variable_of(tree: Tree) -> Int? {
+  if tree is :variable(name) { name } else { none }
+}
+
+fn same_constructor(a: Tree, b: Tree) -> Bool { a is :node(f, _) and b is :node(g, _) and f == g }
+
+fn children_of(tree: Tree) -> List<read Tree> {
+  if tree is :node(_, children) { children.map(child => child) } else { [] }
+}
+
+fn rebuild(tree: Tree, take children: List<Tree>) -> Tree {
+  if tree is :node(name, _) { :node(name, children) } else { tree }
+}
+
+const trees: Syntax<Tree, Int> = Syntax { variable_of, same_constructor, children_of, rebuild }
+
+proof fn trees_are_lawful() {
+  claim trees.is_lawful()
+
+  prove trees.compares_lawfully()
+  prove trees.rebuilds_lawfully()
+  prove every tree: Tree {
+    any depth: Depth { trees.is_within(as_is(tree), depth.levels) }
+  } by {
+    enough = Depth { levels: node_count(tree) }
+    is_no_deeper_than_its_size(tree, enough.levels)
+  }
+}
+
+spec fn node_count(tree: Tree) -> Int {
+  claim result > 0
+
+  if tree is :node(_, children) { 1 + children.sum(child => node_count(child)) } else { 1 }
+}
+
+proof fn is_no_deeper_than_its_size(tree: Tree, levels: Int) {
+  require node_count(tree) <= levels
+  claim trees.is_within(as_is(tree), levels)
+
+  if tree is :node(_, children) {
+    prove every child in children { trees.is_within(as_is(child), levels - 1) } by {
+      is_no_deeper_than_its_size(child, levels - 1)
+    }
+  }
+}
+
+fn substituting_fills_in(tree: Tree, values: Map<Int, Tree>) -> Tree {
+  claim trees.turns_into(values, tree, result)
+
+  proof trees_are_lawful()
+  trees.substitute(tree, values)
+}

@@ -1,0 +1,139 @@
+// What the claims mean by a subterm, a substitution and equal terms. None of this runs.
+
+part of unify
+
+// What the claims ask of a Syntax: `same_constructor` is an equivalence, `rebuild` changes just the
+// children, and no term goes on forever.
+pub spec fn Syntax.is_lawful(self) -> Bool {
+  @compares_lawfully() and @rebuilds_lawfully() and @has_finite_terms()
+}
+
+pub spec fn Syntax.compares_lawfully(self) -> Bool {
+  opaque
+
+  (every a: Term { @same_root(a, a) }) and every a: Term, b: Term, c: Term {
+    if @same_root(a, b) and @same_root(a, c) { @same_root(b, c) }
+  }
+}
+
+pub spec fn Syntax.rebuilds_lawfully(self) -> Bool {
+  opaque
+
+  every term: Term, children: List<Term> {
+    if children.size == @arity(term) > 0 { @has_parts(@rebuild(term, children), term, children) }
+  }
+}
+
+pub spec fn Syntax.has_finite_terms(self) -> Bool {
+  opaque
+
+  every term: Term {
+    any depth: Depth { @is_within(as_is(term), depth.levels) }
+  }
+}
+
+// A number of levels, with no limit.
+pub spec data Depth { levels: Int }
+
+pub spec fn Syntax.arity(self, term: Term) -> Int {
+  if @variable_of(term) is none { @children_of(term).size } else { 0 }
+}
+
+pub spec fn Syntax.child(self, term: Term, index: Int) -> Term {
+  if 0 <= index < @arity(term) { @children_of(term)[index] } else { term }
+}
+
+// Both are the same variable, or the same constructor with as many children.
+pub spec fn Syntax.same_root(self, a: Term, b: Term) -> Bool {
+  @variable_of(a) == @variable_of(b)
+    and @arity(a) == @arity(b)
+    and (@variable_of(a) is not none or @same_constructor(a, b))
+}
+
+pub spec fn Syntax.has_parts(self, term: Term, root: Term, children: [Term]) -> Bool {
+  @same_root(root, term)
+    and every index, child in children { identical(@child(term, index), child) }
+}
+
+// A term as it would read if its variables were replaced by `values`, all at once.
+pub spec data Instance<Term: Owned + Copy, Variable: Key + Owned + Copy> {
+  term: Term,
+  values: Map<Variable, Term>?,
+}
+
+pub spec fn as_is<Term: Owned + Copy, Variable: Key + Owned + Copy>(
+  term: Term,
+) -> Instance<Term, Variable> {
+  Instance { term, values: none }
+}
+
+pub spec fn under<Term: Owned + Copy, Variable: Key + Owned + Copy>(
+  values: Map<Variable, Term>,
+  term: Term,
+) -> Instance<Term, Variable> {
+  Instance { term, values }
+}
+
+// Returns none unless the term is a variable that has a value.
+pub spec fn Syntax.value_in(self, values: Map<Variable, Term>, term: Term) -> Term? {
+  values.get(try @variable_of(term))
+}
+
+// Replaces a variable at the root. Nothing inside its value is replaced.
+pub spec fn Syntax.head(self, x: Instance<Term, Variable>) -> Instance<Term, Variable> {
+  if x.values is some(values) and @value_in(values, x.term) is some(value) {
+    as_is(value)
+  } else {
+    x
+  }
+}
+
+pub spec fn Syntax.width(self, x: Instance<Term, Variable>) -> Int { @arity(@head(x).term) }
+
+pub spec fn Syntax.branch(
+  self,
+  x: Instance<Term, Variable>,
+  index: Int,
+) -> Instance<Term, Variable> {
+  Instance { term: @child(@head(x).term, index), values: @head(x).values }
+}
+
+// Structural equality. It's defined a depth at a time, since nothing is known of the user's type.
+pub spec fn Syntax.are_equal(
+  self,
+  x: Instance<Term, Variable>,
+  y: Instance<Term, Variable>,
+) -> Bool {
+  opaque
+
+  every depth: Depth { @agree(x, y, depth.levels) }
+}
+
+pub spec fn Syntax.agree(
+  self,
+  x: Instance<Term, Variable>,
+  y: Instance<Term, Variable>,
+  levels: Int,
+) -> Bool {
+  decreases levels
+
+  levels <= 0
+    or (@same_root(@head(x).term, @head(y).term)
+      and every index in 0..@width(x) { @agree(@branch(x, index), @branch(y, index), levels - 1) })
+}
+
+pub spec fn Syntax.is_within(self, x: Instance<Term, Variable>, levels: Int) -> Bool {
+  decreases levels
+
+  levels > 0 and every index in 0..@width(x) { @is_within(@branch(x, index), levels - 1) }
+}
+
+// Substituting `values` into the pattern gives the subject.
+pub spec fn Syntax.turns_into(
+  self,
+  values: Map<Variable, Term>,
+  pattern: Term,
+  subject: Term,
+) -> Bool {
+  @are_equal(under(values, pattern), as_is(subject))
+}

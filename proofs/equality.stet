@@ -1,0 +1,157 @@
+// Structural equality is an equivalence, and holds just when the roots and the branches are equal.
+
+part of unify
+
+internal proof fn Syntax.roots_chain(self, a: Term, b: Term, c: Term) {
+  require @is_lawful()
+  claim @same_root(a, a) and @same_root(a, b) == @same_root(b, a)
+  claim if @same_root(a, b) { @same_root(a, c) == @same_root(b, c) }
+
+  @roots_agree(a, b, c)
+  @roots_agree(a, b, a)
+  @roots_agree(b, a, b)
+  @roots_agree(b, a, c)
+}
+
+proof fn Syntax.roots_agree(self, a: Term, b: Term, c: Term) {
+  require @compares_lawfully()
+  claim @same_root(a, a) and if @same_root(a, b) and @same_root(a, c) { @same_root(b, c) }
+
+  unfold @compares_lawfully()
+}
+
+internal proof fn Syntax.rebuild_keeps_parts(self, term: Term, children: List<Term>) {
+  claim if @is_lawful() and children.size == @arity(term) > 0 {
+    @has_parts(@rebuild(term, children), term, children)
+  }
+
+  unfold @rebuilds_lawfully()
+}
+
+proof fn Syntax.agrees_with_itself(self, x: Instance<Term, Variable>, levels: Int) {
+  require @is_lawful()
+  decreases levels
+  claim @agree(x, x, levels)
+
+  root = @head(x).term
+  @roots_chain(root, root, root)
+  if levels > 0 {
+    prove every index in 0..@width(x) {
+      @agree(@branch(x, index), @branch(x, index), levels - 1)
+    } by {
+      @agrees_with_itself(@branch(x, index), levels - 1)
+    }
+  }
+}
+
+proof fn Syntax.agreement_chains(
+  self,
+  x: Instance<Term, Variable>,
+  y: Instance<Term, Variable>,
+  z: Instance<Term, Variable>,
+  levels: Int,
+) {
+  require @is_lawful(), @agree(x, y, levels), @agree(x, z, levels)
+  decreases levels
+  claim @agree(y, z, levels)
+
+  @roots_chain(@head(x).term, @head(y).term, @head(z).term)
+  if levels > 0 {
+    prove every index in 0..@width(x) {
+      @agree(@branch(y, index), @branch(z, index), levels - 1)
+    } by {
+      @agreement_chains(@branch(x, index), @branch(y, index), @branch(z, index), levels - 1)
+    }
+  }
+}
+
+internal proof fn Syntax.equals_itself(self, x: Instance<Term, Variable>) {
+  require @is_lawful()
+  claim @are_equal(x, x) and @are_equal(x, @head(x)) and @are_equal(@head(x), x)
+
+  prove every depth: Depth {
+    @agree(x, x, depth.levels)
+      and @agree(x, @head(x), depth.levels)
+      and @agree(@head(x), x, depth.levels)
+  } by {
+    @agrees_with_itself(x, depth.levels)
+  }
+}
+
+proof fn Syntax.both_equal(
+  self,
+  x: Instance<Term, Variable>,
+  y: Instance<Term, Variable>,
+  z: Instance<Term, Variable>,
+) {
+  require @is_lawful()
+  claim if @are_equal(x, y) and @are_equal(x, z) { @are_equal(y, z) }
+
+  if @are_equal(x, y) and @are_equal(x, z) {
+    prove every depth: Depth { @agree(y, z, depth.levels) } by {
+      @agreement_chains(x, y, z, depth.levels)
+    }
+  }
+}
+
+internal proof fn Syntax.equality_is_mutual(
+  self,
+  x: Instance<Term, Variable>,
+  y: Instance<Term, Variable>,
+) {
+  require @is_lawful()
+  claim @are_equal(x, y) == @are_equal(y, x)
+
+  @equals_itself(x)
+  @equals_itself(y)
+  @both_equal(x, y, x)
+  @both_equal(y, x, y)
+}
+
+internal spec fn Syntax.parts_match(
+  self,
+  x: Instance<Term, Variable>,
+  y: Instance<Term, Variable>,
+) -> Bool {
+  @same_root(@head(x).term, @head(y).term)
+    and every index in 0..@width(x) { @are_equal(@branch(x, index), @branch(y, index)) }
+}
+
+internal proof fn Syntax.equality_by_parts(
+  self,
+  x: Instance<Term, Variable>,
+  y: Instance<Term, Variable>,
+) {
+  claim @are_equal(x, y) == @parts_match(x, y)
+
+  if @are_equal(x, y) {
+    @equal_terms_agree(x, y, Depth { levels: 1 })
+    prove every index in 0..@width(x) { @are_equal(@branch(x, index), @branch(y, index)) } by {
+      prove every depth: Depth { @agree(@branch(x, index), @branch(y, index), depth.levels) } by {
+        @equal_terms_agree(x, y, Depth { levels: depth.levels + 1 })
+      }
+    }
+  }
+
+  if @parts_match(x, y) {
+    prove every depth: Depth { @agree(x, y, depth.levels) } by {
+      prove every index in 0..@width(x) {
+        @agree(@branch(x, index), @branch(y, index), depth.levels - 1)
+      } by {
+        @equal_terms_agree(@branch(x, index), @branch(y, index), Depth { levels: depth.levels - 1 })
+      }
+    }
+  }
+}
+
+proof fn Syntax.equal_terms_agree(
+  self,
+  x: Instance<Term, Variable>,
+  y: Instance<Term, Variable>,
+  depth: Depth,
+) {
+  require @are_equal(x, y)
+  claim @agree(x, y, depth.levels)
+
+  unfold @are_equal(x, y)
+}
