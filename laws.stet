@@ -60,3 +60,14 @@ fn substituting_fills_in(tree: Tree, values: Map<Int, Tree>) -> Tree {
   proof trees_are_lawful()
   trees.substitute(tree, values)
 }
+
+// A refusal means that nothing unifies the two trees.
+fn refusal_is_real(left: Tree, right: Tree) -> Bool {
+  claim every values: Map<Int, Tree> {
+    if trees.unifies(values, left, right) { result }
+  }
+
+  proof trees_are_lawful()
+  _ = trees.unify(left, right) catch _ { return false }
+  true
+}

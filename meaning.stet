@@ -137,3 +137,43 @@ pub spec fn Syntax.turns_into(
 ) -> Bool {
   @are_equal(under(values, pattern), as_is(subject))
 }
+
+// Substituting `values` makes the two terms equal.
+pub spec fn Syntax.unifies(self, values: Map<Variable, Term>, a: Term, b: Term) -> Bool {
+  @are_equal(under(values, a), under(values, b))
+}
+
+// Substituting `values` makes each bound variable equal to what it's bound to.
+pub spec fn Syntax.solves(
+  self,
+  values: Map<Variable, Term>,
+  bindings: Map<Variable, Term>,
+) -> Bool {
+  opaque
+
+  every variable: Term {
+    if @value_in(bindings, variable) is some(value) { @unifies(values, variable, value) }
+  }
+}
+
+// Returns none if the term has no such path.
+pub spec fn Syntax.at_path(
+  self,
+  x: Instance<Term, Variable>,
+  path: [Size],
+) -> Instance<Term, Variable>? {
+  index = path.last() else return x
+  parent = try @at_path(x, path[..path.size - 1])
+  if index < @width(parent) { @branch(parent, index) } else { none }
+}
+
+// Once `values` are substituted into both, `part` is what's at this path in `whole`.
+pub spec fn Syntax.has_at(
+  self,
+  values: Map<Variable, Term>,
+  whole: Term,
+  path: [Size],
+  part: Term,
+) -> Bool {
+  @at_path(under(values, whole), path) is some(found) and @are_equal(found, under(values, part))
+}

@@ -110,6 +110,51 @@ pub fn follow(edit links: Links, start: Size) -> Size {
   end
 }
 
+// Links each node straight to the constructor or the free variable that it stands for.
+pub fn ends_of(nodes: Nodes, bindings: [Binding]) -> Links {
+  require are_within(bindings, nodes.size)
+  proved require has_first_uses(nodes), binds_variables(nodes, bindings)
+  claim result.size == nodes.size
+  claim every ids: List<Int> {
+    if names_variables(ids, nodes) {
+      satisfies(ids, bindings)
+        == every binding in bindings { equal(ids, binding.variable, result[binding.variable]) }
+    }
+  }
+
+  var links: Links = links_of(nodes, bindings)
+  spec direct = links
+  for at in 0..nodes.size {
+    invariant links.size == nodes.size
+    invariant every other in 0..nodes.size { (links[other] == other) == (direct[other] == other) }
+    invariant every done in 0..at { links[links[done]] == links[done] }
+    invariant every ids: List<Int> { respects(ids, links) == respects(ids, direct) }
+
+    _ = follow(edit links, at)
+  }
+
+  // The ends are themselves a numbering that respects the links.
+  spec ends = links.map(end => Int(end))
+  prove respects(ends, links)
+  prove respects(ends, direct)
+  prove every at in 0..nodes.size { links[at] == links[direct[at]] }
+  prove every ids: List<Int> {
+    if names_variables(ids, nodes)
+        and every binding in bindings { equal(ids, binding.variable, links[binding.variable]) } {
+      satisfies(ids, bindings)
+    }
+  } by {
+    prove every at in 0..nodes.size {
+      if (nodes[at].first_use else at) == at { equal(ids, at, links[at]) }
+    }
+
+    prove respects(ids, links)
+    prove respects(ids, direct)
+  }
+
+  links
+}
+
 proof fn way_is_equal(ids: [Int], links: [Size], way: [Size], from: Int) {
   require 0 <= from < way.size, respects(ids, links)
   require every step in 0..way.size - 1 {

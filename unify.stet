@@ -6,12 +6,18 @@
 pub module
 
 part generalising, laws, matching, meaning, unifying
-part proofs/equality, proofs/substituting
+part proofs/equality, proofs/substituting, proofs/unifying
 
-import ./cycles { count_parents, parents_first }
-import ./nodes { Binding, Links, are_within, follow, links_of }
+import ./cycles { count_parents, is_closed, leads_down, occurs_in, parents_first }
+import ./nodes {
+  Binding, Links, are_within, binds_variables, ends_of, equal, links_of, names_variables, respects,
+  satisfies,
+}
 import ./pair_walk { PairWalk, find_difference }
-import ./solver
+import ./solver {
+  Frame, child, children_equal, equal_by_parts, is_clash, is_unifier, leads_to, parts_are_equal,
+  same_shape,
+}
 import ./term_graph { TermGraph }
 
 // Says how to take your terms apart and put them together. A Variable is whatever tells your

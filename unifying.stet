@@ -33,6 +33,19 @@ NoUnifier<Term: Owned + Copy, Variable: Key + Owned + Copy> is Shown {
 // Returns the most general unifier of two terms. Where two free variables meet, it binds the left.
 pub fn Syntax.unify(self, left: Term, right: Term) -> Unifier<Term, Variable>
     fails NoUnifier<Term, Variable> {
+  claim if succeeds { identical(result.syntax, self) }
+  claim if succeeds and @is_lawful() {
+    every values: Map<Variable, Term> {
+      result.is_solved_by(values) == @unifies(values, left, right)
+    }
+  }
+
+  claim if fails and @is_lawful() {
+    every values: Map<Variable, Term> { not @unifies(values, left, right) }
+  }
+
+  claim if fails failure and @is_lawful() { failure.is_true_of(self, left, right) }
+
   var unifier = Unifier.new(self)
   unifier.unify(left, right)
   unifier
@@ -40,6 +53,9 @@ pub fn Syntax.unify(self, left: Term, right: Term) -> Unifier<Term, Variable>
 
 // Returns a unifier that binds nothing.
 pub fn Unifier.new(take syntax: Syntax<Term, Variable>) -> Unifier<Term, Variable> {
+  claim identical(result.syntax, syntax)
+    and every values: Map<Variable, Term> { result.is_solved_by(values) }
+
   Unifier { syntax, bindings: Map() }
 }
 
@@ -48,28 +64,135 @@ pub fn Unifier.new(take syntax: Syntax<Term, Variable>) -> Unifier<Term, Variabl
 pub fn Unifier.unify(edit self, left: Term, right: Term) fails NoUnifier<Term, Variable> {
   claim if fails { identical(self, old self) }
 
+  // The substitutions that solve it now are just those that solved it before and unify the terms.
+  claim identical(@syntax, old @syntax)
+  claim if succeeds and @syntax.is_lawful() {
+    every values: Map<Variable, Term> {
+      @is_solved_by(values)
+        == ((old self).is_solved_by(values) and @syntax.unifies(values, left, right))
+    }
+  }
+
+  // It only fails if there are none.
+  claim if fails and @syntax.is_lawful() {
+    every values: Map<Variable, Term> {
+      not (@is_solved_by(values) and @syntax.unifies(values, left, right))
+    }
+  }
+
+  claim if fails failure and @syntax.is_lawful() { failure.is_true_of(@syntax, left, right) }
+
+  graph = TermGraph.of(@syntax, [left, right], @bindings)
+  prove every values: Map<Variable, Term> {
+    if @is_solved_by(values) { @syntax.solves_nodes(values, graph, graph.bindings) }
+  } by {
+    @syntax.graph_has_solutions(graph, @bindings, values)
+  }
+
+  solved = @syntax.solve(graph)
+  spec (numbered, before, added) = (graph, @bindings, solved)
+
   // This saves the old bindings that were reached too, which shortens their chains of variables.
-  for (variable, value) in take @bindings_for(left, right).into_list() {
-    @bindings[variable] = value
+  put_all(edit @bindings, solved)
+  prove every values: Map<Variable, Term> {
+    if @syntax.is_lawful() {
+      @is_solved_by(values)
+        == (@syntax.solves(values, before) and @syntax.unifies(values, left, right))
+    }
+  } by {
+    @syntax.saving_keeps_solutions(numbered, before, added, @bindings, values)
   }
 }
 
-// Returns the bindings that the terms lead to, with those that it takes to make them equal.
-fn Unifier.bindings_for(self, left: Term, right: Term) -> Map<Variable, Term>
-    fails NoUnifier<Term, Variable> {
-  graph = TermGraph.of(@syntax, [left, right], @bindings)
-  solution = solver.solve(graph.nodes, graph.bindings, (a, b) => graph.same_root(@syntax, a, b))
+fn put_all<Term: Owned + Copy, Variable: Key + Owned + Copy>(
+  edit bindings: Map<Variable, Term>,
+  take added: Map<Variable, Term>,
+) {
+  claim every variable: Variable {
+    identical(bindings.get(variable), added.get(variable) else (old bindings).get(variable))
+  }
 
-  bindings = @syntax.compact_bindings(graph, solution.bindings)
-  conflict = solution.conflict else return bindings
-  (left_part, right_part) = (graph.terms[conflict.left], graph.terms[conflict.right])
-  variable = @syntax.variable_of(left_part) else @syntax.variable_of(right_part)
+  for (variable, value) in take added.into_list() { bindings[variable] = value }
+}
+
+// Returns the graph's bindings, with those that it takes to make its two roots equal.
+fn Syntax.solve(self, graph: TermGraph<Term, Variable>) -> Map<Variable, Term>
+    fails NoUnifier<Term, Variable> {
+  require graph.nodes.size >= 2
+  proved require graph.is_read_by(self)
+  claim terminates
+  claim if succeeds {
+    every variable, _ in result { graph.first_uses.has(variable) }
+  }
+
+  claim if succeeds and @is_lawful() {
+    every values: Map<Variable, Term> { @solves(values, result) == @solves_graph(values, graph) }
+  }
+
+  claim if fails and @is_lawful() {
+    every values: Map<Variable, Term> { not @solves_graph(values, graph) }
+  }
+
+  claim if fails failure and @is_lawful() {
+    failure.is_true_of(self, graph.terms[0], graph.terms[1])
+  }
+
+  solution = solver.solve(graph.nodes, graph.bindings, (a, b) => graph.same_root(self, a, b))
+  bindings = @compact_bindings(graph, solution.bindings)
+  conflict = solution.conflict else {
+    prove every values: Map<Variable, Term> {
+      if @is_lawful() { @solves(values, bindings) == @solves_graph(values, graph) }
+    } by {
+      ids = @numbering(graph, values)
+      @numbering_is_structural(graph, values, ids)
+      prove equal_by_parts(ids, graph.nodes, (a, b) => graph.same_root(self, a, b))
+      prove satisfies(ids, solution.bindings) == is_unifier(ids, graph.bindings)
+      prove satisfies(ids, solution.bindings) == @solves_nodes(values, graph, solution.bindings)
+      prove is_unifier(ids, graph.bindings) == @solves_graph(values, graph)
+    }
+
+    return bindings
+  }
+
+  (left, right) = (graph.terms[conflict.left], graph.terms[conflict.right])
+  prove every values: Map<Variable, Term> {
+    if @is_lawful() and @solves(values, bindings) {
+      @has_at(values, graph.terms[0], conflict.path, left)
+        and @has_at(values, graph.terms[1], conflict.path, right)
+        and not @unifies(values, left, right)
+    }
+  } by {
+    ids = @numbering(graph, values)
+    @numbering_is_structural(graph, values, ids)
+    prove equal_by_parts(ids, graph.nodes, (a, b) => graph.same_root(self, a, b))
+    prove satisfies(ids, solution.bindings)
+    @route_is_a_path(
+      graph, values, ids, conflict.route, conflict.path, conflict.left, conflict.right,
+    )
+    @occurrence_is_unequal(graph, values, solution.bindings, conflict.left, conflict.right)
+    @occurrence_is_unequal(graph, values, solution.bindings, conflict.right, conflict.left)
+    @equality_is_mutual(under(values, left), under(values, right))
+    @equality_by_parts(under(values, left), under(values, right))
+  }
+
+  prove every values: Map<Variable, Term> {
+    if @is_lawful() and @solves_graph(values, graph) {
+      @solves(values, bindings) and @unifies(values, left, right)
+    }
+  } by {
+    ids = @numbering(graph, values)
+    @numbering_is_structural(graph, values, ids)
+    prove is_unifier(ids, graph.bindings)
+    prove @solves_nodes(values, graph, solution.bindings)
+  }
+
+  variable = @variable_of(left) else @variable_of(right)
   fail NoUnifier<Term, Variable> {
     reason: if variable is some(name) { :occurs(name) } else { :clash },
     path: conflict.path,
-    left: left_part,
-    right: right_part,
-    so_far: Unifier { syntax: @syntax, bindings },
+    left,
+    right,
+    so_far: Unifier { syntax: self, bindings },
   }
 }
 
@@ -81,25 +204,57 @@ fn Syntax.compact_bindings(
   bindings: [Binding],
 ) -> Map<Variable, Term> {
   require are_within(bindings, graph.nodes.size)
-  proved require graph.is_read_by(self)
-
-  var links: Links = links_of(graph.nodes, bindings)
-  var owners = List<Size?>.filled(graph.nodes.size, none)
-  for binding in bindings {
-    end = follow(edit links, binding.variable)
-    if owners[end] is none and not graph.nodes[end].is_variable() { owners[end] = binding.variable }
+  proved require graph.is_read_by(self), binds_variables(graph.nodes, bindings)
+  claim terminates
+  claim every variable, _ in result { graph.first_uses.has(variable) }
+  claim every values: Map<Variable, Term> {
+    if @is_lawful() {
+      @solves(values, result) == @solves_nodes(values, graph, bindings)
+    }
   }
 
-  names = List<read Term?>.filled_by(owners.size, at => graph.terms[try owners[at]])
-  var compact = Map<Variable, Term>()
+  ends = ends_of(graph.nodes, bindings)
+  var owners = List<Size?>.filled(graph.nodes.size, none)
+  var names = List<read Term?>.filled(graph.nodes.size, none)
   for binding in bindings {
+    invariant owners.size == graph.nodes.size and names.size == graph.nodes.size
+    invariant are_owners(graph, bindings, ends, owners, names)
+
+    end = ends[binding.variable]
+    if owners[end] is none and not graph.nodes[end].is_variable() {
+      owners[end] = binding.variable
+      names[end] = graph.terms[binding.variable]
+    }
+  }
+
+  var compact = Map<Variable, Term>()
+  for done, binding in bindings {
+    invariant every earlier in bindings[..done] {
+      @value_in(compact, graph.terms[earlier.variable]) is not none
+    }
+
+    invariant every variable, value in compact {
+      @is_compact_value(graph, bindings, ends, owners, names, variable, value)
+    }
+
     variable = @variable_of(graph.terms[binding.variable]) else panic("only variables are bound")
-    end = follow(edit links, binding.variable)
-    compact[variable] = if owners[end] == binding.variable {
+    end = ends[binding.variable]
+    value = if owners[end] == binding.variable {
       graph.build_below(self, end, names)
     } else {
       graph.build(self, end, names)
     }
+
+    prove @is_compact_value(graph, bindings, ends, owners, names, variable, value)
+    compact[variable] = value
+  }
+
+  prove every values: Map<Variable, Term> {
+    if @is_lawful() {
+      @solves(values, compact) == @solves_nodes(values, graph, bindings)
+    }
+  } by {
+    @compacting_keeps_solutions(graph, bindings, ends, owners, names, compact, values)
   }
 
   compact
@@ -162,3 +317,34 @@ pub fn Unifier.resolve(self, term: Term) -> read Term {
 }
 
 pub fn Unifier.bound_variables(self) -> List<Variable> { @bindings.keys() }
+
+// The claims above use these definitions, and those in meaning.stet.
+
+// The substitution is a special case of this unifier.
+pub spec fn Unifier.is_solved_by(self, values: Map<Variable, Term>) -> Bool {
+  @syntax.solves(values, @bindings)
+}
+
+// Under any special case of `so_far`, the path leads to the failure's two terms, and they're
+// unequal. The reason fits them too.
+pub spec fn NoUnifier.is_true_of(
+  self,
+  syntax: Syntax<Term, Variable>,
+  left: Term,
+  right: Term,
+) -> Bool {
+  variable = syntax.variable_of(@left) else syntax.variable_of(@right)
+  has_right_reason = if @reason is :occurs(name) {
+    variable == name
+  } else {
+    variable is none and not syntax.same_root(@left, @right)
+  }
+
+  has_right_reason and identical(@so_far.syntax, syntax) and every values: Map<Variable, Term> {
+    if @so_far.is_solved_by(values) {
+      syntax.has_at(values, left, @path, @left)
+        and syntax.has_at(values, right, @path, @right)
+        and not syntax.unifies(values, @left, @right)
+    }
+  }
+}

@@ -94,6 +94,28 @@ proof fn Syntax.both_equal(
   }
 }
 
+// Two equal terms can stand in for each other in a comparison with a third.
+internal proof fn Syntax.equality_chains(
+  self,
+  x: Instance<Term, Variable>,
+  y: Instance<Term, Variable>,
+  z: Instance<Term, Variable>,
+) {
+  require @is_lawful()
+  claim @are_equal(x, y) == @are_equal(y, x)
+    and @are_equal(x, z) == @are_equal(z, x)
+    and @are_equal(y, z) == @are_equal(z, y)
+  claim if @are_equal(x, y) { @are_equal(x, z) == @are_equal(y, z) }
+  claim if @are_equal(x, z) and @are_equal(y, z) { @are_equal(x, y) }
+
+  @equality_is_mutual(x, y)
+  @equality_is_mutual(x, z)
+  @equality_is_mutual(y, z)
+  @both_equal(x, y, z)
+  @both_equal(y, x, z)
+  @both_equal(z, x, y)
+}
+
 internal proof fn Syntax.equality_is_mutual(
   self,
   x: Instance<Term, Variable>,

@@ -1,0 +1,681 @@
+// Carries the solver's claims, which are about numbered nodes, over to the user's terms.
+
+part of unify
+
+spec fn Syntax.solves_nodes(
+  self,
+  values: Map<Variable, Term>,
+  graph: TermGraph<Term, Variable>,
+  bindings: [Binding],
+) -> Bool {
+  every binding in bindings { @joins(values, graph, binding.variable, binding.value) }
+}
+
+spec fn Syntax.solves_graph(
+  self,
+  values: Map<Variable, Term>,
+  graph: TermGraph<Term, Variable>,
+) -> Bool {
+  @solves_nodes(values, graph, graph.bindings) and @joins(values, graph, 0, 1)
+}
+
+spec fn Syntax.joins(
+  self,
+  values: Map<Variable, Term>,
+  graph: TermGraph<Term, Variable>,
+  a: Int,
+  b: Int,
+) -> Bool {
+  0 <= a < graph.terms.size
+    and 0 <= b < graph.terms.size
+    and @unifies(values, graph.terms[a], graph.terms[b])
+}
+
+// The `ids` by which the solver's claims know a substitution.
+spec fn Syntax.numbering(
+  self,
+  graph: TermGraph<Term, Variable>,
+  values: Map<Variable, Term>,
+) -> [Int] {
+  opaque
+
+  claim result.size == graph.terms.size and every id in result { 0 <= id <= graph.terms.size }
+  claim if @is_lawful() { @is_numbering(graph, values, result) }
+
+  ids = range_list(0, graph.terms.size).map(at => @first_equal(graph, values, at, 0))
+  prove every a in 0..ids.size, b in 0..ids.size {
+    if @is_lawful() { equal(ids, a, b) == @joins(values, graph, a, b) }
+  } by {
+    @first_equal_is_shared(graph, values, a, b, 0)
+  }
+
+  ids
+}
+
+spec fn Syntax.is_numbering(
+  self,
+  graph: TermGraph<Term, Variable>,
+  values: Map<Variable, Term>,
+  ids: [Int],
+) -> Bool {
+  ids.size == graph.terms.size
+    and every a in 0..ids.size, b in 0..ids.size { equal(ids, a, b) == @joins(values, graph, a, b) }
+}
+
+spec fn Syntax.first_equal(
+  self,
+  graph: TermGraph<Term, Variable>,
+  values: Map<Variable, Term>,
+  at: Int,
+  from: Int,
+) -> Int {
+  decreases graph.terms.size - from
+  claim from <= result <= max(from, graph.terms.size)
+
+  if from >= graph.terms.size or @joins(values, graph, at, from) {
+    from
+  } else {
+    @first_equal(graph, values, at, from + 1)
+  }
+}
+
+proof fn Syntax.first_equal_is_shared(
+  self,
+  graph: TermGraph<Term, Variable>,
+  values: Map<Variable, Term>,
+  a: Int,
+  b: Int,
+  from: Int,
+) {
+  require @is_lawful(), 0 <= from <= a < graph.terms.size, from <= b < graph.terms.size
+  decreases graph.terms.size - from
+  claim (@first_equal(graph, values, a, from) == @first_equal(graph, values, b, from))
+    == @joins(values, graph, a, b)
+
+  tried = under(values, graph.terms[from])
+  @equals_itself(tried)
+  @equality_chains(under(values, graph.terms[a]), under(values, graph.terms[b]), tried)
+  if from < a and from < b { @first_equal_is_shared(graph, values, a, b, from + 1) }
+}
+
+proof fn Syntax.numbering_is_structural(
+  self,
+  graph: TermGraph<Term, Variable>,
+  values: Map<Variable, Term>,
+  ids: [Int],
+) {
+  require @is_lawful(), graph.is_read_by(self), @is_numbering(graph, values, ids)
+  claim parts_are_equal(ids, graph.nodes)
+  claim every a: Size, b: Size {
+    if same_shape(graph.nodes, a, b)
+        and @same_root(graph.terms[a], graph.terms[b])
+        and children_equal(ids, graph.nodes, a, b) {
+      equal(ids, a, b)
+    }
+  }
+
+  prove every at, node in graph.nodes {
+    if node.first_use is some(first) { equal(ids, at, first) }
+  } by {
+    @variable_equals_itself(values, graph.terms[at], graph.terms[node.first_use else at])
+  }
+
+  prove every a in 0..ids.size, b in 0..ids.size {
+    if same_shape(graph.nodes, a, b) {
+      equal(ids, a, b)
+        == (@same_root(graph.terms[a], graph.terms[b]) and children_equal(ids, graph.nodes, a, b))
+    }
+  } by {
+    @constructors_join_by_parts(graph, values, ids, a, b)
+  }
+}
+
+proof fn Syntax.constructors_join_by_parts(
+  self,
+  graph: TermGraph<Term, Variable>,
+  values: Map<Variable, Term>,
+  ids: [Int],
+  a: Int,
+  b: Int,
+) {
+  require graph.is_read_by(self), @is_numbering(graph, values, ids), same_shape(graph.nodes, a, b)
+  claim equal(ids, a, b)
+    == (@same_root(graph.terms[a], graph.terms[b]) and children_equal(ids, graph.nodes, a, b))
+
+  (x, y) = (under(values, graph.terms[a]), under(values, graph.terms[b]))
+  prove every index in 0..@width(x) {
+    equal(ids, child(graph.nodes, a, index), child(graph.nodes, b, index))
+      == @are_equal(@branch(x, index), @branch(y, index))
+  } by {
+    @child_is_branch(graph, values, a, index)
+    @child_is_branch(graph, values, b, index)
+  }
+
+  @equality_by_parts(x, y)
+}
+
+proof fn Syntax.child_is_branch(
+  self,
+  graph: TermGraph<Term, Variable>,
+  values: Map<Variable, Term>,
+  at: Int,
+  index: Int,
+) {
+  require graph.is_read_by(self),
+    0 <= at < graph.nodes.size,
+    0 <= index < graph.nodes[at].child_count
+  claim at < child(graph.nodes, at, index) < graph.nodes.size
+    and index < @width(under(values, graph.terms[at]))
+  claim identical(
+    under(values, graph.terms[child(graph.nodes, at, index)]),
+    @branch(under(values, graph.terms[at]), index),
+  )
+}
+
+// Two occurrences of a variable may differ in what the Syntax ignores.
+proof fn Syntax.variable_equals_itself(self, values: Map<Variable, Term>, a: Term, b: Term) {
+  require @is_lawful(), @variable_of(a) is not none, @variable_of(a) == @variable_of(b)
+  claim @unifies(values, a, b)
+
+  @equals_itself(under(values, a))
+  @equality_by_parts(under(values, a), under(values, a))
+  @equality_by_parts(under(values, a), under(values, b))
+}
+
+proof fn Syntax.route_is_a_path(
+  self,
+  graph: TermGraph<Term, Variable>,
+  values: Map<Variable, Term>,
+  ids: [Int],
+  route: [Frame],
+  path: [Size],
+  left: Size,
+  right: Size,
+) {
+  require @is_lawful(), graph.is_read_by(self), @is_numbering(graph, values, ids)
+  require left < ids.size, right < ids.size, leads_to(ids, graph.nodes, route, left, right)
+  require path.size == route.size, every depth, frame in route { path[depth] == frame.index }
+  decreases route.size
+  claim @has_at(values, graph.terms[0], path, graph.terms[left])
+    and @has_at(values, graph.terms[1], path, graph.terms[right])
+
+  if route.size == 0 { return }
+  frame = route[route.size - 1]
+  @route_is_a_path(
+    graph,
+    values,
+    ids,
+    route[..route.size - 1],
+    path[..path.size - 1],
+    frame.left,
+    frame.right,
+  )
+  @path_goes_on(graph, values, graph.terms[0], path, frame.left, left)
+  @path_goes_on(graph, values, graph.terms[1], path, frame.right, right)
+}
+
+proof fn Syntax.path_goes_on(
+  self,
+  graph: TermGraph<Term, Variable>,
+  values: Map<Variable, Term>,
+  whole: Term,
+  path: [Size],
+  parent: Size,
+  end: Size,
+) {
+  require @is_lawful(), graph.is_read_by(self), path.size > 0, parent < graph.nodes.size
+  require @has_at(values, whole, path[..path.size - 1], graph.terms[parent])
+  require path[path.size - 1] < graph.nodes[parent].child_count
+  require @joins(values, graph, child(graph.nodes, parent, path[path.size - 1]), end)
+  claim @has_at(values, whole, path, graph.terms[end])
+
+  index = path[path.size - 1]
+  if @at_path(under(values, whole), path[..path.size - 1]) is some(found) {
+    @equality_by_parts(found, under(values, graph.terms[parent]))
+    @child_is_branch(graph, values, parent, index)
+    @equality_chains(
+      @branch(found, index),
+      @branch(under(values, graph.terms[parent]), index),
+      under(values, graph.terms[end]),
+    )
+  }
+}
+
+// A variable is shallower than a constructor that contains it, and equal terms are as deep.
+proof fn Syntax.occurrence_is_unequal(
+  self,
+  graph: TermGraph<Term, Variable>,
+  values: Map<Variable, Term>,
+  bindings: [Binding],
+  variable: Size,
+  outer: Size,
+) {
+  require @is_lawful(),
+    graph.is_read_by(self),
+    @solves_nodes(values, graph, bindings),
+    binds_variables(graph.nodes, bindings)
+  claim not (occurs_in(graph.nodes, bindings, variable, outer)
+    and @joins(values, graph, variable, outer))
+
+  if occurs_in(graph.nodes, bindings, variable, outer) and @joins(values, graph, variable, outer) {
+    inner = under(values, graph.terms[variable])
+    prove every depth: Depth { not @is_within(as_is(@head(inner).term), depth.levels) } by {
+      @occurrence_is_endless(graph, values, bindings, variable, outer, depth.levels)
+    }
+
+    @term_is_finite(@head(inner).term)
+  }
+}
+
+proof fn Syntax.term_is_finite(self, term: Term) {
+  require @has_finite_terms()
+  claim any depth: Depth { @is_within(as_is(term), depth.levels) }
+
+  unfold @has_finite_terms()
+}
+
+proof fn Syntax.occurrence_is_endless(
+  self,
+  graph: TermGraph<Term, Variable>,
+  values: Map<Variable, Term>,
+  bindings: [Binding],
+  variable: Size,
+  outer: Size,
+  levels: Int,
+) {
+  require @is_lawful(),
+    graph.is_read_by(self),
+    @solves_nodes(values, graph, bindings),
+    binds_variables(graph.nodes, bindings)
+  require occurs_in(graph.nodes, bindings, variable, outer), @joins(values, graph, variable, outer)
+  decreases levels
+  claim not @is_within(under(values, graph.terms[variable]), levels)
+
+  if not @is_within(under(values, graph.terms[variable]), levels) { return }
+  @equal_terms_are_as_deep(
+    under(values, graph.terms[variable]),
+    under(values, graph.terms[outer]),
+    levels,
+    levels,
+  )
+  members = range_list(0, graph.terms.size)
+    .map(at => at == outer or @is_within(under(values, graph.terms[at]), levels - 1))
+  prove every above in 0..members.size, below in 0..members.size {
+    if members[above] and leads_down(graph.nodes, bindings, above, below) { members[below] }
+  } by {
+    @step_down_is_no_deeper(
+      graph,
+      values,
+      bindings,
+      above,
+      below,
+      if above == outer { levels } else { levels - 1 },
+      levels - 1,
+    )
+  }
+
+  prove is_closed(members, graph.nodes, bindings) and members[outer]
+  prove members[variable]
+  @occurrence_is_endless(graph, values, bindings, variable, outer, levels - 1)
+}
+
+proof fn Syntax.step_down_is_no_deeper(
+  self,
+  graph: TermGraph<Term, Variable>,
+  values: Map<Variable, Term>,
+  bindings: [Binding],
+  above: Int,
+  below: Int,
+  levels: Int,
+  limit: Int,
+) {
+  require @is_lawful(),
+    graph.is_read_by(self),
+    @solves_nodes(values, graph, bindings),
+    binds_variables(graph.nodes, bindings)
+  require leads_down(graph.nodes, bindings, above, below), 0 <= below < graph.terms.size
+  require @is_within(under(values, graph.terms[above]), levels),
+    limit >= levels - Int(graph.nodes[above].first_use is none)
+  claim @is_within(under(values, graph.terms[below]), limit)
+
+  (node, lower) = (graph.nodes[above], under(values, graph.terms[below]))
+  if node.first_use is none {
+    @child_is_branch(graph, values, above, below - node.first_child)
+    @equals_itself(lower)
+    @equal_terms_are_as_deep(lower, lower, levels - 1, limit)
+  } else {
+    if node.first_use is some(first) and first == below {
+      @variable_equals_itself(values, graph.terms[above], graph.terms[below])
+    }
+
+    @equal_terms_are_as_deep(under(values, graph.terms[above]), lower, levels, limit)
+  }
+}
+
+proof fn Syntax.equal_terms_are_as_deep(
+  self,
+  x: Instance<Term, Variable>,
+  y: Instance<Term, Variable>,
+  levels: Int,
+  limit: Int,
+) {
+  require @are_equal(x, y), @is_within(x, levels), levels <= limit
+  decreases levels
+  claim @is_within(y, limit)
+
+  @equality_by_parts(x, y)
+  prove every index in 0..@width(y) { @is_within(@branch(y, index), limit - 1) } by {
+    @equal_terms_are_as_deep(@branch(x, index), @branch(y, index), levels - 1, limit - 1)
+  }
+}
+
+// A node's owner is a bound variable that stands for it, and its name is that variable's term.
+spec fn are_owners<Term: Owned + Copy, Variable: Key + Owned + Copy>(
+  graph: TermGraph<Term, Variable>,
+  bindings: [Binding],
+  ends: [Size],
+  owners: [Size?],
+  names: [read Term?],
+) -> Bool {
+  ends.size == owners.size == names.size == graph.terms.size and every at in 0..names.size {
+    if names[at] is some(name) {
+      owners[at] is some(owner)
+        and ends.get(owner) == at
+        and identical(name, graph.terms[owner])
+        and any binding in bindings { binding.variable == owner }
+    }
+  }
+}
+
+// The value is the variable's end with the nodes below it named, or else another variable's name
+// for that end.
+spec fn Syntax.is_compact_value(
+  self,
+  graph: TermGraph<Term, Variable>,
+  bindings: [Binding],
+  ends: [Size],
+  owners: [Size?],
+  names: [read Term?],
+  variable: Variable,
+  value: Term,
+) -> Bool {
+  first = graph.first_uses.get(variable) else return false
+  end = ends.get(first) else return false
+  (any binding in bindings { binding.variable == first })
+    and end < owners.size
+    and if @is_lawful() {
+      if owners[end] == first {
+        graph.is_built_below(self, end, names, value)
+      } else {
+        graph.is_built(self, end, names, value)
+      }
+    }
+}
+
+// Under `values`, each node from this one on is equal to its name.
+spec fn Syntax.names_are_true(
+  self,
+  values: Map<Variable, Term>,
+  graph: TermGraph<Term, Variable>,
+  names: [read Term?],
+  from: Int,
+) -> Bool {
+  names.size == graph.terms.size and every at in max(from, 0)..names.size {
+    if names[at] is some(name) { @unifies(values, name, graph.terms[at]) }
+  }
+}
+
+proof fn Syntax.naming_keeps_term(
+  self,
+  values: Map<Variable, Term>,
+  graph: TermGraph<Term, Variable>,
+  names: [read Term?],
+  at: Int,
+  term: Term,
+) {
+  require @is_lawful(),
+    graph.is_read_by(self),
+    0 <= at < graph.terms.size,
+    @names_are_true(values, graph, names, at + 1)
+  claim if graph.is_built_below(self, at, names, term) { @unifies(values, term, graph.terms[at]) }
+
+  if not graph.is_built_below(self, at, names, term) { return }
+  goals = graph.terms.map(part => under(values, part))
+  reached = graph.terms.map(_ => true)
+  prove every other in 0..goals.size {
+    graph.passes_goal_down(self, other, values, goals, reached)
+  } by {
+    @equals_itself(goals[other])
+    @roots_chain(graph.terms[other], graph.terms[other], graph.terms[other])
+  }
+
+  graph.built_below_meets_goal(self, at, names, values, goals, reached, term)
+}
+
+proof fn Syntax.solution_joins(
+  self,
+  values: Map<Variable, Term>,
+  bindings: Map<Variable, Term>,
+  variable: Term,
+) {
+  claim if @solves(values, bindings) and @value_in(bindings, variable) is some(value) {
+    @unifies(values, variable, value)
+  }
+
+  unfold @solves(values, bindings)
+}
+
+// An owner's value only names later nodes, so this goes from the last node to the first.
+proof fn Syntax.solution_makes_names_true(
+  self,
+  values: Map<Variable, Term>,
+  graph: TermGraph<Term, Variable>,
+  names: [read Term?],
+  compact: Map<Variable, Term>,
+  from: Int,
+) {
+  require @is_lawful(),
+    graph.is_read_by(self),
+    @solves(values, compact),
+    0 <= from,
+    names.size == graph.terms.size
+  require every at in 0..names.size {
+    if names[at] is some(name) {
+      @value_in(compact, name) is some(value) and graph.is_built_below(self, at, names, value)
+    }
+  }
+
+  decreases names.size - from
+  claim @names_are_true(values, graph, names, from)
+
+  if from >= names.size { return }
+  @solution_makes_names_true(values, graph, names, compact, from + 1)
+  if names[from] is some(name) and @value_in(compact, name) is some(value) {
+    @solution_joins(values, compact, name)
+    @naming_keeps_term(values, graph, names, from, value)
+    @equality_chains(under(values, name), under(values, value), under(values, graph.terms[from]))
+  }
+}
+
+proof fn Syntax.compacting_keeps_solutions(
+  self,
+  graph: TermGraph<Term, Variable>,
+  bindings: [Binding],
+  ends: Links,
+  owners: [Size?],
+  names: [read Term?],
+  compact: Map<Variable, Term>,
+  values: Map<Variable, Term>,
+) {
+  require @is_lawful(),
+    graph.is_read_by(self),
+    binds_variables(graph.nodes, bindings),
+    are_owners(graph, bindings, ends, owners, names)
+  require every binding in bindings {
+    binding.value < ends.size and @value_in(compact, graph.terms[binding.variable]) is not none
+  }
+
+  require every variable, value in compact {
+    @is_compact_value(graph, bindings, ends, owners, names, variable, value)
+  }
+
+  require every ids: List<Int> {
+    if names_variables(ids, graph.nodes) {
+      satisfies(ids, bindings)
+        == every binding in bindings { equal(ids, binding.variable, ends[binding.variable]) }
+    }
+  }
+
+  claim @solves(values, compact) == @solves_nodes(values, graph, bindings)
+
+  ids = @numbering(graph, values)
+  prove names_variables(ids, graph.nodes) by { @numbering_is_structural(graph, values, ids) }
+  if @solves(values, compact) {
+    @solution_makes_names_true(values, graph, names, compact, 0)
+    prove every binding in bindings { equal(ids, binding.variable, ends[binding.variable]) } by {
+      @solution_joins(values, compact, graph.terms[binding.variable])
+      @compact_value_is_end(
+        graph,
+        bindings,
+        ends,
+        owners,
+        names,
+        compact,
+        values,
+        graph.terms[binding.variable],
+      )
+    }
+
+    prove satisfies(ids, bindings)
+  }
+
+  if @solves_nodes(values, graph, bindings) {
+    prove satisfies(ids, bindings)
+    prove every binding in bindings {
+      @joins(values, graph, binding.variable, ends[binding.variable])
+    }
+
+    prove @names_are_true(values, graph, names, 0)
+    prove every variable: Term {
+      if @value_in(compact, variable) is some(value) { @unifies(values, variable, value) }
+    } by {
+      @compact_value_is_end(graph, bindings, ends, owners, names, compact, values, variable)
+    }
+
+    unfold @solves(values, compact)
+  }
+}
+
+proof fn Syntax.compact_value_is_end(
+  self,
+  graph: TermGraph<Term, Variable>,
+  bindings: [Binding],
+  ends: Links,
+  owners: [Size?],
+  names: [read Term?],
+  compact: Map<Variable, Term>,
+  values: Map<Variable, Term>,
+  term: Term,
+) {
+  require @is_lawful(),
+    graph.is_read_by(self),
+    @names_are_true(values, graph, names, 0),
+    ends.size == names.size
+  require every variable, value in compact {
+    @is_compact_value(graph, bindings, ends, owners, names, variable, value)
+  }
+
+  claim if @variable_of(term) is some(variable) and compact.get(variable) is some(value) {
+    graph.first_uses.get(variable) is some(first)
+      and (any binding in bindings { binding.variable == first })
+      and @unifies(values, term, value) == @joins(values, graph, first, ends[first])
+  }
+
+  if @variable_of(term) is some(variable)
+      and compact.get(variable) is some(value)
+      and graph.first_uses.get(variable) is some(first) {
+    end = under(values, graph.terms[ends[first]])
+    @naming_keeps_term(values, graph, names, ends[first], value)
+    prove @are_equal(under(values, value), end)
+    @variable_equals_itself(values, term, graph.terms[first])
+    @equality_chains(under(values, term), under(values, graph.terms[first]), end)
+    @equality_chains(under(values, value), end, under(values, term))
+  }
+}
+
+// The bindings that are saved over were all in the graph, so the new ones still imply them.
+proof fn Syntax.saving_keeps_solutions(
+  self,
+  graph: TermGraph<Term, Variable>,
+  before: Map<Variable, Term>,
+  added: Map<Variable, Term>,
+  after: Map<Variable, Term>,
+  values: Map<Variable, Term>,
+) {
+  require @is_lawful(), graph.is_read_by(self), graph.takes_in(self, before)
+  require @solves(values, added) == @solves_graph(values, graph)
+  require every variable, _ in added { graph.first_uses.has(variable) }
+  require every variable: Variable {
+    identical(after.get(variable), added.get(variable) else before.get(variable))
+  }
+
+  claim @solves(values, after) == (@solves(values, before) and @joins(values, graph, 0, 1))
+
+  @graph_has_solutions(graph, before, values)
+  if @solves(values, after) {
+    prove every term: Term {
+      if @value_in(added, term) is some(value) { @unifies(values, term, value) }
+    } by {
+      @solution_joins(values, after, term)
+    }
+
+    prove @solves(values, added) by { unfold @solves(values, added) }
+    prove every term: Term {
+      if @value_in(before, term) is some(value) { @unifies(values, term, value) }
+    } by {
+      @solution_joins(values, after, term)
+      if @variable_of(term) is some(variable)
+          and graph.first_uses.get(variable) is some(first)
+          and before.get(variable) is some(old_value) {
+        prove @unifies(values, graph.terms[first], old_value)
+        @variable_equals_itself(values, term, graph.terms[first])
+        @equality_chains(
+          under(values, term),
+          under(values, graph.terms[first]),
+          under(values, old_value),
+        )
+      }
+    }
+
+    unfold @solves(values, before)
+  }
+
+  if @solves(values, before) and @solves(values, added) {
+    prove every term: Term {
+      if @value_in(after, term) is some(value) { @unifies(values, term, value) }
+    } by {
+      @solution_joins(values, before, term)
+      @solution_joins(values, added, term)
+    }
+
+    unfold @solves(values, after)
+  }
+}
+
+proof fn Syntax.graph_has_solutions(
+  self,
+  graph: TermGraph<Term, Variable>,
+  bindings: Map<Variable, Term>,
+  values: Map<Variable, Term>,
+) {
+  require graph.takes_in(self, bindings)
+  claim if @solves(values, bindings) { @solves_nodes(values, graph, graph.bindings) }
+
+  if @solves(values, bindings) {
+    prove every binding in graph.bindings {
+      @joins(values, graph, binding.variable, binding.value)
+    } by {
+      @solution_joins(values, bindings, graph.terms[binding.variable])
+    }
+  }
+}
