@@ -61,6 +61,76 @@ fn substituting_fills_in(tree: Tree, values: Map<Int, Tree>) -> Tree {
   trees.substitute(tree, values)
 }
 
+// Applying a unifier makes both trees equal.
+fn unifier_makes_equal(edit unifier: Unifier<Tree, Int>, left: Tree, right: Tree) -> (Tree, Tree)? {
+  proved require unifier.syntax.is_lawful()
+  claim if result is some((a, b)) { unifier.syntax.are_equal(as_is(a), as_is(b)) }
+
+  unifier.unify(left, right) catch _ { return none }
+  _values = solved_form(unifier)
+  (a, b) = (unifier.apply(left), unifier.apply(right))
+  proof {
+    unifier.syntax.solved_form_solves(_values, unifier.bindings)
+    unifier.syntax.solved_form_gives(_values, unifier.bindings, left, a)
+    unifier.syntax.solved_form_gives(_values, unifier.bindings, right, b)
+    unifier.syntax.equality_chains(under(_values, left), under(_values, right), as_is(b))
+    unifier.syntax.equality_chains(under(_values, left), as_is(a), as_is(b))
+  }
+
+  (a, b)
+}
+
+fn solved_form(unifier: Unifier<Tree, Int>) -> Map<Int, Tree> {
+  proved require unifier.syntax.is_lawful()
+  claim unifier.syntax.is_solved_form(result, unifier.bindings)
+
+  var values = Map<Int, Tree>()
+  variables = unifier.bound_variables()
+  for done, variable in variables {
+    invariant every earlier in variables[..done] { values.has(earlier) }
+    invariant every name, value in values {
+      unifier.bindings.get(name) is some(bound)
+        and unifier.syntax.expands(unifier.bindings, bound, value)
+    }
+
+    if unifier.get(variable) is some(value) { values[variable] = value }
+  }
+
+  values
+}
+
+// Every other unifier is a special case: it does the same to a tree after this one as it does
+// alone.
+fn unifier_is_most_general(
+  edit unifier: Unifier<Tree, Int>,
+  left: Tree,
+  right: Tree,
+  tree: Tree,
+) -> (Tree, Tree)? {
+  proved require unifier.syntax.is_lawful()
+  claim every values: Map<Int, Tree> {
+    if (old unifier).is_solved_by(values)
+        and unifier.syntax.unifies(values, left, right)
+        and result is some((applied, resolved)) {
+      unifier.syntax.unifies(values, tree, applied)
+        and unifier.syntax.unifies(values, tree, resolved)
+    }
+  }
+
+  unifier.unify(left, right) catch _ { return none }
+  applied = unifier.apply(tree)
+  prove every values: Map<Int, Tree>, depth: Depth {
+    if unifier.is_solved_by(values)
+        and unifier.syntax.expands_within(unifier.bindings, tree, applied, depth.levels) {
+      unifier.syntax.unifies(values, tree, applied)
+    }
+  } by {
+    unifier.syntax.solution_absorbs_expansion(values, unifier.bindings, tree, applied, depth.levels)
+  }
+
+  (applied, copy unifier.resolve(tree))
+}
+
 // A refusal means that nothing unifies the two trees.
 fn refusal_is_real(left: Tree, right: Tree) -> Bool {
   claim every values: Map<Int, Tree> {

@@ -156,6 +156,35 @@ pub spec fn Syntax.solves(
   }
 }
 
+// Replacing the term's bound variables, until none is left, gives `expanded`.
+pub spec fn Syntax.expands(
+  self,
+  bindings: Map<Variable, Term>,
+  term: Term,
+  expanded: Term,
+) -> Bool {
+  any depth: Depth { @expands_within(bindings, term, expanded, depth.levels) }
+}
+
+pub spec fn Syntax.expands_within(
+  self,
+  bindings: Map<Variable, Term>,
+  term: Term,
+  expanded: Term,
+  levels: Int,
+) -> Bool {
+  decreases levels
+
+  if levels <= 0 { return false }
+  if @value_in(bindings, term) is some(value) {
+    return @expands_within(bindings, value, expanded, levels - 1)
+  }
+
+  @same_root(term, expanded) and every index in 0..@arity(term) {
+    @expands_within(bindings, @child(term, index), @child(expanded, index), levels - 1)
+  }
+}
+
 // Returns none if the term has no such path.
 pub spec fn Syntax.at_path(
   self,

@@ -264,29 +264,67 @@ fn Syntax.compact_bindings(
 // terms that were unified. But each variable's value is built once and then copied, so a type that
 // keeps its children in a Frozen stays small.
 pub fn Unifier.apply(self, term: Term) -> Term {
+  claim if @syntax.is_lawful() { @syntax.expands(@bindings, term, result) }
+
   graph = TermGraph.of(@syntax, [term], @bindings)
   links = links_of(graph.nodes, graph.bindings)
   order = parents_first(graph.nodes, links) else panic("a unifier has no cycle")
   var uses_left = count_parents(graph.nodes, links)
   var values = List<Term?>.filled(graph.nodes.size, none)
-  for _, at in reverse order {
+  for position, at in reverse order {
+    invariant values.size == graph.nodes.size and uses_left.size == graph.nodes.size
+    invariant if @syntax.is_lawful() { @are_expansions(graph, values, order.size - position) }
+
+    spec (before, levels) = (values, order.size - position)
     node = graph.nodes[at]
     value = if links[at] != at {
       use_value(edit values, edit uses_left, links[at])
     } else if node.child_count == 0 {
       copy graph.terms[at]
     } else {
-      children = List<Term>.filled_by(
-        node.child_count,
-        index => use_value(edit values, edit uses_left, node.first_child + index),
-      )
+      children = use_values(edit values, edit uses_left, node.first_child, node.child_count)
+      proof @syntax.rebuild_keeps_parts(graph.terms[at], children)
       @syntax.rebuild(graph.terms[at], children)
     }
 
+    proof if @syntax.is_lawful() { @node_expands(graph, links, before, at, value, levels) }
     values[at] = value
   }
 
+  spec depth = Depth { levels: order.size }
+  prove if @syntax.is_lawful() and values[0] is some(expanded) {
+    @syntax.expands_within(@bindings, term, expanded, depth.levels)
+  }
+
   values[0].take() else panic("nothing is above the root")
+}
+
+fn use_values<Term: Owned + Copy>(
+  edit values: List<Term?>,
+  edit uses_left: List<Int>,
+  first: Size,
+  count: Size,
+) -> List<Term> {
+  require first + count <= values.size, uses_left.size == values.size
+  claim values.size == old values.size and uses_left.size == values.size
+  claim are_left_of(values, old values) and result.size == count
+  claim every index, term in result {
+    (old values)[first + index] is some(value) and identical(term, value)
+  }
+
+  var used = List<Term>()
+  used.reserve(count)
+  for done in 0..count {
+    invariant values.size == old values.size and uses_left.size == values.size
+    invariant are_left_of(values, old values) and used.size == done
+    invariant every index, term in used {
+      (old values)[first + index] is some(value) and identical(term, value)
+    }
+
+    used.push(use_value(edit values, edit uses_left, first + done))
+  }
+
+  used
 }
 
 // The last use takes the value, since copying it every time would make a deep term quadratic.
@@ -296,6 +334,10 @@ fn use_value<Term: Owned + Copy>(
   at: Size,
 ) -> Term {
   require at < values.size, at < uses_left.size
+  claim values.size == old values.size and uses_left.size == old uses_left.size
+  claim are_left_of(values, old values)
+    and (old values)[at] is some(value)
+    and identical(result, value)
 
   uses_left[at] -= 1
   value = if uses_left[at] == 0 { values[at].take() } else { copy values[at] }
@@ -303,13 +345,38 @@ fn use_value<Term: Owned + Copy>(
 }
 
 // Returns the variable's fully substituted value, or none if it's free.
-pub fn Unifier.get(self, variable: Variable) -> Term? { @apply(try @bindings.get(variable)) }
+pub fn Unifier.get(self, variable: Variable) -> Term? {
+  claim (result is not none) == @bindings.has(variable)
+  claim if @syntax.is_lawful() and result is some(expanded) {
+    @syntax.expands(@bindings, @bindings[variable], expanded)
+  }
+
+  @apply(try @bindings.get(variable))
+}
 
 // Follows a bound variable to a constructor or a free variable, and substitutes nothing below that.
 // It lets you look into a term that would be too large to `apply`.
 pub fn Unifier.resolve(self, term: Term) -> read Term {
+  claim @syntax.value_in(@bindings, result) is none
+  claim if @syntax.value_in(@bindings, term) is none { identical(result, term) }
+  claim every values: Map<Variable, Term> {
+    if @syntax.is_lawful() and @is_solved_by(values) { @syntax.unifies(values, term, result) }
+  }
+
+  prove every values: Map<Variable, Term> {
+    if @syntax.is_lawful() { @syntax.unifies(values, term, term) }
+  } by {
+    @syntax.equals_itself(under(values, term))
+  }
+
   var current: read Term = term
   while @syntax.variable_of(current) is some(variable) and @bindings.get(variable) is some(value) {
+    invariant if @syntax.value_in(@bindings, term) is none { identical(current, term) }
+    invariant every values: Map<Variable, Term> {
+      if @syntax.is_lawful() and @is_solved_by(values) { @syntax.unifies(values, term, current) }
+    }
+
+    proof @value_stands_in(term, current, value)
     current = value
   }
 
