@@ -185,6 +185,32 @@ pub spec fn Syntax.expands_within(
   }
 }
 
+// No variable contains itself, so replacing bound variables always comes to an end.
+pub spec fn Syntax.is_acyclic(self, bindings: Map<Variable, Term>) -> Bool {
+  opaque
+
+  every term: Term { @ends(bindings, term) }
+}
+
+pub spec fn Syntax.ends(self, bindings: Map<Variable, Term>, term: Term) -> Bool {
+  opaque
+
+  any depth: Depth { @ends_within(bindings, term, depth.levels) }
+}
+
+pub spec fn Syntax.ends_within(
+  self,
+  bindings: Map<Variable, Term>,
+  term: Term,
+  levels: Int,
+) -> Bool {
+  decreases levels
+
+  if levels <= 0 { return false }
+  if @value_in(bindings, term) is some(value) { return @ends_within(bindings, value, levels - 1) }
+  every index in 0..@arity(term) { @ends_within(bindings, @child(term, index), levels - 1) }
+}
+
 // Returns none if the term has no such path.
 pub spec fn Syntax.at_path(
   self,

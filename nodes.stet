@@ -115,6 +115,7 @@ pub fn ends_of(nodes: Nodes, bindings: [Binding]) -> Links {
   require are_within(bindings, nodes.size)
   proved require has_first_uses(nodes), binds_variables(nodes, bindings)
   claim result.size == nodes.size
+  claim are_ends_of(result, nodes, bindings)
   claim every ids: List<Int> {
     if names_variables(ids, nodes) {
       satisfies(ids, bindings)
@@ -191,6 +192,25 @@ pub spec fn are_links_of(links: [Size], nodes: [Node], bindings: [Binding]) -> B
     and every at in 0..nodes.size {
       links[at] == (nodes[at].first_use else at)
         or any binding in bindings { binding.variable == at }
+    }
+}
+
+// A node has the same end as what it stands for, and is its own end just if it stands for nothing.
+pub spec fn are_ends_of(ends: [Size], nodes: [Node], bindings: [Binding]) -> Bool {
+  ends.size == nodes.size
+    and (every binding in bindings {
+      ends.get(binding.variable) == ends.get(binding.value)
+        and ends.get(binding.variable) != binding.variable
+    })
+    and every at, node in nodes {
+      first = node.first_use else at
+      ends.get(ends[at]) == ends[at]
+        and ends.get(first) == ends[at]
+        and if first != at {
+          ends[at] != at
+        } else {
+          ends[at] == at or any binding in bindings { binding.variable == at }
+        }
     }
 }
 

@@ -6,6 +6,7 @@ pub type Unifier<Term: Owned + Copy, Variable: Key + Owned + Copy> {
   syntax: Syntax<Term, Variable>,
   bindings: Map<Variable, Term>,
 }
+  claim if @syntax.is_lawful() { @syntax.is_acyclic(@bindings) }
 
 // Either two constructors differ, or this variable would have to contain itself.
 pub type Reason<Variable> = clash | occurs(Variable)
@@ -56,7 +57,9 @@ pub fn Unifier.new(take syntax: Syntax<Term, Variable>) -> Unifier<Term, Variabl
   claim identical(result.syntax, syntax)
     and every values: Map<Variable, Term> { result.is_solved_by(values) }
 
-  Unifier { syntax, bindings: Map() }
+  bindings = Map<Variable, Term>()
+  proof if syntax.is_lawful() { syntax.no_bindings_are_acyclic(bindings) }
+  Unifier { syntax, bindings }
 }
 
 // Makes these two terms equal as well as all that were unified before. A failure changes nothing.
@@ -94,6 +97,10 @@ pub fn Unifier.unify(edit self, left: Term, right: Term) fails NoUnifier<Term, V
 
   // This saves the old bindings that were reached too, which shortens their chains of variables.
   put_all(edit @bindings, solved)
+  proof if @syntax.is_lawful() {
+    @syntax.saving_adds_no_cycle(numbered, before, added, @bindings)
+  }
+
   prove every values: Map<Variable, Term> {
     if @syntax.is_lawful() {
       @is_solved_by(values)
@@ -127,6 +134,11 @@ fn Syntax.solve(self, graph: TermGraph<Term, Variable>) -> Map<Variable, Term>
 
   claim if succeeds and @is_lawful() {
     every values: Map<Variable, Term> { @solves(values, result) == @solves_graph(values, graph) }
+  }
+
+  claim if succeeds and @is_lawful() { @is_safe_to_save(graph, result) }
+  claim if succeeds {
+    every binding in graph.bindings { @value_in(result, graph.terms[binding.variable]) is not none }
   }
 
   claim if fails and @is_lawful() {
@@ -186,6 +198,7 @@ fn Syntax.solve(self, graph: TermGraph<Term, Variable>) -> Map<Variable, Term>
     prove @solves_nodes(values, graph, solution.bindings)
   }
 
+  proof if @is_lawful() { @safe_bindings_are_acyclic(graph, bindings) }
   variable = @variable_of(left) else @variable_of(right)
   fail NoUnifier<Term, Variable> {
     reason: if variable is some(name) { :occurs(name) } else { :clash },
@@ -212,6 +225,9 @@ fn Syntax.compact_bindings(
       @solves(values, result) == @solves_nodes(values, graph, bindings)
     }
   }
+
+  claim every binding in bindings { @value_in(result, graph.terms[binding.variable]) is not none }
+  claim if @is_lawful() and has_no_cycle(graph.nodes, bindings) { @is_safe_to_save(graph, result) }
 
   ends = ends_of(graph.nodes, bindings)
   var owners = List<Size?>.filled(graph.nodes.size, none)
@@ -255,6 +271,10 @@ fn Syntax.compact_bindings(
     }
   } by {
     @compacting_keeps_solutions(graph, bindings, ends, owners, names, compact, values)
+  }
+
+  proof if @is_lawful() and has_no_cycle(graph.nodes, bindings) {
+    @compacting_adds_no_cycle(Compaction { graph, bindings, ends, owners, names, compact })
   }
 
   compact
