@@ -141,3 +141,17 @@ fn refusal_is_real(left: Tree, right: Tree) -> Bool {
   _ = trees.unify(left, right) catch _ { return false }
   true
 }
+
+// Matching turns the pattern into the subject whenever that can be done.
+fn match_gives_subject(pattern: Tree, subject: Tree) -> Tree? {
+  claim if result is some(filled) { trees.are_equal(as_is(filled), as_is(subject)) }
+  claim every values: Map<Int, Tree> {
+    if trees.turns_into(values, pattern, subject) { result is not none }
+  }
+
+  proof trees_are_lawful()
+  bindings = trees.match_pattern(pattern, subject) catch _ { return none }
+  filled = trees.substitute(pattern, bindings)
+  proof trees.equality_chains(under(bindings, pattern), as_is(filled), as_is(subject))
+  filled
+}

@@ -14,29 +14,69 @@ NoMatch<Term: Owned> is Shown {
 // too.
 pub fn Syntax.match_pattern(self, pattern: Term, subject: Term) -> Map<Variable, Term>
     fails NoMatch<Term> {
+  claim if succeeds and @is_lawful() { @turns_into(result, pattern, subject) }
+  claim if succeeds {
+    every variable, _ in result { @has_variable(pattern, variable) }
+  }
+
+  // It only fails if nothing would do, and the path leads to what didn't fit.
+  claim if fails and @is_lawful() {
+    every values: Map<Variable, Term> { not @turns_into(values, pattern, subject) }
+  }
+
+  claim if fails failure {
+    @is_at(subject, failure.path, failure.found) and not @same_root(failure.expected, failure.found)
+  }
+
   // These are borrowed, so that a match that fails hasn't copied them.
   var matched = Map<Variable, read Term>()
   var walk = PairWalk.new(pattern, subject)
-  while walk.next() is some(pair) {
+  loop {
+    invariant walk.is_inside(self, pattern, subject)
+    invariant every variable, _ in matched { @has_variable(pattern, variable) }
+
+    // What's been matched, with what's still to be, has the same solutions as the whole.
+    invariant every values: Map<Variable, Term> {
+      if @is_lawful() {
+        @turns_into(values, pattern, subject)
+          == (@keeps_to(values, matched) and walk.rest_matches(self, values))
+      }
+    }
+
+    spec before = walk
+    pair = walk.next() else break
+    spec (taken, had) = (walk, matched)
+    proof taken.took(self, before, pair, pattern, subject)
     if @variable_of(pair.left) is some(variable) {
       earlier = matched.get(variable) else {
+        prove @has_variable(pattern, variable)
         matched[variable] = pair.right
+        proof @first_match_is_kept(had, matched, variable, pair.left, pair.right)
         continue
       }
 
+      proof @repeat_has_to_be_equal(matched, pair.left, earlier, pair.right)
       if find_difference(self, earlier, pair.right) is some(inner) {
+        proof @paths_join(subject, walk.path, pair.right, inner.path)
         fail NoMatch<Term> {
           path: walk.path + inner.path,
           expected: inner.left,
           found: inner.right,
         }
       }
-    } else if not walk.descend(self, pair) {
+    } else if walk.descend(self, pair) {
+      proof walk.descended(self, taken, pair, pattern, subject)
+    } else {
+      prove every values: Map<Variable, Term> { not pair.matches(self, values) } by {
+        @equality_by_parts(under(values, pair.left), as_is(pair.right))
+      }
+
       fail NoMatch<Term> { path: walk.path, expected: pair.left, found: pair.right }
     }
   }
 
   var bindings = Map<Variable, Term>()
   for variable, term in matched { bindings[variable] = term }
+  proof if @is_lawful() { @copy_keeps_to(bindings, matched) }
   bindings
 }

@@ -40,6 +40,8 @@ pub spec fn Syntax.arity(self, term: Term) -> Int {
 }
 
 pub spec fn Syntax.child(self, term: Term, index: Int) -> Term {
+  opaque
+
   if 0 <= index < @arity(term) { @children_of(term)[index] } else { term }
 }
 
@@ -231,4 +233,21 @@ pub spec fn Syntax.has_at(
   part: Term,
 ) -> Bool {
   @at_path(under(values, whole), path) is some(found) and @are_equal(found, under(values, part))
+}
+
+// `part` is what's at this path in `whole`, as that's written.
+pub spec fn Syntax.is_at(self, whole: Term, path: [Size], part: Term) -> Bool {
+  @subterm(whole, path) is some(found) and identical(found, part)
+}
+
+pub spec fn Syntax.subterm(self, term: Term, path: [Size]) -> Term? {
+  index = path.last() else return term
+  parent = try @subterm(term, path[..path.size - 1])
+  if index < @arity(parent) { @child(parent, index) } else { none }
+}
+
+pub spec fn Syntax.has_variable(self, term: Term, variable: Variable) -> Bool {
+  any path: TermPath {
+    @subterm(term, path) is some(found) and @variable_of(found) == variable
+  }
 }

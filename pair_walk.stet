@@ -1,6 +1,8 @@
 // Walks two terms side by side, parents first and from left to right.
 
-import ./unify { Syntax, TermPath }
+part proofs/pair_walk
+
+import ./unify { Instance, Syntax, TermPath, as_is }
 
 // The subterms at one place. Their parents' path has `parent_depth` steps, and `index` is their
 // position among their siblings, or none for the roots.
@@ -28,6 +30,10 @@ pub fn PairWalk.descend<Term: Owned + Copy, Variable: Key + Owned + Copy>(
   pair: Pair<Term>,
 ) -> Bool {
   from pair, syntax
+  claim result
+    == (syntax.variable_of(pair.left) is none and syntax.same_root(pair.left, pair.right))
+  claim @path == old @path
+  claim if result { @has_descended(syntax, old self, pair) } else { identical(self, old self) }
 
   if syntax.variable_of(pair.left) is not none or syntax.variable_of(pair.right) is not none {
     return false
@@ -38,6 +44,12 @@ pub fn PairWalk.descend<Term: Owned + Copy, Variable: Key + Owned + Copy>(
   rights = syntax.children_of(pair.right)
   if lefts.size != rights.size { return false }
   for index in reverse 0..lefts.size {
+    invariant @pending.size == old @pending.size + lefts.size - index
+    invariant every at, kept in old @pending { identical(@pending[at], kept) }
+    invariant every at in old @pending.size..@pending.size {
+      @pending[at].is_child(syntax, pair, @path.size, old @pending.size + lefts.size - 1 - at)
+    }
+
     @pending.push(Pair {
       left: lefts[index],
       right: rights[index],
@@ -57,18 +69,109 @@ pub fn find_difference<Term: Owned + Copy, Variable: Key + Owned + Copy>(
   left: Term,
   right: Term,
 ) -> Difference<Term>? {
+  claim (result is none) == syntax.are_equal(as_is(left), as_is(right))
+  claim if result is some(found) {
+    syntax.is_at(left, found.path, found.left)
+      and syntax.is_at(right, found.path, found.right)
+      and not syntax.same_root(found.left, found.right)
+  }
+
   var walk = PairWalk.new(left, right)
-  while walk.next() is some(pair) {
+  loop {
+    invariant walk.is_inside(syntax, left, right)
+    invariant syntax.are_equal(as_is(left), as_is(right)) == walk.rest_matches(syntax, none)
+
+    spec before = walk
+    pair = walk.next() else return none
+    spec taken = walk
+    proof taken.took(syntax, before, pair, left, right)
     agrees = if syntax.variable_of(pair.left) is some(variable) {
       syntax.variable_of(pair.right) == variable
     } else {
       walk.descend(syntax, pair)
     }
 
+    proof syntax.equality_by_parts(as_is(pair.left), as_is(pair.right))
+    proof if agrees and syntax.variable_of(pair.left) is none {
+      walk.descended(syntax, taken, pair, left, right)
+    }
+
     if not agrees {
       return Difference { path: walk.path, left: pair.left, right: pair.right }
     }
   }
+}
 
-  none
+// The claims above use these definitions.
+
+// Each pending pair is at its place in the two terms, and the deepest come last.
+pub spec fn PairWalk.is_inside<Term: Owned + Copy, Variable: Key + Owned + Copy>(
+  self,
+  syntax: Syntax<Term, Variable>,
+  left: Term,
+  right: Term,
+) -> Bool {
+  every at, pair in @pending {
+    pair.parent_depth <= @path.size
+      and syntax.is_at(left, pair.place(@path), pair.left)
+      and syntax.is_at(right, pair.place(@path), pair.right)
+      and every earlier in 0..at { @pending[earlier].parent_depth <= pair.parent_depth }
+  }
+}
+
+spec fn Pair.place(self, path: [Size]) -> [Size] {
+  require @parent_depth <= path.size
+
+  if @index is some(index) { path[..@parent_depth] + [index] } else { path[..@parent_depth] }
+}
+
+// Substituting `values` into the left side gives the right side.
+pub spec fn Pair.matches<Term: Owned + Copy, Variable: Key + Owned + Copy>(
+  self,
+  syntax: Syntax<Term, Variable>,
+  values: Map<Variable, Term>?,
+) -> Bool {
+  syntax.are_equal(Instance { term: @left, values }, as_is(@right))
+}
+
+pub spec fn PairWalk.rest_matches<Term: Owned + Copy, Variable: Key + Owned + Copy>(
+  self,
+  syntax: Syntax<Term, Variable>,
+  values: Map<Variable, Term>?,
+) -> Bool {
+  every pair in @pending { pair.matches(syntax, values) }
+}
+
+spec fn Pair.is_child<Term: Owned + Copy, Variable: Key + Owned + Copy>(
+  self,
+  syntax: Syntax<Term, Variable>,
+  parent: Pair<Term>,
+  depth: Int,
+  index: Int,
+) -> Bool {
+  @parent_depth == depth
+    and @index is some(position)
+    and position == index
+    and identical(@left, syntax.child(parent.left, index))
+    and identical(@right, syntax.child(parent.right, index))
+}
+
+// The pair's children were added to what was pending, with the first of them last.
+pub spec fn PairWalk.has_descended<Term: Owned + Copy, Variable: Key + Owned + Copy>(
+  self,
+  syntax: Syntax<Term, Variable>,
+  before: PairWalk<Term>,
+  pair: Pair<Term>,
+) -> Bool {
+  @path == before.path
+    and @pending.size == before.pending.size + syntax.arity(pair.left)
+    and (every at, kept in before.pending { identical(@pending[at], kept) })
+    and every at in before.pending.size..@pending.size {
+      @pending[at].is_child(syntax, pair, @path.size, @pending.size - 1 - at)
+    }
+}
+
+pub spec fn PairWalk.has_taken(self, before: PairWalk<Term>, pair: Pair<Term>) -> Bool {
+  identical(before.pending, @pending + [pair])
+    and if pair.parent_depth <= before.path.size { @path == pair.place(before.path) }
 }

@@ -6,7 +6,8 @@
 pub module
 
 part generalising, laws, matching, meaning, unifying
-part proofs/acyclic, proofs/applying, proofs/equality, proofs/substituting, proofs/unifying
+part proofs/acyclic, proofs/applying, proofs/equality
+part proofs/matching, proofs/substituting, proofs/unifying
 
 import ./cycles {
   count_parents, has_no_cycle, is_closed, leads_down, occurs_in, parents_first, steps_rise,
