@@ -19,6 +19,14 @@ pub fn Syntax.generalise(
   right: Term,
   fresh: fn() -> Term,
 ) -> Generalisation<Term, Variable> {
+  claim if @is_lawful() {
+    @turns_into(result.left, result.template, left)
+      and @turns_into(result.right, result.template, right)
+  }
+
+  // A fresh variable never hides a constructor, or a variable, that both terms have there.
+  claim @differ_at_roots(result.left, result.right)
+
   no_bindings = Map<Variable, Term>()
   graph = TermGraph.of(self, [left, right], no_bindings)
   var holes = Holes<Term, Variable> {}
@@ -26,38 +34,61 @@ pub fn Syntax.generalise(
   // The template is the left term with holes in it.
   var hole_at = List<Term?>.filled(graph.nodes.size, none)
   var pending: List<(Size, Size)> = [(0, 1)]
-  while pending.pop() is some((at, opposite)) {
+  spec var visited: List<Bool> = graph.nodes.map(_ => false)
+  while not pending.is_empty() {
     invariant hole_at.size == graph.nodes.size
     invariant pending.all(pair => pair.0 < graph.nodes.size and pair.1 < graph.nodes.size)
+    invariant every pair in pending { pair.1 == opposite_of(graph.nodes, pair.0) }
+    invariant holes.are_sound(self, graph) and holes.fill(self, graph, hole_at)
+    invariant @has_walked(graph, visited, pending, hole_at)
 
+    spec before = (visited, pending, hole_at)
+    (at, opposite) = pending[pending.size - 1]
+    pending.truncate(pending.size - 1)
+    spec visited[at] = true
     if graph.same_root(self, at, opposite) {
-      for index in reverse 0..graph.nodes[at].child_count {
-        pending.push(
-          (graph.nodes[at].first_child + index, graph.nodes[opposite].first_child + index)
-        )
-      }
+      proof children_are_opposite(graph.nodes, at)
+      push_children(edit pending, graph.nodes, at, opposite)
     } else {
       hole_at[at] = holes.variable_for(self, graph, at, opposite, fresh)
     }
+
+    proof @walk_goes_on(graph, before.0, before.1, before.2, pending, hole_at)
   }
 
-  lent = List<read Term?>.filled_by(hole_at.size, at => try hole_at[at])
-  template = graph.build(self, 0, lent)
-  Generalisation {
-    template,
-    left: Map.of(holes.all, hole => (hole.variable, copy graph.terms[hole.left])),
-    right: Map.of(holes.all, hole => (hole.variable, copy graph.terms[hole.right])),
+  replacements = List<read Term?>.filled_by(graph.nodes.size, at => try hole_at[at])
+  template = graph.build(self, 0, replacements)
+  proof if @is_lawful() {
+    @template_gives_both(graph, holes, visited, hole_at, replacements, template)
+  }
+
+  Generalisation { template, left: take holes.left, right: take holes.right }
+}
+
+// Pairs up the two nodes' children. The first pair goes last, so that it's the next to be taken.
+fn push_children(edit pending: List<(Size, Size)>, nodes: Nodes, left: Size, right: Size) {
+  require left < nodes.size, right < nodes.size, nodes[left].child_count == nodes[right].child_count
+  require pending.all(pair => pair.0 < nodes.size and pair.1 < nodes.size)
+  claim pending.all(pair => pair.0 < nodes.size and pair.1 < nodes.size)
+  claim has_children_from(pending, old pending, nodes, left, right, 0)
+
+  for index in reverse 0..nodes[left].child_count {
+    invariant pending.all(pair => pair.0 < nodes.size and pair.1 < nodes.size)
+    invariant has_children_from(pending, old pending, nodes, left, right, index)
+
+    pending.push((nodes[left].first_child + index, nodes[right].first_child + index))
   }
 }
 
-// A fresh variable, and the two nodes that it stands for.
-type Hole<Term: Owned, Variable: Owned> { term: Term, variable: Variable, left: Size, right: Size }
+// A fresh variable, and the two subterms that it stands for.
+type Hole<Term: Owned> { term: Term, left: read Term, right: read Term }
 
 type Holes<Term: Owned + Copy, Variable: Key + Owned + Copy> {
-  all: List<Hole<Term, Variable>> = [],
+  left: Map<Variable, Term> = Map(),
+  right: Map<Variable, Term> = Map(),
   supplied: Set<Variable> = Set(),
-  // Positions in `all`, by the sketches of a hole's two sides.
-  by_sketch: Map<(Text, Text), List<Size>> = Map(),
+  // The key has the sketches of a hole's two sides.
+  by_sketch: Map<(Text, Text), List<Hole<Term>>> = Map(),
 }
 
 // Returns the variable for this pair of subterms, which is new unless an equal pair has one.
@@ -69,23 +100,73 @@ fn Holes.variable_for(
   right: Size,
   fresh: fn() -> Term,
 ) -> Term {
+  from graph
+  require left < graph.nodes.size, right < graph.nodes.size
+  proved require @are_sound(syntax, graph),
+    not syntax.same_root(graph.terms[left], graph.terms[right])
+  claim @are_sound(syntax, graph)
+    and keeps_entries(old @left, @left)
+    and keeps_entries(old @right, @right)
+  claim @stands_for(syntax, result, graph.terms[left], graph.terms[right])
+
+  (left_term, right_term) = (graph.terms[left], graph.terms[right])
   sketches = (graph.sketch(syntax, left), graph.sketch(syntax, right))
-  edit similar = @by_sketch.get_or_insert(sketches, [])
-  for position in similar {
-    hole = @all[position]
-    if find_difference(syntax, graph.terms[hole.left], graph.terms[left]) is none
-        and find_difference(syntax, graph.terms[hole.right], graph.terms[right]) is none {
-      return hole.term
+  if @by_sketch.get(sketches) is some(similar) {
+    for hole in similar {
+      if find_difference(syntax, hole.left, left_term) is none
+          and find_difference(syntax, hole.right, right_term) is none {
+        proof @hole_is_reused(syntax, hole, left_term, right_term)
+        return hole.term
+      }
     }
   }
 
-  loop {
+  (variable, term) = syntax.unused_variable(graph, edit @supplied, fresh)
+  @left[variable] = left_term
+  @right[variable] = right_term
+  proof if syntax.is_lawful() {
+    syntax.equals_itself(as_is(left_term))
+    syntax.equals_itself(as_is(right_term))
+  }
+
+  @by_sketch.get_or_insert(sketches, []).push(Hole { term, left: left_term, right: right_term })
+  term
+}
+
+// Each try that's skipped uses up another of the graph's variables, so one more try is enough.
+fn Syntax.unused_variable(
+  self,
+  graph: TermGraph<Term, Variable>,
+  edit supplied: Set<Variable>,
+  fresh: fn() -> Term,
+) -> (Variable, Term) {
+  claim @variable_of(result.1) == result.0 and not graph.first_uses.has(result.0)
+  claim not (old supplied).has(result.0) and supplied.has(result.0)
+  claim every earlier in old supplied { supplied.has(earlier) }
+
+  for _ in 0..=graph.first_uses.size {
+    invariant every earlier in old supplied { supplied.has(earlier) }
+
     term = fresh()
-    variable = syntax.variable_of(term) else panic("`fresh` returned a term that isn't a variable")
-    if not @supplied.add(variable) { panic("`fresh` returned the same variable twice") }
-    if graph.first_uses.has(variable) { continue }
-    similar.push(@all.size)
-    @all.push(Hole { term, variable, left, right })
-    return term
+    variable = @variable_of(term) else panic("`fresh` returned a term that isn't a variable")
+    if not supplied.add(variable) { break }
+    if not graph.first_uses.has(variable) { return (variable, term) }
+  }
+
+  panic("`fresh` returned the same variable twice")
+}
+
+// Both bind the same variables, each to two terms with different roots.
+pub spec fn Syntax.differ_at_roots(
+  self,
+  left: Map<Variable, Term>,
+  right: Map<Variable, Term>,
+) -> Bool {
+  every variable: Variable {
+    if left.get(variable) is some(a) {
+      right.get(variable) is some(b) and not @same_root(a, b)
+    } else {
+      not right.has(variable)
+    }
   }
 }

@@ -54,13 +54,6 @@ proof fn is_no_deeper_than_its_size(tree: Tree, levels: Int) {
   }
 }
 
-fn substituting_fills_in(tree: Tree, values: Map<Int, Tree>) -> Tree {
-  claim trees.turns_into(values, tree, result)
-
-  proof trees_are_lawful()
-  trees.substitute(tree, values)
-}
-
 // Applying a unifier makes both trees equal.
 fn unifier_makes_equal(edit unifier: Unifier<Tree, Int>, left: Tree, right: Tree) -> (Tree, Tree)? {
   proved require unifier.syntax.is_lawful()
@@ -154,4 +147,23 @@ fn match_gives_subject(pattern: Tree, subject: Tree) -> Tree? {
   filled = trees.substitute(pattern, bindings)
   proof trees.equality_chains(under(bindings, pattern), as_is(filled), as_is(subject))
   filled
+}
+
+// A generalisation's two substitutions give the trees back.
+fn generalisation_gives_back(left: Tree, right: Tree) -> (Tree, Tree) {
+  claim trees.are_equal(as_is(result.0), as_is(left))
+    and trees.are_equal(as_is(result.1), as_is(right))
+
+  proof trees_are_lawful()
+  var name = 0
+  found = trees.generalise(left, right, () => {
+    name +%= 1
+    :variable(name)
+  })
+
+  (a, b) =
+    (trees.substitute(found.template, found.left), trees.substitute(found.template, found.right))
+  proof trees.equality_chains(under(found.left, found.template), as_is(a), as_is(left))
+  proof trees.equality_chains(under(found.right, found.template), as_is(b), as_is(right))
+  (a, b)
 }

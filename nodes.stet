@@ -168,6 +168,15 @@ proof fn way_is_equal(ids: [Int], links: [Size], way: [Size], from: Int) {
   if from + 1 < way.size { way_is_equal(ids, links, way, from + 1) }
 }
 
+// No two nodes have a child in common.
+pub spec fn is_forest(nodes: [Node]) -> Bool {
+  every at, node in nodes {
+    node.child_count == 0 or every earlier in 0..at {
+      nodes[earlier].first_child + nodes[earlier].child_count <= node.first_child
+    }
+  }
+}
+
 // A variable's first use is its own first use.
 pub spec fn has_first_uses(nodes: [Node]) -> Bool {
   every node in nodes {

@@ -2,7 +2,7 @@
 
 part proofs/term_graph
 
-import ./nodes { Binding, Node, Nodes, are_within, binds_variables, has_first_uses }
+import ./nodes { Binding, Node, Nodes, are_within, binds_variables, has_first_uses, is_forest }
 import ./unify { Instance, Syntax }
 
 // `terms` and `nodes` have an item for each subterm. The terms are borrowed, and never copied.
@@ -12,7 +12,7 @@ pub type TermGraph<Term: Owned + Copy, Variable: Key + Owned + Copy> {
   pub readonly first_uses: Map<Variable, Size>,
   pub readonly bindings: List<Binding>,
 } where terms.size == nodes.size and are_within(bindings, nodes.size)
-  claim has_first_uses(@nodes) and binds_variables(@nodes, @bindings)
+  claim is_forest(@nodes) and has_first_uses(@nodes) and binds_variables(@nodes, @bindings)
 
 // The roots become nodes 0, 1 and so on. The graph takes in just the bindings that they lead to.
 pub fn TermGraph.of(
@@ -29,7 +29,7 @@ pub fn TermGraph.of(
   while nodes.size < terms.size {
     invariant nodes.size <= terms.size and are_within(reached, terms.size)
     invariant every at in 0..nodes.size { nodes[at].fits(at, terms.size) }
-    invariant has_first_uses(nodes) and binds_variables(nodes, reached)
+    invariant is_forest(nodes) and has_first_uses(nodes) and binds_variables(nodes, reached)
     invariant terms.size >= (old roots).size
       and every at, root in old roots { identical(terms[at], root) }
     invariant are_first_uses(syntax, first_uses, terms, nodes)
@@ -62,6 +62,10 @@ pub fn TermGraph.of(
 
 // Whether both are nodes, with the same variable or the same constructor with as many children.
 pub fn TermGraph.same_root(self, syntax: Syntax<Term, Variable>, a: Size, b: Size) -> Bool {
+  claim if result {
+    a < @nodes.size and b < @nodes.size and @nodes[a].child_count == @nodes[b].child_count
+  }
+
   a < @nodes.size
     and b < @nodes.size
     and @nodes[a].first_use == @nodes[b].first_use
@@ -73,17 +77,18 @@ pub fn TermGraph.same_root(self, syntax: Syntax<Term, Variable>, a: Size, b: Siz
 pub fn TermGraph.sketch(self, syntax: Syntax<Term, Variable>, root: Size) -> Text {
   require root < @nodes.size
 
-  var text = "", pending: List<Size> = [root]
-  while pending.pop() is some(at) {
-    invariant pending.all(next => next < @nodes.size)
+  var text = "", parts: List<Size> = [root]
+  for done in 0..@nodes.size {
+    invariant parts.all(part => part < @nodes.size)
 
+    at = parts.get(done) else break
     node = @nodes[at]
     if node.first_use is some(variable) {
       text.add("?{variable} ")
     } else {
       if syntax.label_of is some(label_of) { text.add(label_of(@terms[at])) }
       text.add("/{node.child_count} ")
-      for index in 0..node.child_count { pending.push(node.first_child + index) }
+      for index in 0..node.child_count { parts.push(node.first_child + index) }
     }
   }
 

@@ -7,14 +7,14 @@ pub module
 
 part generalising, laws, matching, meaning, unifying
 part proofs/acyclic, proofs/applying, proofs/equality
-part proofs/matching, proofs/substituting, proofs/unifying
+part proofs/generalising, proofs/matching, proofs/substituting, proofs/unifying
 
 import ./cycles {
   count_parents, has_no_cycle, is_closed, leads_down, occurs_in, parents_first, steps_rise,
 }
 import ./nodes {
-  Binding, Links, Nodes, are_ends_of, are_links_of, are_within, binds_variables, ends_of, equal,
-  links_of, names_variables, respects, satisfies,
+  Binding, Links, Node, Nodes, are_ends_of, are_links_of, are_within, binds_variables, ends_of,
+  equal, is_forest, links_of, names_variables, respects, satisfies,
 }
 import ./pair_walk { PairWalk, find_difference }
 import ./solver {

@@ -24,7 +24,7 @@ spec fn next_below<Term: Owned>(
 }
 
 // The steps that it takes to finish a node once this many of its children are done.
-pub spec fn work_from(nodes: [Node], at: Int, done: Int) -> Int {
+spec fn work_from(nodes: [Node], at: Int, done: Int) -> Int {
   decreases (nodes.size - at, (nodes.get(at)?.child_count else 0) - done)
   claim result > 0
 

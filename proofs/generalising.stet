@@ -1,0 +1,243 @@
+part of unify
+
+spec fn keeps_entries<Term: Owned + Copy, Variable: Key + Owned + Copy>(
+  before: Map<Variable, Term>,
+  after: Map<Variable, Term>,
+) -> Bool {
+  every variable: Variable {
+    if before.has(variable) { identical(after.get(variable), before.get(variable)) }
+  }
+}
+
+// The two substitutions turn this variable into the two terms.
+spec fn Holes.stands_for(
+  self,
+  syntax: Syntax<Term, Variable>,
+  variable: Term,
+  left: Term,
+  right: Term,
+) -> Bool {
+  syntax.value_in(@left, variable) is some(a)
+    and syntax.value_in(@right, variable) is some(b)
+    and if syntax.is_lawful() {
+      syntax.are_equal(as_is(a), as_is(left)) and syntax.are_equal(as_is(b), as_is(right))
+    }
+}
+
+spec fn Holes.are_sound(
+  self,
+  syntax: Syntax<Term, Variable>,
+  graph: TermGraph<Term, Variable>,
+) -> Bool {
+  syntax.differ_at_roots(@left, @right)
+    and (every variable: Variable {
+      if @left.has(variable) {
+        @supplied.has(variable) and not graph.first_uses.has(variable)
+      }
+    })
+    and every _, similar in @by_sketch {
+      every hole in similar { @stands_for(syntax, hole.term, hole.left, hole.right) }
+    }
+}
+
+proof fn Holes.hole_is_reused(
+  self,
+  syntax: Syntax<Term, Variable>,
+  hole: Hole<Term>,
+  left: Term,
+  right: Term,
+) {
+  require @stands_for(syntax, hole.term, hole.left, hole.right)
+  require syntax.are_equal(as_is(hole.left), as_is(left)),
+    syntax.are_equal(as_is(hole.right), as_is(right))
+  claim @stands_for(syntax, hole.term, left, right)
+
+  if syntax.is_lawful()
+      and syntax.value_in(@left, hole.term) is some(a)
+      and syntax.value_in(@right, hole.term) is some(b) {
+    syntax.equality_chains(as_is(a), as_is(hole.left), as_is(left))
+    syntax.equality_chains(as_is(b), as_is(hole.right), as_is(right))
+  }
+}
+
+// Each hole stands for its node and the opposite one.
+spec fn Holes.fill(
+  self,
+  syntax: Syntax<Term, Variable>,
+  graph: TermGraph<Term, Variable>,
+  hole_at: [Term?],
+) -> Bool {
+  hole_at.size == graph.terms.size and every at in 0..hole_at.size {
+    if hole_at[at] is some(variable) {
+      graph.terms.get(opposite_of(graph.nodes, at)) is some(opposite)
+        and @stands_for(syntax, variable, graph.terms[at], opposite)
+    }
+  }
+}
+
+// The node that has the same path from root 1 as this one has from root 0.
+spec fn opposite_of(nodes: [Node], at: Int) -> Int {
+  opaque
+
+  decreases at
+
+  parent = nodes.find_where(node => node.first_child <= at < node.first_child + node.child_count)
+    else return 1
+  if parent < at {
+    child(nodes, opposite_of(nodes, parent), at - nodes[parent].first_child)
+  } else {
+    1
+  }
+}
+
+proof fn children_are_opposite(nodes: Nodes, at: Size) {
+  require is_forest(nodes), at < nodes.size
+  claim every below in nodes[at].first_child..nodes[at].first_child + nodes[at].child_count {
+    opposite_of(nodes, below) == child(nodes, opposite_of(nodes, at), below - nodes[at].first_child)
+  } by {
+    unfold opposite_of(nodes, below)
+  }
+}
+
+// `pending` has what it had before, and the two nodes' children from this position on.
+spec fn has_children_from(
+  pending: [(Size, Size)],
+  before: [(Size, Size)],
+  nodes: [Node],
+  left: Size,
+  right: Size,
+  from: Int,
+) -> Bool {
+  require left < nodes.size, right < nodes.size
+
+  (first, count) = (nodes[left].first_child, nodes[left].child_count)
+  (every pair in before { pending.has(pair) })
+    and (every below in first + from..first + count {
+      any pair in pending { pair.0 == below }
+    })
+    and every pair in pending {
+      before.has(pair)
+        or (first <= pair.0 < first + count and pair.1 == child(nodes, right, pair.0 - first))
+    }
+}
+
+spec fn is_reached(visited: [Bool], pending: [(Size, Size)], at: Int) -> Bool {
+  visited.get(at) == true or any pair in pending { pair.0 == at }
+}
+
+// Each node that was visited is a hole, or else is like its opposite and has had its children
+// reached.
+spec fn Syntax.has_walked(
+  self,
+  graph: TermGraph<Term, Variable>,
+  visited: [Bool],
+  pending: [(Size, Size)],
+  hole_at: [Term?],
+) -> Bool {
+  visited.size == hole_at.size == graph.nodes.size
+    and is_reached(visited, pending, 0)
+    and every at in 0..visited.size {
+      if visited[at] and hole_at[at] is none { @is_passed_through(graph, visited, pending, at) }
+    }
+}
+
+spec fn Syntax.is_passed_through(
+  self,
+  graph: TermGraph<Term, Variable>,
+  visited: [Bool],
+  pending: [(Size, Size)],
+  at: Int,
+) -> Bool {
+  node = graph.nodes.get(at) else return false
+  graph.terms.get(opposite_of(graph.nodes, at)) is some(opposite)
+    and @same_root(graph.terms[at], opposite)
+    and every below in node.first_child..node.first_child + node.child_count {
+      is_reached(visited, pending, below)
+    }
+}
+
+proof fn Syntax.walk_goes_on(
+  self,
+  graph: TermGraph<Term, Variable>,
+  visited: [Bool],
+  before: [(Size, Size)],
+  holes_before: [Term?],
+  pending: [(Size, Size)],
+  hole_at: [Term?],
+) {
+  spec at = before[before.size - 1].0
+  spec now_visited = visited.with_item_at(at, true)
+
+  require @has_walked(graph, visited, before, holes_before), before.size > 0, at < visited.size
+  require every pair in before[..before.size - 1] { pending.has(pair) }
+  require hole_at.size == visited.size,
+    every other in 0..hole_at.size {
+      if hole_at[other] is none { holes_before[other] is none }
+    }
+
+  require hole_at[at] is not none or @is_passed_through(graph, now_visited, pending, at)
+
+  claim @has_walked(graph, now_visited, pending, hole_at)
+
+  prove every other in 0..visited.size {
+    if is_reached(visited, before, other) { is_reached(now_visited, pending, other) }
+  }
+}
+
+proof fn Syntax.template_gives_both(
+  self,
+  graph: TermGraph<Term, Variable>,
+  holes: Holes<Term, Variable>,
+  visited: [Bool],
+  hole_at: [Term?],
+  replacements: [read Term?],
+  template: Term,
+) {
+  require @is_lawful(),
+    graph.is_read_by(self),
+    graph.nodes.size >= 2,
+    holes.are_sound(self, graph),
+    holes.fill(self, graph, hole_at)
+  require @has_walked(graph, visited, [], hole_at), graph.is_built(self, 0, replacements, template)
+  require replacements.size == hole_at.size,
+    every at in 0..hole_at.size { identical(replacements[at], hole_at[at]) }
+  claim @turns_into(holes.left, template, graph.terms[0])
+    and @turns_into(holes.right, template, graph.terms[1])
+
+  size = graph.nodes.size
+  lefts = graph.terms.map(term => as_is<Term, Variable>(term))
+  rights = range_list(0, size)
+    .map(at => as_is<Term, Variable>(graph.terms.get(opposite_of(graph.nodes, at)) else template))
+  prove every at in 0..size {
+    if visited[at] {
+      graph.meets_goal(self, at, replacements, holes.left, lefts, visited)
+    }
+  } by {
+    @roots_chain(graph.terms[at], graph.terms[at], graph.terms[at])
+    @leaf_is_filled(holes.left, hole_at[at] else graph.terms[at], lefts[at].term)
+  }
+
+  prove every at in 0..size {
+    if visited[at] {
+      graph.meets_goal(self, at, replacements, holes.right, rights, visited)
+    }
+  } by {
+    children_are_opposite(graph.nodes, at)
+    @leaf_is_filled(holes.right, hole_at[at] else graph.terms[at], rights[at].term)
+  }
+
+  graph.built_meets_goal(self, 0, replacements, holes.left, lefts, visited, template)
+  graph.built_meets_goal(self, 0, replacements, holes.right, rights, visited, template)
+  prove opposite_of(graph.nodes, 0) == 1
+}
+
+proof fn Syntax.leaf_is_filled(self, values: Map<Variable, Term>, leaf: Term, goal: Term) {
+  claim if @value_in(values, leaf) is some(value) {
+    @turns_into(values, leaf, goal) == @are_equal(as_is(value), as_is(goal))
+  } else {
+    if @arity(leaf) == 0 and @same_root(leaf, goal) { @turns_into(values, leaf, goal) }
+  }
+
+  @equality_by_parts(under(values, leaf), as_is(goal))
+  @equality_by_parts(@head(under(values, leaf)), as_is(goal))
+}
