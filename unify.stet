@@ -5,6 +5,8 @@
 
 pub module
 
+must only panic explicitly
+
 part generalising, laws, matching, meaning, unifying
 part proofs/acyclic, proofs/applying, proofs/equality
 part proofs/generalising, proofs/matching, proofs/substituting, proofs/unifying

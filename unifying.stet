@@ -377,6 +377,7 @@ pub fn Unifier.get(self, variable: Variable) -> Term? {
 // Follows a bound variable to a constructor or a free variable, and substitutes nothing below that.
 // It lets you look into a term that would be too large to `apply`.
 pub fn Unifier.resolve(self, term: Term) -> read Term {
+  claim terminates
   claim @syntax.value_in(@bindings, result) is none
   claim if @syntax.value_in(@bindings, term) is none { identical(result, term) }
   claim every values: Map<Variable, Term> {
@@ -390,17 +391,21 @@ pub fn Unifier.resolve(self, term: Term) -> read Term {
   }
 
   var current: read Term = term
-  while @syntax.variable_of(current) is some(variable) and @bindings.get(variable) is some(value) {
+
+  // A chain has no variable twice, so it's no longer than the bindings.
+  for _ in 0..=@bindings.size {
     invariant if @syntax.value_in(@bindings, term) is none { identical(current, term) }
     invariant every values: Map<Variable, Term> {
       if @syntax.is_lawful() and @is_solved_by(values) { @syntax.unifies(values, term, current) }
     }
 
+    variable = @syntax.variable_of(current) else return current
+    value = @bindings.get(variable) else return current
     proof @value_stands_in(term, current, value)
     current = value
   }
 
-  current
+  panic("a unifier has no cycle")
 }
 
 pub fn Unifier.bound_variables(self) -> List<Variable> { @bindings.keys() }

@@ -1,5 +1,7 @@
 import random
-import unify { NoUnifier, Unifier }
+import sim
+import tasks
+import unify { NoUnifier, Syntax, Unifier }
 import ./model
 import ./samples { random_pair, random_term, small_terms }
 import ./terms { Term, parse, show, show_bindings, terms }
@@ -168,6 +170,16 @@ test "resolve follows a chain of any length" {
     start = Term.variable("X{at}")
     expect unifier.resolve(start) == end and unifier.apply(start) == end
   }
+}
+
+fn always_x(_term: Term, take _children: List<Term>) -> Term { :variable("X") }
+
+test "a cycle that a faulty rebuild makes is a panic, and not a hang" {
+  x = Term.variable("X")
+  unifier = Syntax { ..terms, rebuild: always_x }.unify(x, parse("g(a)"))
+  sim.allow_panics(2)
+  expect tasks.isolated(() => show(unifier.resolve(x))) fails tasks.StopReport { .. }
+  expect tasks.isolated(() => unifier.apply(x)) fails tasks.StopReport { .. }
 }
 
 // Substitutes in the way that the README suggests for large terms, with `resolve` alone.
