@@ -8,40 +8,49 @@ import ./nodes {
 
 // Returns how many bindings come before the one that first closes a cycle, or all if none does.
 pub fn count_acyclic(nodes: Nodes, bindings: [Binding]) -> Size {
+  spec is_valid = has_first_uses(nodes) and binds_variables(nodes, bindings)
+
   require are_within(bindings, nodes.size)
-  proved require has_first_uses(nodes), binds_variables(nodes, bindings)
   claim terminates
   claim result <= bindings.size
-  claim has_no_cycle(nodes, bindings[..result])
-  claim if bindings.get(result) is some(closing) {
+  claim if is_valid { has_no_cycle(nodes, bindings[..result]) }
+  claim if is_valid and bindings.get(result) is some(closing) {
     reaches(nodes, bindings[..result], closing.value, closing.variable)
   }
 
   if is_acyclic(nodes, bindings) { return bindings.size }
 
-  proof terms_have_no_cycle(nodes, bindings[..0])
+  proof if is_valid { terms_have_no_cycle(nodes, bindings[..0]) }
   var acyclic: Size = 0, cyclic = bindings.size
   while cyclic - acyclic > 1 {
     invariant acyclic <= cyclic <= bindings.size
-    invariant has_no_cycle(nodes, bindings[..acyclic]) and has_cycle(nodes, bindings[..cyclic])
+    invariant if is_valid {
+      has_no_cycle(nodes, bindings[..acyclic]) and has_cycle(nodes, bindings[..cyclic])
+    }
 
     middle = (acyclic + cyclic) / 2
     if is_acyclic(nodes, bindings[..middle]) { acyclic = middle } else { cyclic = middle }
   }
 
-  proof no_cycle_is_found(nodes, bindings[..acyclic])
-  proof closes_cycle(nodes, bindings[..acyclic], bindings[..cyclic], bindings[acyclic])
+  proof if is_valid {
+    no_cycle_is_found(nodes, bindings[..acyclic])
+    closes_cycle(nodes, bindings[..acyclic], bindings[..cyclic], bindings[acyclic])
+  }
+
   acyclic
 }
 
 fn is_acyclic(nodes: Nodes, bindings: [Binding]) -> Bool {
   require are_within(bindings, nodes.size)
-  proved require binds_variables(nodes, bindings)
-  claim if result { has_no_cycle(nodes, bindings) } else { has_cycle(nodes, bindings) }
+  claim if binds_variables(nodes, bindings) {
+    if result { has_no_cycle(nodes, bindings) } else { has_cycle(nodes, bindings) }
+  }
 
   links = links_of(nodes, bindings)
-  prove every above in 0..nodes.size, below in 0..nodes.size {
-    is_below(nodes, links, below, above) == leads_down(nodes, bindings, above, below)
+  prove if binds_variables(nodes, bindings) {
+    every above in 0..nodes.size, below in 0..nodes.size {
+      is_below(nodes, links, below, above) == leads_down(nodes, bindings, above, below)
+    }
   }
 
   parents_first(nodes, links) is not none

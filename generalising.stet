@@ -101,13 +101,18 @@ fn Holes.variable_for(
   fresh: fn() -> Term,
 ) -> Term {
   from graph
+  spec was_sound = (old self).are_sound(syntax, graph)
+
   require left < graph.nodes.size, right < graph.nodes.size
-  proved require @are_sound(syntax, graph),
-    not syntax.same_root(graph.terms[left], graph.terms[right])
-  claim @are_sound(syntax, graph)
-    and keeps_entries(old @left, @left)
-    and keeps_entries(old @right, @right)
-  claim @stands_for(syntax, result, graph.terms[left], graph.terms[right])
+  claim if was_sound and not syntax.same_root(graph.terms[left], graph.terms[right]) {
+    @are_sound(syntax, graph)
+      and keeps_entries(old @left, @left)
+      and keeps_entries(old @right, @right)
+  }
+
+  claim if was_sound {
+    @stands_for(syntax, result, graph.terms[left], graph.terms[right])
+  }
 
   (left_term, right_term) = (graph.terms[left], graph.terms[right])
   sketches = (graph.sketch(syntax, left), graph.sketch(syntax, right))
@@ -115,7 +120,7 @@ fn Holes.variable_for(
     for hole in similar {
       if find_difference(syntax, hole.left, left_term) is none
           and find_difference(syntax, hole.right, right_term) is none {
-        proof @hole_is_reused(syntax, hole, left_term, right_term)
+        proof if was_sound { @hole_is_reused(syntax, hole, left_term, right_term) }
         return hole.term
       }
     }

@@ -1,4 +1,8 @@
 // What the claims mean by a subterm, a substitution and equal terms. None of this runs.
+//
+// A helper states what it needs as a condition of its claims, and never as a `proved require`.
+// Importers would have to prove one of those for their own Syntax, which they couldn't if its
+// functions may panic. test/importing.sh checks that they're left nothing to prove.
 
 part of unify
 

@@ -112,12 +112,13 @@ pub fn follow(edit links: Links, start: Size) -> Size {
 
 // Links each node straight to the constructor or the free variable that it stands for.
 pub fn ends_of(nodes: Nodes, bindings: [Binding]) -> Links {
+  spec is_valid = has_first_uses(nodes) and binds_variables(nodes, bindings)
+
   require are_within(bindings, nodes.size)
-  proved require has_first_uses(nodes), binds_variables(nodes, bindings)
   claim result.size == nodes.size
-  claim are_ends_of(result, nodes, bindings)
+  claim if is_valid { are_ends_of(result, nodes, bindings) }
   claim every ids: List<Int> {
-    if names_variables(ids, nodes) {
+    if is_valid and names_variables(ids, nodes) {
       satisfies(ids, bindings)
         == every binding in bindings { equal(ids, binding.variable, result[binding.variable]) }
     }
@@ -140,7 +141,8 @@ pub fn ends_of(nodes: Nodes, bindings: [Binding]) -> Links {
   prove respects(ends, direct)
   prove every at in 0..nodes.size { links[at] == links[direct[at]] }
   prove every ids: List<Int> {
-    if names_variables(ids, nodes)
+    if is_valid
+        and names_variables(ids, nodes)
         and every binding in bindings { equal(ids, binding.variable, links[binding.variable]) } {
       satisfies(ids, bindings)
     }

@@ -23,15 +23,18 @@ pub data Solution { bindings: List<Binding>, conflict: Conflict? }
 // The `known` bindings can't make a variable contain itself. If one side of a conflict is a
 // variable, the other side contains it.
 pub fn solve(nodes: Nodes, known: [Binding], same: fn(Size, Size) -> Bool) -> Solution {
+  spec is_valid = has_first_uses(nodes) and binds_variables(nodes, known)
+
   require nodes.size >= 2, are_within(known, nodes.size)
-  proved require has_first_uses(nodes), binds_variables(nodes, known)
   claim terminates
   claim are_within(result.bindings, nodes.size)
   claim if result.conflict is some(conflict) {
     conflict.left < nodes.size and conflict.right < nodes.size
   }
 
-  claim binds_variables(nodes, result.bindings) and known.is_prefix_of(result.bindings)
+  claim if is_valid {
+    binds_variables(nodes, result.bindings) and known.is_prefix_of(result.bindings)
+  }
 
   // Whatever satisfies the bindings is a unifier. After a conflict, it makes the path lead to the
   // conflict's two sides, and makes all that's to the left of the path equal.
@@ -59,10 +62,10 @@ pub fn solve(nodes: Nodes, known: [Binding], same: fn(Size, Size) -> Bool) -> So
   }
 
   // No variable contains itself through the bindings, whether or not there's a conflict.
-  claim has_no_cycle(nodes, result.bindings)
+  claim if is_valid { has_no_cycle(nodes, result.bindings) }
 
   // A conflict is real.
-  claim if result.conflict is some(conflict) {
+  claim if is_valid and result.conflict is some(conflict) {
     is_clash(nodes, conflict.left, conflict.right, same)
       or occurs_in(nodes, result.bindings, conflict.left, conflict.right)
       or occurs_in(nodes, result.bindings, conflict.right, conflict.left)
@@ -102,7 +105,6 @@ fn search(
   same: fn(Size, Size) -> Bool,
 ) -> (Search, ProofOnly<List<Search>>) {
   require nodes.size >= 2, are_within(known, nodes.size)
-  proved require binds_variables(nodes, known)
   claim terminates
   claim result.0.fits(nodes)
   claim result.0.is_sound(nodes, known, same) and result.0.stop is not none
@@ -133,23 +135,33 @@ fn search_again(
   same: fn(Size, Size) -> Bool,
   history: ProofOnly<List<Search>>,
 ) -> Search {
-  spec all = history[history.size - 1].bindings
+  spec all = history.last()?.bindings else known
+  spec is_replay =
+    is_history(history, nodes, known, same) and known.size <= binding_count < all.size
 
   require nodes.size >= 2, are_within(known, nodes.size)
-  proved require is_history(history, nodes, known, same), known.size <= binding_count < all.size
-  proved require binds_variables(nodes, known)
   claim terminates
   claim result.fits(nodes)
-  claim result.is_sound(nodes, known, same) and result.stop is none and result.will_bind(nodes)
-  claim result.bindings.size == binding_count and result.next_bindings(nodes).is_prefix_of(all)
+  claim result.is_sound(nodes, known, same)
+  claim if is_replay {
+    result.stop is none
+      and result.will_bind(nodes)
+      and result.bindings.size == binding_count
+      and result.next_bindings(nodes).is_prefix_of(all)
+  }
 
   var state = Search.start(nodes, known)
   spec var steps = 0
-  while state.bindings.size < binding_count or not state.will_bind(nodes) {
+  while state.stop is none and (state.bindings.size < binding_count or not state.will_bind(nodes)) {
     invariant state.fits(nodes)
-    invariant state.is_sound(nodes, known, same) and state.bindings.size <= binding_count
-    invariant 0 <= steps < history.size - 1 and identical(state, history[steps])
-    decreases history.size - steps
+    invariant state.is_sound(nodes, known, same)
+    invariant if is_replay {
+      state.bindings.size <= binding_count
+        and 0 <= steps < history.size - 1
+        and identical(state, history[steps])
+    }
+
+    decreases (Int(state.stop is none), state.unopened(), children_left(nodes, state.frames))
 
     state = stepped(state, nodes, same)
     spec steps += 1
@@ -159,8 +171,7 @@ fn search_again(
 }
 
 fn stepped(take state: Search, nodes: Nodes, same: fn(Size, Size) -> Bool) -> Search {
-  require state.fits(nodes)
-  proved require state.stop is none
+  require state.fits(nodes), state.stop is none
   claim result.fits(nodes)
 
   state.step(nodes, same)
@@ -205,8 +216,7 @@ fn binding_for(nodes: Nodes, left: Size, right: Size) -> Binding {
 fn Search.step(edit self, nodes: Nodes, same: fn(Size, Size) -> Bool) {
   spec was = old self
 
-  require @fits(nodes)
-  proved require @stop is none
+  require @fits(nodes), @stop is none
   claim terminates
   claim @fits(nodes)
   claim if was.is_tidy(nodes) { @is_tidy(nodes) }
@@ -284,8 +294,7 @@ fn Search.enter(edit self, nodes: Nodes, frame: Frame) {
 fn Search.move_on(edit self, nodes: Nodes) {
   spec was = old self
 
-  require @fits(nodes)
-  proved require @stop is none
+  require @fits(nodes), @stop is none
   claim terminates
   claim @fits(nodes)
   claim if was.links_its_bindings(nodes) { @is_tidy(nodes) }
@@ -433,7 +442,7 @@ spec fn Search.is_sound(
   known: [Binding],
   same: fn(Size, Size) -> Bool,
 ) -> Bool {
-  @is_tidy(nodes)
+  (if binds_variables(nodes, known) { @is_tidy(nodes) })
     and known.is_prefix_of(@bindings)
     and (if @stop is :clashed { is_clash(nodes, @left, @right, same) })
     // The search has assumed nothing that a unifier could avoid.

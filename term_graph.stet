@@ -103,8 +103,9 @@ pub fn TermGraph.build(
   replacements: [read Term?],
 ) -> Term {
   require root < @nodes.size, replacements.size == @nodes.size
-  proved require @is_read_by(syntax)
-  claim if syntax.is_lawful() { @is_built(syntax, root, replacements, result) }
+  claim if syntax.is_lawful() and @is_read_by(syntax) {
+    @is_built(syntax, root, replacements, result)
+  }
 
   if replacements[root] is some(term) { term } else { @build_below(syntax, root, replacements) }
 }
@@ -120,9 +121,10 @@ pub fn TermGraph.build_below(
   replacements: [read Term?],
 ) -> Term {
   require root < @nodes.size, replacements.size == @nodes.size
-  proved require @is_read_by(syntax)
   claim terminates
-  claim if syntax.is_lawful() { @is_built_below(syntax, root, replacements, result) }
+  claim if syntax.is_lawful() and @is_read_by(syntax) {
+    @is_built_below(syntax, root, replacements, result)
+  }
 
   if @nodes[root].child_count == 0 { return @terms[root] }
 
@@ -136,8 +138,11 @@ pub fn TermGraph.build_below(
     }
 
     invariant children.size <= @nodes[at].child_count
-    invariant if syntax.is_lawful() { @are_built(syntax, at, replacements, children) }
-    invariant if syntax.is_lawful() {
+    invariant if syntax.is_lawful() and @is_read_by(syntax) {
+      @are_built(syntax, at, replacements, children)
+    }
+
+    invariant if syntax.is_lawful() and @is_read_by(syntax) {
       every parent in parents { @are_built(syntax, parent.at, replacements, parent.children) }
     }
 
@@ -157,7 +162,10 @@ pub fn TermGraph.build_below(
     } else {
       proof syntax.rebuild_keeps_parts(@terms[at], children)
       term = syntax.rebuild(@terms[at], children)
-      prove if syntax.is_lawful() { @is_built_below(syntax, at, replacements, term) }
+      prove if syntax.is_lawful() and @is_read_by(syntax) {
+        @is_built_below(syntax, at, replacements, term)
+      }
+
       parent = parents.pop() else return term
       at = parent.at
       children = take parent.children

@@ -92,7 +92,20 @@ pub fn Unifier.unify(edit self, left: Term, right: Term) fails NoUnifier<Term, V
     @syntax.graph_has_solutions(graph, @bindings, values)
   }
 
-  solved = @syntax.solve(graph)
+  (solved, stopped) = @syntax.solve(graph)
+  if take stopped is some(conflict) {
+    proof if @syntax.is_lawful() { @syntax.safe_bindings_are_acyclic(graph, solved) }
+    (left_part, right_part) = (graph.terms[conflict.left], graph.terms[conflict.right])
+    variable = @syntax.variable_of(left_part) else @syntax.variable_of(right_part)
+    fail NoUnifier<Term, Variable> {
+      reason: if variable is some(name) { :occurs(name) } else { :clash },
+      path: conflict.path,
+      left: left_part,
+      right: right_part,
+      so_far: Unifier { syntax: @syntax, bindings: solved },
+    }
+  }
+
   spec (numbered, before, added) = (graph, @bindings, solved)
 
   // This saves the old bindings that were reached too, which shortens their chains of variables.
@@ -122,38 +135,41 @@ fn put_all<Term: Owned + Copy, Variable: Key + Owned + Copy>(
   for (variable, value) in take added.into_list() { bindings[variable] = value }
 }
 
-// Returns the graph's bindings, with those that it takes to make its two roots equal.
-fn Syntax.solve(self, graph: TermGraph<Term, Variable>) -> Map<Variable, Term>
-    fails NoUnifier<Term, Variable> {
+// Returns the graph's bindings, with those that it takes to make its two roots equal, or with those
+// that came before the conflict.
+fn Syntax.solve(self, graph: TermGraph<Term, Variable>) -> (Map<Variable, Term>, solver.Conflict?) {
+  spec is_valid = @is_lawful() and graph.is_read_by(self)
+
   require graph.nodes.size >= 2
-  proved require graph.is_read_by(self)
   claim terminates
-  claim if succeeds {
-    every variable, _ in result { graph.first_uses.has(variable) }
+  claim if result.1 is some(conflict) {
+    conflict.left < graph.nodes.size and conflict.right < graph.nodes.size
   }
 
-  claim if succeeds and @is_lawful() {
-    every values: Map<Variable, Term> { @solves(values, result) == @solves_graph(values, graph) }
+  claim if is_valid {
+    @is_safe_to_save(graph, result.0)
+      and (every variable, _ in result.0 { graph.first_uses.has(variable) })
+      and every binding in graph.bindings {
+        @value_in(result.0, graph.terms[binding.variable]) is not none
+      }
   }
 
-  claim if succeeds and @is_lawful() { @is_safe_to_save(graph, result) }
-  claim if succeeds {
-    every binding in graph.bindings { @value_in(result, graph.terms[binding.variable]) is not none }
+  claim if is_valid and result.1 is none {
+    every values: Map<Variable, Term> { @solves(values, result.0) == @solves_graph(values, graph) }
   }
 
-  claim if fails and @is_lawful() {
-    every values: Map<Variable, Term> { not @solves_graph(values, graph) }
-  }
-
-  claim if fails failure and @is_lawful() {
-    failure.is_true_of(self, graph.terms[0], graph.terms[1])
+  claim if is_valid and result.1 is some(conflict) {
+    every values: Map<Variable, Term> {
+      not @solves_graph(values, graph)
+        and if @solves(values, result.0) { @shows_conflict(values, graph, conflict) }
+    }
   }
 
   solution = solver.solve(graph.nodes, graph.bindings, (a, b) => graph.same_root(self, a, b))
   bindings = @compact_bindings(graph, solution.bindings)
   conflict = solution.conflict else {
     prove every values: Map<Variable, Term> {
-      if @is_lawful() { @solves(values, bindings) == @solves_graph(values, graph) }
+      if is_valid { @solves(values, bindings) == @solves_graph(values, graph) }
     } by {
       ids = @numbering(graph, values)
       @numbering_is_structural(graph, values, ids)
@@ -163,16 +179,12 @@ fn Syntax.solve(self, graph: TermGraph<Term, Variable>) -> Map<Variable, Term>
       prove is_unifier(ids, graph.bindings) == @solves_graph(values, graph)
     }
 
-    return bindings
+    return (bindings, none)
   }
 
-  (left, right) = (graph.terms[conflict.left], graph.terms[conflict.right])
+  spec (left, right) = (graph.terms[conflict.left], graph.terms[conflict.right])
   prove every values: Map<Variable, Term> {
-    if @is_lawful() and @solves(values, bindings) {
-      @has_at(values, graph.terms[0], conflict.path, left)
-        and @has_at(values, graph.terms[1], conflict.path, right)
-        and not @unifies(values, left, right)
-    }
+    if is_valid and @solves(values, bindings) { @shows_conflict(values, graph, conflict) }
   } by {
     ids = @numbering(graph, values)
     @numbering_is_structural(graph, values, ids)
@@ -188,7 +200,7 @@ fn Syntax.solve(self, graph: TermGraph<Term, Variable>) -> Map<Variable, Term>
   }
 
   prove every values: Map<Variable, Term> {
-    if @is_lawful() and @solves_graph(values, graph) {
+    if is_valid and @solves_graph(values, graph) {
       @solves(values, bindings) and @unifies(values, left, right)
     }
   } by {
@@ -198,15 +210,7 @@ fn Syntax.solve(self, graph: TermGraph<Term, Variable>) -> Map<Variable, Term>
     prove @solves_nodes(values, graph, solution.bindings)
   }
 
-  proof if @is_lawful() { @safe_bindings_are_acyclic(graph, bindings) }
-  variable = @variable_of(left) else @variable_of(right)
-  fail NoUnifier<Term, Variable> {
-    reason: if variable is some(name) { :occurs(name) } else { :clash },
-    path: conflict.path,
-    left,
-    right,
-    so_far: Unifier { syntax: self, bindings },
-  }
+  (bindings, solution.conflict)
 }
 
 // Turns bindings of nodes into bindings of terms, without copying any node twice. The first
@@ -216,18 +220,25 @@ fn Syntax.compact_bindings(
   graph: TermGraph<Term, Variable>,
   bindings: [Binding],
 ) -> Map<Variable, Term> {
+  spec is_valid = @is_lawful() and graph.is_read_by(self) and binds_variables(graph.nodes, bindings)
+
   require are_within(bindings, graph.nodes.size)
-  proved require graph.is_read_by(self), binds_variables(graph.nodes, bindings)
   claim terminates
-  claim every variable, _ in result { graph.first_uses.has(variable) }
+  claim if is_valid {
+    every variable, _ in result { graph.first_uses.has(variable) }
+  }
+
   claim every values: Map<Variable, Term> {
-    if @is_lawful() {
+    if is_valid {
       @solves(values, result) == @solves_nodes(values, graph, bindings)
     }
   }
 
-  claim every binding in bindings { @value_in(result, graph.terms[binding.variable]) is not none }
-  claim if @is_lawful() and has_no_cycle(graph.nodes, bindings) { @is_safe_to_save(graph, result) }
+  claim if is_valid {
+    every binding in bindings { @value_in(result, graph.terms[binding.variable]) is not none }
+  }
+
+  claim if is_valid and has_no_cycle(graph.nodes, bindings) { @is_safe_to_save(graph, result) }
 
   ends = ends_of(graph.nodes, bindings)
   var owners = List<Size?>.filled(graph.nodes.size, none)
@@ -249,8 +260,10 @@ fn Syntax.compact_bindings(
       @value_in(compact, graph.terms[earlier.variable]) is not none
     }
 
-    invariant every variable, value in compact {
-      @is_compact_value(graph, bindings, ends, owners, names, variable, value)
+    invariant if is_valid {
+      every variable, value in compact {
+        @is_compact_value(graph, bindings, ends, owners, names, variable, value)
+      }
     }
 
     variable = @variable_of(graph.terms[binding.variable]) else panic("only variables are bound")
@@ -261,19 +274,18 @@ fn Syntax.compact_bindings(
       graph.build(self, end, names)
     }
 
-    prove @is_compact_value(graph, bindings, ends, owners, names, variable, value)
     compact[variable] = value
   }
 
   prove every values: Map<Variable, Term> {
-    if @is_lawful() {
+    if is_valid {
       @solves(values, compact) == @solves_nodes(values, graph, bindings)
     }
   } by {
     @compacting_keeps_solutions(graph, bindings, ends, owners, names, compact, values)
   }
 
-  proof if @is_lawful() and has_no_cycle(graph.nodes, bindings) {
+  proof if is_valid and has_no_cycle(graph.nodes, bindings) {
     @compacting_adds_no_cycle(Compaction { graph, bindings, ends, owners, names, compact })
   }
 

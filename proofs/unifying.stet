@@ -31,6 +31,19 @@ spec fn Syntax.joins(
     and @unifies(values, graph.terms[a], graph.terms[b])
 }
 
+spec fn Syntax.shows_conflict(
+  self,
+  values: Map<Variable, Term>,
+  graph: TermGraph<Term, Variable>,
+  conflict: solver.Conflict,
+) -> Bool {
+  require graph.terms.size >= 2, conflict.left < graph.terms.size, conflict.right < graph.terms.size
+
+  @has_at(values, graph.terms[0], conflict.path, graph.terms[conflict.left])
+    and @has_at(values, graph.terms[1], conflict.path, graph.terms[conflict.right])
+    and not @joins(values, graph, conflict.left, conflict.right)
+}
+
 // The `ids` by which the solver's claims know a substitution.
 spec fn Syntax.numbering(
   self,
