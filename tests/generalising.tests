@@ -3,7 +3,7 @@ import sim
 import tasks
 import unify { Generalisation, Syntax }
 import ./model
-import ./samples { random_pair, small_terms }
+import ./samples { random_pair, random_term, small_terms, with_slips }
 import ./terms { Term, labelled_terms, parse, show, show_bindings, terms }
 
 // Labels mustn't change the answer, so this tries it with and without them.
@@ -62,6 +62,8 @@ fn check_generalise(left: Term, right: Term) {
   given = model.variables(left).union(model.variables(right))
   expect Set.of(found.left.keys()) == model.variables(found.template).difference(given)
   expect found.left.keys() == found.right.keys()
+  in_order = model.variables(found.template).keys()
+  expect found.left.keys() == in_order.filter(name => not given.has(name))
 
   expected = model.generalise(left, right)
   expect model.is_instance(found.template, expected) and model.is_instance(expected, found.template)
@@ -80,6 +82,18 @@ test "random pairs generalise as in the textbook" (seed: Int) {
     (left, right) = random_pair(edit rng)
     check_generalise(left, right)
   }
+}
+
+// No claim says that equal differences share a variable. These ones are large, and nearly alike.
+test "large differences share a variable just when they're equal" (seed: Int) {
+  var rng = random.new(seed), lefts = List<Term>(), rights = List<Term>()
+  (left, right) = (random_term(edit rng, 6), random_term(edit rng, 6))
+  for _ in 0..12 {
+    lefts.push(:node("l", [if rng.below(2) == 0 { left } else { with_slips(edit rng, left) }]))
+    rights.push(:node("r", [if rng.below(2) == 0 { right } else { with_slips(edit rng, right) }]))
+  }
+
+  check_generalise(:node("t", lefts), :node("t", rights))
 }
 
 // This uses the definition of a most specific template, and no algorithm.

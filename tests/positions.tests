@@ -38,3 +38,11 @@ test "what same_constructor ignores makes no difference" {
   expect forms.generalise(doubled(0.5, 1), doubled(0.5, 20), () => :hole(0)).template
     == doubled(0.5, 1)
 }
+
+// The claims can't tell these nodes apart, since they go by `same_constructor`.
+test "each node that's rebuilt keeps its own line" {
+  (pattern, value) = (Form.sum([:sum([:hole(0)], 2), :hole(1)], 1), doubled(0.5, 10))
+  expected = Form.sum([:sum([value], 2), :hole(1)], 1)
+  expect forms.unify(:hole(0), value).apply(pattern) == expected
+  expect forms.substitute(pattern, forms.match_pattern(:hole(0), value)) == expected
+}

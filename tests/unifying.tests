@@ -142,6 +142,14 @@ test "a failure undoes the bindings that came before it in the same call" {
   expect show_bindings(expanded(unifier)) == "X = g(b); Y = b"
 }
 
+test "so_far has the earlier bindings that the terms lead to, and no others" {
+  var unifier = terms.unify(parse("f(X, Y, W)"), parse("f(g(Y), a, g(X))"))
+  (left, right) = (parse("f(Z, X, V)"), parse("f(c, g(b), c)"))
+  var so_far = ""
+  unifier.unify(left, right) catch e { so_far = show_bindings(expanded(e.so_far)) }
+  expect so_far == "X = g(a); Y = a; Z = c"
+}
+
 test "a cycle through earlier bindings is refused" {
   var unifier = terms.unify(parse("f(X, Y)"), parse("f(g(Y), g(Z))"))
   (left, right) = (parse("h(Z)"), parse("h(X)"))
