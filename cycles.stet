@@ -24,6 +24,8 @@ pub fn count_acyclic(nodes: Nodes, bindings: [Binding]) -> Size {
   var acyclic: Size = 0, cyclic = bindings.size
   while cyclic - acyclic > 1 {
     invariant acyclic <= cyclic <= bindings.size
+
+    // The binding that closes the first cycle is between the two.
     invariant if is_valid {
       has_no_cycle(nodes, bindings[..acyclic]) and has_cycle(nodes, bindings[..cyclic])
     }
@@ -109,6 +111,7 @@ pub fn parents_first(nodes: Nodes, links: Links) -> List<Size>? {
     }
 
     if done >= order.size {
+      // Each node that's still waiting has a parent that is too.
       prove is_knot(is_waiting, nodes, links)
       return none
     }
@@ -150,6 +153,8 @@ pub fn parents_first(nodes: Nodes, links: Links) -> List<Size>? {
   }
 
   prove every at in 0..nodes.size { not is_waiting[at] }
+
+  // Every node was taken, and after all its parents.
   prove is_ranked(ranks, nodes, links)
   order
 }

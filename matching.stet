@@ -32,6 +32,7 @@ pub fn Syntax.match_pattern(self, pattern: Term, subject: Term) -> Map<Variable,
   var matched = Map<Variable, read Term>()
   var walk = PairWalk.new(pattern, subject)
   loop {
+    // The walk's paths are real in both terms.
     invariant walk.is_inside(self, pattern, subject)
     invariant every variable, _ in matched { @has_variable(pattern, variable) }
 

@@ -260,6 +260,7 @@ fn Syntax.compact_bindings(
       @value_in(compact, graph.terms[earlier.variable]) is not none
     }
 
+    // Each value is its variable's end, apart from the nodes that are named.
     invariant if is_valid {
       every variable, value in compact {
         @is_compact_value(graph, bindings, ends, owners, names, variable, value)
