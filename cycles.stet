@@ -23,8 +23,6 @@ pub fn count_acyclic(nodes: Nodes, bindings: [Binding]) -> Size {
   proof if is_valid { terms_have_no_cycle(nodes, bindings[..0]) }
   var acyclic: Size = 0, cyclic = bindings.size
   while cyclic - acyclic > 1 {
-    invariant acyclic <= cyclic <= bindings.size
-
     // The binding that closes the first cycle is between the two.
     invariant if is_valid {
       has_no_cycle(nodes, bindings[..acyclic]) and has_cycle(nodes, bindings[..cyclic])
@@ -49,11 +47,6 @@ fn is_acyclic(nodes: Nodes, bindings: [Binding]) -> Bool {
   }
 
   links = links_of(nodes, bindings)
-  prove if binds_variables(nodes, bindings) {
-    every above in 0..nodes.size, below in 0..nodes.size {
-      is_below(nodes, links, below, above) == leads_down(nodes, bindings, above, below)
-    }
-  }
 
   parents_first(nodes, links) is not none
 }
@@ -91,7 +84,6 @@ pub fn parents_first(nodes: Nodes, links: Links) -> List<Size>? {
   }
 
   for done in 0..nodes.size {
-    invariant parent_counts.size == nodes.size and order.all(listed => listed < nodes.size)
     invariant done <= order.size and lists_the_ready(order, ranks, parent_counts)
     invariant is_waiting.size == nodes.size
       and is_waiting.count(waits => waits) == nodes.size - done
@@ -118,25 +110,10 @@ pub fn parents_first(nodes: Nodes, links: Links) -> List<Size>? {
 
     at = order[done]
     spec was_waiting = is_waiting
-    spec (old_counts, old_ranks) = (parent_counts, ranks)
     (from, to) = range_below(nodes, links, at)
     for below in from..to {
-      invariant parent_counts.size == nodes.size and order.all(listed => listed < nodes.size)
       invariant done < order.size and lists_the_ready(order, ranks, parent_counts)
-      invariant every other in 0..nodes.size {
-        parent_counts[other] == old_counts[other] - Int(from <= other < below)
-      }
 
-      invariant every other in 0..nodes.size {
-        if old_counts[other] == 0 {
-          parent_counts[other] == 0 and ranks[other] == old_ranks[other]
-        } else {
-          parent_counts[other] != 0 or ranks[other] > done
-        }
-      }
-
-      prove is_waiting[at] and is_below(nodes, links, below, at)
-      prove old_counts[below] > 0
       parent_counts[below] -= 1
       if parent_counts[below] == 0 {
         spec ranks[below] = order.size
@@ -151,8 +128,6 @@ pub fn parents_first(nodes: Nodes, links: Links) -> List<Size>? {
       one_parent_fewer(was_waiting, nodes, links, other, nodes.size, at)
     }
   }
-
-  prove every at in 0..nodes.size { not is_waiting[at] }
 
   // Every node was taken, and after all its parents.
   prove is_ranked(ranks, nodes, links)
@@ -169,21 +144,8 @@ pub fn count_parents(nodes: Nodes, links: Links) -> List<Int> {
 
   var counts = List.filled(nodes.size, 0)
   for above in 0..nodes.size {
-    invariant counts.size == nodes.size
-    invariant every at in 0..nodes.size {
-      counts[at] == parents_among(all_nodes(nodes), nodes, links, at, above)
-    }
-
     (from, to) = range_below(nodes, links, above)
-    for below in from..to {
-      invariant counts.size == nodes.size
-      invariant every at in 0..nodes.size {
-        counts[at]
-          == parents_among(all_nodes(nodes), nodes, links, at, above) + Int(from <= at < below)
-      }
-
-      counts[below] += 1
-    }
+    for below in from..to { counts[below] += 1 }
   }
 
   counts

@@ -73,9 +73,6 @@ fn push_children(edit pending: List<(Size, Size)>, nodes: Nodes, left: Size, rig
   claim has_children_from(pending, old pending, nodes, left, right, 0)
 
   for index in reverse 0..nodes[left].child_count {
-    invariant pending.all(pair => pair.0 < nodes.size and pair.1 < nodes.size)
-    invariant has_children_from(pending, old pending, nodes, left, right, index)
-
     pending.push((nodes[left].first_child + index, nodes[right].first_child + index))
   }
 }

@@ -27,8 +27,6 @@ const trees: Syntax<Tree, Int> = Syntax { variable_of, same_constructor, childre
 proof fn trees_are_lawful() {
   claim trees.is_lawful()
 
-  prove trees.compares_lawfully()
-  prove trees.rebuilds_lawfully()
   prove every tree: Tree {
     any depth: Depth { trees.is_within(as_is(tree), depth.levels) }
   } by {
@@ -67,7 +65,6 @@ fn unifier_makes_equal(edit unifier: Unifier<Tree, Int>, left: Tree, right: Tree
     unifier.syntax.solved_form_gives(_values, unifier.bindings, left, a)
     unifier.syntax.solved_form_gives(_values, unifier.bindings, right, b)
     unifier.syntax.equality_chains(under(_values, left), under(_values, right), as_is(b))
-    unifier.syntax.equality_chains(under(_values, left), as_is(a), as_is(b))
   }
 
   (a, b)
@@ -164,6 +161,5 @@ fn generalisation_gives_back(left: Tree, right: Tree) -> (Tree, Tree) {
   (a, b) =
     (trees.substitute(found.template, found.left), trees.substitute(found.template, found.right))
   proof trees.equality_chains(under(found.left, found.template), as_is(a), as_is(left))
-  proof trees.equality_chains(under(found.right, found.template), as_is(b), as_is(right))
   (a, b)
 }

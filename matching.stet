@@ -50,7 +50,6 @@ pub fn Syntax.match_pattern(self, pattern: Term, subject: Term) -> Map<Variable,
     proof taken.took(self, before, pair, pattern, subject)
     if @variable_of(pair.left) is some(variable) {
       earlier = matched.get(variable) else {
-        prove @has_variable(pattern, variable)
         matched[variable] = pair.right
         proof @first_match_is_kept(had, matched, variable, pair.left, pair.right)
         continue

@@ -35,11 +35,7 @@ pub fn links_of(nodes: Nodes, bindings: [Binding]) -> Links {
   }
 
   var links: Links = List<Size>.filled_by(nodes.size, at => nodes[at].first_use else at)
-  for done, binding in bindings {
-    invariant if binds_variables(nodes, bindings) { are_links_of(links, nodes, bindings[..done]) }
-
-    links[binding.variable] = binding.value
-  }
+  for binding in bindings { links[binding.variable] = binding.value }
 
   links
 }
@@ -86,8 +82,6 @@ pub fn follow(edit links: Links, start: Size) -> Size {
       links[other] == (old links)[other] or (links[other] == end and (old links)[other] != other)
     }
 
-    invariant every ids: List<Int> { respects(ids, links) == respects(ids, old links) }
-
     spec before = links
     spec here = at
     next = links[at]
@@ -127,7 +121,6 @@ pub fn ends_of(nodes: Nodes, bindings: [Binding]) -> Links {
   var links: Links = links_of(nodes, bindings)
   spec direct = links
   for at in 0..nodes.size {
-    invariant links.size == nodes.size
     invariant every other in 0..nodes.size { (links[other] == other) == (direct[other] == other) }
     invariant every done in 0..at { links[links[done]] == links[done] }
     invariant every ids: List<Int> { respects(ids, links) == respects(ids, direct) }
@@ -147,12 +140,7 @@ pub fn ends_of(nodes: Nodes, bindings: [Binding]) -> Links {
       satisfies(ids, bindings)
     }
   } by {
-    prove every at in 0..nodes.size {
-      if (nodes[at].first_use else at) == at { equal(ids, at, links[at]) }
-    }
-
     prove respects(ids, links)
-    prove respects(ids, direct)
   }
 
   links

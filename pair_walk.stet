@@ -81,10 +81,8 @@ pub fn find_difference<Term: Owned + Copy, Variable: Key + Owned + Copy>(
     invariant walk.is_inside(syntax, left, right)
     invariant syntax.are_equal(as_is(left), as_is(right)) == walk.rest_matches(syntax, none)
 
-    spec before = walk
     pair = walk.next() else return none
     spec taken = walk
-    proof taken.took(syntax, before, pair, left, right)
     agrees = if syntax.variable_of(pair.left) is some(variable) {
       syntax.variable_of(pair.right) == variable
     } else {

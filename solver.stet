@@ -78,8 +78,6 @@ pub fn solve(nodes: Nodes, known: [Binding], same: fn(Size, Size) -> Bool) -> So
 
   // Search again, and stop where an occurs check at each binding would have.
   stopped = search_again(nodes, known, acyclic, same, history)
-  prove stopped.bindings == whole.bindings[..acyclic]
-  prove binding_for(nodes, stopped.left, stopped.right) == whole.bindings[acyclic]
   proof free_variable_is_a_leaf(nodes, stopped.bindings, stopped.right, stopped.left)
   stopped.solution()
 }
@@ -114,7 +112,6 @@ fn search(
   var state = Search.start(nodes, known)
   spec var history: List<Search> = [state]
   while state.stop is none {
-    invariant state.fits(nodes)
     invariant state.is_sound(nodes, known, same)
     invariant is_history(history, nodes, known, same)
       and identical(history[history.size - 1], state)
@@ -153,7 +150,6 @@ fn search_again(
   var state = Search.start(nodes, known)
   spec var steps = 0
   while state.stop is none and (state.bindings.size < binding_count or not state.will_bind(nodes)) {
-    invariant state.fits(nodes)
     invariant state.is_sound(nodes, known, same)
     invariant if is_replay {
       state.bindings.size <= binding_count
@@ -311,8 +307,6 @@ fn Search.move_on(edit self, nodes: Nodes) {
   }
 
   while not @frames.is_empty() {
-    invariant @fits(nodes)
-    invariant if was.links_its_bindings(nodes) { @links_its_bindings(nodes) }
     invariant children_left(nodes, @frames) <= children_left(nodes, was.frames)
     invariant every ids: List<Int> {
       if was.is_forced(ids) { @is_forced(ids) }

@@ -79,8 +79,6 @@ pub fn TermGraph.sketch(self, syntax: Syntax<Term, Variable>, root: Size) -> Tex
 
   var text = "", parts: List<Size> = [root]
   for done in 0..@nodes.size {
-    invariant parts.all(part => part < @nodes.size)
-
     at = parts.get(done) else break
     node = @nodes[at]
     if node.first_use is some(variable) {
@@ -160,11 +158,7 @@ pub fn TermGraph.build_below(
         children = []
       }
     } else {
-      proof syntax.rebuild_keeps_parts(@terms[at], children)
       term = syntax.rebuild(@terms[at], children)
-      prove if syntax.is_lawful() and @is_read_by(syntax) {
-        @is_built_below(syntax, at, replacements, term)
-      }
 
       parent = parents.pop() else return term
       at = parent.at

@@ -86,11 +86,6 @@ pub fn Unifier.unify(edit self, left: Term, right: Term) fails NoUnifier<Term, V
   claim if fails failure and @syntax.is_lawful() { failure.is_true_of(@syntax, left, right) }
 
   graph = TermGraph.of(@syntax, [left, right], @bindings)
-  prove every values: Map<Variable, Term> {
-    if @is_solved_by(values) { @syntax.solves_nodes(values, graph, graph.bindings) }
-  } by {
-    @syntax.graph_has_solutions(graph, @bindings, values)
-  }
 
   (solved, stopped) = @syntax.solve(graph)
   if take stopped is some(conflict) {
@@ -173,10 +168,7 @@ fn Syntax.solve(self, graph: TermGraph<Term, Variable>) -> (Map<Variable, Term>,
     } by {
       ids = @numbering(graph, values)
       @numbering_is_structural(graph, values, ids)
-      prove equal_by_parts(ids, graph.nodes, (a, b) => graph.same_root(self, a, b))
       prove satisfies(ids, solution.bindings) == is_unifier(ids, graph.bindings)
-      prove satisfies(ids, solution.bindings) == @solves_nodes(values, graph, solution.bindings)
-      prove is_unifier(ids, graph.bindings) == @solves_graph(values, graph)
     }
 
     return (bindings, none)
@@ -189,7 +181,6 @@ fn Syntax.solve(self, graph: TermGraph<Term, Variable>) -> (Map<Variable, Term>,
     ids = @numbering(graph, values)
     @numbering_is_structural(graph, values, ids)
     prove equal_by_parts(ids, graph.nodes, (a, b) => graph.same_root(self, a, b))
-    prove satisfies(ids, solution.bindings)
     @route_is_a_path(
       graph, values, ids, conflict.route, conflict.path, conflict.left, conflict.right,
     )
@@ -244,9 +235,6 @@ fn Syntax.compact_bindings(
   var owners = List<Size?>.filled(graph.nodes.size, none)
   var names = List<read Term?>.filled(graph.nodes.size, none)
   for binding in bindings {
-    invariant owners.size == graph.nodes.size and names.size == graph.nodes.size
-    invariant are_owners(graph, bindings, ends, owners, names)
-
     end = ends[binding.variable]
     if owners[end] is none and not graph.nodes[end].is_variable() {
       owners[end] = binding.variable
@@ -348,12 +336,6 @@ fn use_values<Term: Owned + Copy>(
   var used = List<Term>()
   used.reserve(count)
   for done in 0..count {
-    invariant values.size == old values.size and uses_left.size == values.size
-    invariant are_left_of(values, old values) and used.size == done
-    invariant every index, term in used {
-      (old values)[first + index] is some(value) and identical(term, value)
-    }
-
     used.push(use_value(edit values, edit uses_left, first + done))
   }
 
@@ -407,11 +389,6 @@ pub fn Unifier.resolve(self, term: Term) -> read Term {
 
   // A chain has no variable twice, so it's no longer than the bindings.
   for _ in 0..=@bindings.size {
-    invariant if @syntax.value_in(@bindings, term) is none { identical(current, term) }
-    invariant every values: Map<Variable, Term> {
-      if @syntax.is_lawful() and @is_solved_by(values) { @syntax.unifies(values, term, current) }
-    }
-
     variable = @syntax.variable_of(current) else return current
     value = @bindings.get(variable) else return current
     proof @value_stands_in(term, current, value)

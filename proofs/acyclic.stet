@@ -27,8 +27,6 @@ proof fn Syntax.ends_within_more(
 proof fn Syntax.ends_at(self, bindings: Map<Variable, Term>, term: Term, depth: Depth) {
   require @ends_within(bindings, term, depth.levels)
   claim @ends(bindings, term)
-
-  unfold @ends(bindings, term)
 }
 
 spec fn Syntax.children_end_within(
@@ -92,15 +90,7 @@ proof fn Syntax.ends_by_parts(self, bindings: Map<Variable, Term>, term: Term) {
 
   claim @ends(bindings, term)
 
-  if @value_in(bindings, term) is some(value) {
-    prove every depth: Depth {
-      if @ends_within(bindings, value, depth.levels) { @ends(bindings, term) }
-    } by {
-      @ends_at(bindings, term, Depth { levels: depth.levels + 1 })
-    }
-
-    unfold @ends(bindings, value)
-  } else {
+  if @value_in(bindings, term) is some(value) {} else {
     @children_end_together(bindings, term, @arity(term), 0, Depth { levels: 0 })
   }
 }
@@ -115,7 +105,6 @@ proof fn Syntax.variables_decide(self, bindings: Map<Variable, Term>) {
   claim @is_acyclic(bindings)
 
   prove every term: Term { @ends(bindings, term) } by {
-    @term_is_finite(term)
     prove every depth: Depth {
       if @is_within(as_is(term), depth.levels) { @ends(bindings, term) }
     } by {
@@ -176,21 +165,6 @@ spec fn Syntax.is_safe_to_save(
   }
 }
 
-proof fn Syntax.saved_variable_ends(
-  self,
-  graph: TermGraph<Term, Variable>,
-  added: Map<Variable, Term>,
-  saved: Map<Variable, Term>,
-  term: Term,
-) {
-  require @is_safe_to_save(graph, added),
-    agree_on(graph, saved, added),
-    @is_variable_in(graph, term)
-  claim @ends(saved, term)
-
-  unfold @is_safe_to_save(graph, added)
-}
-
 proof fn Syntax.safe_bindings_are_acyclic(
   self,
   graph: TermGraph<Term, Variable>,
@@ -200,12 +174,6 @@ proof fn Syntax.safe_bindings_are_acyclic(
     @is_safe_to_save(graph, bindings),
     every variable, _ in bindings { graph.first_uses.has(variable) }
   claim @is_acyclic(bindings)
-
-  prove every term: Term {
-    if @value_in(bindings, term) is not none { @ends(bindings, term) }
-  } by {
-    @saved_variable_ends(graph, bindings, bindings, term)
-  }
 
   @variables_decide(bindings)
 }
@@ -234,28 +202,14 @@ proof fn Syntax.saving_adds_no_cycle(
 
   prove every variable: Variable {
     if graph.first_uses.has(variable) and before.has(variable) { added.has(variable) }
-  } by {
-    first = graph.first_uses[variable]
-    prove @value_in(before, graph.terms[first]) is not none
-    prove @value_in(added, graph.terms[first]) is not none
-  }
-
-  prove agree_on(graph, after, added)
-  prove every term: Term {
-    @ends(after, term) or identical(@value_in(after, term), @value_in(before, term))
-  } by {
-    if @is_variable_in(graph, term) { @saved_variable_ends(graph, added, after, term) }
   }
 
   prove every term: Term { @ends(after, term) } by {
-    prove @ends(before, term) by { unfold @is_acyclic(before) }
     prove every depth: Depth {
       if @ends_within(before, term, depth.levels) { @ends(after, term) }
     } by {
       @term_still_ends(before, after, term, depth.levels)
     }
-
-    unfold @ends(before, term)
   }
 }
 
@@ -348,11 +302,9 @@ proof fn end_is_no_earlier(
 
   first = nodes[at].first_use else at
   if first != at {
-    prove leads_down(nodes, bindings, at, first)
     end_is_no_earlier(nodes, bindings, ends, ranks, first)
   } else {
     if bindings.first_where(each => each.variable == at) is some(binding) {
-      prove leads_down(nodes, bindings, at, binding.value)
       end_is_no_earlier(nodes, bindings, ends, ranks, binding.value)
     }
   }
@@ -384,8 +336,6 @@ proof fn Syntax.compact_variable_ends(
       @compact_name_ends(made, saved, ranks, end, value)
     }
   }
-
-  @ends_by_parts(saved, term)
 }
 
 proof fn Syntax.compact_name_ends(
@@ -407,8 +357,6 @@ proof fn Syntax.compact_name_ends(
   if @value_in(made.compact, term) is some(value) {
     @compact_end_ends(made, saved, ranks, at, value)
   }
-
-  @ends_by_parts(saved, term)
 }
 
 proof fn Syntax.compact_end_ends(
@@ -429,16 +377,13 @@ proof fn Syntax.compact_end_ends(
 
   nodes = made.graph.nodes
   prove @value_in(made.compact, term) is none and @arity(term) == nodes[at].child_count
-  prove @value_in(saved, term) is none
   prove every index in 0..@arity(term) { @ends(saved, @child(term, index)) } by {
     (below, part) = (nodes[at].first_child + index, @child(term, index))
-    prove leads_down(nodes, made.bindings, at, below) and ranks[at] < ranks[below]
     prove made.graph.is_built(self, below, made.names, part)
     if made.names[below] is not none {
       @compact_name_ends(made, saved, ranks, below, part)
     } else {
       if nodes[below].first_use is some(first) {
-        prove first == below or leads_down(nodes, made.bindings, below, first)
         @compact_variable_ends(made, saved, ranks, first, part)
       } else {
         @compact_end_ends(made, saved, ranks, below, part)

@@ -55,18 +55,6 @@ proof fn Unifier.node_expands(
       @syntax.expands_within_more(@bindings, graph.terms[other], made, levels - 1)
     }
   }
-
-  @syntax.roots_chain(value, value, value)
-  first = graph.nodes[at].first_use else at
-  if first != at {
-    prove links[at] == first
-      and @syntax.expands_within(@bindings, graph.terms[first], value, levels)
-  } else if links[at] != at {
-    prove @syntax.value_in(@bindings, graph.terms[at]) is some(bound)
-      and identical(bound, graph.terms[links[at]])
-  } else {
-    prove @syntax.value_in(@bindings, graph.terms[at]) is none
-  }
 }
 
 proof fn Syntax.expands_within_more(
@@ -98,7 +86,6 @@ proof fn Unifier.value_stands_in(self, term: Term, variable: Term, value: Term) 
       @syntax.unifies(values, term, value)
     }
   } by {
-    @syntax.solution_joins(values, @bindings, variable)
     @syntax.equality_chains(under(values, term), under(values, variable), under(values, value))
   }
 }
@@ -119,11 +106,8 @@ proof fn Syntax.solution_absorbs_expansion(
   (x, y) = (under(values, term), under(values, expanded))
   if @value_in(bindings, term) is some(value) {
     @solution_absorbs_expansion(values, bindings, value, expanded, levels - 1)
-    @solution_joins(values, bindings, term)
     @equality_chains(x, under(values, value), y)
-  } else if @variable_of(term) is not none {
-    @variable_equals_itself(values, term, expanded)
-  } else {
+  } else if @variable_of(term) is not none {} else {
     prove every index in 0..@width(x) { @are_equal(@branch(x, index), @branch(y, index)) } by {
       @solution_absorbs_expansion(
         values,
@@ -133,8 +117,6 @@ proof fn Syntax.solution_absorbs_expansion(
         levels - 1,
       )
     }
-
-    @equality_by_parts(x, y)
   }
 }
 
@@ -168,9 +150,6 @@ proof fn Syntax.expansions_are_equal(
         b_levels - 1,
       )
     }
-
-    @roots_chain(term, a, b)
-    @equality_by_parts(as_is(a), as_is(b))
   }
 }
 
@@ -206,7 +185,6 @@ proof fn Syntax.solved_form_expands(
   x = under(values, term)
   if @value_in(bindings, term) is some(bound) {
     value = @head(x).term
-    prove @value_in(values, term) is not none and @expands(bindings, bound, value)
     prove every depth: Depth {
       if @expands_within(bindings, bound, value, depth.levels) {
         @are_equal(as_is(value), as_is(expanded))
@@ -217,7 +195,6 @@ proof fn Syntax.solved_form_expands(
 
     @equality_by_parts(as_is(value), as_is(expanded))
   } else {
-    prove @value_in(values, term) is none
     prove every index in 0..@width(x) {
       @are_equal(@branch(x, index), @branch(as_is(expanded), index))
     } by {
@@ -270,6 +247,4 @@ proof fn Syntax.solved_form_solves(
       @equality_chains(under(values, term), under(values, given), as_is(value))
     }
   }
-
-  unfold @solves(values, bindings)
 }

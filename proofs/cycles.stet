@@ -139,13 +139,6 @@ proof fn closes_cycle(nodes: Nodes, before: [Binding], after: [Binding], closing
   require has_no_cycle(nodes, before), has_cycle(nodes, after)
   claim reaches(nodes, before, closing.value, closing.variable)
 
-  prove every above in 0..nodes.size, below in 0..nodes.size {
-    if leads_down(nodes, after, above, below) {
-      leads_down(nodes, before, above, below)
-        or (above == closing.variable and below == closing.value)
-    }
-  }
-
   prove every ranks: List<Int>, members: List<Bool>, at: Size {
     if steps_rise(ranks, nodes, before)
         and go_round(members, nodes, after)

@@ -6,26 +6,12 @@ internal proof fn Syntax.roots_chain(self, a: Term, b: Term, c: Term) {
   require @is_lawful()
   claim @same_root(a, a) and @same_root(a, b) == @same_root(b, a)
   claim if @same_root(a, b) { @same_root(a, c) == @same_root(b, c) }
-
-  @roots_agree(a, b, c)
-  @roots_agree(a, b, a)
-  @roots_agree(b, a, b)
-  @roots_agree(b, a, c)
-}
-
-proof fn Syntax.roots_agree(self, a: Term, b: Term, c: Term) {
-  require @compares_lawfully()
-  claim @same_root(a, a) and if @same_root(a, b) and @same_root(a, c) { @same_root(b, c) }
-
-  unfold @compares_lawfully()
 }
 
 internal proof fn Syntax.rebuild_keeps_parts(self, term: Term, children: List<Term>) {
   claim if @is_lawful() and children.size == @arity(term) > 0 {
     @has_parts(@rebuild(term, children), term, children)
   }
-
-  unfold @rebuilds_lawfully()
 }
 
 proof fn Syntax.agrees_with_itself(self, x: Instance<Term, Variable>, levels: Int) {
@@ -33,8 +19,6 @@ proof fn Syntax.agrees_with_itself(self, x: Instance<Term, Variable>, levels: In
   decreases levels
   claim @agree(x, x, levels)
 
-  root = @head(x).term
-  @roots_chain(root, root, root)
   if levels > 0 {
     prove every index in 0..@width(x) {
       @agree(@branch(x, index), @branch(x, index), levels - 1)
@@ -55,7 +39,6 @@ proof fn Syntax.agreement_chains(
   decreases levels
   claim @agree(y, z, levels)
 
-  @roots_chain(@head(x).term, @head(y).term, @head(z).term)
   if levels > 0 {
     prove every index in 0..@width(x) {
       @agree(@branch(y, index), @branch(z, index), levels - 1)
@@ -109,11 +92,7 @@ internal proof fn Syntax.equality_chains(
   claim if @are_equal(x, z) and @are_equal(y, z) { @are_equal(x, y) }
 
   @equality_is_mutual(x, y)
-  @equality_is_mutual(x, z)
-  @equality_is_mutual(y, z)
   @both_equal(x, y, z)
-  @both_equal(y, x, z)
-  @both_equal(z, x, y)
 }
 
 internal proof fn Syntax.equality_is_mutual(
@@ -125,9 +104,7 @@ internal proof fn Syntax.equality_is_mutual(
   claim @are_equal(x, y) == @are_equal(y, x)
 
   @equals_itself(x)
-  @equals_itself(y)
   @both_equal(x, y, x)
-  @both_equal(y, x, y)
 }
 
 internal spec fn Syntax.parts_match(
@@ -174,6 +151,4 @@ proof fn Syntax.equal_terms_agree(
 ) {
   require @are_equal(x, y)
   claim @agree(x, y, depth.levels)
-
-  unfold @are_equal(x, y)
 }

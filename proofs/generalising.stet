@@ -56,7 +56,6 @@ proof fn Holes.hole_is_reused(
       and syntax.value_in(@left, hole.term) is some(a)
       and syntax.value_in(@right, hole.term) is some(b) {
     syntax.equality_chains(as_is(a), as_is(hole.left), as_is(left))
-    syntax.equality_chains(as_is(b), as_is(hole.right), as_is(right))
   }
 }
 
@@ -94,8 +93,6 @@ proof fn children_are_opposite(nodes: Nodes, at: Size) {
   require is_forest(nodes), at < nodes.size
   claim every below in nodes[at].first_child..nodes[at].first_child + nodes[at].child_count {
     opposite_of(nodes, below) == child(nodes, opposite_of(nodes, at), below - nodes[at].first_child)
-  } by {
-    unfold opposite_of(nodes, below)
   }
 }
 
@@ -178,10 +175,6 @@ proof fn Syntax.walk_goes_on(
   require hole_at[at] is not none or @is_passed_through(graph, now_visited, pending, at)
 
   claim @has_walked(graph, now_visited, pending, hole_at)
-
-  prove every other in 0..visited.size {
-    if is_reached(visited, before, other) { is_reached(now_visited, pending, other) }
-  }
 }
 
 proof fn Syntax.template_gives_both(
@@ -213,7 +206,6 @@ proof fn Syntax.template_gives_both(
       graph.meets_goal(self, at, replacements, holes.left, lefts, visited)
     }
   } by {
-    @roots_chain(graph.terms[at], graph.terms[at], graph.terms[at])
     @leaf_is_filled(holes.left, hole_at[at] else graph.terms[at], lefts[at].term)
   }
 
@@ -228,7 +220,6 @@ proof fn Syntax.template_gives_both(
 
   graph.built_meets_goal(self, 0, replacements, holes.left, lefts, visited, template)
   graph.built_meets_goal(self, 0, replacements, holes.right, rights, visited, template)
-  prove opposite_of(graph.nodes, 0) == 1
 }
 
 proof fn Syntax.leaf_is_filled(self, values: Map<Variable, Term>, leaf: Term, goal: Term) {
@@ -237,7 +228,4 @@ proof fn Syntax.leaf_is_filled(self, values: Map<Variable, Term>, leaf: Term, go
   } else {
     if @arity(leaf) == 0 and @same_root(leaf, goal) { @turns_into(values, leaf, goal) }
   }
-
-  @equality_by_parts(under(values, leaf), as_is(goal))
-  @equality_by_parts(@head(under(values, leaf)), as_is(goal))
 }

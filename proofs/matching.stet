@@ -15,21 +15,6 @@ spec fn Syntax.keeps_to(
   }
 }
 
-proof fn Syntax.match_is_kept(
-  self,
-  values: Map<Variable, Term>,
-  matched: Map<Variable, read Term>,
-  term: Term,
-) {
-  claim if @keeps_to(values, matched)
-      and @variable_of(term) is some(variable)
-      and matched.get(variable) is some(value) {
-    @turns_into(values, term, value)
-  }
-
-  unfold @keeps_to(values, matched)
-}
-
 proof fn Syntax.first_match_is_kept(
   self,
   before: Map<Variable, read Term>,
@@ -49,35 +34,6 @@ proof fn Syntax.first_match_is_kept(
     if @is_lawful() {
       @keeps_to(values, after) == (@keeps_to(values, before) and @turns_into(values, term, found))
     }
-  } by {
-    @match_is_kept(values, after, term)
-    if @keeps_to(values, after) {
-      prove every other: Term {
-        if @variable_of(other) is some(variable) and before.get(variable) is some(value) {
-          @turns_into(values, other, value)
-        }
-      } by {
-        @match_is_kept(values, after, other)
-      }
-
-      unfold @keeps_to(values, before)
-    }
-
-    if @keeps_to(values, before) and @turns_into(values, term, found) {
-      prove every other: Term {
-        if @variable_of(other) is some(variable) and after.get(variable) is some(value) {
-          @turns_into(values, other, value)
-        }
-      } by {
-        @match_is_kept(values, before, other)
-        if @variable_of(other) == name {
-          @variable_equals_itself(values, term, other)
-          @equality_chains(under(values, term), under(values, other), as_is(found))
-        }
-      }
-
-      unfold @keeps_to(values, after)
-    }
   }
 }
 
@@ -96,7 +52,6 @@ proof fn Syntax.repeat_has_to_be_equal(
       @turns_into(values, term, found) == @are_equal(as_is(earlier), as_is(found))
     }
   } by {
-    @match_is_kept(values, matched, term)
     @equality_chains(under(values, term), as_is(earlier), as_is(found))
   }
 }
@@ -129,5 +84,4 @@ proof fn Syntax.paths_join(self, whole: Term, path: [Size], part: Term, rest: [S
 
   if rest.size == 0 { return }
   @paths_join(whole, path, part, rest[..rest.size - 1])
-  prove (path + rest)[..path.size + rest.size - 1] == path + rest[..rest.size - 1]
 }

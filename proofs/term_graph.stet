@@ -105,8 +105,6 @@ pub proof fn TermGraph.built_meets_goal(
   decreases (@nodes.size - at, 1)
   claim syntax.are_equal(Instance { term, values }, goals[at])
 
-  prove @meets_goal(syntax, at, replacements, values, goals, reached)
-
   if replacements[at] is none {
     @built_below_meets_goal(syntax, at, replacements, values, goals, reached, term)
   }
@@ -139,7 +137,6 @@ pub proof fn TermGraph.built_below_meets_goal(
   node = @nodes[at]
   if node.child_count == 0 { return }
   built = Instance { term, values }
-  prove syntax.same_root(@terms[at], term) and syntax.arity(term) == node.child_count
   prove every index in 0..node.child_count {
     syntax.are_equal(syntax.branch(built, index), syntax.branch(goals[at], index))
   } by {
@@ -154,6 +151,5 @@ pub proof fn TermGraph.built_below_meets_goal(
     )
   }
 
-  syntax.roots_chain(@terms[at], term, syntax.head(goals[at]).term)
   syntax.equality_by_parts(built, goals[at])
 }

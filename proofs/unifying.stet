@@ -127,12 +127,6 @@ proof fn Syntax.numbering_is_structural(
     }
   }
 
-  prove every at, node in graph.nodes {
-    if node.first_use is some(first) { equal(ids, at, first) }
-  } by {
-    @variable_equals_itself(values, graph.terms[at], graph.terms[node.first_use else at])
-  }
-
   prove every a in 0..ids.size, b in 0..ids.size {
     if same_shape(graph.nodes, a, b) {
       equal(ids, a, b)
@@ -159,9 +153,6 @@ proof fn Syntax.constructors_join_by_parts(
   prove every index in 0..@width(x) {
     equal(ids, child(graph.nodes, a, index), child(graph.nodes, b, index))
       == @are_equal(@branch(x, index), @branch(y, index))
-  } by {
-    @child_is_branch(graph, values, a, index)
-    @child_is_branch(graph, values, b, index)
   }
 
   @equality_by_parts(x, y)
@@ -191,8 +182,6 @@ proof fn Syntax.variable_equals_itself(self, values: Map<Variable, Term>, a: Ter
   claim @unifies(values, a, b)
 
   @equals_itself(under(values, a))
-  @equality_by_parts(under(values, a), under(values, a))
-  @equality_by_parts(under(values, a), under(values, b))
 }
 
 proof fn Syntax.route_is_a_path(
@@ -275,16 +264,7 @@ proof fn Syntax.occurrence_is_unequal(
     prove every depth: Depth { not @is_within(as_is(@head(inner).term), depth.levels) } by {
       @occurrence_is_endless(graph, values, bindings, variable, outer, depth.levels)
     }
-
-    @term_is_finite(@head(inner).term)
   }
-}
-
-proof fn Syntax.term_is_finite(self, term: Term) {
-  require @has_finite_terms()
-  claim any depth: Depth { @is_within(as_is(term), depth.levels) }
-
-  unfold @has_finite_terms()
 }
 
 proof fn Syntax.occurrence_is_endless(
@@ -327,8 +307,6 @@ proof fn Syntax.occurrence_is_endless(
     )
   }
 
-  prove is_closed(members, graph.nodes, bindings) and members[outer]
-  prove members[variable]
   @occurrence_is_endless(graph, values, bindings, variable, outer, levels - 1)
 }
 
@@ -356,12 +334,6 @@ proof fn Syntax.step_down_is_no_deeper(
     @child_is_branch(graph, values, above, below - node.first_child)
     @equals_itself(lower)
     @equal_terms_are_as_deep(lower, lower, levels - 1, limit)
-  } else {
-    if node.first_use is some(first) and first == below {
-      @variable_equals_itself(values, graph.terms[above], graph.terms[below])
-    }
-
-    @equal_terms_are_as_deep(under(values, graph.terms[above]), lower, levels, limit)
   }
 }
 
@@ -459,7 +431,6 @@ proof fn Syntax.naming_keeps_term(
     graph.passes_goal_down(self, other, values, goals, reached)
   } by {
     @equals_itself(goals[other])
-    @roots_chain(graph.terms[other], graph.terms[other], graph.terms[other])
   }
 
   graph.built_below_meets_goal(self, at, names, values, goals, reached, term)
@@ -474,8 +445,6 @@ proof fn Syntax.solution_joins(
   claim if @solves(values, bindings) and @value_in(bindings, variable) is some(value) {
     @unifies(values, variable, value)
   }
-
-  unfold @solves(values, bindings)
 }
 
 // An owner's value only names later nodes, so this goes from the last node to the first.
@@ -504,7 +473,6 @@ proof fn Syntax.solution_makes_names_true(
   if from >= names.size { return }
   @solution_makes_names_true(values, graph, names, compact, from + 1)
   if names[from] is some(name) and @value_in(compact, name) is some(value) {
-    @solution_joins(values, compact, name)
     @naming_keeps_term(values, graph, names, from, value)
     @equality_chains(under(values, name), under(values, value), under(values, graph.terms[from]))
   }
@@ -542,11 +510,10 @@ proof fn Syntax.compacting_keeps_solutions(
   claim @solves(values, compact) == @solves_nodes(values, graph, bindings)
 
   ids = @numbering(graph, values)
-  prove names_variables(ids, graph.nodes) by { @numbering_is_structural(graph, values, ids) }
+  prove names_variables(ids, graph.nodes)
   if @solves(values, compact) {
     @solution_makes_names_true(values, graph, names, compact, 0)
     prove every binding in bindings { equal(ids, binding.variable, ends[binding.variable]) } by {
-      @solution_joins(values, compact, graph.terms[binding.variable])
       @compact_value_is_end(
         graph,
         bindings,
@@ -558,24 +525,16 @@ proof fn Syntax.compacting_keeps_solutions(
         graph.terms[binding.variable],
       )
     }
-
-    prove satisfies(ids, bindings)
   }
 
   if @solves_nodes(values, graph, bindings) {
     prove satisfies(ids, bindings)
-    prove every binding in bindings {
-      @joins(values, graph, binding.variable, ends[binding.variable])
-    }
 
-    prove @names_are_true(values, graph, names, 0)
     prove every variable: Term {
       if @value_in(compact, variable) is some(value) { @unifies(values, variable, value) }
     } by {
       @compact_value_is_end(graph, bindings, ends, owners, names, compact, values, variable)
     }
-
-    unfold @solves(values, compact)
   }
 }
 
@@ -683,12 +642,4 @@ proof fn Syntax.graph_has_solutions(
 ) {
   require graph.takes_in(self, bindings)
   claim if @solves(values, bindings) { @solves_nodes(values, graph, graph.bindings) }
-
-  if @solves(values, bindings) {
-    prove every binding in graph.bindings {
-      @joins(values, graph, binding.variable, binding.value)
-    } by {
-      @solution_joins(values, bindings, graph.terms[binding.variable])
-    }
-  }
 }
