@@ -1,5 +1,5 @@
-// The package's rules for one ordinary term type, with no condition on the Syntax. They show that a
-// Syntax can be lawful, and that the claims on each call add up to the rules. None of this runs.
+// The package's rules for one ordinary term type. They show that a Syntax can be lawful, and that
+// the claims on each call add up to the rules. None of this runs.
 //
 // It's a part, and not a proved.stet, so that every program has a real type to prove the calls for.
 // Stet would otherwise try Int, for which there's no Syntax.

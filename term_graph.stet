@@ -158,7 +158,14 @@ pub fn TermGraph.build_below(
         children = []
       }
     } else {
+      // The new term has this node's constructor, and the children that were built.
+      proof syntax.rebuild_keeps_parts(@terms[at], children)
       term = syntax.rebuild(@terms[at], children)
+
+      // So this node is finished.
+      prove if syntax.is_lawful() and @is_read_by(syntax) {
+        @is_built_below(syntax, at, replacements, term)
+      }
 
       parent = parents.pop() else return term
       at = parent.at

@@ -87,6 +87,13 @@ pub fn Unifier.unify(edit self, left: Term, right: Term) fails NoUnifier<Term, V
 
   graph = TermGraph.of(@syntax, [left, right], @bindings)
 
+  // The graph's bindings are among the Unifier's, so a conflict with them is one with it.
+  prove every values: Map<Variable, Term> {
+    if @is_solved_by(values) { @syntax.solves_nodes(values, graph, graph.bindings) }
+  } by {
+    @syntax.graph_has_solutions(graph, @bindings, values)
+  }
+
   (solved, stopped) = @syntax.solve(graph)
   if take stopped is some(conflict) {
     proof if @syntax.is_lawful() { @syntax.safe_bindings_are_acyclic(graph, solved) }
