@@ -11,17 +11,14 @@ part generalising, laws, matching, meaning, unifying
 part proofs/acyclic, proofs/applying, proofs/equality
 part proofs/generalising, proofs/matching, proofs/substituting, proofs/unifying
 
-import ./cycles {
-  count_parents, has_no_cycle, is_closed, leads_down, occurs_in, parents_first, steps_rise,
-}
+import ./cycles { count_parents, has_no_cycle, leads_down, occurs_in, parents_first, steps_rise }
 import ./nodes {
   Binding, Links, Node, Nodes, are_ends_of, are_links_of, are_within, binds_variables, ends_of,
-  equal, is_forest, links_of, names_variables, respects, satisfies,
+  equal, is_forest, links_of, names_variables, satisfies,
 }
 import ./pair_walk { PairWalk, find_difference }
 import ./solver {
-  Frame, child, children_equal, equal_by_parts, is_clash, is_unifier, leads_to, parts_are_equal,
-  same_shape,
+  Frame, child, children_equal, equal_by_parts, is_unifier, leads_to, parts_are_equal, same_shape,
 }
 import ./term_graph { TermGraph }
 
