@@ -4,21 +4,25 @@ part proofs/pair_walk
 
 import ./unify { Instance, Syntax, TermPath, as_is }
 
-// The subterms at one place. Their parents' path has `parent_depth` steps, and `index` is their
-// position among their siblings, or none for the roots.
-pub type Pair<Term> { pub left: read Term, pub right: read Term, parent_depth: Size, index: Size? }
+// The subterms at one place. `index` is their position among their siblings.
+pub type Pair<Term> { pub left: read Term, pub right: read Term, depth: Int, index: Size }
 
 // `path` leads to the pair that `next` last returned.
 pub type PairWalk<Term> { pending: List<Pair<Term>>, pub readonly path: TermPath = [] }
 
 pub fn PairWalk.new(left: read Term, right: read Term) -> PairWalk<Term> {
-  PairWalk { pending: [Pair { left, right, parent_depth: 0, index: none }] }
+  PairWalk { pending: [Pair { left, right, depth: 0, index: 0 }] }
 }
 
 pub fn PairWalk.next(edit self) -> Pair<Term>? {
   pair = try @pending.pop()
-  @path.truncate(pair.parent_depth)
-  if pair.index is some(index) { @path.push(index) }
+  if pair.depth > 0 {
+    @path.truncate(pair.depth - 1)
+    @path.push(pair.index)
+  } else {
+    @path.clear()
+  }
+
   pair
 }
 
@@ -50,12 +54,7 @@ pub fn PairWalk.descend<Term: Owned + Copy, Variable: Key + Owned + Copy>(
       @pending[at].is_child(syntax, pair, @path.size, old @pending.size + lefts.size - 1 - at)
     }
 
-    @pending.push(Pair {
-      left: lefts[index],
-      right: rights[index],
-      parent_depth: @path.size,
-      index,
-    })
+    @pending.push(Pair { left: lefts[index], right: rights[index], depth: @path.size + 1, index })
   }
 
   true
@@ -110,17 +109,19 @@ pub spec fn PairWalk.is_inside<Term: Owned + Copy, Variable: Key + Owned + Copy>
   right: Term,
 ) -> Bool {
   every at, pair in @pending {
-    pair.parent_depth <= @path.size
+    pair.parent_depth() <= @path.size
       and syntax.is_at(left, pair.place(@path), pair.left)
       and syntax.is_at(right, pair.place(@path), pair.right)
-      and every earlier in 0..at { @pending[earlier].parent_depth <= pair.parent_depth }
+      and every earlier in 0..at { @pending[earlier].parent_depth() <= pair.parent_depth() }
   }
 }
 
-spec fn Pair.place(self, path: [Size]) -> [Size] {
-  require @parent_depth <= path.size
+spec fn Pair.parent_depth(self) -> Int { max(@depth - 1, 0) }
 
-  if @index is some(index) { path[..@parent_depth] + [index] } else { path[..@parent_depth] }
+spec fn Pair.place(self, path: [Size]) -> [Size] {
+  require @parent_depth() <= path.size
+
+  if @depth > 0 { path[..@parent_depth()] + [@index] } else { [] }
 }
 
 // Substituting `values` into the left side gives the right side.
@@ -147,9 +148,8 @@ spec fn Pair.is_child<Term: Owned + Copy, Variable: Key + Owned + Copy>(
   depth: Int,
   index: Int,
 ) -> Bool {
-  @parent_depth == depth
-    and @index is some(position)
-    and position == index
+  @depth == depth + 1
+    and @index == index
     and identical(@left, syntax.child(parent.left, index))
     and identical(@right, syntax.child(parent.right, index))
 }
@@ -171,5 +171,5 @@ pub spec fn PairWalk.has_descended<Term: Owned + Copy, Variable: Key + Owned + C
 
 pub spec fn PairWalk.has_taken(self, before: PairWalk<Term>, pair: Pair<Term>) -> Bool {
   identical(before.pending, @pending + [pair])
-    and if pair.parent_depth <= before.path.size { @path == pair.place(before.path) }
+    and if pair.parent_depth() <= before.path.size { @path == pair.place(before.path) }
 }

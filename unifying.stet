@@ -66,9 +66,9 @@ pub fn Unifier.new(take syntax: Syntax<Term, Variable>) -> Unifier<Term, Variabl
 // The time that it takes depends on the terms and the bindings that they lead to, and on no others.
 pub fn Unifier.unify(edit self, left: Term, right: Term) fails NoUnifier<Term, Variable> {
   claim if fails { identical(self, old self) }
+  claim identical(@syntax, old @syntax)
 
   // The substitutions that solve it now are just those that solved it before and unify the terms.
-  claim identical(@syntax, old @syntax)
   claim if succeeds and @syntax.is_lawful() {
     every values: Map<Variable, Term> {
       @is_solved_by(values)

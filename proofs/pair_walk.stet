@@ -12,7 +12,7 @@ pub proof fn PairWalk.took<Term: Owned + Copy, Variable: Key + Owned + Copy>(
 ) {
   require before.is_inside(syntax, left, right), @has_taken(before, pair)
   claim @is_inside(syntax, left, right)
-    and every rest in @pending { rest.parent_depth <= @path.size }
+    and every rest in @pending { rest.parent_depth() <= @path.size }
   claim syntax.is_at(left, @path, pair.left) and syntax.is_at(right, @path, pair.right)
   claim every values: Map<Variable, Term>? {
     before.rest_matches(syntax, values)
