@@ -162,7 +162,8 @@ pub spec fn Syntax.solves(
   }
 }
 
-// Replacing the term's bound variables, until none is left, gives `expanded`.
+// Replacing the term's bound variables, until none is left, gives `expanded`. A constant or a free
+// variable stays just as it is, with whatever the Syntax ignores.
 pub spec fn Syntax.expands(
   self,
   bindings: Map<Variable, Term>,
@@ -186,6 +187,7 @@ pub spec fn Syntax.expands_within(
     return @expands_within(bindings, value, expanded, levels - 1)
   }
 
+  if @arity(term) == 0 { return identical(term, expanded) }
   @same_root(term, expanded) and every index in 0..@arity(term) {
     @expands_within(bindings, @child(term, index), @child(expanded, index), levels - 1)
   }

@@ -1,6 +1,9 @@
 // Terms whose nodes hold a source line, which makes `==` the wrong way to compare them.
 
+import random
 import unify { Syntax, Unifier }
+import ./samples { random_pair }
+import ./terms { Term }
 
 type Form = hole(Int, Int) | number(F64, Int) | sum(List<Form>, Int)
 
@@ -51,4 +54,46 @@ test "each occurrence of a free variable keeps its own line" {
   form = Form.sum([:hole(0, 2), :hole(0, 3)], 1)
   expect Unifier.new(forms).apply(form) == form
   expect forms.unify(:hole(1, 9), form).get(1) == form
+}
+
+// Returns a form of the same shape, with each node on a line of its own.
+fn numbered(term: Term, edit line: Int) -> Form {
+  line += 1
+  own_line = line
+  match term {
+    :variable(name) => :hole(name[0], own_line)
+    :node(name, []) => :number(F64(name[0]), own_line)
+    :node(_, children) => :sum(children.map(child => numbered(child, edit line)), own_line)
+  }
+}
+
+fn random_forms(edit rng: random.Rng, edit line: Int) -> (Form, Form) {
+  (left, right) = random_pair(edit rng)
+  (numbered(left, edit line), numbered(right, edit line))
+}
+
+// Replaces the holes that have a value, and leaves every other node as it is.
+fn filled(form: Form, values: Map<Int, Form>) -> Form {
+  match form {
+    :hole(id, _) => values.get(id) else form
+    :number(_, _) => form
+    :sum(parts, line) => :sum(parts.map(part => filled(part, values)), line)
+  }
+}
+
+fn values_of(unifier: Unifier<Form, Int>) -> Map<Int, Form> {
+  Map.of(unifier.bound_variables(), id => (id, unifier.get(id) else panic("it's bound")))
+}
+
+test "substituting changes nothing but the bound variables" (seed: Int) {
+  var rng = random.new(seed), line = 0, unifier = Unifier.new(forms)
+  for _ in 0..5 {
+    (left, right) = random_forms(edit rng, edit line)
+    unifier.unify(left, right) catch _ {}
+    values = values_of(unifier)
+    for form in [left, right] {
+      expect unifier.apply(form) == filled(form, values)
+      expect forms.substitute(form, values) == filled(form, values)
+    }
+  }
 }
