@@ -305,7 +305,9 @@ pub fn Unifier.apply(self, term: Term) -> Term {
 
     spec (before, levels) = (values, order.size - position)
     node = graph.nodes[at]
-    value = if links[at] != at {
+
+    // A free variable is linked to its first use too, but that may have another source position.
+    value = if node.first_use is some(first) and links[first] != first {
       use_value(edit values, edit uses_left, links[at])
     } else if node.child_count == 0 {
       copy graph.terms[at]

@@ -19,7 +19,8 @@ spec fn are_left_of<Term: Owned + Copy>(values: [Term?], before: [Term?]) -> Boo
     and every at in 0..values.size { values[at] is none or identical(values[at], before[at]) }
 }
 
-// A node expands to what it's linked to does, or to itself with its children expanded.
+// A bound variable expands as what it's linked to does, and any other node to itself with its
+// children expanded.
 proof fn Unifier.node_expands(
   self,
   graph: TermGraph<Term, Variable>,
@@ -32,7 +33,7 @@ proof fn Unifier.node_expands(
   require @syntax.is_lawful(), graph.is_read_by(@syntax), graph.takes_in(@syntax, @bindings)
   require are_links_of(links, graph.nodes, graph.bindings), at < links.size
   require levels > 0, @are_expansions(graph, values, levels - 1)
-  require if links[at] != at {
+  require if graph.nodes[at].first_use is some(first) and links[first] != first {
     values[links[at]] is some(linked) and identical(value, linked)
   } else if graph.nodes[at].child_count == 0 {
     identical(value, graph.terms[at])
