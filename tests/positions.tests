@@ -1,7 +1,7 @@
 // Terms whose nodes hold a source line, which makes `==` the wrong way to compare them.
 
 import random
-import unify { Syntax, Unifier }
+import unify { NoUnifier, Syntax, Unifier }
 import ./samples { random_pair }
 import ./terms { Term }
 
@@ -96,4 +96,10 @@ test "substituting changes nothing but the bound variables" (seed: Int) {
       expect forms.substitute(form, values) == filled(form, values)
     }
   }
+}
+
+test "a variable that would contain itself is reported with the line at the path" {
+  left = Form.sum([:hole(0, 2), :hole(0, 3)], 1)
+  right = Form.sum([:hole(0, 5), :sum([:hole(0, 7)], 6)], 4)
+  expect forms.unify(left, right) fails NoUnifier { path: [1], left: :hole(0, 3), .. }
 }
