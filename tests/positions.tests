@@ -103,3 +103,25 @@ test "a variable that would contain itself is reported with the line at the path
   right = Form.sum([:hole(0, 5), :sum([:hole(0, 7)], 6)], 4)
   expect forms.unify(left, right) fails NoUnifier { path: [1], left: :hole(0, 3), .. }
 }
+
+// Returns none if the path goes through a variable.
+fn written_at(form: Form, path: [Size]) -> Form? {
+  [index, ..] = path else return form
+  :sum(parts, _) = form else return none
+  written_at(parts[index], path[1..])
+}
+
+test "a failure has the very nodes at its path, unless a bound variable is there" (seed: Int) {
+  var rng = random.new(seed), line = 0, unifier = Unifier.new(forms)
+  for _ in 0..20 {
+    if rng.below(2) == 0 { unifier = Unifier.new(forms) }
+    (left, right) = random_forms(edit rng, edit line)
+    unifier.unify(left, right) catch e {
+      for (whole, reported) in [(left, e.left), (right, e.right)] {
+        if written_at(whole, e.path) is some(part) and e.so_far.resolve(part) == part {
+          expect reported == part
+        }
+      }
+    }
+  }
+}
