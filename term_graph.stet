@@ -73,6 +73,21 @@ pub fn TermGraph.same_root(self, syntax: Syntax<Term, Variable>, a: Size, b: Siz
     and (@nodes[a].is_variable() or syntax.same_constructor(@terms[a], @terms[b]))
 }
 
+// Returns the node at this path from `root`, if it's an occurrence of the variable that `found` is
+// the first use of. Otherwise it returns `found`.
+pub fn TermGraph.occurrence_at(self, root: Size, path: [Size], found: Size) -> Size {
+  require root < @nodes.size
+  claim result == found or @nodes.get(result)?.first_use == found
+
+  var at = root
+  for index in path {
+    if index >= @nodes[at].child_count { return found }
+    at = @nodes[at].first_child + index
+  }
+
+  if @nodes[at].first_use == found { at } else { found }
+}
+
 // Returns a text that's the same for equal subterms. With labels, it's seldom the same for others.
 pub fn TermGraph.sketch(self, syntax: Syntax<Term, Variable>, root: Size) -> Text {
   require root < @nodes.size

@@ -97,7 +97,20 @@ pub fn Unifier.unify(edit self, left: Term, right: Term) fails NoUnifier<Term, V
   (solved, stopped) = @syntax.solve(graph)
   if take stopped is some(conflict) {
     proof if @syntax.is_lawful() { @syntax.safe_bindings_are_acyclic(graph, solved) }
-    (left_part, right_part) = (graph.terms[conflict.left], graph.terms[conflict.right])
+
+    // The solver knows a variable by its first use, which may have another source position.
+    left_part = graph.terms[graph.occurrence_at(0, conflict.path, conflict.left)]
+    right_part = graph.terms[graph.occurrence_at(1, conflict.path, conflict.right)]
+    prove every values: Map<Variable, Term> {
+      if @syntax.is_lawful() and @syntax.solves(values, solved) {
+        @syntax.has_at(values, left, conflict.path, left_part)
+          and @syntax.has_at(values, right, conflict.path, right_part)
+          and not @syntax.unifies(values, left_part, right_part)
+      }
+    } by {
+      @syntax.occurrences_show_conflict(values, graph, conflict, left_part, right_part)
+    }
+
     variable = @syntax.variable_of(left_part) else @syntax.variable_of(right_part)
     fail NoUnifier<Term, Variable> {
       reason: if variable is some(name) { :occurs(name) } else { :clash },

@@ -184,6 +184,53 @@ proof fn Syntax.variable_equals_itself(self, values: Map<Variable, Term>, a: Ter
   @equals_itself(under(values, a))
 }
 
+// So any occurrence of a conflict's variable shows the conflict as well as its first use does.
+proof fn Syntax.occurrences_show_conflict(
+  self,
+  values: Map<Variable, Term>,
+  graph: TermGraph<Term, Variable>,
+  conflict: solver.Conflict,
+  left: Term,
+  right: Term,
+) {
+  require graph.terms.size >= 2, conflict.left < graph.terms.size, conflict.right < graph.terms.size
+  require @is_lawful(), @shows_conflict(values, graph, conflict)
+  require @is_occurrence_of(graph.terms[conflict.left], left)
+  require @is_occurrence_of(graph.terms[conflict.right], right)
+  claim @has_at(values, graph.terms[0], conflict.path, left)
+    and @has_at(values, graph.terms[1], conflict.path, right)
+    and not @unifies(values, left, right)
+
+  (first_left, first_right) = (graph.terms[conflict.left], graph.terms[conflict.right])
+  @occurrence_is_at_path(values, graph.terms[0], conflict.path, first_left, left)
+  @occurrence_is_at_path(values, graph.terms[1], conflict.path, first_right, right)
+  @equality_chains(under(values, first_left), under(values, left), under(values, right))
+  @equality_chains(under(values, first_right), under(values, right), under(values, first_left))
+}
+
+spec fn Syntax.is_occurrence_of(self, first: Term, other: Term) -> Bool {
+  identical(first, other)
+    or (@variable_of(first) is not none and @variable_of(first) == @variable_of(other))
+}
+
+proof fn Syntax.occurrence_is_at_path(
+  self,
+  values: Map<Variable, Term>,
+  whole: Term,
+  path: [Size],
+  first: Term,
+  other: Term,
+) {
+  require @is_lawful(), @has_at(values, whole, path, first), @is_occurrence_of(first, other)
+  claim @has_at(values, whole, path, other) and @unifies(values, first, other)
+
+  @equals_itself(under(values, first))
+  if not identical(first, other) { @variable_equals_itself(values, first, other) }
+  if @at_path(under(values, whole), path) is some(found) {
+    @equality_chains(found, under(values, first), under(values, other))
+  }
+}
+
 proof fn Syntax.route_is_a_path(
   self,
   graph: TermGraph<Term, Variable>,
