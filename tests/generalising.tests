@@ -108,3 +108,27 @@ test "every other small template is more general" {
     }
   }
 }
+
+fn full_name(term: Term) -> Text {
+  if term is :node(name, _) { name } else { panic("a variable has no label") }
+}
+
+fn never_differs(a: Term, b: Term) -> Bool {
+  if full_name(a) != full_name(b) { panic("the labels should have told these apart") }
+  true
+}
+
+// Generalises each of these against a constant. Every constructor has a label of its own, so it
+// should never compare two unequal differences, which is the step that makes it quadratic.
+fn count_holes(take differences: List<Term>) -> Int {
+  syntax = Syntax { ..terms, same_constructor: never_differs, label_of: full_name }
+  constants = differences.map(_ => leaf("c"))
+  generalise_in(syntax, :node("t", differences), :node("t", constants), []).left.size
+}
+
+fn leaf(name: Str) -> Term { :node(name, []) }
+
+test "labels tell differences apart even if they read alike end to end" {
+  (long, short) = (leaf("a/0 a"), leaf("a"))
+  expect count_holes([:node("f", [long, short]), :node("f", [short, long])]) == 2
+}
