@@ -132,3 +132,17 @@ test "labels tell differences apart even if they read alike end to end" {
   (long, short) = (leaf("a/0 a"), leaf("a"))
   expect count_holes([:node("f", [long, short]), :node("f", [short, long])]) == 2
 }
+
+test "labels tell differences apart whatever text they hold" {
+  pieces: List<Text> = ["", "a", " ", "/0 ", "/1 ", "?4 ", "0:", "1:"]
+  names = Set.of(pieces.flat_map(start => pieces.map(end => start + end))).keys()
+  var differences = List<Term>()
+  for first in names {
+    for second in names {
+      differences.push(:node("f", [leaf(first), leaf(second)]))
+      differences.push(:node(first, [:node(second, [leaf("")])]))
+    }
+  }
+
+  expect count_holes(differences) == 2 * names.size * names.size
+}
