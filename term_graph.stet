@@ -88,7 +88,7 @@ pub fn TermGraph.occurrence_at(self, root: Size, path: [Size], found: Size) -> S
   if @nodes[at].first_use == found { at } else { found }
 }
 
-// Returns a text that's the same for equal subterms. With labels, it's seldom the same for others.
+// Returns a text that's the same for equal subterms, and for others only if their labels are.
 pub fn TermGraph.sketch(self, syntax: Syntax<Term, Variable>, root: Size) -> Text {
   require root < @nodes.size
 
@@ -99,7 +99,12 @@ pub fn TermGraph.sketch(self, syntax: Syntax<Term, Variable>, root: Size) -> Tex
     if node.first_use is some(variable) {
       text.add("?{variable} ")
     } else {
-      if syntax.label_of is some(label_of) { text.add(label_of(@terms[at])) }
+      // A label can be any text, so its size has to say where it ends.
+      if syntax.label_of is some(label_of) {
+        label = label_of(@terms[at])
+        text.add("{label.size}:{label}")
+      }
+
       text.add("/{node.child_count} ")
       for index in 0..node.child_count { parts.push(node.first_child + index) }
     }
