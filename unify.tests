@@ -29,3 +29,32 @@ test "using each of a type's aliases doesn't make a chain of them" {
   for alias in 1..1000 { unifier.unify(:variable(alias), int) }
   expect longest_chain(unifier) <= 2
 }
+
+// One side of each equation in a run of them.
+type Side = first | this | next | mirrored | scattered | constant | list | pair
+
+const run_size = 100
+
+fn Side.tree(self, at: Int) -> Tree {
+  match self {
+    :first => :variable(0)
+    :this => :variable(at)
+    :next => :variable(at + 1)
+    :mirrored => :variable(run_size - at)
+    :scattered => :variable(at * 37 % run_size)
+    :constant => :node(0, [])
+    :list => :node(1, [:variable(run_size + at)])
+    :pair => :node(2, [:variable(run_size + at), :variable(run_size + at + 1)])
+  }
+}
+
+test "no runs of equations make a chain that's more than logarithmic" (runs: [(Side, Side); 4]) {
+  var unifier = Unifier.new(trees)
+  for (left, right) in runs {
+    for at in 0..run_size {
+      unifier.unify(left.tree(at), right.tree(at)) catch _ {}
+    }
+
+    expect longest_chain(unifier) <= unifier.bindings.size.bit_width() + 2
+  }
+}
