@@ -225,7 +225,8 @@ fn Syntax.solve(self, graph: TermGraph<Term, Variable>) -> (Map<Variable, Term>,
 }
 
 // Turns bindings of nodes into bindings of terms, without copying any node twice. The first
-// variable that stands for a constructor owns it, and everything else names that variable.
+// variable that's bound straight to a constructor owns it, and everything else names that variable.
+// So it's the owner in later calls too, and the variables that name it never form a chain.
 fn Syntax.compact_bindings(
   self,
   graph: TermGraph<Term, Variable>,
@@ -256,7 +257,7 @@ fn Syntax.compact_bindings(
   var names = List<read Term?>.filled(graph.nodes.size, none)
   for binding in bindings {
     end = ends[binding.variable]
-    if owners[end] is none and not graph.nodes[end].is_variable() {
+    if binding.value == end and owners[end] is none and not graph.nodes[end].is_variable() {
       owners[end] = binding.variable
       names[end] = graph.terms[binding.variable]
     }
