@@ -7,8 +7,8 @@ pub module
 
 must only panic explicitly
 
-part generalising, laws, matching, meaning, unifying
-part proofs/acyclic, proofs/applying, proofs/equality
+part chains, generalising, laws, matching, meaning, unifying
+part proofs/acyclic, proofs/applying, proofs/chains, proofs/equality
 part proofs/generalising, proofs/matching, proofs/substituting, proofs/unifying
 
 import ./cycles { count_parents, has_no_cycle, leads_down, occurs_in, parents_first, steps_rise }

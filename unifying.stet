@@ -63,7 +63,7 @@ pub fn Unifier.new(take syntax: Syntax<Term, Variable>) -> Unifier<Term, Variabl
 }
 
 // Makes these two terms equal as well as all that were unified before. A failure changes nothing.
-// The time that it takes depends on the terms and the bindings that they lead to, and on no others.
+// Its time depends on the terms and the bindings that they lead to, apart from `shorten_chains`.
 pub fn Unifier.unify(edit self, left: Term, right: Term) fails NoUnifier<Term, Variable> {
   claim if fails { identical(self, old self) }
   claim identical(@syntax, old @syntax)
@@ -124,6 +124,7 @@ pub fn Unifier.unify(edit self, left: Term, right: Term) fails NoUnifier<Term, V
   spec (numbered, before, added) = (graph, @bindings, solved)
 
   // This saves the old bindings that were reached too, which shortens their chains of variables.
+  earlier = @bindings.size
   put_all(edit @bindings, solved)
   proof if @syntax.is_lawful() {
     @syntax.saving_adds_no_cycle(numbered, before, added, @bindings)
@@ -137,6 +138,8 @@ pub fn Unifier.unify(edit self, left: Term, right: Term) fails NoUnifier<Term, V
   } by {
     @syntax.saving_keeps_solutions(numbered, before, added, @bindings, values)
   }
+
+  @syntax.shorten_chains(edit @bindings, earlier)
 }
 
 fn put_all<Term: Owned + Copy, Variable: Key + Owned + Copy>(

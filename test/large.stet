@@ -153,14 +153,32 @@ fn many_calls() -> Bool {
   var unifier = Unifier.new(terms)
   for at in 1..=size { unifier.unify(:variable(0), :variable(at)) }
   unifier.unify(:variable(size / 2), leaf(1))
-  unifier.get(0) == leaf(1) and unifier.get(1) == leaf(1)
+  unifier.get(0) == leaf(1) and all_stand_for(unifier, leaf(1))
 }
 
-// No call here leads to an earlier binding, so the chain from X0 is never shortened.
+// No call here leads to an earlier binding.
 fn long_chain() -> Bool {
   var unifier = Unifier.new(terms)
   for at in 0..size { unifier.unify(:variable(at), :variable(at + 1)) }
-  unifier.resolve(:variable(0)) == :variable(size) and unifier.get(0) == :variable(size)
+  unifier.get(0) == :variable(size) and all_stand_for(unifier, :variable(size))
+}
+
+// Every variable is an alias of X0, and is then used once.
+fn many_aliases() -> Bool {
+  var unifier = terms.unify(:variable(0), leaf(1))
+  for at in 1..=size { unifier.unify(:variable(at), :variable(0)) }
+  for at in 1..=size { unifier.unify(:variable(at), leaf(1)) }
+  all_stand_for(unifier, leaf(1))
+}
+
+// Reads each variable by a call of its own, as a type checker does when it has finished.
+fn all_stand_for(unifier: Unifier<Term, Int>, value: Term) -> Bool {
+  for at in 0..=size {
+    variable = Term.variable(at)
+    if unifier.resolve(variable) != value or unifier.apply(variable) != value { return false }
+  }
+
+  true
 }
 
 fn run<E>(name: Str, is_right: fn() -> Bool fails E) fails E {
@@ -179,4 +197,5 @@ fn main() {
   run("nested values", nested_values)
   run("many calls", many_calls)
   run("a long chain", long_chain)
+  run("many aliases", many_aliases)
 }

@@ -167,7 +167,7 @@ test "resolve looks one constructor deep" {
   expect unifier.get("W") is none
 }
 
-// Each call binds the end of the chain, and reaches no earlier link that it could shorten.
+// Each call binds the end of the chain, and leads to no earlier link.
 test "resolve follows a chain of any length" {
   length = each(1..40)
   end = parse(each("Y", "g(Y)"))
