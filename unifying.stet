@@ -63,7 +63,7 @@ pub fn Unifier.new(take syntax: Syntax<Term, Variable>) -> Unifier<Term, Variabl
 }
 
 // Makes these two terms equal as well as all that were unified before. A failure changes nothing.
-// Its time depends on the terms and the bindings that they lead to, apart from `shorten_chains`.
+// On average, the time that it takes depends on the terms and the bindings that they lead to.
 pub fn Unifier.unify(edit self, left: Term, right: Term) fails NoUnifier<Term, Variable> {
   claim if fails { identical(self, old self) }
   claim identical(@syntax, old @syntax)
