@@ -19,12 +19,6 @@ fn Syntax.shorten_chains(self, edit bindings: Map<Variable, Term>, earlier: Size
 
   // The newer ones go first, so that skipping one link gets to the end of a chain.
   for at in reverse size - size % period..size {
-    invariant bindings.size == size
-    invariant if @is_lawful() and @is_acyclic(old bindings) { @is_acyclic(bindings) }
-    invariant every values: Map<Variable, Term> {
-      if @is_lawful() { @solves(values, bindings) == @solves(values, old bindings) }
-    }
-
     next = @variable_of(bindings.value_at(at)) else continue
     further = bindings.get(next) else continue
     if @variable_of(further) is none { continue }

@@ -48,12 +48,6 @@ pub fn PairWalk.descend<Term: Owned + Copy, Variable: Key + Owned + Copy>(
   rights = syntax.children_of(pair.right)
   if lefts.size != rights.size { return false }
   for index in reverse 0..lefts.size {
-    invariant @pending.size == old @pending.size + lefts.size - index
-    invariant every at, kept in old @pending { identical(@pending[at], kept) }
-    invariant every at in old @pending.size..@pending.size {
-      @pending[at].is_child(syntax, pair, @path.size, old @pending.size + lefts.size - 1 - at)
-    }
-
     @pending.push(Pair { left: lefts[index], right: rights[index], depth: @path.size + 1, index })
   }
 

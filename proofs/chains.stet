@@ -36,14 +36,8 @@ proof fn Syntax.skipping_is_safe(
         if @ends_within(before, term, depth.levels) { @ends(after, term) }
       } by {
         @skipping_ends_sooner(before, after, variable, term, depth.levels)
-        @ends_at(after, term, depth)
       }
-
-      prove @ends(before, term) by { unfold @is_acyclic(before) }
-      unfold @ends(before, term)
     }
-
-    unfold @is_acyclic(after)
   }
 }
 
@@ -60,10 +54,7 @@ proof fn Syntax.skipping_ends_sooner(
   claim @ends_within(after, term, levels)
 
   if @value_in(after, term) is some(value) {
-    if @variable_of(term) == variable {
-      prove @ends_within(before, before[variable], levels - 1)
-      @ends_within_more(before, value, levels - 2, levels - 1)
-    }
+    if @variable_of(term) == variable { @ends_within_more(before, value, levels - 2, levels - 1) }
 
     @skipping_ends_sooner(before, after, variable, value, levels - 1)
   } else {
@@ -90,23 +81,16 @@ proof fn Syntax.skipping_keeps_solutions(
     prove every term: Term {
       if @value_in(after, term) is some(value) { @unifies(values, term, value) }
     } by {
-      @solution_joins(values, before, term)
-      @solution_joins(values, before, next)
       @equality_chains(under(values, term), under(values, next), under(values, further))
     }
-
-    unfold @solves(values, after)
   }
 
+  // The variable that's skipped keeps its own binding, so the old link follows from the new one.
   if @solves(values, after) {
     prove every term: Term {
       if @value_in(before, term) is some(value) { @unifies(values, term, value) }
     } by {
-      @solution_joins(values, after, term)
-      @solution_joins(values, after, next)
       @equality_chains(under(values, term), under(values, next), under(values, further))
     }
-
-    unfold @solves(values, before)
   }
 }

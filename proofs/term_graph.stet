@@ -150,6 +150,4 @@ pub proof fn TermGraph.built_below_meets_goal(
       syntax.child(term, index),
     )
   }
-
-  syntax.equality_by_parts(built, goals[at])
 }

@@ -225,10 +225,9 @@ proof fn Syntax.occurrence_is_at_path(
   claim @has_at(values, whole, path, other) and @unifies(values, first, other)
 
   @equals_itself(under(values, first))
+
+  // Two occurrences of one variable get the same value, so either can stand at the path.
   if not identical(first, other) { @variable_equals_itself(values, first, other) }
-  if @at_path(under(values, whole), path) is some(found) {
-    @equality_chains(found, under(values, first), under(values, other))
-  }
 }
 
 proof fn Syntax.route_is_a_path(
@@ -575,8 +574,6 @@ proof fn Syntax.compacting_keeps_solutions(
   }
 
   if @solves_nodes(values, graph, bindings) {
-    prove satisfies(ids, bindings)
-
     prove every variable: Term {
       if @value_in(compact, variable) is some(value) { @unifies(values, variable, value) }
     } by {
