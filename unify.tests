@@ -58,3 +58,18 @@ test "no runs of equations make a chain that's more than logarithmic" (runs: [(S
     expect longest_chain(unifier) <= unifier.bindings.size.bit_width() + 2
   }
 }
+
+// A call that binds several variables can jump over a count at which chains are shortened.
+test "calls that each add several links don't make a long chain either" {
+  links = each(2, 3, 7, 16)
+  var unifier = trees.unify(:variable(-1), :variable(0))
+  for call in 0..200 {
+    first = call * links
+    unifier.unify(
+      :node(0, List.filled_by(links, at => :variable(first + at))),
+      :node(0, List.filled_by(links, at => :variable(first + at + 1))),
+    )
+  }
+
+  expect longest_chain(unifier) <= unifier.bindings.size.bit_width() + 2
+}
