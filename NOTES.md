@@ -7,7 +7,7 @@
 - **Should a term that shares its children cost only what it takes in memory?** Here it costs its size as a tree, since the spec's four functions can't tell that two children are one. With children in a `Frozen`, and X1 = pair(X0, X0) and so on up to X22, `apply(X22)` is small, but passing it to any call reads eight million nodes. Passing X22 itself is cheap. To do better, a Syntax would have to give each node an identity.
 - **May each `unify` read all the bindings that its terms lead to?** Here it does, for the occurs check, and it saves them again. So T1 = list(T0), T2 = list(T1) and so on take 5 s for 10,000 calls and over two minutes for 40,000, though one call with all those equations is nearly linear. To do better, a Unifier would keep its graph between calls, and either keep that in order or put off the occurs check.
 - **Should `label_of` be required?** Here it's optional, as the spec lists no such function, and without it `generalise` is quadratic: 13 s for 10,000 differences of 20 children each. `same_constructor` alone can't avoid that.
-- **Whose source position does a variable's value have?** Here it's that of any of the nodes that were made equal. Unifying `f(X, X, Y)` with `f(a, a, X)` gives X the first `a` and Y the second. The same goes for a failure's `left` or `right` where the path meets a bound variable, so it may come from the other term. Always keeping the first would take a second set of links in the solver.
+- **Whose source position does a variable's value have?** Here it's that of any of the nodes that were made equal. Unifying `f(X, X, Y)` with `f(a, a, X)` gives X the first `a` and Y the second. If X is bound to a free variable, a later `unify` can give it another occurrence of that variable, even if the call binds nothing. The same goes for a failure's `left` or `right` where the path meets a bound variable, so it may come from the other term. Always keeping the first would take a second set of links in the solver.
 
 ## Rules that must always hold
 1. Applying a unifier makes both terms equal.
