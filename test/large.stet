@@ -1,7 +1,7 @@
 // Runs each call on terms that are very deep, very wide or exponential once they're substituted.
 // A recursion would overflow the stack here, and a quadratic step would miss the time limit.
 
-import unify { Syntax, Unifier }
+import unify { Generalisation, Syntax, Unifier }
 
 const size = 200_000
 const time_limit = 60s
@@ -47,7 +47,11 @@ fn pair(take first: Term, take second: Term) -> Term { :pair(Frozen.of(first), F
 
 fn leaf(symbol: Int) -> Term { :node(symbol, []) }
 
-fn wide(child_at: fn(Int) -> Term) -> Term { :node(0, List.filled_by(size, at => child_at(at))) }
+fn row(count: Size, child_at: fn(Int) -> Term) -> Term {
+  :node(0, List.filled_by(count, at => child_at(at)))
+}
+
+fn wide(child_at: fn(Int) -> Term) -> Term { row(size, child_at) }
 
 fn nested(depth: Int, take bottom: Term) -> Term {
   var term = bottom
@@ -98,15 +102,31 @@ fn deep_terms() -> Bool {
 
 fn wide_terms() -> Bool {
   (pattern, one) = (wide(at => :variable(at)), wide(at => leaf(at)))
-  var count = 0
-  found = terms.generalise(one, wide(at => leaf(at + 1)), () => {
-    count += 1
-    :variable(count - 1)
-  })
-
+  found = generalise(terms, one, wide(at => leaf(at + 1)))
   terms.unify(pattern, one).apply(pattern) == one
     and terms.match_pattern(pattern, one) == found.left
     and found.template == pattern
+}
+
+// The supply gives the variables 0, 1 and so on.
+fn generalise(syntax: Syntax<Term, Int>, left: Term, right: Term) -> Generalisation<Term, Int> {
+  var count = 0
+  syntax.generalise(left, right, () => {
+    count += 1
+    :variable(count - 1)
+  })
+}
+
+// Without labels this is quadratic, so it's smaller than the others. Each difference comes twice.
+fn repeated_differences() -> Bool {
+  count = 3000
+  found = generalise(
+    Syntax { ..terms, label_of: none },
+    row(2 * count, at => leaf(at % count)),
+    row(2 * count, _ => leaf(-1)),
+  )
+
+  found.template == row(2 * count, at => :variable(at % count))
 }
 
 // X1 = pair(X0, X0), X2 = pair(X1, X1) and so on, where X0 is the variable `first`.
@@ -192,6 +212,7 @@ fn run<E>(name: Str, is_right: fn() -> Bool fails E) fails E {
 fn main() {
   run("deep terms", deep_terms)
   run("wide terms", wide_terms)
+  run("repeated differences", repeated_differences)
   run("exponential terms", exponential_terms)
   run("exponential values reused", exponential_values_reused)
   run("nested values", nested_values)

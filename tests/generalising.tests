@@ -4,7 +4,7 @@ import tasks
 import unify { Generalisation, Syntax }
 import ./model
 import ./samples { random_pair, random_term, small_terms, with_slips }
-import ./terms { Term, labelled_terms, parse, show, show_bindings, terms }
+import ./terms { Term, labelled_terms, parse, parse_bindings, show, show_bindings, terms }
 
 // Labels mustn't change the answer, so this tries it with and without them.
 // The supply starts with names that the terms may have too, and goes on with H1, H2 and so on.
@@ -43,6 +43,51 @@ test generalised {
   "f(a1, a2)", "f(b, b)"     => "f(H1, H2) [H1 = a1; H2 = a2] [H1 = b; H2 = b]"
   "f(X, X)", "f(X, Y)"       => "f(X, H1) [H1 = X] [H1 = Y]"
   "f(H1, a)", "f(H1, H2)"    => "f(H1, H3) [H3 = a] [H3 = H2]"
+}
+
+// Checks a whole answer, with and without labels, for the supply V1, V2 and so on.
+fn check_case(left: Str, right: Str, template: Str, left_values: Str, right_values: Str) {
+  for syntax in [terms, labelled_terms] {
+    var count = 0
+    found = syntax.generalise(parse(left), parse(right), () => {
+      count += 1
+      :variable("V{count}")
+    })
+
+    expect found.template == parse(template)
+    expect found.left == parse_bindings(left_values)
+    expect found.right == parse_bindings(right_values)
+  }
+}
+
+// Returns what `item` gives for 1, 2 and so on up to `count`.
+fn numbered(count: Size, item: fn(Int) -> Text) -> List<Text> {
+  List.filled_by(count, at => item(at + 1))
+}
+
+fn f_of(children: [Text]) -> Text { "f({children.join(", ")})" }
+
+test "equal differences share a variable after others that look alike" {
+  check_case(
+    "f(a, b, c, c)",
+    "f(d, d, d, d)",
+    "f(V1, V2, V3, V3)",
+    "V1 = a; V2 = b; V3 = c",
+    "V1 = d; V2 = d; V3 = d",
+  )
+}
+
+// Every a1, a2 and so on has the same label, so labels don't tell these apart either.
+test "equal differences share a variable however many come between them" {
+  count = each(50, 300)
+  (names, holes) = (numbered(count, n => "a{n}"), numbered(count, n => "V{n}"))
+  check_case(
+    f_of(names + names.reversed()),
+    f_of(numbered(2 * count, _ => "d")),
+    f_of(holes + holes.reversed()),
+    numbered(count, n => "V{n} = a{n}").join("; "),
+    numbered(count, n => "V{n} = d").join("; "),
+  )
 }
 
 test "a supply that repeats itself, or gives no variable, is a panic" {
