@@ -27,6 +27,9 @@ pub fn Syntax.generalise(
   // A fresh variable never hides a constructor, or a variable, that both terms have there.
   claim @differ_at_roots(result.left, result.right)
 
+  // Places that differ in the same way never get different variables.
+  claim if @is_lawful() and @labels_lawfully() { @repeat_no_difference(result.left, result.right) }
+
   no_bindings = Map<Variable, Term>()
   graph = TermGraph.of(self, [left, right], no_bindings)
   var holes = Holes<Term, Variable> {}
@@ -40,6 +43,7 @@ pub fn Syntax.generalise(
     invariant pending.all(pair => pair.0 < graph.nodes.size and pair.1 < graph.nodes.size)
     invariant every pair in pending { pair.1 == opposite_of(graph.nodes, pair.0) }
     invariant holes.are_sound(self, graph) and holes.fill(self, graph, hole_at)
+    invariant holes.are_complete(self, graph)
     invariant @has_walked(graph, visited, pending, hole_at)
 
     spec before = (visited, pending, hole_at)
@@ -111,6 +115,10 @@ fn Holes.variable_for(
     @stands_for(syntax, result, graph.terms[left], graph.terms[right])
   }
 
+  claim if was_sound and (old self).are_complete(syntax, graph) and graph.is_read_by(syntax) {
+    @are_complete(syntax, graph)
+  }
+
   (left_term, right_term) = (graph.terms[left], graph.terms[right])
   sketches = (graph.sketch(syntax, left), graph.sketch(syntax, right))
   if @by_sketch.get(sketches) is some(similar) {
@@ -123,6 +131,7 @@ fn Holes.variable_for(
     }
   }
 
+  spec before = self
   (variable, term) = syntax.unused_variable(graph, edit @supplied, fresh)
   @left[variable] = left_term
   @right[variable] = right_term
@@ -132,6 +141,15 @@ fn Holes.variable_for(
   }
 
   @by_sketch.get_or_insert(sketches, []).push(Hole { term, left: left_term, right: right_term })
+  proof if was_sound and before.are_complete(syntax, graph) and graph.is_read_by(syntax) {
+    before.difference_is_new(syntax, graph, sketches, left_term, right_term)
+    @hole_is_added(syntax, graph, before, sketches, variable, Hole {
+      term,
+      left: left_term,
+      right: right_term,
+    })
+  }
+
   term
 }
 
@@ -171,4 +189,29 @@ pub spec fn Syntax.differ_at_roots(
       not right.has(variable)
     }
   }
+}
+
+// No two variables stand for equal terms on the left and equal terms on the right.
+pub spec fn Syntax.repeat_no_difference(
+  self,
+  left: Map<Variable, Term>,
+  right: Map<Variable, Term>,
+) -> Bool {
+  every variable: Variable, other: Variable {
+    if left.get(variable) is some(a)
+        and right.get(variable) is some(b)
+        and @binds_to(left, other, a)
+        and @binds_to(right, other, b) {
+      other == variable
+    }
+  }
+}
+
+pub spec fn Syntax.binds_to(
+  self,
+  values: Map<Variable, Term>,
+  variable: Variable,
+  term: Term,
+) -> Bool {
+  values.get(variable) is some(value) and @are_equal(as_is(value), as_is(term))
 }

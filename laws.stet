@@ -25,7 +25,7 @@ fn rebuild(tree: Tree, take children: List<Tree>) -> Tree {
 const trees: Syntax<Tree, Int> = Syntax { variable_of, same_constructor, children_of, rebuild }
 
 proof fn trees_are_lawful() {
-  claim trees.is_lawful()
+  claim trees.is_lawful() and trees.labels_lawfully()
 
   prove every tree: Tree {
     any depth: Depth { trees.is_within(as_is(tree), depth.levels) }

@@ -36,6 +36,21 @@ pub spec fn Syntax.has_finite_terms(self) -> Bool {
   }
 }
 
+// Terms with the same constructor have the same label. That's so of any Syntax with no `label_of`.
+pub spec fn Syntax.labels_lawfully(self) -> Bool {
+  opaque
+
+  every a: Term, b: Term {
+    if @variable_of(a) is none and @same_root(a, b) { @label(a) == @label(b) }
+  }
+}
+
+pub spec fn Syntax.label(self, term: Term) -> [u8] {
+  opaque
+
+  if @label_of is some(label_of) { label_of(term).bytes } else { [] }
+}
+
 // A number of levels, with no limit.
 pub spec data Depth { levels: Int }
 

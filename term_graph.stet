@@ -1,9 +1,9 @@
 // Numbers the subterms of the user's terms, and builds new terms from those numbers.
 
-part proofs/term_graph
+part proofs/sketches, proofs/term_graph
 
 import ./nodes { Binding, Node, Nodes, are_within, binds_variables, has_first_uses, is_forest }
-import ./unify { Instance, Syntax }
+import ./unify { Instance, Syntax, as_is }
 
 // `terms` and `nodes` have an item for each subterm. The terms are borrowed, and never copied.
 pub type TermGraph<Term: Owned + Copy, Variable: Key + Owned + Copy> {
@@ -91,11 +91,17 @@ pub fn TermGraph.occurrence_at(self, root: Size, path: [Size], found: Size) -> S
 // Returns a text that's the same for equal subterms, and for others only if their labels are.
 pub fn TermGraph.sketch(self, syntax: Syntax<Term, Variable>, root: Size) -> Text {
   require root < @nodes.size
+  claim @is_sketch_of(syntax, result, @terms[root])
 
   var text = "", parts: List<Size> = [root]
   for done in 0..@nodes.size {
+    invariant done <= parts.size and parts.all(part => part < @nodes.size)
+    invariant text.bytes + @sketch_from(syntax, parts[done..], @nodes.size - done)
+      == @sketch_from(syntax, [root], @nodes.size)
+
     at = parts.get(done) else break
     node = @nodes[at]
+    spec (written, queue) = (text, parts[done..])
     if node.first_use is some(variable) {
       text.add("?{variable} ")
     } else {
@@ -108,6 +114,9 @@ pub fn TermGraph.sketch(self, syntax: Syntax<Term, Variable>, root: Size) -> Tex
       text.add("/{node.child_count} ")
       for index in 0..node.child_count { parts.push(node.first_child + index) }
     }
+
+    prove text.bytes == written.bytes + @mark(syntax, at)
+    prove parts[done + 1..] == advanced(@nodes, queue)
   }
 
   text

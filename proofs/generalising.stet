@@ -59,6 +59,132 @@ proof fn Holes.hole_is_reused(
   }
 }
 
+// Each variable can be found by its sketches, and so no difference has been given a second one.
+spec fn Holes.are_complete(
+  self,
+  syntax: Syntax<Term, Variable>,
+  graph: TermGraph<Term, Variable>,
+) -> Bool {
+  opaque
+
+  (every variable: Variable {
+    if @left.has(variable) {
+      any sketches: (Text, Text) { @is_filed(syntax, graph, variable, sketches) }
+    }
+  })
+    and if syntax.is_lawful() and syntax.labels_lawfully() {
+      syntax.repeat_no_difference(@left, @right)
+    }
+}
+
+spec fn Holes.is_filed(
+  self,
+  syntax: Syntax<Term, Variable>,
+  graph: TermGraph<Term, Variable>,
+  variable: Variable,
+  sketches: (Text, Text),
+) -> Bool {
+  @left.get(variable) is some(a)
+    and @right.get(variable) is some(b)
+    and graph.is_sketch_of(syntax, sketches.0, a)
+    and graph.is_sketch_of(syntax, sketches.1, b)
+    and @by_sketch.get(sketches) is some(similar)
+    and any hole in similar { identical(hole.left, a) and identical(hole.right, b) }
+}
+
+// No variable stands for these two terms yet.
+spec fn Holes.lack(self, syntax: Syntax<Term, Variable>, left: Term, right: Term) -> Bool {
+  every variable: Variable {
+    not (syntax.binds_to(@left, variable, left) and syntax.binds_to(@right, variable, right))
+  }
+}
+
+// A difference that isn't among those with its sketches isn't anywhere else either.
+proof fn Holes.difference_is_new(
+  self,
+  syntax: Syntax<Term, Variable>,
+  graph: TermGraph<Term, Variable>,
+  sketches: (Text, Text),
+  left: Term,
+  right: Term,
+) {
+  require @are_complete(syntax, graph), graph.is_read_by(syntax)
+  require graph.is_sketch_of(syntax, sketches.0, left),
+    graph.is_sketch_of(syntax, sketches.1, right)
+  require if @by_sketch.get(sketches) is some(similar) {
+    every hole in similar { not hole.has_sides(syntax, left, right) }
+  }
+
+  claim if syntax.labels_lawfully() { @lack(syntax, left, right) }
+
+  if not syntax.labels_lawfully() { return }
+  prove every variable: Variable, key: (Text, Text) {
+    if @is_filed(syntax, graph, variable, key) {
+      not (syntax.binds_to(@left, variable, left) and syntax.binds_to(@right, variable, right))
+    }
+  } by {
+    if @left.get(variable) is some(a) and @right.get(variable) is some(b) {
+      graph.equal_terms_have_one_sketch(syntax, a, key.0, left, sketches.0)
+      graph.equal_terms_have_one_sketch(syntax, b, key.1, right, sketches.1)
+    }
+  }
+}
+
+spec fn Hole.has_sides<Term: Owned + Copy, Variable: Key + Owned + Copy>(
+  self,
+  syntax: Syntax<Term, Variable>,
+  left: Term,
+  right: Term,
+) -> Bool {
+  syntax.are_equal(as_is(@left), as_is(left)) and syntax.are_equal(as_is(@right), as_is(right))
+}
+
+proof fn Holes.hole_is_added(
+  self,
+  syntax: Syntax<Term, Variable>,
+  graph: TermGraph<Term, Variable>,
+  before: Holes<Term, Variable>,
+  sketches: (Text, Text),
+  added: Variable,
+  hole: Hole<Term>,
+) {
+  require before.are_complete(syntax, graph), @is_filed(syntax, graph, added, sketches)
+  require if syntax.labels_lawfully() { before.lack(syntax, hole.left, hole.right) }
+  require identical(@left.get(added), hole.left), identical(@right.get(added), hole.right)
+  require every other: Variable {
+    other == added
+      or (identical(@left.get(other), before.left.get(other))
+        and identical(@right.get(other), before.right.get(other)))
+  }
+
+  require every key: (Text, Text) {
+    if before.by_sketch.get(key) is some(had) {
+      @by_sketch.get(key) is some(has)
+        and had.size <= has.size
+        and every at, kept in had { identical(has[at], kept) }
+    }
+  }
+
+  claim @are_complete(syntax, graph)
+
+  prove every variable: Variable, key: (Text, Text) {
+    if variable != added and before.is_filed(syntax, graph, variable, key) {
+      @is_filed(syntax, graph, variable, key)
+    }
+  }
+
+  if syntax.is_lawful() and syntax.labels_lawfully() {
+    prove every other: Variable {
+      if before.left.get(other) is some(a) and before.right.get(other) is some(b) {
+        not hole.has_sides(syntax, a, b)
+      }
+    } by {
+      syntax.equality_is_mutual(as_is(hole.left), as_is(before.left[other]))
+      syntax.equality_is_mutual(as_is(hole.right), as_is(before.right[other]))
+    }
+  }
+}
+
 // Each hole stands for its node and the opposite one.
 spec fn Holes.fill(
   self,

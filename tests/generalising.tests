@@ -129,7 +129,7 @@ test "random pairs generalise as in the textbook" (seed: Int) {
   }
 }
 
-// No claim says that equal differences share a variable. These ones are large, and nearly alike.
+// Random pairs seldom repeat a difference. These ones are large, and nearly alike.
 test "large differences share a variable just when they're equal" (seed: Int) {
   var rng = random.new(seed), lefts = List<Term>(), rights = List<Term>()
   (left, right) = (random_term(edit rng, 6), random_term(edit rng, 6))
