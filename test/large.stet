@@ -129,6 +129,13 @@ fn repeated_differences() -> Bool {
   found.template == row(2 * count, at => :variable(at % count))
 }
 
+// The supply starts with every variable that the terms have, as when a template is used again.
+fn supply_already_used() -> Bool {
+  variables = wide(at => :variable(at))
+  found = generalise(terms, :node(0, [variables, leaf(1)]), :node(0, [variables, leaf(2)]))
+  found.template == :node(0, [variables, :variable(size)])
+}
+
 // X1 = pair(X0, X0), X2 = pair(X1, X1) and so on, where X0 is the variable `first`.
 fn doubling(first: Int) -> (Term, Term) {
   (
@@ -213,6 +220,7 @@ fn main() {
   run("deep terms", deep_terms)
   run("wide terms", wide_terms)
   run("repeated differences", repeated_differences)
+  run("a supply already used", supply_already_used)
   run("exponential terms", exponential_terms)
   run("exponential values reused", exponential_values_reused)
   run("nested values", nested_values)

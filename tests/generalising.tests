@@ -90,6 +90,29 @@ test "equal differences share a variable however many come between them" {
   )
 }
 
+test "supplied variables that the terms have are skipped" {
+  check_case("f(V1, V2, V3, a)", "f(V1, V2, V3, b)", "f(V1, V2, V3, V4)", "V4 = a", "V4 = b")
+  check_case(
+    "f(V1, V3, a, a)",
+    "f(V2, V4, b, c)",
+    "f(V5, V6, V7, V8)",
+    "V5 = V1; V6 = V3; V7 = a; V8 = a",
+    "V5 = V2; V6 = V4; V7 = b; V8 = c",
+  )
+}
+
+test "supplied variables are skipped however many the terms have" {
+  count = each(0, 1, 2, 1000)
+  (taken, hole) = (numbered(count, n => "V{n}"), "V{count + 1}")
+  check_case(
+    f_of(taken + ["a"]),
+    f_of(taken + ["b"]),
+    f_of(taken + [hole]),
+    "{hole} = a",
+    "{hole} = b",
+  )
+}
+
 test "a supply that repeats itself, or gives no variable, is a panic" {
   (left, right) = (parse("f(a, b)"), parse("f(b, a)"))
   supplied = parse(each("H", "a"))
