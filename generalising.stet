@@ -27,6 +27,11 @@ pub fn Syntax.generalise(
   // A fresh variable never hides a constructor, or a variable, that both terms have there.
   claim @differ_at_roots(result.left, result.right)
 
+  // A fresh variable is new to both terms.
+  claim every variable, _ in result.left {
+    not @has_variable(left, variable) and not @has_variable(right, variable)
+  }
+
   // Places that differ in the same way never get different variables.
   claim if @is_lawful() and @labels_lawfully() { @repeat_no_difference(result.left, result.right) }
 
@@ -66,6 +71,8 @@ pub fn Syntax.generalise(
     @template_gives_both(graph, holes, visited, hole_at, replacements, template)
   }
 
+  proof graph.lists_variables(self, 0)
+  proof graph.lists_variables(self, 1)
   Generalisation { template, left: take holes.left, right: take holes.right }
 }
 
@@ -164,13 +171,27 @@ fn Syntax.unused_variable(
   claim not (old supplied).has(result.0) and supplied.has(result.0)
   claim every earlier in old supplied { supplied.has(earlier) }
 
-  for _ in 0..=graph.first_uses.size {
-    invariant every earlier in old supplied { supplied.has(earlier) }
+  spec var given: List<Variable> = []
+  for _tries in 0..=graph.first_uses.size {
+    invariant every name: Variable {
+      supplied.has(name) == ((old supplied).has(name) or given.has(name))
+    }
+
+    invariant given.size == _tries and given.all_distinct(name => name)
+    invariant every name in given { graph.first_uses.has(name) }
 
     term = fresh()
     variable = @variable_of(term) else panic("`fresh` returned a term that isn't a variable")
+    spec given = given + [variable]
     if not supplied.add(variable) { break }
     if not graph.first_uses.has(variable) { return (variable, term) }
+  }
+
+  // The supply is only blamed if it did repeat itself, so the tries never run out.
+  prove not given.all_distinct(name => name) or any name in given { (old supplied).has(name) } by {
+    if given.all_distinct(name => name) and every name in given { graph.first_uses.has(name) } {
+      pigeonhole(given, name => name, graph.first_uses.keys())
+    }
   }
 
   panic("`fresh` returned the same variable twice")

@@ -3,7 +3,7 @@
 part proofs/sketches, proofs/term_graph
 
 import ./nodes { Binding, Node, Nodes, are_within, binds_variables, has_first_uses, is_forest }
-import ./unify { Instance, Syntax, as_is }
+import ./unify { Instance, Syntax, TermPath, as_is }
 
 // `terms` and `nodes` have an item for each subterm. The terms are borrowed, and never copied.
 pub type TermGraph<Term: Owned + Copy, Variable: Key + Owned + Copy> {

@@ -151,3 +151,34 @@ pub proof fn TermGraph.built_below_meets_goal(
     )
   }
 }
+
+// `first_uses` has each variable of this node's term.
+pub proof fn TermGraph.lists_variables(self, syntax: Syntax<Term, Variable>, root: Size) {
+  require @is_read_by(syntax), root < @nodes.size
+  claim every variable: Variable {
+    if syntax.has_variable(@terms[root], variable) { @first_uses.has(variable) }
+  }
+
+  prove every path: TermPath {
+    if syntax.subterm(@terms[root], path) is some(found) {
+      any at in 0..@nodes.size { identical(@terms[at], found) }
+    }
+  } by {
+    @subterm_is_a_node(syntax, root, path)
+  }
+}
+
+proof fn TermGraph.subterm_is_a_node(
+  self,
+  syntax: Syntax<Term, Variable>,
+  root: Size,
+  path: [Size],
+) {
+  require @is_read_by(syntax), root < @nodes.size
+  decreases path.size
+  claim if syntax.subterm(@terms[root], path) is some(found) {
+    any at in 0..@nodes.size { identical(@terms[at], found) }
+  }
+
+  if path.size > 0 { @subterm_is_a_node(syntax, root, path[..path.size - 1]) }
+}
