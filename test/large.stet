@@ -4,6 +4,7 @@
 import unify { Generalisation, Syntax, Unifier }
 
 const size = 200_000
+const many = 100_000
 const time_limit = 60s
 
 // `node` owns its children, and `pair` shares them.
@@ -136,6 +137,23 @@ fn supply_already_used() -> Bool {
   found.template == :node(0, [variables, :variable(size)])
 }
 
+// With labels, `many` unequal differences have to take well under 10 s, on either side.
+fn are_told_apart_quickly(difference_at: fn(Int) -> Term) -> Bool {
+  (varied, constants) = (row(many, difference_at), row(many, _ => leaf(-1)))
+  start = Clock.monotonic()
+  (one_way, other_way) =
+    (generalise(terms, varied, constants), generalise(terms, constants, varied))
+  if Clock.monotonic() - start > 10s { panic("too slow") }
+  template = row(many, at => :variable(at))
+  one_way.template == template and other_way.template == template
+}
+
+fn differences_far_down() -> Bool { are_told_apart_quickly(at => nested(3, leaf(at + 1))) }
+
+fn differences_in_variables() -> Bool {
+  are_told_apart_quickly(at => nested(1, :variable(many + at)))
+}
+
 // X1 = pair(X0, X0), X2 = pair(X1, X1) and so on, where X0 is the variable `first`.
 fn doubling(first: Int) -> (Term, Term) {
   (
@@ -221,6 +239,8 @@ fn main() {
   run("wide terms", wide_terms)
   run("repeated differences", repeated_differences)
   run("a supply already used", supply_already_used)
+  run("differences far down", differences_far_down)
+  run("differences in variables", differences_in_variables)
   run("exponential terms", exponential_terms)
   run("exponential values reused", exponential_values_reused)
   run("nested values", nested_values)

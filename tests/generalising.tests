@@ -181,17 +181,24 @@ fn full_name(term: Term) -> Text {
   if term is :node(name, _) { name } else { panic("a variable has no label") }
 }
 
-fn never_differs(a: Term, b: Term) -> Bool {
-  if full_name(a) != full_name(b) { panic("the labels should have told these apart") }
-  true
+// The walk itself only compares the two roots, and each difference with the constant opposite it.
+fn only_in_the_walk(a: Term, b: Term) -> Bool {
+  (x, y) = (full_name(a), full_name(b))
+  if x == "t" and y == "t" { return true }
+  if (x == "c") == (y == "c") { panic("the labels should have told two differences apart") }
+  false
 }
 
-// Generalises each of these against a constant. Every constructor has a label of its own, so it
-// should never compare two unequal differences, which is the step that makes it quadratic.
+// Generalises each of these against a constant, both ways round. They're all unequal, and every
+// constructor has a label of its own. So it should never compare two of them, which is the step
+// that makes it quadratic.
 fn count_holes(take differences: List<Term>) -> Int {
-  syntax = Syntax { ..terms, same_constructor: never_differs, label_of: full_name }
-  constants = differences.map(_ => leaf("c"))
-  generalise_in(syntax, :node("t", differences), :node("t", constants), []).left.size
+  syntax = Syntax { ..terms, same_constructor: only_in_the_walk, label_of: full_name }
+  constants = Term.node("t", differences.map(_ => leaf("c")))
+  varied = Term.node("t", differences)
+  count = generalise_in(syntax, varied, constants, []).left.size
+  expect generalise_in(syntax, constants, varied, []).left.size == count
+  count
 }
 
 fn leaf(name: Str) -> Term { :node(name, []) }
@@ -213,4 +220,34 @@ test "labels tell differences apart whatever text they hold" {
   }
 
   expect count_holes(differences) == 2 * names.size * names.size
+}
+
+test "labels tell every two small differences apart" {
+  all = small_terms(5)
+  expect count_holes(all) == all.size
+}
+
+// Puts each end at the bottom of a deep term, and in the middle of a wide one.
+fn buried(ends: [Term], alike: Size) -> List<Term> {
+  padding = List.filled(alike, leaf("a"))
+  var differences = List<Term>()
+  for end in ends {
+    var deep = end
+    for _ in 0..alike { deep = :node("g", [deep]) }
+    differences.push(deep)
+    differences.push(:node("h", padding + [end] + padding))
+  }
+
+  differences
+}
+
+test "labels tell differences apart however much of them is alike" {
+  ends = small_terms(3)
+  expect count_holes(buried(ends, each(1, 2, 3, 4, 50, 1000))) == 2 * ends.size
+}
+
+// It would take too many of these to show a quadratic cost on the clock.
+test "labels tell differences apart after 200,000 nodes that are alike" {
+  set_time_limit(120s)
+  expect count_holes(buried([leaf("a"), leaf("b")], 200_000)) == 4
 }
