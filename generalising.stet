@@ -51,6 +51,9 @@ pub fn Syntax.generalise(
     invariant holes.are_complete(self, graph)
     invariant @has_walked(graph, visited, pending, hole_at)
 
+    // Labels of their own leave a difference at most one earlier one to be compared with.
+    invariant if @has_own_labels() { holes.are_filed_apart(self, graph) }
+
     spec before = (visited, pending, hole_at)
     (at, opposite) = pending[pending.size - 1]
     pending.truncate(pending.size - 1)
@@ -126,6 +129,10 @@ fn Holes.variable_for(
     @are_complete(syntax, graph)
   }
 
+  claim if syntax.has_own_labels() and graph.is_read_by(syntax) {
+    if (old self).are_filed_apart(syntax, graph) { @are_filed_apart(syntax, graph) }
+  }
+
   (left_term, right_term) = (graph.terms[left], graph.terms[right])
   sketches = (graph.sketch(syntax, left), graph.sketch(syntax, right))
   if @by_sketch.get(sketches) is some(similar) {
@@ -139,6 +146,7 @@ fn Holes.variable_for(
   }
 
   spec before = self
+  proof before.sketches_are_new(syntax, graph, sketches, left_term, right_term)
   (variable, term) = syntax.unused_variable(graph, edit @supplied, fresh)
   @left[variable] = left_term
   @right[variable] = right_term

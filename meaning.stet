@@ -45,6 +45,17 @@ pub spec fn Syntax.labels_lawfully(self) -> Bool {
   }
 }
 
+// There's a `label_of`, and different constructors have different labels.
+pub spec fn Syntax.has_own_labels(self) -> Bool {
+  opaque
+
+  @label_of is not none and every a: Term, b: Term {
+    if @variable_of(a) is none and @variable_of(b) is none and @label(a) == @label(b) {
+      @arity(a) != @arity(b) or @same_root(a, b)
+    }
+  }
+}
+
 pub spec fn Syntax.label(self, term: Term) -> [u8] {
   opaque
 

@@ -185,6 +185,46 @@ proof fn Holes.hole_is_added(
   }
 }
 
+// Each hole is under its own sketches, and no other hole is there with it.
+spec fn Holes.are_filed_apart(
+  self,
+  syntax: Syntax<Term, Variable>,
+  graph: TermGraph<Term, Variable>,
+) -> Bool {
+  every sketches, similar in @by_sketch {
+    similar.size == 1
+      and graph.is_sketch_of(syntax, sketches.0, similar[0].left)
+      and graph.is_sketch_of(syntax, sketches.1, similar[0].right)
+  }
+}
+
+// With labels of their own, any hole that had a new difference's sketches would be equal to it.
+proof fn Holes.sketches_are_new(
+  self,
+  syntax: Syntax<Term, Variable>,
+  graph: TermGraph<Term, Variable>,
+  sketches: (Text, Text),
+  left: Term,
+  right: Term,
+) {
+  require graph.is_sketch_of(syntax, sketches.0, left),
+    graph.is_sketch_of(syntax, sketches.1, right)
+  require if @by_sketch.get(sketches) is some(similar) {
+    every hole in similar { not hole.has_sides(syntax, left, right) }
+  }
+
+  claim if syntax.has_own_labels()
+      and graph.is_read_by(syntax)
+      and @are_filed_apart(syntax, graph) {
+    not @by_sketch.has(sketches)
+  } by {
+    if @by_sketch.get(sketches) is some(similar) {
+      graph.only_equal_terms_share_a_sketch(syntax, sketches.0, similar[0].left, left)
+      graph.only_equal_terms_share_a_sketch(syntax, sketches.1, similar[0].right, right)
+    }
+  }
+}
+
 // Each hole stands for its node and the opposite one.
 spec fn Holes.fill(
   self,

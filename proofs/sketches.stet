@@ -1,4 +1,4 @@
-// What a sketch is, and why equal subterms have the same one.
+// What a sketch is, why equal subterms have the same one, and when no others do.
 
 part of term_graph
 
@@ -108,5 +108,158 @@ pub proof fn TermGraph.equal_terms_have_one_sketch(
     }
   } by {
     @equals_sketch_alike(syntax, [x], [y], @nodes.size)
+  }
+}
+
+proof fn number_ends(m: Int, after_m: [u8], n: Int, after_n: [u8]) {
+  require m >= 0, after_m.size > 0, not '0' <= after_m[0] <= '9'
+  require n >= 0, after_n.size > 0, not '0' <= after_n[0] <= '9'
+  require decimal(m) + after_m == decimal(n) + after_n
+  claim m == n and after_m == after_n
+
+  number_reads_back_at(decimal(m) + after_m, 0, m)
+  number_reads_back_at(decimal(n) + after_n, 0, n)
+}
+
+// Whatever follows a mark, it's plain where the mark ends and what root it was made from.
+proof fn TermGraph.mark_reads_back(
+  self,
+  syntax: Syntax<Term, Variable>,
+  a: Int,
+  after_a: [u8],
+  b: Int,
+  after_b: [u8],
+) {
+  require syntax.has_own_labels(), @is_read_by(syntax), 0 <= a < @nodes.size, 0 <= b < @nodes.size
+  require @mark(syntax, a) + after_a == @mark(syntax, b) + after_b
+  claim syntax.same_root(@terms[a], @terms[b]) and after_a == after_b
+
+  (x, y) = (@nodes[a], @nodes[b])
+  prove ((@mark(syntax, a) + after_a)[0] == '?') == x.is_variable()
+  prove ((@mark(syntax, b) + after_b)[0] == '?') == y.is_variable()
+  if x.first_use is some(m) and y.first_use is some(n) {
+    variable_reads_back(m, after_a, n, after_b)
+  } else {
+    constructor_reads_back(
+      syntax.label(@terms[a]),
+      x.child_count,
+      after_a,
+      syntax.label(@terms[b]),
+      y.child_count,
+      after_b,
+    )
+  }
+}
+
+proof fn variable_reads_back(m: Size, after_m: [u8], n: Size, after_n: [u8]) {
+  require ['?'] + decimal(m) + [' '] + after_m == ['?'] + decimal(n) + [' '] + after_n
+  claim m == n and after_m == after_n
+
+  number_ends(m, [' '] + after_m, n, [' '] + after_n)
+}
+
+proof fn constructor_reads_back(f: [u8], m: Size, after_f: [u8], g: [u8], n: Size, after_g: [u8]) {
+  require decimal(f.size) + [':'] + f + ['/'] + decimal(m) + [' '] + after_f
+    == decimal(g.size) + [':'] + g + ['/'] + decimal(n) + [' '] + after_g
+  claim f == g and m == n and after_f == after_g
+
+  (f_end, g_end) = (decimal(m) + [' '] + after_f, decimal(n) + [' '] + after_g)
+  number_ends(f.size, [':'] + f + ['/'] + f_end, g.size, [':'] + g + ['/'] + g_end)
+  prove f == g and f_end == g_end
+  number_ends(m, [' '] + after_f, n, [' '] + after_g)
+}
+
+// The queue's nodes rise from `from`, and come before any child that's still to be added. So the
+// walk meets no node twice, and has `nodes.size - from` steps left at most.
+spec fn rises_from(nodes: [Node], queue: [Int], from: Int) -> Bool {
+  from >= 0 and every index, at in queue {
+    from <= at < nodes.size
+      and (every earlier in 0..index { queue[earlier] < at })
+      and every parent in queue[0]..nodes.size {
+        parent < 0 or nodes[parent].child_count == 0 or at < nodes[parent].first_child
+      }
+  }
+}
+
+proof fn queue_goes_on_rising(nodes: Nodes, queue: [Int], from: Int) {
+  require is_forest(nodes), rises_from(nodes, queue, from), queue.size > 0
+  claim rises_from(nodes, advanced(nodes, queue), from + 1)
+}
+
+proof fn TermGraph.sketches_read_back(
+  self,
+  syntax: Syntax<Term, Variable>,
+  xs: [Int],
+  ys: [Int],
+  steps: Int,
+) {
+  require syntax.has_own_labels(), @is_read_by(syntax), xs.size == ys.size
+  require rises_from(@nodes, xs, @nodes.size - steps), rises_from(@nodes, ys, @nodes.size - steps)
+  require @sketch_from(syntax, xs, steps) == @sketch_from(syntax, ys, steps)
+  decreases steps
+  claim @hold_equals(syntax, xs, ys)
+
+  if xs.size == 0 { return }
+  (x, y) = (xs[0], ys[0])
+  (next_xs, next_ys) = (advanced(@nodes, xs), advanced(@nodes, ys))
+  @mark_reads_back(
+    syntax,
+    x,
+    @sketch_from(syntax, next_xs, steps - 1),
+    y,
+    @sketch_from(syntax, next_ys, steps - 1),
+  )
+  queue_goes_on_rising(@nodes, xs, @nodes.size - steps)
+  queue_goes_on_rising(@nodes, ys, @nodes.size - steps)
+  @sketches_read_back(syntax, next_xs, next_ys, steps - 1)
+  @equals_come_from_equals(syntax, xs, ys)
+}
+
+proof fn TermGraph.equals_come_from_equals(
+  self,
+  syntax: Syntax<Term, Variable>,
+  xs: [Int],
+  ys: [Int],
+) {
+  require @is_read_by(syntax),
+    xs.size == ys.size > 0,
+    0 <= xs[0] < @nodes.size,
+    0 <= ys[0] < @nodes.size
+  require syntax.same_root(@terms[xs[0]], @terms[ys[0]])
+  require @hold_equals(syntax, advanced(@nodes, xs), advanced(@nodes, ys))
+  claim @hold_equals(syntax, xs, ys)
+
+  (x, y) = (@nodes[xs[0]], @nodes[ys[0]])
+  (next_xs, next_ys) = (advanced(@nodes, xs), advanced(@nodes, ys))
+  prove every index in 0..x.child_count {
+    @are_equal_at(syntax, x.first_child + index, y.first_child + index)
+  } by {
+    prove @are_equal_at(syntax, next_xs[xs.size - 1 + index], next_ys[xs.size - 1 + index])
+  }
+
+  syntax.equality_by_parts(as_is(@terms[xs[0]]), as_is(@terms[ys[0]]))
+  prove @are_equal_at(syntax, xs[0], ys[0])
+  prove every index in 1..xs.size { @are_equal_at(syntax, xs[index], ys[index]) } by {
+    prove @are_equal_at(syntax, next_xs[index - 1], next_ys[index - 1])
+  }
+}
+
+pub proof fn TermGraph.only_equal_terms_share_a_sketch(
+  self,
+  syntax: Syntax<Term, Variable>,
+  sketch: Str,
+  a: Term,
+  b: Term,
+) {
+  require syntax.has_own_labels(), @is_read_by(syntax)
+  require @is_sketch_of(syntax, sketch, a), @is_sketch_of(syntax, sketch, b)
+  claim syntax.are_equal(as_is(a), as_is(b))
+
+  prove every x in 0..@nodes.size, y in 0..@nodes.size {
+    if @sketch_from(syntax, [x], @nodes.size) == @sketch_from(syntax, [y], @nodes.size) {
+      @are_equal_at(syntax, x, y)
+    }
+  } by {
+    @sketches_read_back(syntax, [x], [y], @nodes.size)
   }
 }
