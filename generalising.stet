@@ -195,7 +195,8 @@ fn Syntax.unused_variable(
     if not graph.first_uses.has(variable) { return (variable, term) }
   }
 
-  // The supply is only blamed if it did repeat itself, so the tries never run out.
+  // The supply is only blamed if it did repeat itself, so the tries never run out. No claim needs
+  // this step, but README.md promises it.
   prove not given.all_distinct(name => name) or any name in given { (old supplied).has(name) } by {
     if given.all_distinct(name => name) and every name in given { graph.first_uses.has(name) } {
       pigeonhole(given, name => name, graph.first_uses.keys())

@@ -220,6 +220,8 @@ proof fn Holes.sketches_are_new(
   } by {
     if @by_sketch.get(sketches) is some(similar) {
       graph.only_equal_terms_share_a_sketch(syntax, sketches.0, similar[0].left, left)
+
+      // The same goes for the right side.
       graph.only_equal_terms_share_a_sketch(syntax, sketches.1, similar[0].right, right)
     }
   }

@@ -63,14 +63,6 @@ proof fn TermGraph.same_roots_have_one_mark(self, syntax: Syntax<Term, Variable>
   require syntax.labels_lawfully(), @is_read_by(syntax), 0 <= a < @nodes.size, 0 <= b < @nodes.size
   require syntax.same_root(@terms[a], @terms[b])
   claim @mark(syntax, a) == @mark(syntax, b)
-
-  prove @nodes[a].first_use == @nodes[b].first_use
-    and @nodes[a].child_count == @nodes[b].child_count
-
-  if @nodes[a].first_use is none {
-    prove syntax.label(@terms[a]) == syntax.label(@terms[b])
-    prove @label_mark(syntax, @terms[a]) == @label_mark(syntax, @terms[b])
-  }
 }
 
 proof fn TermGraph.equals_sketch_alike(
@@ -116,9 +108,6 @@ proof fn number_ends(m: Int, after_m: [u8], n: Int, after_n: [u8]) {
   require n >= 0, after_n.size > 0, not '0' <= after_n[0] <= '9'
   require decimal(m) + after_m == decimal(n) + after_n
   claim m == n and after_m == after_n
-
-  number_reads_back_at(decimal(m) + after_m, 0, m)
-  number_reads_back_at(decimal(n) + after_n, 0, n)
 }
 
 // Whatever follows a mark, it's plain where the mark ends and what root it was made from.
@@ -136,10 +125,7 @@ proof fn TermGraph.mark_reads_back(
 
   (x, y) = (@nodes[a], @nodes[b])
   prove ((@mark(syntax, a) + after_a)[0] == '?') == x.is_variable()
-  prove ((@mark(syntax, b) + after_b)[0] == '?') == y.is_variable()
-  if x.first_use is some(m) and y.first_use is some(n) {
-    variable_reads_back(m, after_a, n, after_b)
-  } else {
+  if not x.is_variable() {
     constructor_reads_back(
       syntax.label(@terms[a]),
       x.child_count,
@@ -151,13 +137,6 @@ proof fn TermGraph.mark_reads_back(
   }
 }
 
-proof fn variable_reads_back(m: Size, after_m: [u8], n: Size, after_n: [u8]) {
-  require ['?'] + decimal(m) + [' '] + after_m == ['?'] + decimal(n) + [' '] + after_n
-  claim m == n and after_m == after_n
-
-  number_ends(m, [' '] + after_m, n, [' '] + after_n)
-}
-
 proof fn constructor_reads_back(f: [u8], m: Size, after_f: [u8], g: [u8], n: Size, after_g: [u8]) {
   require decimal(f.size) + [':'] + f + ['/'] + decimal(m) + [' '] + after_f
     == decimal(g.size) + [':'] + g + ['/'] + decimal(n) + [' '] + after_g
@@ -165,8 +144,6 @@ proof fn constructor_reads_back(f: [u8], m: Size, after_f: [u8], g: [u8], n: Siz
 
   (f_end, g_end) = (decimal(m) + [' '] + after_f, decimal(n) + [' '] + after_g)
   number_ends(f.size, [':'] + f + ['/'] + f_end, g.size, [':'] + g + ['/'] + g_end)
-  prove f == g and f_end == g_end
-  number_ends(m, [' '] + after_f, n, [' '] + after_g)
 }
 
 // The queue's nodes rise from `from`, and come before any child that's still to be added. So the
@@ -179,11 +156,6 @@ spec fn rises_from(nodes: [Node], queue: [Int], from: Int) -> Bool {
         parent < 0 or nodes[parent].child_count == 0 or at < nodes[parent].first_child
       }
   }
-}
-
-proof fn queue_goes_on_rising(nodes: Nodes, queue: [Int], from: Int) {
-  require is_forest(nodes), rises_from(nodes, queue, from), queue.size > 0
-  claim rises_from(nodes, advanced(nodes, queue), from + 1)
 }
 
 proof fn TermGraph.sketches_read_back(
@@ -209,8 +181,6 @@ proof fn TermGraph.sketches_read_back(
     y,
     @sketch_from(syntax, next_ys, steps - 1),
   )
-  queue_goes_on_rising(@nodes, xs, @nodes.size - steps)
-  queue_goes_on_rising(@nodes, ys, @nodes.size - steps)
   @sketches_read_back(syntax, next_xs, next_ys, steps - 1)
   @equals_come_from_equals(syntax, xs, ys)
 }
@@ -230,18 +200,12 @@ proof fn TermGraph.equals_come_from_equals(
   claim @hold_equals(syntax, xs, ys)
 
   (x, y) = (@nodes[xs[0]], @nodes[ys[0]])
-  (next_xs, next_ys) = (advanced(@nodes, xs), advanced(@nodes, ys))
   prove every index in 0..x.child_count {
     @are_equal_at(syntax, x.first_child + index, y.first_child + index)
-  } by {
-    prove @are_equal_at(syntax, next_xs[xs.size - 1 + index], next_ys[xs.size - 1 + index])
   }
 
   syntax.equality_by_parts(as_is(@terms[xs[0]]), as_is(@terms[ys[0]]))
   prove @are_equal_at(syntax, xs[0], ys[0])
-  prove every index in 1..xs.size { @are_equal_at(syntax, xs[index], ys[index]) } by {
-    prove @are_equal_at(syntax, next_xs[index - 1], next_ys[index - 1])
-  }
 }
 
 pub proof fn TermGraph.only_equal_terms_share_a_sketch(

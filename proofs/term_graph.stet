@@ -163,22 +163,5 @@ pub proof fn TermGraph.lists_variables(self, syntax: Syntax<Term, Variable>, roo
     if syntax.subterm(@terms[root], path) is some(found) {
       any at in 0..@nodes.size { identical(@terms[at], found) }
     }
-  } by {
-    @subterm_is_a_node(syntax, root, path)
   }
-}
-
-proof fn TermGraph.subterm_is_a_node(
-  self,
-  syntax: Syntax<Term, Variable>,
-  root: Size,
-  path: [Size],
-) {
-  require @is_read_by(syntax), root < @nodes.size
-  decreases path.size
-  claim if syntax.subterm(@terms[root], path) is some(found) {
-    any at in 0..@nodes.size { identical(@terms[at], found) }
-  }
-
-  if path.size > 0 { @subterm_is_a_node(syntax, root, path[..path.size - 1]) }
 }
