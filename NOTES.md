@@ -10,6 +10,9 @@
 7. Only asking for a fully substituted term can take time or memory that's exponential in the size of the terms that I passed, and no term is too deep. A term's size is that of its tree, so a subterm that it shares counts each time, even if `apply` made it.
 8. A fresh variable is new to both terms, and a supply that gives only variables and never repeats itself causes no panic.
 9. If each constructor has a label of its own, generalising takes time that's linear in the size of the two terms.
+10. An instance is its scheme's body with just the quantified variables renamed, each to a different new variable, whatever has been unified since the scheme was made.
+11. A scheme quantifies just those of its term's free variables that aren't free in its environment.
+12. Making an instance binds only supplied variables, and changes no value that the Unifier had.
 
 ## Other rules
 - A path carries on through the variables that were bound before the failure, and the failure holds those bindings. So neither term need have the whole path as it's written.
@@ -24,8 +27,13 @@
 - A variable's value may have the source position of any node that it was made equal to, and a later call may change which, even one that binds nothing.
 - A failure's `left` and `right` are the caller's own nodes at its path, with their source positions, unless the path meets a bound variable. Then they may come from either term.
 - Printing a failure shows its kind and path, but no terms, since the user's type may not be printable.
+- A scheme's free variables are listed in the order that they first appear in its body, once the Unifier is applied to the variables that it shares.
+- A variable that was bound when a scheme was made is no part of the scheme. Another Unifier may bind it to something else, or take it from a supply.
+- A variable that a Unifier has only met, in an equation that failed or that put it in no binding, isn't skipped in a supply.
+- A supply that repeats itself within a call panics even if that variable was skipped.
 
 ## Limits
 - A term costs its size as a tree, however it's shared.
 - Each `unify` may read all the bindings that its terms lead to.
 - `label_of` is optional, and without it `generalise` is quadratic in the number of differences.
+- Each instance is a whole copy of its scheme, even the parts that have no quantified variable.
