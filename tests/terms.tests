@@ -1,7 +1,7 @@
 // The terms that most tests use. They're written as in Prolog, where a variable has a capital.
 
 import scan
-import unify { Syntax }
+import unify { Syntax, Unifier }
 
 pub type Term = variable(Text) | node(Text, List<Term>)
 
@@ -81,4 +81,11 @@ pub fn parse_bindings(text: Str) -> Map<Text, Term> {
 
 pub fn show_bindings(bindings: Map<Text, Term>) -> Text {
   bindings.map((name, term) => "{name} = {show(term)}").sorted().join("; ")
+}
+
+// Gives a new Unifier each of some equations, such as "X = a; Y = f(X)".
+pub fn unifier_of(equations: Str) -> Unifier<Term, Text> {
+  var unifier = Unifier.new(terms)
+  for name, value in parse_bindings(equations) { unifier.unify(:variable(name), value) }
+  unifier
 }

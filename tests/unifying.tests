@@ -185,9 +185,10 @@ fn always_x(_term: Term, take _children: List<Term>) -> Term { :variable("X") }
 test "a cycle that a faulty rebuild makes is a panic, and not a hang" {
   x = Term.variable("X")
   unifier = Syntax { ..terms, rebuild: always_x }.unify(x, parse("g(a)"))
-  sim.allow_panics(2)
+  sim.allow_panics(3)
   expect tasks.isolated(() => show(unifier.resolve(x))) fails tasks.StopReport { .. }
   expect tasks.isolated(() => unifier.apply(x)) fails tasks.StopReport { .. }
+  expect tasks.isolated(() => unifier.free_variables(x)) fails tasks.StopReport { .. }
 }
 
 // Substitutes in the way that the README suggests for large terms, with `resolve` alone.
