@@ -102,3 +102,21 @@ pub fn generalise(left: Term, right: Term) -> Term {
 
   :variable("{left} or {right}")
 }
+
+// In the body, each quantified variable has a private name that no other term uses.
+pub data Scheme { quantified: List<Text>, body: Term }
+
+fn private_name(name: Str) -> Text { "'{name}" }
+
+// A scheme in the environment is given as its body.
+pub fn scheme_of(term: Term, environment: [Term], bindings: Map<Text, Term>) -> Scheme {
+  body = substitute(term, bindings)
+  kept = variables(substitute(:node("all", environment), bindings))
+  quantified = variables(body).keys().filter(name => not kept.has(name))
+  hidden = Map.of(quantified, name => (name, Term.variable(private_name(name))))
+  Scheme { quantified, body: substitute(body, hidden) }
+}
+
+pub fn Scheme.free_variables(self, bindings: Map<Text, Term>) -> List<Text> {
+  variables(substitute(@body, bindings)).keys().filter(name => not name.starts_with("'"))
+}

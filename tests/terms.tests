@@ -89,3 +89,7 @@ pub fn unifier_of(equations: Str) -> Unifier<Term, Text> {
   for name, value in parse_bindings(equations) { unifier.unify(:variable(name), value) }
   unifier
 }
+
+pub fn expanded(unifier: Unifier<Term, Text>) -> Map<Text, Term> {
+  Map.of(unifier.bound_variables(), name => (name, unifier.get(name) else panic("it's bound")))
+}

@@ -4,11 +4,7 @@ import tasks
 import unify { NoUnifier, Syntax, Unifier }
 import ./model
 import ./samples { random_pair, random_term, small_terms }
-import ./terms { Term, parse, show, show_bindings, terms }
-
-fn expanded(unifier: Unifier<Term, Text>) -> Map<Text, Term> {
-  Map.of(unifier.bound_variables(), name => (name, unifier.get(name) else panic("it's bound")))
-}
+import ./terms { Term, expanded, parse, show, show_bindings, terms }
 
 fn unified(left_text: Str, right_text: Str) -> Text {
   (left, right) = (parse(left_text), parse(right_text))
