@@ -7,7 +7,7 @@ pub module
 
 must only panic explicitly
 
-part chains, generalising, laws, matching, meaning, schemes, unifying, variables
+part chains, generalising, instances, laws, matching, meaning, schemes, unifying, variables
 part proofs/acyclic, proofs/applying, proofs/chains, proofs/equality
 part proofs/generalising, proofs/matching, proofs/substituting, proofs/unifying
 

@@ -73,3 +73,27 @@ test "calls that each add several links don't make a long chain either" {
 
   expect longest_chain(unifier) <= unifier.bindings.size.bit_width() + 2
 }
+
+// Here every count at which chains are shortened is reached by an instance's binding.
+test "instances between the links don't make a long chain" {
+  var unifier = trees.unify(:variable(-1), :node(0, [:variable(-2)])), supplied = -2
+  scheme = unifier.scheme_of(:variable(-1))
+  for at in 0..1000 {
+    _ = unifier.instantiate(scheme, () => {
+      supplied -= 1
+      :variable(supplied)
+    })
+
+    unifier.unify(:variable(at), :variable(at + 1))
+  }
+
+  expect longest_chain(unifier) <= unifier.bindings.size.bit_width() + 2
+}
+
+test "an instance doesn't copy the chains that its scheme was made from" {
+  var first = Unifier.new(trees), second = Unifier.new(trees)
+  for at in 0..254 { first.unify(:variable(at), :variable(at + 1)) }
+  first.unify(:variable(254), :node(0, []))
+  _ = second.instantiate(first.scheme_of(:variable(0)), () => :variable(0))
+  expect longest_chain(second) == 1
+}

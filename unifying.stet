@@ -5,6 +5,11 @@ part of unify
 pub type Unifier<Term: Owned + Copy, Variable: Key + Owned + Copy> {
   syntax: Syntax<Term, Variable>,
   bindings: Map<Variable, Term>,
+  // The variables that are in a value, so that `instantiate` can skip them without a search. One
+  // only leaves the values once it's bound, and is skipped then too, so none is ever removed.
+  in_values: Set<Variable>,
+  // How many bindings there were when chains were last shortened.
+  shortened_at: Size,
 }
   claim if @syntax.is_lawful() { @syntax.is_acyclic(@bindings) }
 
@@ -59,7 +64,7 @@ pub fn Unifier.new(take syntax: Syntax<Term, Variable>) -> Unifier<Term, Variabl
 
   bindings = Map<Variable, Term>()
   proof if syntax.is_lawful() { syntax.no_bindings_are_acyclic(bindings) }
-  Unifier { syntax, bindings }
+  Unifier { syntax, bindings, in_values: Set(), shortened_at: 0 }
 }
 
 // Makes these two terms equal as well as all that were unified before. A failure changes nothing.
@@ -111,20 +116,23 @@ pub fn Unifier.unify(edit self, left: Term, right: Term) fails NoUnifier<Term, V
       @syntax.occurrences_show_conflict(values, graph, conflict, left_part, right_part)
     }
 
+    var in_values = Set<Variable>()
+    @syntax.add_variables(edit in_values, solved)
     variable = @syntax.variable_of(left_part) else @syntax.variable_of(right_part)
     fail NoUnifier<Term, Variable> {
       reason: if variable is some(name) { :occurs(name) } else { :clash },
       path: conflict.path,
       left: left_part,
       right: right_part,
-      so_far: Unifier { syntax: @syntax, bindings: solved },
+      so_far: Unifier { syntax: @syntax, in_values, shortened_at: solved.size, bindings: solved },
     }
   }
 
   spec (numbered, before, added) = (graph, @bindings, solved)
 
+  @syntax.add_variables(edit @in_values, solved)
+
   // This saves the old bindings that were reached too, which shortens their chains of variables.
-  earlier = @bindings.size
   put_all(edit @bindings, solved)
   proof if @syntax.is_lawful() {
     @syntax.saving_adds_no_cycle(numbered, before, added, @bindings)
@@ -139,7 +147,13 @@ pub fn Unifier.unify(edit self, left: Term, right: Term) fails NoUnifier<Term, V
     @syntax.saving_keeps_solutions(numbered, before, added, @bindings, values)
   }
 
-  @syntax.shorten_chains(edit @bindings, earlier)
+  // This counts the bindings that `instantiate` has added too, or their turns would be missed.
+  @syntax.shorten_chains(edit @bindings, @shortened_at)
+  @shortened_at = @bindings.size
+}
+
+fn Syntax.add_variables(self, edit in_values: Set<Variable>, bindings: Map<Variable, Term>) {
+  for _, value in bindings { in_values.extend(@variables_in(value)) }
 }
 
 fn put_all<Term: Owned + Copy, Variable: Key + Owned + Copy>(

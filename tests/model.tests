@@ -120,3 +120,7 @@ pub fn scheme_of(term: Term, environment: [Term], bindings: Map<Text, Term>) -> 
 pub fn Scheme.free_variables(self, bindings: Map<Text, Term>) -> List<Text> {
   variables(substitute(@body, bindings)).keys().filter(name => not name.starts_with("'"))
 }
+
+pub fn Scheme.instance(self, fresh: Map<Text, Term>) -> Term {
+  substitute(@body, Map.of_pairs(fresh.map((name, term) => (private_name(name), term))))
+}

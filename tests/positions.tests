@@ -125,3 +125,21 @@ test "a failure has the very nodes at its path, unless a bound variable is there
     }
   }
 }
+
+test "an instance has the lines of its body, whatever has been unified since" (seed: Int) {
+  var rng = random.new(seed), line = 0, unifier = Unifier.new(forms), supplied = 0
+  for _ in 0..5 {
+    (left, right) = random_forms(edit rng, edit line)
+    (scheme, body) = (unifier.scheme_of(left), unifier.apply(left))
+    unifier.unify(left, right) catch _ {}
+    instance = unifier.instantiate(scheme, () => {
+      supplied += 1
+      :hole(-supplied, 0)
+    })
+
+    expect unifier.apply(instance.term) == filled(body, instance.fresh)
+
+    unifier.unify(right, instance.term) catch _ {}
+    expect unifier.apply(instance.term) == unifier.apply(filled(body, instance.fresh))
+  }
+}

@@ -1,0 +1,161 @@
+import random
+import sim
+import tasks
+import unify { Instantiation, Scheme, Unifier }
+import ./model
+import ./samples { random_term }
+import ./terms { Term, expanded, parse, show, show_bindings, terms, unifier_of }
+
+// With the prefix V, the supply is V1, V2 and so on.
+fn instantiate(
+  edit unifier: Unifier<Term, Text>,
+  scheme: Scheme<Term, Text>,
+  prefix: Str,
+) -> Instantiation<Term, Text> {
+  var count = 0
+  unifier.instantiate(scheme, () => {
+    count += 1
+    :variable("{prefix}{count}")
+  })
+}
+
+fn show_instance(
+  edit unifier: Unifier<Term, Text>,
+  scheme: Scheme<Term, Text>,
+  prefix: Str,
+) -> Text {
+  instance = instantiate(edit unifier, scheme, prefix)
+  show(unifier.apply(instance.term))
+}
+
+test "a term with no variables is its own instance" {
+  var unifier = unifier_of("X = f(Z, Y); Y = g(W, Z)")
+  scheme = unifier.scheme_of(parse("f(a)"))
+  expect show_instance(edit unifier, scheme, "V") == "f(a)"
+}
+
+test "two instances can be used at different types" {
+  var unifier = Unifier.new(terms)
+  scheme = unifier.scheme_of(parse("fn(A, A)"))
+  first = instantiate(edit unifier, scheme, "V").term
+  second = instantiate(edit unifier, scheme, "W").term
+  expect show(unifier.apply(first)) == "fn(V1, V1)"
+  expect show(unifier.apply(second)) == "fn(W1, W1)"
+
+  unifier.unify(first, parse("fn(int, R)"))
+  unifier.unify(second, parse("fn(bool, S)"))
+  expect show(unifier.apply(parse("t(R, S, A)"))) == "t(int, bool, A)"
+}
+
+test "a shared variable follows later bindings" {
+  var unifier = unifier_of("P = list(B); T = fn(C, pair(B, A))")
+  scheme = unifier.scheme_of(parse("T"), [parse("P")])
+  first = instantiate(edit unifier, scheme, "V")
+  expect show(unifier.apply(first.term)) == "fn(V1, pair(B, V2))"
+  expect show_bindings(first.fresh) == "A = V2; C = V1"
+
+  unifier.unify(parse("B"), parse("int"))
+  expect show(unifier.apply(first.term)) == "fn(V1, pair(int, V2))"
+  expect show_instance(edit unifier, scheme, "W") == "fn(W1, pair(int, W2))"
+}
+
+test "a quantified variable isn't confused with another of the same name" {
+  var unifier = Unifier.new(terms)
+  scheme = unifier.scheme_of(parse("fn(A, B)"), [parse("B")])
+  unifier.unify(parse("B"), parse("list(A)"))
+  expect show_instance(edit unifier, scheme, "V") == "fn(V1, list(A))"
+
+  unifier.unify(parse("A"), parse("int"))
+  expect show_instance(edit unifier, scheme, "W") == "fn(W1, list(int))"
+}
+
+test "a supplied variable is skipped if the scheme or the Unifier has it" {
+  var unifier = unifier_of("V1 = list(V2)")
+  scheme = unifier.scheme_of(parse("t(V3, V4, A)"), [parse("V4")])
+  instance = instantiate(edit unifier, scheme, "V")
+  expect show(unifier.apply(instance.term)) == "t(V5, V4, V6)"
+  expect show_bindings(instance.fresh) == "A = V6; V3 = V5"
+}
+
+test "a scheme works with another Unifier" {
+  scheme = unifier_of("X = pair(A, A)").scheme_of(parse("fn(X, X)"))
+  var other = unifier_of("X = int; A = bool")
+  expect show_instance(edit other, scheme, "V") == "fn(pair(V1, V1), pair(V1, V1))"
+  expect show(other.apply(parse("t(X, A)"))) == "t(int, bool)"
+}
+
+test "another Unifier can be supplied with the variables that were bound in the first" {
+  scheme = unifier_of("V2 = f(V1, V3); V1 = g(V3); V3 = h(A)").scheme_of(parse("V2"))
+  var other = Unifier.new(terms)
+  expect show_instance(edit other, scheme, "V") == "f(g(h(V1)), h(V1))"
+}
+
+test "a failure's variables are skipped by its so_far, and not by the Unifier that refused it" {
+  var unifier = unifier_of("V1 = V1")
+  scheme = unifier.scheme_of(parse("A"))
+  (left, right) = (parse("f(V1, a)"), parse("f(g(V2), b)"))
+  var so_far = Unifier.new(terms)
+  unifier.unify(left, right) catch e { so_far = e.so_far }
+  expect show_instance(edit so_far, scheme, "V") == "V3"
+  expect show_instance(edit unifier, scheme, "V") == "V1"
+}
+
+test "a supply that repeats itself, or gives no variable, is a panic" {
+  unifier = unifier_of("X = f(A, B)")
+  scheme = unifier.scheme_of(parse("f(X, X)"))
+
+  // The fault is in a quantified variable's place, in a skipped one's, or in that of a further one.
+  supply = each("V V W U", "a V W U", "X X V W U", "V W V U", "V W a U").words().map(parse)
+  sim.allow_panics(1)
+  expect tasks.isolated(() => {
+    var own = copy unifier, left = copy supply
+    own.instantiate(scheme, () => left.remove(0))
+  }) fails tasks.StopReport { .. }
+}
+
+// The supply starts with the variables of the random terms, in any order, and goes on to those that
+// earlier instances took. Returns the instance.
+fn check_instance(
+  edit unifier: Unifier<Term, Text>,
+  scheme: Scheme<Term, Text>,
+  expected: model.Scheme,
+  edit rng: random.Rng,
+) -> Term {
+  before = expanded(unifier)
+  var first: List<Text> = ["U", "V", "W", "X", "Y", "Z"], supplied = List<Text>()
+  rng.shuffle(edit first)
+  instance = unifier.instantiate(scheme, () => {
+    name = first.pop() else "N{supplied.size}"
+    supplied.push(name)
+    :variable(name)
+  })
+
+  var skipped = model.variables(:node("all", before.values() + [expected.body]))
+  skipped.extend(before.keys() + expected.quantified)
+  usable = supplied.filter(name => not skipped.has(name))
+  count = expected.quantified.size
+  expect instance.fresh.keys() == expected.quantified
+  expect instance.fresh.values() == usable[..count].map(name => Term.variable(name))
+  expect unifier.apply(instance.term) == model.substitute(expected.instance(instance.fresh), before)
+  expect expanded(unifier).filter((name, _) => not usable[count..].has(name)) == before
+  instance.term
+}
+
+test "instances that are made between equations are the textbook's" (seed: Int) {
+  var rng = random.new(seed), unifier = Unifier.new(terms)
+  var schemes = List<(Scheme<Term, Text>, model.Scheme)>(), instance = parse("a")
+  for _ in 0..12 {
+    if rng.below(5) == 0 { unifier = Unifier.new(terms) }
+    unifier.unify(random_term(edit rng, 0), random_term(edit rng, 2)) catch _ {}
+    unifier.unify(random_term(edit rng, 2), instance) catch _ {}
+
+    term = Term.node("f", [random_term(edit rng, 2), instance])
+    environment = [random_term(edit rng, 2)]
+    schemes.push(
+      (unifier.scheme_of(term, environment), model.scheme_of(term, environment, expanded(unifier)))
+    )
+
+    (scheme, expected) = schemes[rng.below(schemes.size)]
+    instance = check_instance(edit unifier, scheme, expected, edit rng)
+  }
+}
