@@ -8,5 +8,7 @@ test "the demo prints what it found" {
     "map(is_even)([true]) needs Int to be Bool: the terms clash at path [0, 0]",
     "map(is_even)([1]): [Bool]",
     "x(x) needs x to be (x -> the type of x(x)): the variable at path [] would have to contain itself",
+    "let id = x => x in (id(1), id(true)): (Int, Bool)",
+    "f => let g = f in (g(1), g(true)) needs Int to be Bool: the terms clash at path [0]",
   ]
 }
