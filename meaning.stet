@@ -283,3 +283,59 @@ pub spec fn Syntax.has_variable(self, term: Term, variable: Variable) -> Bool {
     @subterm(term, path) is some(found) and @variable_of(found) == variable
   }
 }
+
+// Like `has_variable`, but at any depth. A TermPath's size has a limit, which stops an induction.
+pub spec fn Syntax.mentions(self, term: Term, variable: Variable) -> Bool {
+  opaque
+
+  any depth: Depth { @mentions_within(term, variable, depth.levels) }
+}
+
+pub spec fn Syntax.mentions_within(self, term: Term, variable: Variable, levels: Int) -> Bool {
+  decreases levels
+
+  levels > 0
+    and (@variable_of(term) == variable or any index in 0..@arity(term) {
+      @mentions_within(@child(term, index), variable, levels - 1)
+    })
+}
+
+// The variable is left in the term once the bindings are applied.
+pub spec fn Syntax.is_free_in(
+  self,
+  bindings: Map<Variable, Term>,
+  term: Term,
+  variable: Variable,
+) -> Bool {
+  any root: Variable {
+    @mentions(term, root) and @is_free_under(bindings, root, variable)
+  }
+}
+
+// The same, for a term that's just the variable `root`.
+pub spec fn Syntax.is_free_under(
+  self,
+  bindings: Map<Variable, Term>,
+  root: Variable,
+  variable: Variable,
+) -> Bool {
+  opaque
+
+  any depth: Depth { @is_free_within(bindings, root, variable, depth.levels) }
+}
+
+pub spec fn Syntax.is_free_within(
+  self,
+  bindings: Map<Variable, Term>,
+  root: Variable,
+  variable: Variable,
+  levels: Int,
+) -> Bool {
+  decreases levels
+
+  if levels <= 0 { return false }
+  value = bindings.get(root) else return root == variable
+  any next: Variable {
+    @mentions(value, next) and @is_free_within(bindings, next, variable, levels - 1)
+  }
+}
