@@ -10,6 +10,10 @@ part of unify
 fn Syntax.shorten_chains(self, edit bindings: Map<Variable, Term>, earlier: Size) {
   claim terminates
   claim if @is_lawful() and @is_acyclic(old bindings) { @is_acyclic(bindings) }
+  claim every variables: Set<Variable> {
+    if @values_are_over(old bindings, variables) { @values_are_over(bindings, variables) }
+  }
+
   claim every values: Map<Variable, Term> {
     if @is_lawful() { @solves(values, bindings) == @solves(values, old bindings) }
   }

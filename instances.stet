@@ -63,7 +63,17 @@ fn Unifier.usable_variable(
 // `unify` would read all the bindings that the value leads to, which makes an instance quadratic.
 // A variable that's in no value needs no such occurs check.
 fn Unifier.bind_unused(edit self, variable: Variable, take value: Term) {
+  claim identical(@syntax, old @syntax)
+  claim @bindings.get(variable) is some(bound) and identical(bound, value)
+  claim every other: Variable {
+    other == variable or identical(@bindings.get(other), (old @bindings).get(other))
+  }
+
+  claim every earlier in old @in_values { @in_values.has(earlier) }
+
+  spec before = @bindings
   @in_values.extend(@syntax.variables_in(value))
   if @in_values.has(variable) { panic("a unifier has no cycle") }
   @bindings[variable] = value
+  proof if @syntax.is_lawful() { @syntax.unused_adds_no_cycle(before, @bindings, @in_values) }
 }

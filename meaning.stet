@@ -339,3 +339,22 @@ pub spec fn Syntax.is_free_within(
     @mentions(value, next) and @is_free_within(bindings, next, variable, levels - 1)
   }
 }
+
+// The term has no variables but these.
+pub spec fn Syntax.is_over(self, term: Term, variables: Set<Variable>) -> Bool {
+  every variable: Variable {
+    if @mentions(term, variable) { variables.has(variable) }
+  }
+}
+
+pub spec fn Syntax.values_are_over(
+  self,
+  bindings: Map<Variable, Term>,
+  variables: Set<Variable>,
+) -> Bool {
+  opaque
+
+  every variable: Variable {
+    if bindings.get(variable) is some(value) { @is_over(value, variables) }
+  }
+}

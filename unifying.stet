@@ -12,6 +12,7 @@ pub type Unifier<Term: Owned + Copy, Variable: Key + Owned + Copy> {
   shortened_at: Size,
 }
   claim if @syntax.is_lawful() { @syntax.is_acyclic(@bindings) }
+  claim @syntax.values_are_over(@bindings, @in_values)
 
 // Either two constructors differ, or this variable would have to contain itself.
 pub type Reason<Variable> = clash | occurs(Variable)
@@ -153,6 +154,9 @@ pub fn Unifier.unify(edit self, left: Term, right: Term) fails NoUnifier<Term, V
 }
 
 fn Syntax.add_variables(self, edit in_values: Set<Variable>, bindings: Map<Variable, Term>) {
+  claim @values_are_over(bindings, in_values)
+  claim every earlier in old in_values { in_values.has(earlier) }
+
   for _, value in bindings { in_values.extend(@variables_in(value)) }
 }
 

@@ -90,7 +90,14 @@ proof fn Syntax.ends_by_parts(self, bindings: Map<Variable, Term>, term: Term) {
 
   claim @ends(bindings, term)
 
-  if @value_in(bindings, term) is some(value) {} else {
+  if @value_in(bindings, term) is some(value) {
+    // The prover doesn't always find this depth by itself.
+    prove every depth: Depth {
+      if @ends_within(bindings, value, depth.levels) { @ends(bindings, term) }
+    } by {
+      @ends_at(bindings, term, Depth { levels: depth.levels + 1 })
+    }
+  } else {
     @children_end_together(bindings, term, @arity(term), 0, Depth { levels: 0 })
   }
 }
@@ -392,4 +399,58 @@ proof fn Syntax.compact_end_ends(
   }
 
   @ends_by_parts(saved, term)
+}
+
+// Binding a variable that's in no value can't close a cycle.
+proof fn Syntax.unused_adds_no_cycle(
+  self,
+  before: Map<Variable, Term>,
+  after: Map<Variable, Term>,
+  used: Set<Variable>,
+) {
+  require @is_lawful(), @is_acyclic(before), @values_are_over(after, used)
+  require every variable in used { identical(after.get(variable), before.get(variable)) }
+  claim @is_acyclic(after)
+
+  prove every term: Term {
+    if @value_in(after, term) is not none { @ends(after, term) }
+  } by {
+    if @value_in(after, term) is some(value) {
+      prove every depth: Depth {
+        if @ends_within(before, value, depth.levels) { @ends(after, value) }
+      } by {
+        @used_term_ends(before, after, used, value, depth.levels)
+      }
+
+      prove @ends(before, value)
+      @ends_by_parts(after, term)
+    }
+  }
+
+  @variables_decide(after)
+}
+
+proof fn Syntax.used_term_ends(
+  self,
+  before: Map<Variable, Term>,
+  after: Map<Variable, Term>,
+  used: Set<Variable>,
+  term: Term,
+  levels: Int,
+) {
+  require @values_are_over(after, used), @is_over(term, used), @ends_within(before, term, levels)
+  require every variable in used { identical(after.get(variable), before.get(variable)) }
+  decreases levels
+  claim @ends_within(after, term, levels)
+
+  @variables_by_parts(term)
+  if @value_in(after, term) is some(value) {
+    @used_term_ends(before, after, used, value, levels - 1)
+  } else {
+    prove every index in 0..@arity(term) {
+      @ends_within(after, @child(term, index), levels - 1)
+    } by {
+      @used_term_ends(before, after, used, @child(term, index), levels - 1)
+    }
+  }
 }
