@@ -163,3 +163,23 @@ fn generalisation_gives_back(left: Tree, right: Tree) -> (Tree, Tree) {
   proof trees.equality_chains(under(found.left, found.template), as_is(a), as_is(left))
   (a, b)
 }
+
+// The free variables are those that `apply` leaves.
+fn free_variables_are_left(unifier: Unifier<Tree, Int>, tree: Tree) -> (List<Int>, Tree) {
+  proved require unifier.syntax.is_lawful()
+  claim every name: Int {
+    result.0.has(name) == unifier.syntax.mentions(result.1, name)
+  }
+
+  applied = unifier.apply(tree)
+  prove every name: Int, depth: Depth {
+    if unifier.syntax.expands_within(unifier.bindings, tree, applied, depth.levels) {
+      unifier.syntax.mentions(applied, name)
+        == unifier.syntax.is_free_in(unifier.bindings, tree, name)
+    }
+  } by {
+    unifier.syntax.expansion_has_the_free(unifier.bindings, tree, applied, name, depth.levels)
+  }
+
+  (unifier.free_variables(tree), applied)
+}

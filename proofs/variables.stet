@@ -205,3 +205,82 @@ proof fn Reached.has_free<Variable: Key + Owned + Copy, Term: Owned + Copy>(
     }
   }
 }
+
+// A term's expansion depends only on the bindings that it leads to.
+proof fn Syntax.reached_bindings_suffice(
+  self,
+  reached: Reached<Variable>,
+  all: Map<Variable, Term>,
+  kept: Map<Variable, Term>,
+  term: Term,
+  expanded: Term,
+  levels: Int,
+) {
+  require reached.is_closed(self, all)
+  require every variable: Variable {
+    if @mentions(term, variable) { reached.has(variable) }
+  }
+
+  require every variable: Variable {
+    if reached.has(variable) { identical(kept.get(variable), all.get(variable)) }
+  }
+
+  decreases levels
+  claim @expands_within(kept, term, expanded, levels)
+    == @expands_within(all, term, expanded, levels)
+
+  if levels <= 0 { return }
+  @variables_by_parts(term)
+  if @value_in(all, term) is some(value) {
+    @reached_bindings_suffice(reached, all, kept, value, expanded, levels - 1)
+  } else {
+    prove every index in 0..@arity(term) {
+      @expands_within(kept, @child(term, index), @child(expanded, index), levels - 1)
+        == @expands_within(all, @child(term, index), @child(expanded, index), levels - 1)
+    } by {
+      @reached_bindings_suffice(
+        reached,
+        all,
+        kept,
+        @child(term, index),
+        @child(expanded, index),
+        levels - 1,
+      )
+    }
+  }
+}
+
+proof fn Syntax.expansion_has_the_free(
+  self,
+  bindings: Map<Variable, Term>,
+  term: Term,
+  expanded: Term,
+  variable: Variable,
+  levels: Int,
+) {
+  require @expands_within(bindings, term, expanded, levels)
+  decreases levels
+  claim @mentions(expanded, variable) == @is_free_in(bindings, term, variable)
+
+  @variables_by_parts(term)
+  @variables_by_parts(expanded)
+  if @variable_of(term) is some(root) {
+    @free_by_parts(bindings, root)
+    if bindings.get(root) is some(value) {
+      @expansion_has_the_free(bindings, value, expanded, variable, levels - 1)
+    }
+  } else {
+    prove every index in 0..@arity(term) {
+      @mentions(@child(expanded, index), variable)
+        == @is_free_in(bindings, @child(term, index), variable)
+    } by {
+      @expansion_has_the_free(
+        bindings,
+        @child(term, index),
+        @child(expanded, index),
+        variable,
+        levels - 1,
+      )
+    }
+  }
+}
