@@ -18,27 +18,96 @@ pub fn Unifier.instantiate(
   scheme: Scheme<Term, Variable>,
   fresh: fn() -> Term,
 ) -> Instantiation<Term, Variable> {
-  var supplied = Set<Variable>(), renamed = Map<Variable, Term>()
-  for variable in scheme.quantified {
-    renamed[variable] = @usable_variable(scheme, edit supplied, fresh).1
+  spec was = old self
+
+  // Each quantified variable gets a new variable of its own, which is left unbound.
+  claim was.renames_apart(scheme, result.fresh)
+  claim every variable: Variable {
+    result.fresh.has(variable) == scheme.quantified.has(variable)
   }
+
+  claim every _, term in result.fresh { @syntax.value_in(@bindings, term) is none }
+
+  // The term stands for the body with just those variables renamed.
+  claim if @syntax.is_lawful() and scheme.is_read_by(@syntax) {
+    @is_copy(scheme.bindings, result.fresh, scheme.term, result.term)
+  }
+
+  // Only new variables are bound, so every value stays as it was.
+  claim identical(@syntax, was.syntax) and @binds_only_new(was, scheme)
+  claim every variable: Variable, expanded: Term {
+    if was.bindings.get(variable) is some(value) {
+      @syntax.expands(@bindings, value, expanded) == @syntax.expands(was.bindings, value, expanded)
+    }
+  }
+
+  var supplied = Set<Variable>()
+  renamed = @rename_quantified(scheme, edit supplied, fresh)
 
   // The scheme's bound variables get new names too, since this Unifier may use the old ones.
   var names = copy renamed
-  for variable, value in scheme.bindings {
+  for done in 0..scheme.bindings.size {
+    invariant identical(@syntax, was.syntax) and @binds_only_new(was, scheme)
+    invariant every used in was.in_values {
+      @in_values.has(used) and identical(@bindings.get(used), was.bindings.get(used))
+    }
+
+    invariant @are_supplied_and_free(renamed, supplied)
+    invariant if @syntax.is_lawful() and scheme.is_read_by(@syntax) {
+      @has_copied(scheme.bindings, renamed, names, done)
+    }
+
+    spec before = self
+    (variable, value) = (scheme.bindings.key_at(done), scheme.bindings.value_at(done))
     copied = @syntax.substitute(value, names)
+    proof if @syntax.is_lawful() and scheme.is_read_by(@syntax) {
+      @substituting_copies(scheme, renamed, names, done, value, copied)
+    }
 
     // A variable is small already, and binding another to it would make a chain.
     if @syntax.variable_of(copied) is not none {
       names[variable] = copied
     } else {
       (name, term) = @usable_variable(scheme, edit supplied, fresh)
+      prove was.is_new(scheme, name)
       @bind_unused(name, copied)
+      proof if @syntax.is_lawful() {
+        @binding_keeps_copies(before, scheme.bindings, renamed, value, term)
+      }
+
       names[variable] = term
     }
   }
 
-  Instantiation { term: @syntax.substitute(scheme.term, names), fresh: renamed }
+  term = @syntax.substitute(scheme.term, names)
+  proof if @syntax.is_lawful() and scheme.is_read_by(@syntax) {
+    @substituting_copies(scheme, renamed, names, scheme.bindings.size, scheme.term, term)
+  }
+
+  proof @keeps_values(was)
+  Instantiation { term, fresh: renamed }
+}
+
+fn Unifier.rename_quantified(
+  self,
+  scheme: Scheme<Term, Variable>,
+  edit supplied: Set<Variable>,
+  fresh: fn() -> Term,
+) -> Map<Variable, Term> {
+  claim @renames_apart(scheme, result) and @are_supplied_and_free(result, supplied)
+  claim every variable: Variable { result.has(variable) == scheme.quantified.has(variable) }
+
+  var renamed = Map<Variable, Term>()
+  for variable in scheme.quantified {
+    invariant @renames_apart(scheme, renamed) and @are_supplied_and_free(renamed, supplied)
+    invariant every other: Variable {
+      renamed.has(other) == (scheme.quantified.has(other) and not _rest.has(other))
+    }
+
+    renamed[variable] = @usable_variable(scheme, edit supplied, fresh).1
+  }
+
+  renamed
 }
 
 // Returns the next supplied variable that isn't skipped.
@@ -48,7 +117,14 @@ fn Unifier.usable_variable(
   edit supplied: Set<Variable>,
   fresh: fn() -> Term,
 ) -> (Variable, Term) {
+  claim @syntax.variable_of(result.1) == result.0
+  claim @is_new(scheme, result.0) and not @in_values.has(result.0)
+  claim not (old supplied).has(result.0) and supplied.has(result.0)
+  claim every earlier in old supplied { supplied.has(earlier) }
+
   loop {
+    invariant every earlier in old supplied { supplied.has(earlier) }
+
     term = fresh()
     variable = @syntax.variable_of(term) else panic("`fresh` returned a term that isn't a variable")
     if not supplied.add(variable) { panic("`fresh` returned the same variable twice") }
@@ -76,4 +152,61 @@ fn Unifier.bind_unused(edit self, variable: Variable, take value: Term) {
   if @in_values.has(variable) { panic("a unifier has no cycle") }
   @bindings[variable] = value
   proof if @syntax.is_lawful() { @syntax.unused_adds_no_cycle(before, @bindings, @in_values) }
+}
+
+// The claims above use these definitions, and those in meaning.stet and schemes.stet.
+
+// The scheme doesn't quantify or share it, and this Unifier doesn't bind it or have it in a value.
+pub spec fn Unifier.is_new(self, scheme: Scheme<Term, Variable>, variable: Variable) -> Bool {
+  not scheme.has_in_body(variable) and not @bindings.has(variable) and every other: Variable {
+    if @bindings.get(other) is some(value) { not @syntax.mentions(value, variable) }
+  }
+}
+
+// Each value is a new variable, and no two are the same.
+pub spec fn Unifier.renames_apart(
+  self,
+  scheme: Scheme<Term, Variable>,
+  renamed: Map<Variable, Term>,
+) -> Bool {
+  every variable: Variable {
+    if renamed.get(variable) is some(term) {
+      @syntax.variable_of(term) is some(name) and @is_new(scheme, name) and every other: Variable {
+        if renamed.get(other) is some(second) and @syntax.variable_of(second) == name {
+          other == variable
+        }
+      }
+    }
+  }
+}
+
+pub spec fn Unifier.binds_only_new(
+  self,
+  before: Unifier<Term, Variable>,
+  scheme: Scheme<Term, Variable>,
+) -> Bool {
+  every variable: Variable {
+    identical(@bindings.get(variable), before.bindings.get(variable))
+      or before.is_new(scheme, variable)
+  }
+}
+
+// Apply `parts` to the original, and then substitute `renamed`. Every special case of this Unifier
+// makes that equal to `copied`.
+pub spec fn Unifier.is_copy(
+  self,
+  parts: Map<Variable, Term>,
+  renamed: Map<Variable, Term>,
+  original: Term,
+  copied: Term,
+) -> Bool {
+  opaque
+
+  every values: Map<Variable, Term>, body: Term, target: Term {
+    if @is_solved_by(values)
+        and @syntax.expands(parts, original, body)
+        and @syntax.turns_into(renamed, body, target) {
+      @syntax.unifies(values, copied, target)
+    }
+  }
 }

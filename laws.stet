@@ -183,3 +183,35 @@ fn free_variables_are_left(unifier: Unifier<Tree, Int>, tree: Tree) -> (List<Int
 
   (unifier.free_variables(tree), applied)
 }
+
+// In any Unifier, an instance applies to the same tree as its scheme's body does once that's
+// renamed.
+fn instance_is_renamed_body(
+  maker: Unifier<Tree, Int>,
+  edit user: Unifier<Tree, Int>,
+  tree: Tree,
+  terms: [Tree],
+  schemes: [Scheme<Tree, Int>],
+) -> (Tree, Tree) {
+  proved require user.syntax.is_lawful() and identical(maker.syntax, user.syntax)
+  claim user.syntax.are_equal(as_is(result.0), as_is(result.1))
+
+  var name = 0
+  instance = user.instantiate(maker.scheme_of(tree, terms, schemes), () => {
+    name +%= 1
+    :variable(name)
+  })
+
+  renamed = user.syntax.substitute(maker.apply(tree), instance.fresh)
+  _values = solved_form(user)
+  (a, b) = (user.apply(instance.term), user.apply(renamed))
+  proof {
+    user.syntax.solved_form_solves(_values, user.bindings)
+    user.syntax.solved_form_gives(_values, user.bindings, instance.term, a)
+    user.syntax.solved_form_gives(_values, user.bindings, renamed, b)
+    user.syntax.equality_chains(under(_values, instance.term), under(_values, renamed), as_is(b))
+    user.syntax.equality_chains(under(_values, instance.term), as_is(a), as_is(b))
+  }
+
+  (a, b)
+}

@@ -37,13 +37,7 @@ pub fn Unifier.scheme_of(
   in_environment = @free_in_environment(terms, schemes)
   reached = @syntax.reach(@bindings, @syntax.variables_in(term))
   bindings = @bindings_of(reached.bound)
-  prove every body: Term, depth: Depth {
-    @syntax.expands_within(bindings, term, body, depth.levels)
-      == @syntax.expands_within(@bindings, term, body, depth.levels)
-  } by {
-    @syntax.reached_bindings_suffice(reached, @bindings, bindings, term, body, depth.levels)
-  }
-
+  proof reached.bindings_suffice(@syntax, @bindings, bindings, term)
   Scheme {
     term,
     bindings,

@@ -8,8 +8,8 @@ pub module
 must only panic explicitly
 
 part chains, generalising, instances, laws, matching, meaning, schemes, unifying, variables
-part proofs/acyclic, proofs/applying, proofs/chains, proofs/equality
-part proofs/generalising, proofs/matching, proofs/substituting, proofs/unifying, proofs/variables
+part proofs/acyclic, proofs/applying, proofs/chains, proofs/equality, proofs/generalising
+part proofs/instances, proofs/matching, proofs/substituting, proofs/unifying, proofs/variables
 
 import ./cycles { count_parents, has_no_cycle, leads_down, occurs_in, parents_first, steps_rise }
 import ./nodes {

@@ -209,20 +209,25 @@ proof fn Reached.has_free<Variable: Key + Owned + Copy, Term: Owned + Copy>(
 // A term's expansion depends only on the bindings that it leads to.
 proof fn Syntax.reached_bindings_suffice(
   self,
-  reached: Reached<Variable>,
+  reached: [Variable],
   all: Map<Variable, Term>,
   kept: Map<Variable, Term>,
   term: Term,
   expanded: Term,
   levels: Int,
 ) {
-  require reached.is_closed(self, all)
   require every variable: Variable {
     if @mentions(term, variable) { reached.has(variable) }
   }
 
   require every variable: Variable {
     if reached.has(variable) { identical(kept.get(variable), all.get(variable)) }
+  }
+
+  require every variable: Variable, next: Variable {
+    if reached.has(variable) and all.get(variable) is some(value) and @mentions(value, next) {
+      reached.has(next)
+    }
   }
 
   decreases levels
@@ -282,5 +287,35 @@ proof fn Syntax.expansion_has_the_free(
         levels - 1,
       )
     }
+  }
+}
+
+proof fn Reached.bindings_suffice<Variable: Key + Owned + Copy, Term: Owned + Copy>(
+  self,
+  syntax: Syntax<Term, Variable>,
+  all: Map<Variable, Term>,
+  kept: Map<Variable, Term>,
+  term: Term,
+) {
+  require @is_closed(syntax, all)
+  require every variable: Variable {
+    if syntax.mentions(term, variable) { @has(variable) }
+  }
+
+  require every variable: Variable {
+    if @has(variable) { identical(kept.get(variable), all.get(variable)) }
+  }
+
+  claim every body: Term {
+    syntax.expands(kept, term, body) == syntax.expands(all, term, body)
+  }
+
+  both = @free.keys() + @bound.keys()
+  prove every variable: Variable { both.has(variable) == @has(variable) }
+  prove every body: Term, depth: Depth {
+    syntax.expands_within(kept, term, body, depth.levels)
+      == syntax.expands_within(all, term, body, depth.levels)
+  } by {
+    syntax.reached_bindings_suffice(both, all, kept, term, body, depth.levels)
   }
 }

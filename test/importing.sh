@@ -37,10 +37,16 @@ fn main() {
   subject = Term { code: 1, children: [Term { code: 2 }] }
   other = Term { code: 1, children: [Term { code: 3 }] }
   unifier = terms.unify(pattern, subject)
+  scheme = terms.unify(x, x).scheme_of(pattern)
+  var later = copy unifier
+  instance = later.instantiate(scheme, () => Term { code: -2 })
   is_right = unifier.apply(pattern) == subject
     and unifier.resolve(x).code == 2
     and terms.substitute(pattern, terms.match_pattern(pattern, subject)) == subject
     and terms.generalise(subject, other, () => x).template == pattern
+    and scheme.quantified_variables() == [1]
+    and scheme.free_variables(later).is_empty()
+    and later.free_variables(instance.term) == [2]
   if not is_right { panic("a wrong answer") }
 }
 END

@@ -1,0 +1,243 @@
+// An instance stands for its scheme's body, since each binding's new name stands for its value.
+
+part of unify
+
+spec fn Unifier.are_supplied_and_free(
+  self,
+  renamed: Map<Variable, Term>,
+  supplied: Set<Variable>,
+) -> Bool {
+  every variable: Variable {
+    if renamed.get(variable) is some(term) {
+      @syntax.variable_of(term) is some(name) and supplied.has(name) and not @bindings.has(name)
+    }
+  }
+}
+
+// `names` is `renamed`, with a copy of each of the first `count` parts.
+spec fn Unifier.has_copied(
+  self,
+  parts: Map<Variable, Term>,
+  renamed: Map<Variable, Term>,
+  names: Map<Variable, Term>,
+  count: Int,
+) -> Bool {
+  every variable: Variable {
+    if parts.position(variable) is some(at) {
+      at >= count
+        or (names.get(variable) is some(name) and @is_copy(parts, renamed, parts[variable], name))
+    } else {
+      identical(names.get(variable), renamed.get(variable))
+    }
+  }
+}
+
+proof fn Unifier.substituting_copies(
+  self,
+  scheme: Scheme<Term, Variable>,
+  renamed: Map<Variable, Term>,
+  names: Map<Variable, Term>,
+  count: Int,
+  original: Term,
+  copied: Term,
+) {
+  require @syntax.is_lawful(),
+    scheme.is_read_by(@syntax),
+    scheme.accounts_for(@syntax, original, count)
+  require @has_copied(scheme.bindings, renamed, names, count),
+    @syntax.turns_into(names, original, copied)
+  claim @is_copy(scheme.bindings, renamed, original, copied)
+
+  prove every values: Map<Variable, Term>, body: Term, target: Term, depth: Depth {
+    if @is_solved_by(values)
+        and @syntax.expands_within(scheme.bindings, original, body, depth.levels)
+        and @syntax.turns_into(renamed, body, target) {
+      @syntax.unifies(values, copied, target)
+    }
+  } by {
+    @copy_meets_target(
+      scheme, renamed, names, count, values, original, copied, body, target, depth.levels,
+    )
+  }
+}
+
+proof fn Unifier.copy_meets_target(
+  self,
+  scheme: Scheme<Term, Variable>,
+  renamed: Map<Variable, Term>,
+  names: Map<Variable, Term>,
+  count: Int,
+  values: Map<Variable, Term>,
+  original: Term,
+  copied: Term,
+  body: Term,
+  target: Term,
+  levels: Int,
+) {
+  require @syntax.is_lawful(),
+    scheme.is_read_by(@syntax),
+    scheme.accounts_for(@syntax, original, count)
+  require @has_copied(scheme.bindings, renamed, names, count),
+    @syntax.turns_into(names, original, copied)
+  require @is_solved_by(values), @syntax.turns_into(renamed, body, target)
+  require @syntax.expands_within(scheme.bindings, original, body, levels)
+  decreases levels
+  claim @syntax.unifies(values, copied, target)
+
+  @syntax.variables_by_parts(original)
+  @syntax.equality_by_parts(under(names, original), as_is(copied))
+  @syntax.equality_by_parts(under(renamed, body), as_is(target))
+  if @syntax.value_in(names, original) is some(name) {
+    @syntax.equality_by_parts(as_is(name), as_is(copied))
+    @syntax.equal_terms_unify(values, name, copied)
+    if @syntax.value_in(scheme.bindings, original) is some(value) {
+      @syntax.expands_at(scheme.bindings, value, body, Depth { levels: levels - 1 })
+      prove @is_copy(scheme.bindings, renamed, value, name)
+    } else {
+      @syntax.equality_by_parts(as_is(name), as_is(target))
+      @syntax.equal_terms_unify(values, name, target)
+    }
+
+    prove @syntax.unifies(values, name, target)
+    @syntax.equality_chains(under(values, name), under(values, copied), under(values, target))
+    return
+  }
+
+  prove @syntax.value_in(scheme.bindings, original) is none
+  @syntax.roots_chain(original, body, target)
+  @syntax.roots_chain(original, copied, target)
+  prove @syntax.same_root(copied, target)
+  if @syntax.variable_of(original) is not none {
+    @syntax.equality_by_parts(as_is(copied), as_is(target))
+    @syntax.equal_terms_unify(values, copied, target)
+    return
+  }
+
+  prove every index in 0..@syntax.arity(original) {
+    @syntax.unifies(values, @syntax.child(copied, index), @syntax.child(target, index))
+  } by {
+    @copy_meets_target(
+      scheme,
+      renamed,
+      names,
+      count,
+      values,
+      @syntax.child(original, index),
+      @syntax.child(copied, index),
+      @syntax.child(body, index),
+      @syntax.child(target, index),
+      levels - 1,
+    )
+  }
+
+  @syntax.equality_by_parts(under(values, copied), under(values, target))
+}
+
+proof fn Syntax.expands_at(
+  self,
+  bindings: Map<Variable, Term>,
+  term: Term,
+  expanded: Term,
+  depth: Depth,
+) {
+  require @expands_within(bindings, term, expanded, depth.levels)
+  claim @expands(bindings, term, expanded)
+}
+
+proof fn Syntax.equal_terms_unify(self, values: Map<Variable, Term>, a: Term, b: Term) {
+  require @is_lawful(), @are_equal(as_is(a), as_is(b))
+  claim @unifies(values, a, b)
+
+  prove every depth: Depth { @agree(under(values, a), under(values, b), depth.levels) } by {
+    @equal_terms_agree_under(values, a, b, depth.levels)
+  }
+}
+
+proof fn Syntax.equal_terms_agree_under(
+  self,
+  values: Map<Variable, Term>,
+  a: Term,
+  b: Term,
+  levels: Int,
+) {
+  require @is_lawful(), @are_equal(as_is(a), as_is(b))
+  decreases levels
+  claim @agree(under(values, a), under(values, b), levels)
+
+  if levels <= 0 { return }
+  @equality_by_parts(as_is(a), as_is(b))
+  if @value_in(values, a) is some(value) {
+    @agrees_with_itself(as_is(value), levels)
+  } else {
+    prove every index in 0..@arity(a) {
+      @agree(under(values, @child(a, index)), under(values, @child(b, index)), levels - 1)
+    } by {
+      @equal_terms_agree_under(values, @child(a, index), @child(b, index), levels - 1)
+    }
+  }
+}
+
+// More bindings leave fewer special cases, and a variable that's bound to a copy is one too.
+proof fn Unifier.binding_keeps_copies(
+  self,
+  before: Unifier<Term, Variable>,
+  parts: Map<Variable, Term>,
+  renamed: Map<Variable, Term>,
+  part: Term,
+  name: Term,
+) {
+  require @syntax.is_lawful(), identical(@syntax, before.syntax)
+  require every variable: Variable {
+    if before.bindings.has(variable) {
+      identical(@bindings.get(variable), before.bindings.get(variable))
+    }
+  }
+
+  claim every original: Term, copied: Term {
+    if before.is_copy(parts, renamed, original, copied) {
+      @is_copy(parts, renamed, original, copied)
+    }
+  }
+
+  claim if @syntax.value_in(@bindings, name) is some(value)
+      and before.is_copy(parts, renamed, part, value) {
+    @is_copy(parts, renamed, part, name)
+  }
+
+  prove every values: Map<Variable, Term> {
+    if @is_solved_by(values) { before.is_solved_by(values) }
+  }
+
+  if @syntax.value_in(@bindings, name) is some(value) {
+    prove every values: Map<Variable, Term>, target: Term {
+      if @is_solved_by(values) and @syntax.unifies(values, value, target) {
+        @syntax.unifies(values, name, target)
+      }
+    } by {
+      @syntax.equality_chains(under(values, name), under(values, value), under(values, target))
+    }
+  }
+}
+
+proof fn Unifier.keeps_values(self, before: Unifier<Term, Variable>) {
+  require identical(@syntax, before.syntax)
+  require every used in before.in_values {
+    identical(@bindings.get(used), before.bindings.get(used))
+  }
+
+  claim every variable: Variable, expanded: Term, depth: Depth {
+    if before.bindings.get(variable) is some(value) {
+      @syntax.expands_within(@bindings, value, expanded, depth.levels)
+        == @syntax.expands_within(before.bindings, value, expanded, depth.levels)
+    }
+  } by {
+    @syntax.reached_bindings_suffice(
+      before.in_values.keys(),
+      before.bindings,
+      @bindings,
+      before.bindings[variable],
+      expanded,
+      depth.levels,
+    )
+  }
+}
