@@ -215,3 +215,20 @@ fn instance_is_renamed_body(
 
   (a, b)
 }
+
+// A scheme quantifies its tree's free variables, apart from those of its environment.
+fn is_quantified(
+  unifier: Unifier<Tree, Int>,
+  tree: Tree,
+  held: Tree,
+  scheme: Scheme<Tree, Int>,
+  name: Int,
+) -> (Bool, Bool) {
+  claim result.0 == result.1
+
+  is_held = unifier.free_variables(held).has(name) or scheme.free_variables(unifier).has(name)
+  (
+    unifier.scheme_of(tree, [held], [scheme]).quantified_variables().has(name),
+    unifier.free_variables(tree).has(name) and not is_held,
+  )
+}

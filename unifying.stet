@@ -129,12 +129,14 @@ pub fn Unifier.unify(edit self, left: Term, right: Term) fails NoUnifier<Term, V
     }
   }
 
-  spec (numbered, before, added) = (graph, @bindings, solved)
-
+  spec (numbered, before, added, known) = (graph, @bindings, solved, @in_values)
   @syntax.add_variables(edit @in_values, solved)
 
   // This saves the old bindings that were reached too, which shortens their chains of variables.
   put_all(edit @bindings, solved)
+
+  // Without this step, the claim about `in_values` takes a long search.
+  proof @syntax.saving_keeps_record(before, known, added, @bindings, @in_values)
   proof if @syntax.is_lawful() {
     @syntax.saving_adds_no_cycle(numbered, before, added, @bindings)
   }
