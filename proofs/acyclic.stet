@@ -91,10 +91,10 @@ proof fn Syntax.ends_by_parts(self, bindings: Map<Variable, Term>, term: Term) {
   claim @ends(bindings, term)
 
   if @value_in(bindings, term) is some(value) {
-    // The prover doesn't always find this depth by itself.
     prove every depth: Depth {
       if @ends_within(bindings, value, depth.levels) { @ends(bindings, term) }
     } by {
+      // The prover doesn't always find this depth by itself.
       @ends_at(bindings, term, Depth { levels: depth.levels + 1 })
     }
   } else {
@@ -421,9 +421,6 @@ proof fn Syntax.unused_adds_no_cycle(
       } by {
         @used_term_ends(before, after, used, value, depth.levels)
       }
-
-      prove @ends(before, value)
-      @ends_by_parts(after, term)
     }
   }
 

@@ -88,30 +88,22 @@ proof fn Unifier.copy_meets_target(
   @syntax.equality_by_parts(under(names, original), as_is(copied))
   @syntax.equality_by_parts(under(renamed, body), as_is(target))
   if @syntax.value_in(names, original) is some(name) {
-    @syntax.equality_by_parts(as_is(name), as_is(copied))
     @syntax.equal_terms_unify(values, name, copied)
     if @syntax.value_in(scheme.bindings, original) is some(value) {
       @syntax.expands_at(scheme.bindings, value, body, Depth { levels: levels - 1 })
       prove @is_copy(scheme.bindings, renamed, value, name)
     } else {
-      @syntax.equality_by_parts(as_is(name), as_is(target))
       @syntax.equal_terms_unify(values, name, target)
     }
 
-    prove @syntax.unifies(values, name, target)
     @syntax.equality_chains(under(values, name), under(values, copied), under(values, target))
     return
   }
 
   prove @syntax.value_in(scheme.bindings, original) is none
-  @syntax.roots_chain(original, body, target)
   @syntax.roots_chain(original, copied, target)
   prove @syntax.same_root(copied, target)
-  if @syntax.variable_of(original) is not none {
-    @syntax.equality_by_parts(as_is(copied), as_is(target))
-    @syntax.equal_terms_unify(values, copied, target)
-    return
-  }
+  if @syntax.variable_of(original) is not none { return }
 
   prove every index in 0..@syntax.arity(original) {
     @syntax.unifies(values, @syntax.child(copied, index), @syntax.child(target, index))

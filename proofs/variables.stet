@@ -311,7 +311,6 @@ proof fn Reached.bindings_suffice<Variable: Key + Owned + Copy, Term: Owned + Co
   }
 
   both = @free.keys() + @bound.keys()
-  prove every variable: Variable { both.has(variable) == @has(variable) }
   prove every body: Term, depth: Depth {
     syntax.expands_within(kept, term, body, depth.levels)
       == syntax.expands_within(all, term, body, depth.levels)
