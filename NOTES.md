@@ -13,6 +13,8 @@
 10. An instance is its scheme's body with just the quantified variables renamed, each to a different new variable, whatever has been unified since the scheme was made.
 11. A scheme quantifies just those of its term's free variables that aren't free in its environment.
 12. Making an instance binds only supplied variables, and changes no value that the Unifier had.
+13. A scheme covers a signature just when replacing its quantified variables, and no others, can turn its body into the signature's.
+14. Checking a signature leaves the Unifier as it was, whatever the answer.
 
 ## Other rules
 - A path carries on through the variables that were bound before the failure, and the failure holds those bindings. So neither term need have the whole path as it's written.
@@ -31,9 +33,12 @@
 - A variable that was bound when a scheme was made is no part of the scheme. Another Unifier may bind it to something else, or take it from a supply.
 - A variable that a Unifier has only met, in an equation that failed or that put it in no binding, isn't skipped in a supply.
 - A supply that repeats itself within a call panics even if that variable was skipped.
+- A signature's quantified variable equals no free variable, even one of the same name that the Unifier puts in its body.
+- A signature that isn't covered gives only a path, and no terms, since a part of a body can be exponentially large.
 
 ## Limits
 - A term costs its size as a tree, however it's shared.
 - Each `unify` may read all the bindings that its terms lead to.
+- Each check of a signature reads both schemes and all the bindings that they lead to, even if they differ at the root.
 - `label_of` is optional, and without it `generalise` is quadratic in the number of differences.
 - Each instance is a whole copy of its scheme, even the parts that have no quantified variable.
