@@ -7,7 +7,8 @@ pub module
 
 must only panic explicitly
 
-part chains, generalising, instances, laws, matching, meaning, schemes, unifying, variables
+part chains, generalising, instances, laws, matching, meaning, schemes, signatures, unifying
+part variables
 part proofs/acyclic, proofs/applying, proofs/chains, proofs/equality, proofs/generalising
 part proofs/instances, proofs/matching, proofs/substituting, proofs/unifying, proofs/variables
 

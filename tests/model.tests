@@ -124,3 +124,14 @@ pub fn Scheme.free_variables(self, bindings: Map<Text, Term>) -> List<Text> {
 pub fn Scheme.instance(self, fresh: Map<Text, Term>) -> Term {
   substitute(@body, Map.of_pairs(fresh.map((name, term) => (private_name(name), term))))
 }
+
+// Returns the path where the scheme doesn't cover the signature, or none if it does.
+pub fn Scheme.uncovered_at(self, signature: Scheme, bindings: Map<Text, Term>) -> List<Size>? {
+  mismatch(@with_constants(bindings), signature.with_constants(bindings))?.path
+}
+
+// Applies the bindings to the body, and turns each free variable into a constant.
+fn Scheme.with_constants(self, bindings: Map<Text, Term>) -> Term {
+  constants = Map.of(@free_variables(bindings), name => (name, Term.node(name, [])))
+  substitute(substitute(@body, bindings), constants)
+}

@@ -1,0 +1,130 @@
+// Checks a scheme against a signature, without building either body or renaming any variable.
+
+part of unify
+
+// `path` leads to the first place in the signature's body, from left to right, that doesn't fit.
+pub data NotCovered { path: TermPath }
+
+NotCovered is Shown {
+  fn text(self) -> Text { "the scheme doesn't cover the signature at path {@path}" }
+}
+
+// Fails unless some terms, in place of the scheme's quantified variables, turn its body into the
+// signature's. Every other variable counts as a constant. Each body is read with this Unifier
+// applied to the variables that it shares.
+pub fn Unifier.check_signature(
+  self,
+  scheme: Scheme<Term, Variable>,
+  signature: Scheme<Term, Variable>,
+) fails NotCovered {
+  scopes = Scopes { unifier: self, scheme, signature }
+  graph = scopes.graph()
+
+  // Nothing in the signature can be bound, so unifying is matching. Unlike `match_pattern`, the
+  // solver doesn't compare a part again each time that a body uses it.
+  solution =
+    solver.solve(graph.nodes, graph.bindings, (a, b) => scopes.same_root(graph.parts, a, b))
+  if solution.conflict is some(conflict) { fail NotCovered { path: conflict.path } }
+}
+
+// One name can be three variables: one that's private to each scheme, and the Unifier's.
+type Scope = scheme | signature | unifier
+
+type Scopes<Term: Owned + Copy, Variable: Key + Owned + Copy> {
+  scheme: read Scheme<Term, Variable>,
+  signature: read Scheme<Term, Variable>,
+  unifier: read Unifier<Term, Variable>,
+}
+
+type ScopedName<Variable: Key + Owned + Copy> { scope: Scope, variable: Variable }
+
+// A subterm, and where it's written.
+type ScopedTerm<Term> { scope: Scope, term: read Term }
+
+// Like a TermGraph of the two bodies, but a variable that counts as a constant is a node with no
+// children, and not a variable.
+type ScopedGraph<Term> { parts: List<ScopedTerm<Term>>, nodes: Nodes, bindings: List<Binding> }
+  where parts.size == nodes.size and nodes.size >= 2 and are_within(bindings, nodes.size)
+
+fn Scheme.is_private(self, variable: Variable) -> Bool {
+  @bindings.has(variable) or @quantified.has(variable)
+}
+
+fn Scopes.name_of(self, part: ScopedTerm<Term>) -> ScopedName<Variable>? {
+  variable = try @unifier.syntax.variable_of(part.term)
+  is_private = match part.scope {
+    :scheme => @scheme.is_private(variable)
+    :signature => @signature.is_private(variable)
+    :unifier => false
+  }
+
+  ScopedName { scope: if is_private { part.scope } else { :unifier }, variable }
+}
+
+fn Scopes.value_of(self, name: ScopedName<Variable>) -> ScopedTerm<Term>? {
+  from self
+
+  bindings = match name.scope {
+    :scheme => @scheme.bindings
+    :signature => @signature.bindings
+    :unifier => @unifier.bindings
+  }
+
+  ScopedTerm { scope: name.scope, term: try bindings.get(name.variable) }
+}
+
+fn Scopes.is_constant(self, name: ScopedName<Variable>) -> Bool {
+  name.scope != :scheme and @value_of(name) is none
+}
+
+// Whether both are parts, with the same variable or the same constructor.
+fn Scopes.same_root(self, parts: [ScopedTerm<Term>], a: Size, b: Size) -> Bool {
+  a < parts.size
+    and b < parts.size
+    and @name_of(parts[a]) == @name_of(parts[b])
+    and (@name_of(parts[a]) is not none
+      or @unifier.syntax.same_constructor(parts[a].term, parts[b].term))
+}
+
+// The bodies become nodes 0 and 1. The graph takes in just the bindings that they lead to.
+fn Scopes.graph(self) -> ScopedGraph<Term> {
+  var parts: List<ScopedTerm<Term>> = [
+    ScopedTerm { scope: :scheme, term: @scheme.term },
+    ScopedTerm { scope: :signature, term: @signature.term },
+  ]
+
+  var nodes = List<Node>(), bindings = List<Binding>()
+  var first_uses = Map<ScopedName<Variable>, Size>()
+  while nodes.size < parts.size {
+    invariant 2 <= parts.size and nodes.size <= parts.size and are_within(bindings, parts.size)
+    invariant every at in 0..nodes.size { nodes[at].fits(at, parts.size) }
+
+    at = nodes.size
+    part = parts[at]
+    name = @name_of(part) else {
+      children = @unifier.syntax.children_of(part.term)
+      nodes.push(Node { first_child: parts.size, child_count: children.size })
+      for term in children { parts.push(ScopedTerm { scope: part.scope, term }) }
+      continue
+    }
+
+    if @is_constant(name) {
+      nodes.push(Node {})
+      continue
+    }
+
+    first_use: Size = first_uses.get_or_insert(name, at)
+    if first_use < at {
+      nodes.push(Node { first_use })
+      continue
+    }
+
+    nodes.push(Node { first_use: at })
+    if @value_of(name) is some(value) {
+      bindings.push(Binding { variable: at, value: parts.size })
+      parts.push(value)
+    }
+  }
+
+  ScopedGraph { parts, nodes, bindings }
+}
