@@ -136,6 +136,23 @@ fn print_type(source: Str, expression: Expression) {
   Console.print("{source}: {show(checker.known.apply(found))}")
 }
 
+// Prints whether the expression can be declared with this signature.
+fn print_verdict(source: Str, expression: Expression, declared: Type) {
+  var checker = Checker { known: Unifier.new(types) }
+  found = checker.type_of(expression) catch e {
+    print_refusal(source, e)
+    return
+  }
+
+  known = checker.known
+  known.check_signature(known.scheme_of(found), known.scheme_of(declared)) catch e {
+    Console.print("{source} is refused as {show(declared)}: {e}")
+    return
+  }
+
+  Console.print("{source} is accepted as {show(declared)}")
+}
+
 // Returns `(name(1), name(true))`.
 fn used_twice(name: Str) -> Expression {
   :pair(:call(:name(name), :literal(:int)), :call(:name(name), :literal(:bool)))
@@ -159,4 +176,8 @@ fn main() {
     "f => let g = f in (g(1), g(true))",
     :lambda("f", :let_in("g", :name("f"), used_twice("g"))),
   )
+
+  identity = Expression.lambda("x", :name("x"))
+  print_verdict("x => x", identity, :function(:int, :int))
+  print_verdict("x => x", identity, :function(:unknown("A"), :unknown("B")))
 }

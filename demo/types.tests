@@ -10,5 +10,7 @@ test "the demo prints what it found" {
     "x(x) needs x to be (x -> the type of x(x)): the variable at path [] would have to contain itself",
     "let id = x => x in (id(1), id(true)): (Int, Bool)",
     "f => let g = f in (g(1), g(true)) needs Int to be Bool: the terms clash at path [0]",
+    "x => x is accepted as (Int -> Int)",
+    "x => x is refused as (A -> B): the scheme doesn't cover the signature at path [1]",
   ]
 }
