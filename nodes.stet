@@ -52,6 +52,9 @@ pub fn follow(edit links: Links, start: Size) -> Size {
   }
 
   claim every ids: List<Int> { respects(ids, links) == respects(ids, old links) }
+  claim every members: List<Bool> {
+    if stay_among(members, old links) { stay_among(members, links) }
+  }
 
   var end = start, length: Size = 0
   spec var way: List<Size> = [start]
@@ -80,6 +83,16 @@ pub fn follow(edit links: Links, start: Size) -> Size {
     invariant (step == 0 and at == start) or links[start] == end
     invariant every other in 0..links.size {
       links[other] == (old links)[other] or (links[other] == end and (old links)[other] != other)
+    }
+
+    invariant every members: List<Bool> {
+      if stay_among(members, old links) { stay_among(members, links) }
+    }
+
+    prove every members: List<Bool> {
+      if stay_among(members, old links) and members[way[step]] { members[end] }
+    } by {
+      way_stays_among(members, old links, way, step)
     }
 
     spec before = links
@@ -156,6 +169,22 @@ proof fn way_is_equal(ids: [Int], links: [Size], way: [Size], from: Int) {
   claim equal(ids, way[from], way[way.size - 1])
 
   if from + 1 < way.size { way_is_equal(ids, links, way, from + 1) }
+}
+
+proof fn way_stays_among(members: [Bool], links: [Size], way: [Size], from: Int) {
+  require 0 <= from < way.size, stay_among(members, links), members.get(way[from]) == true
+  require every step in 0..way.size - 1 { links.get(way[step]) == way[step + 1] }
+  decreases way.size - from
+  claim members.get(way[way.size - 1]) == true
+
+  if from + 1 < way.size { way_stays_among(members, links, way, from + 1) }
+}
+
+// No link leads out of this set of nodes.
+pub spec fn stay_among(members: [Bool], links: [Size]) -> Bool {
+  members.size == links.size and every at, link in links {
+    if members[at] { members.get(link) == true }
+  }
 }
 
 // No two nodes have a child in common.

@@ -4,10 +4,12 @@
 // time. Two constructors are linked once their children agree, so they're never compared again.
 // The occurs check is made once at the end, since making it for each binding is quadratic.
 
-import ./cycles { count_acyclic, free_variable_is_a_leaf, has_no_cycle, occurs_in }
+import ./cycles {
+  count_acyclic, free_variable_is_a_leaf, has_no_cycle, is_closed, is_free, occurs_in,
+}
 import ./nodes {
   Binding, Links, Node, Nodes, are_within, binds_variables, equal, follow, has_first_uses, links_of,
-  names_variables, respects, satisfies,
+  names_variables, respects, satisfies, stay_among,
 }
 
 // The two nodes that couldn't be made equal, and the way to them. `route` has the constructors that
@@ -71,6 +73,17 @@ pub fn solve(nodes: Nodes, known: [Binding], same: fn(Size, Size) -> Bool) -> So
       or occurs_in(nodes, result.bindings, conflict.right, conflict.left)
   }
 
+  // If node 1 leads to no free variable, this is matching. Each new value is a part of that node,
+  // and a conflict can only be a clash.
+  claim every ground: List<Bool> {
+    if is_valid and is_ground(ground, nodes, known) {
+      take_values_from(ground, result.bindings, known.size)
+        and if result.conflict is some(conflict) {
+          is_clash(nodes, conflict.left, conflict.right, same)
+        }
+    }
+  }
+
   (whole, history) = search(nodes, known, same)
   acyclic = count_acyclic(nodes, whole.bindings)
   if acyclic == whole.bindings.size { return whole.solution() }
@@ -79,6 +92,10 @@ pub fn solve(nodes: Nodes, known: [Binding], same: fn(Size, Size) -> Bool) -> So
   // Search again, and stop where an occurs check at each binding would have.
   stopped = search_again(nodes, known, acyclic, same, history)
   proof free_variable_is_a_leaf(nodes, stopped.bindings, stopped.right, stopped.left)
+  prove every ground: List<Bool> {
+    if is_valid and is_ground(ground, nodes, known) { is_closed(ground, nodes, stopped.bindings) }
+  }
+
   stopped.solution()
 }
 
@@ -185,7 +202,19 @@ fn Search.start(nodes: Nodes, known: [Binding]) -> Search {
     }
   }
 
+  claim every ground: List<Bool> {
+    if binds_variables(nodes, known) and is_ground(ground, nodes, known) {
+      result.is_matching(ground, nodes)
+    }
+  }
+
   var links: Links = links_of(nodes, known)
+  prove every ground: List<Bool> {
+    if binds_variables(nodes, known) and is_ground(ground, nodes, known) {
+      stay_among(ground, links)
+    }
+  }
+
   left = follow(edit links, 0)
   right = follow(edit links, 1)
   Search { links, bindings: known, is_opened: List.filled(nodes.size, false), left, right }
@@ -228,6 +257,10 @@ fn Search.step(edit self, nodes: Nodes, same: fn(Size, Size) -> Bool) {
         and was.is_on_course(ids, nodes) {
       @is_on_course(ids, nodes)
     }
+  }
+
+  claim every ground: List<Bool> {
+    if was.is_tidy(nodes) and was.is_matching(ground, nodes) { @is_matching(ground, nodes) }
   }
 
   claim @stop is not none
@@ -281,6 +314,10 @@ fn Search.enter(edit self, nodes: Nodes, frame: Frame) {
     }
   }
 
+  claim every ground: List<Bool> {
+    if was.is_matching(ground, nodes) and ground[frame.right] { @is_matching(ground, nodes) }
+  }
+
   @frames.push(frame)
   @left = follow(edit @links, nodes[frame.left].first_child + frame.index)
   @right = follow(edit @links, nodes[frame.right].first_child + frame.index)
@@ -306,6 +343,10 @@ fn Search.move_on(edit self, nodes: Nodes) {
     }
   }
 
+  claim every ground: List<Bool> {
+    if was.is_matching(ground, nodes) { @is_matching(ground, nodes) }
+  }
+
   while not @frames.is_empty() {
     invariant children_left(nodes, @frames) <= children_left(nodes, was.frames)
     invariant every ids: List<Int> {
@@ -316,6 +357,10 @@ fn Search.move_on(edit self, nodes: Nodes) {
       if was.is_on_course(ids, nodes) and equal(ids, was.left, was.right) {
         @is_on_course(ids, nodes) and equal(ids, @left, @right)
       }
+    }
+
+    invariant every ground: List<Bool> {
+      if was.is_matching(ground, nodes) { @is_matching(ground, nodes) }
     }
 
     frame = @frames[@frames.size - 1]
@@ -410,6 +455,17 @@ pub spec fn is_clash(nodes: [Node], a: Size, b: Size, same: fn(Size, Size) -> Bo
     and (x.child_count != y.child_count or not same(a, b))
 }
 
+// This set of nodes has node 1 and all that it leads to, and no free variable.
+pub spec fn is_ground(members: [Bool], nodes: [Node], known: [Binding]) -> Bool {
+  is_closed(members, nodes, known) and members.get(1) == true and every at: Size {
+    if members.get(at) == true { not is_free(nodes, known, at) }
+  }
+}
+
+pub spec fn take_values_from(members: [Bool], bindings: [Binding], first: Int) -> Bool {
+  every at, binding in bindings { at < first or members.get(binding.value) == true }
+}
+
 // The route goes down from the two roots to these two nodes, and all that's to its left is equal.
 pub spec fn leads_to(ids: [Int], nodes: [Node], route: [Frame], left: Int, right: Int) -> Bool {
   if route.size == 0 { return equal(ids, 0, left) and equal(ids, 1, right) }
@@ -439,6 +495,11 @@ spec fn Search.is_sound(
   (if binds_variables(nodes, known) { @is_tidy(nodes) })
     and known.is_prefix_of(@bindings)
     and (if @stop is :clashed { is_clash(nodes, @left, @right, same) })
+    and (every ground: List<Bool> {
+      if binds_variables(nodes, known) and is_ground(ground, nodes, known) {
+        @is_matching(ground, nodes) and take_values_from(ground, @bindings, known.size)
+      }
+    })
     // The search has assumed nothing that a unifier could avoid.
     and (every ids: List<Int> {
       if parts_are_equal(ids, nodes) and is_unifier(ids, known) { @is_forced(ids) }
@@ -463,6 +524,17 @@ spec fn Search.links_its_bindings(self, nodes: [Node]) -> Bool {
 spec fn Search.is_tidy(self, nodes: [Node]) -> Bool {
   @links_its_bindings(nodes)
     and (@stop is :unified or (@links.get(@left) == @left and @links.get(@right) == @right))
+}
+
+// The search's right side stays among these nodes, whose links never end at a variable.
+spec fn Search.is_matching(self, ground: [Bool], nodes: [Node]) -> Bool {
+  is_closed(ground, nodes, [])
+    and stay_among(ground, @links)
+    and ground.get(@right) == true
+    and (every frame in @frames { ground.get(frame.right) == true })
+    and every at, node in nodes {
+      if ground.get(at) == true and node.first_use is not none { @links.get(at) != at }
+    }
 }
 
 // All that the search has tried to make equal is equal under `ids`.
