@@ -88,6 +88,8 @@ fn Scopes.same_root(self, parts: [ScopedTerm<Term>], a: Size, b: Size) -> Bool {
 
 // The bodies become nodes 0 and 1. The graph takes in just the bindings that they lead to.
 fn Scopes.graph(self) -> ScopedGraph<Term> {
+  claim @has_graph(result)
+
   var parts: List<ScopedTerm<Term>> = [
     ScopedTerm { scope: :scheme, term: @scheme.term },
     ScopedTerm { scope: :signature, term: @signature.term },
@@ -98,13 +100,33 @@ fn Scopes.graph(self) -> ScopedGraph<Term> {
   while nodes.size < parts.size {
     invariant 2 <= parts.size and nodes.size <= parts.size and are_within(bindings, parts.size)
     invariant every at in 0..nodes.size { nodes[at].fits(at, parts.size) }
+    invariant has_first_uses(nodes) and binds_variables(nodes, bindings)
+    invariant @has_roots(parts)
+    invariant @has_shapes(parts, nodes)
+    invariant @lists_first_uses(parts, nodes, first_uses)
+    invariant @has_bindings(parts, nodes, bindings)
+    invariant if @has_read_schemes() {
+      every met in parts { @accounts_for(met) }
+    }
 
     at = nodes.size
     part = parts[at]
+    proof if @has_read_schemes() { @accounts_for_all_below(part) }
     name = @name_of(part) else {
       children = @unifier.syntax.children_of(part.term)
       nodes.push(Node { first_child: parts.size, child_count: children.size })
-      for term in children { parts.push(ScopedTerm { scope: part.scope, term }) }
+      spec before = parts
+      for done, term in children {
+        invariant parts.size == before.size + done
+          and every kept in 0..before.size { identical(parts[kept], before[kept]) }
+        invariant every added in before.size..parts.size {
+          parts[added].scope == part.scope
+            and identical(parts[added].term, @unifier.syntax.child(part.term, added - before.size))
+        }
+
+        parts.push(ScopedTerm { scope: part.scope, term })
+      }
+
       continue
     }
 

@@ -10,12 +10,13 @@ must only panic explicitly
 part chains, generalising, instances, laws, matching, meaning, schemes, signatures, unifying
 part variables
 part proofs/acyclic, proofs/applying, proofs/chains, proofs/equality, proofs/generalising
-part proofs/instances, proofs/matching, proofs/substituting, proofs/unifying, proofs/variables
+part proofs/instances, proofs/matching, proofs/scopes
+part proofs/substituting, proofs/unifying, proofs/variables
 
 import ./cycles { count_parents, has_no_cycle, leads_down, occurs_in, parents_first, steps_rise }
 import ./nodes {
   Binding, Links, Node, Nodes, are_ends_of, are_links_of, are_within, binds_variables, ends_of,
-  equal, is_forest, links_of, names_variables, satisfies,
+  equal, has_first_uses, is_forest, links_of, names_variables, satisfies,
 }
 import ./pair_walk { PairWalk, find_difference }
 import ./solver {
