@@ -232,3 +232,41 @@ fn is_quantified(
     unifier.free_variables(tree).has(name) and not is_held,
   )
 }
+
+// What a scheme `becomes` is its body, with the chosen trees in place of its quantified variables
+// and the Unifier applied to the others.
+fn filled_body(
+  maker: Unifier<Tree, Int>,
+  user: Unifier<Tree, Int>,
+  tree: Tree,
+  terms: [Tree],
+  schemes: [Scheme<Tree, Int>],
+  chosen: Map<Int, Tree>,
+) -> (Scheme<Tree, Int>, Tree) {
+  proved require user.syntax.is_lawful() and identical(maker.syntax, user.syntax)
+  claim every target: Tree {
+    user.becomes(result.0, chosen, target) == user.syntax.are_equal(as_is(result.1), as_is(target))
+  }
+
+  (scheme, body) = (maker.scheme_of(tree, terms, schemes), maker.apply(tree))
+  var values = solved_form(user).filter((name, _) => not scheme.quantified.has(name))
+  put_all(edit values, chosen.filter((name, _) => scheme.quantified.has(name)))
+  filled = user.syntax.substitute(body, values)
+  spec filling = Filling { scheme, chosen }
+  prove user.spells_out(filling, values)
+  prove every depth: Depth {
+    if user.syntax.expands_within(scheme.bindings, scheme.term, body, depth.levels) {
+      user.becomes(scheme, chosen, filled)
+    }
+  } by {
+    user.reads_as_filled_body(filling, values, scheme.term, body, filled, depth.levels)
+  }
+
+  prove every target: Tree {
+    user.becomes(scheme, chosen, target) == user.syntax.are_equal(as_is(filled), as_is(target))
+  } by {
+    user.reading_is_unique(Reading { term: scheme.term, inside: filling }, filled, target)
+  }
+
+  (scheme, filled)
+}

@@ -150,3 +150,73 @@ fn Scopes.graph(self) -> ScopedGraph<Term> {
 
   ScopedGraph { parts, nodes, bindings }
 }
+
+// The claims above use these definitions, and those in meaning.stet, schemes.stet and
+// instances.stet.
+
+// Put `chosen` in place of the scheme's quantified variables, and apply this Unifier to those that
+// it shares. Its body is then equal to `target`.
+pub spec fn Unifier.becomes(
+  self,
+  scheme: Scheme<Term, Variable>,
+  chosen: Map<Variable, Term>,
+  target: Term,
+) -> Bool {
+  @reads_as(Reading { term: scheme.term, inside: Filling { scheme, chosen } }, target)
+}
+
+pub spec data Filling<Term: Owned + Copy, Variable: Key + Owned + Copy> {
+  scheme: Scheme<Term, Variable>,
+  chosen: Map<Variable, Term>,
+}
+
+// A term that's inside a scheme, or else in one of the Unifier's values.
+pub spec data Reading<Term: Owned + Copy, Variable: Key + Owned + Copy> {
+  term: Term,
+  inside: Filling<Term, Variable>?,
+}
+
+pub spec fn Unifier.reads_as(self, x: Reading<Term, Variable>, target: Term) -> Bool {
+  opaque
+
+  any depth: Depth { @reads_within(x, target, depth.levels) }
+}
+
+pub spec fn Unifier.reads_within(
+  self,
+  x: Reading<Term, Variable>,
+  target: Term,
+  levels: Int,
+) -> Bool {
+  decreases levels
+
+  if levels <= 0 { return false }
+  if @value_behind(x) is some(value) { return @reads_within(value, target, levels - 1) }
+  if @choice_for(x) is some(choice) { return @syntax.are_equal(as_is(choice), as_is(target)) }
+  @syntax.same_root(x.term, target) and every index in 0..@syntax.arity(x.term) {
+    @reads_within(@below(x, index), @syntax.child(target, index), levels - 1)
+  }
+}
+
+spec fn Unifier.value_behind(self, x: Reading<Term, Variable>) -> Reading<Term, Variable>? {
+  variable = try @syntax.variable_of(x.term)
+  if x.inside is some(filling) {
+    if filling.scheme.bindings.get(variable) is some(term) {
+      return Reading { term, inside: x.inside }
+    }
+
+    if filling.scheme.quantified.has(variable) { return none }
+  }
+
+  Reading { term: try @bindings.get(variable), inside: none }
+}
+
+spec fn Unifier.choice_for(self, x: Reading<Term, Variable>) -> Term? {
+  variable = try @syntax.variable_of(x.term)
+  filling = try x.inside
+  if filling.scheme.quantified.has(variable) { filling.chosen.get(variable) } else { none }
+}
+
+spec fn Unifier.below(self, x: Reading<Term, Variable>, index: Int) -> Reading<Term, Variable> {
+  Reading { term: @syntax.child(x.term, index), inside: x.inside }
+}

@@ -10,7 +10,7 @@ must only panic explicitly
 part chains, generalising, instances, laws, matching, meaning, schemes, signatures, unifying
 part variables
 part proofs/acyclic, proofs/applying, proofs/chains, proofs/equality, proofs/generalising
-part proofs/instances, proofs/matching, proofs/scopes
+part proofs/instances, proofs/matching, proofs/reading, proofs/scopes
 part proofs/substituting, proofs/unifying, proofs/variables
 
 import ./cycles { count_parents, has_no_cycle, leads_down, occurs_in, parents_first, steps_rise }
