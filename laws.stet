@@ -270,3 +270,28 @@ fn filled_body(
 
   (scheme, filled)
 }
+
+// A scheme covers itself. So the conditions of a refusal's claim can be met.
+fn scheme_covers_itself(
+  maker: Unifier<Tree, Int>,
+  user: Unifier<Tree, Int>,
+  tree: Tree,
+  terms: [Tree],
+  schemes: [Scheme<Tree, Int>],
+) -> Bool {
+  proved require user.syntax.is_lawful() and identical(maker.syntax, user.syntax)
+  claim result
+
+  var other = copy user, name = 0
+  instance = other.instantiate(maker.scheme_of(tree, terms, schemes), () => {
+    name +%= 1
+    :variable(name)
+  })
+
+  (scheme, _target) = filled_body(maker, user, tree, terms, schemes, instance.fresh)
+  proof user.syntax.equals_itself(as_is(_target))
+  prove user.becomes(scheme, instance.fresh, _target)
+  prove user.names_constants(scheme, scheme, instance.fresh)
+  user.check_signature(scheme, scheme) catch _ { return false }
+  true
+}

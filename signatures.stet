@@ -17,6 +17,19 @@ pub fn Unifier.check_signature(
   scheme: Scheme<Term, Variable>,
   signature: Scheme<Term, Variable>,
 ) fails NotCovered {
+  // It only fails if nothing would turn the scheme into the signature, whose quantified variables
+  // are given new names so that each equals only itself.
+  claim if fails
+      and @syntax.is_lawful()
+      and scheme.is_read_by(@syntax)
+      and signature.is_read_by(@syntax) {
+    every given: Map<Variable, Term>, chosen: Map<Variable, Term>, target: Term {
+      if @names_constants(scheme, signature, given) and @becomes(signature, given, target) {
+        not @becomes(scheme, chosen, target)
+      }
+    }
+  }
+
   scopes = Scopes { unifier: self, scheme, signature }
   graph = scopes.graph()
 
@@ -24,7 +37,24 @@ pub fn Unifier.check_signature(
   // solver doesn't compare a part again each time that a body uses it.
   solution =
     solver.solve(graph.nodes, graph.bindings, (a, b) => scopes.same_root(graph.parts, a, b))
-  if solution.conflict is some(conflict) { fail NotCovered { path: conflict.path } }
+  conflict = solution.conflict else return
+  prove every given: Map<Variable, Term>, chosen: Map<Variable, Term>, target: Term {
+    if @syntax.is_lawful()
+        and scopes.has_read_schemes()
+        and @names_constants(scheme, signature, given)
+        and @becomes(signature, given, target) {
+      not @becomes(scheme, chosen, target)
+    }
+  } by {
+    trial = Trial { scopes, graph, chosen, given }
+    if @becomes(scheme, chosen, target) {
+      trial.signature_is_ground(target)
+      trial.numbering_unifies(trial.numbering(), target)
+      trial.joined_roots_are_same(conflict.left, conflict.right)
+    }
+  }
+
+  fail NotCovered { path: conflict.path }
 }
 
 // One name can be three variables: one that's private to each scheme, and the Unifier's.
@@ -102,6 +132,7 @@ fn Scopes.graph(self) -> ScopedGraph<Term> {
     invariant every at in 0..nodes.size { nodes[at].fits(at, parts.size) }
     invariant has_first_uses(nodes) and binds_variables(nodes, bindings)
     invariant @has_roots(parts)
+    invariant every at in 2..parts.size { has_parent(nodes, bindings, at) }
     invariant @has_shapes(parts, nodes)
     invariant @lists_first_uses(parts, nodes, first_uses)
     invariant @has_bindings(parts, nodes, bindings)
@@ -163,6 +194,18 @@ pub spec fn Unifier.becomes(
   target: Term,
 ) -> Bool {
   @reads_as(Reading { term: scheme.term, inside: Filling { scheme, chosen } }, target)
+}
+
+// Each of the signature's quantified variables is given a different one that's new to both schemes.
+pub spec fn Unifier.names_constants(
+  self,
+  scheme: Scheme<Term, Variable>,
+  signature: Scheme<Term, Variable>,
+  given: Map<Variable, Term>,
+) -> Bool {
+  @renames_apart(scheme, given)
+    and @renames_apart(signature, given)
+    and every variable in signature.quantified { given.has(variable) }
 }
 
 pub spec data Filling<Term: Owned + Copy, Variable: Key + Owned + Copy> {

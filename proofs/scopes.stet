@@ -6,6 +6,7 @@ spec fn Scopes.has_graph(self, graph: ScopedGraph<Term>) -> Bool {
   has_first_uses(graph.nodes)
     and binds_variables(graph.nodes, graph.bindings)
     and @has_roots(graph.parts)
+    and (every at in 2..graph.parts.size { has_parent(graph.nodes, graph.bindings, at) })
     and @has_shapes(graph.parts, graph.nodes)
     and @has_bindings(graph.parts, graph.nodes, graph.bindings)
     and @has_names(graph.parts, graph.nodes)
@@ -20,6 +21,10 @@ spec fn Scopes.has_roots(self, parts: [ScopedTerm<Term>]) -> Bool {
     and identical(parts[0].term, @scheme.term)
     and parts[1].scope == :signature
     and identical(parts[1].term, @signature.term)
+}
+
+spec fn has_parent(nodes: [Node], bindings: [Binding], at: Int) -> Bool {
+  any above in 0..at { leads_down(nodes, bindings, above, at) }
 }
 
 spec fn Scopes.has_shapes(self, parts: [ScopedTerm<Term>], nodes: [Node]) -> Bool {
