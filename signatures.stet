@@ -17,6 +17,13 @@ pub fn Unifier.check_signature(
   scheme: Scheme<Term, Variable>,
   signature: Scheme<Term, Variable>,
 ) fails NotCovered {
+  // If it succeeds, the scheme can become whatever the signature can.
+  claim if succeeds and @syntax.is_lawful() {
+    every target: Term {
+      if @can_become(signature, target) { @can_become(scheme, target) }
+    }
+  }
+
   // It only fails if nothing would turn the scheme into the signature, whose quantified variables
   // are given new names so that each equals only itself.
   claim if fails
@@ -30,6 +37,12 @@ pub fn Unifier.check_signature(
     }
   }
 
+  claim if fails failure and @syntax.is_lawful() {
+    every target: Term {
+      if @can_become(signature, target) { @syntax.subterm(target, failure.path) is not none }
+    }
+  }
+
   scopes = Scopes { unifier: self, scheme, signature }
   graph = scopes.graph()
 
@@ -37,6 +50,18 @@ pub fn Unifier.check_signature(
   // solver doesn't compare a part again each time that a body uses it.
   solution =
     solver.solve(graph.nodes, graph.bindings, (a, b) => scopes.same_root(graph.parts, a, b))
+  prove every given: Map<Variable, Term>, target: Term {
+    if @syntax.is_lawful() and @becomes(signature, given, target) {
+      if solution.conflict is some(stop) {
+        @syntax.subterm(target, stop.path) is not none
+      } else {
+        @can_become(scheme, target)
+      }
+    }
+  } by {
+    scopes.solution_is_real(graph, solution, given, target)
+  }
+
   conflict = solution.conflict else return
   prove every given: Map<Variable, Term>, chosen: Map<Variable, Term>, target: Term {
     if @syntax.is_lawful()
@@ -194,6 +219,10 @@ pub spec fn Unifier.becomes(
   target: Term,
 ) -> Bool {
   @reads_as(Reading { term: scheme.term, inside: Filling { scheme, chosen } }, target)
+}
+
+pub spec fn Unifier.can_become(self, scheme: Scheme<Term, Variable>, target: Term) -> Bool {
+  any chosen: Map<Variable, Term> { @becomes(scheme, chosen, target) }
 }
 
 // Each of the signature's quantified variables is given a different one that's new to both schemes.

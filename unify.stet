@@ -9,9 +9,9 @@ must only panic explicitly
 
 part chains, generalising, instances, laws, matching, meaning, schemes, signatures, unifying
 part variables
-part proofs/acyclic, proofs/applying, proofs/chains, proofs/equality, proofs/generalising
-part proofs/instances, proofs/matching, proofs/reading, proofs/refusing, proofs/scopes
-part proofs/signatures, proofs/substituting, proofs/unifying, proofs/variables
+part proofs/accepting, proofs/acyclic, proofs/applying, proofs/chains, proofs/equality
+part proofs/generalising, proofs/instances, proofs/matching, proofs/reading, proofs/refusing
+part proofs/scopes, proofs/signatures, proofs/substituting, proofs/unifying, proofs/variables
 
 import ./cycles { count_parents, has_no_cycle, leads_down, occurs_in, parents_first, steps_rise }
 import ./nodes {
@@ -21,7 +21,7 @@ import ./nodes {
 import ./pair_walk { PairWalk, find_difference }
 import ./solver {
   Frame, child, children_equal, equal_by_parts, is_ground, is_unifier, leads_to, parts_are_equal,
-  same_shape,
+  same_shape, take_values_from,
 }
 import ./term_graph { TermGraph }
 

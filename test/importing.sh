@@ -40,6 +40,7 @@ fn main() {
   scheme = terms.unify(x, x).scheme_of(pattern)
   var later = copy unifier
   instance = later.instantiate(scheme, () => Term { code: -2 })
+  later.check_signature(scheme, later.scheme_of(subject))
   is_right = unifier.apply(pattern) == subject
     and unifier.resolve(x).code == 2
     and terms.substitute(pattern, terms.match_pattern(pattern, subject)) == subject
