@@ -106,12 +106,33 @@ fn check_every_pair(unifier: Unifier<Term, Text>, schemes: [Both]) {
   }
 }
 
+// Each term comes with Y quantified, and with Y shared.
+fn small_schemes() -> List<Both> {
+  (unifier, y) = (Unifier.new(terms), Term.variable("Y"))
+  small_terms(3).flat_map(term => [Both(unifier, term, []), Both(unifier, term, [y])])
+}
+
 test "every small scheme covers what the textbook's does" {
-  (maker, y) = (Unifier.new(terms), parse("Y"))
-  check_every_pair(
-    unifier_of(each("", "Y = X", "Y = g(X)")),
-    small_terms(3).flat_map(term => [Both(maker, term, []), Both(maker, term, [y])]),
+  check_every_pair(unifier_of(each("", "Y = X", "Y = g(X)")), small_schemes())
+}
+
+// Names the quantified variables by their order.
+fn Both.numbered_body(self) -> Term {
+  names = @textbook.quantified
+  @textbook.instance(
+    Map.of_pairs(List.filled_by(names.size, at => (names[at], Term.variable("{at}"))))
   )
+}
+
+test "schemes cover each other just when only their quantified variables' names differ" {
+  (unifier, schemes) = (Unifier.new(terms), small_schemes())
+  for a in schemes {
+    for b in schemes {
+      is_mutual = uncovered_at(unifier, a.real, b.real) is none
+        and uncovered_at(unifier, b.real, a.real) is none
+      expect is_mutual == (a.numbered_body() == b.numbered_body())
+    }
+  }
 }
 
 // Unrelated schemes seldom get far, so these are made from a term, a special case and near misses.
