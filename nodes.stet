@@ -85,10 +85,6 @@ pub fn follow(edit links: Links, start: Size) -> Size {
       links[other] == (old links)[other] or (links[other] == end and (old links)[other] != other)
     }
 
-    invariant every members: List<Bool> {
-      if stay_among(members, old links) { stay_among(members, links) }
-    }
-
     prove every members: List<Bool> {
       if stay_among(members, old links) and members[way[step]] { members[end] }
     } by {

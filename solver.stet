@@ -209,12 +209,6 @@ fn Search.start(nodes: Nodes, known: [Binding]) -> Search {
   }
 
   var links: Links = links_of(nodes, known)
-  prove every ground: List<Bool> {
-    if binds_variables(nodes, known) and is_ground(ground, nodes, known) {
-      stay_among(ground, links)
-    }
-  }
-
   left = follow(edit links, 0)
   right = follow(edit links, 1)
   Search { links, bindings: known, is_opened: List.filled(nodes.size, false), left, right }
@@ -357,10 +351,6 @@ fn Search.move_on(edit self, nodes: Nodes) {
       if was.is_on_course(ids, nodes) and equal(ids, was.left, was.right) {
         @is_on_course(ids, nodes) and equal(ids, @left, @right)
       }
-    }
-
-    invariant every ground: List<Bool> {
-      if was.is_matching(ground, nodes) { @is_matching(ground, nodes) }
     }
 
     frame = @frames[@frames.size - 1]

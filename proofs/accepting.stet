@@ -20,8 +20,6 @@ proof fn Trial.binds_quantified(self, solved: [Binding], at: Int) {
   claim @scopes.name_of(@graph.parts[solved[at].variable]) is some(name)
     and name.scope == :scheme
     and @scopes.value_of(name) is none
-
-  prove every binding in @graph.bindings { binding.variable != solved[at].variable }
 }
 
 // If the solver bound this variable, its value reads as `choice`.
@@ -44,6 +42,7 @@ proof fn Trial.some_choice_suits(self, solved: [Binding], variable: Variable) {
       @suits(solved, variable, choice)
     }
   } by {
+    // No other binding is of the same variable.
     @binds_quantified(solved, at)
     prove every other in @graph.bindings.size..solved.size {
       if @variable_at(solved[other].variable) == variable { other == at }
@@ -133,7 +132,6 @@ proof fn Trial.choices_satisfy(self, solved: [Binding], ids: [Int]) {
     prove @scopes.unifier.choice_for(x) is not none
     prove @is_fixed_as(solved[at].value, choice)
     prove @choosing(@chosen).reads_as(solved[at].value, choice)
-    @scopes.unifier.syntax.equals_itself(as_is(choice))
     @scopes.unifier.reading_by_parts(x, choice)
     @same_target_is_alike(solved[at].variable, solved[at].value, choice)
   }
@@ -152,8 +150,6 @@ proof fn Trial.numbering_is_structural(self, ids: [Int]) {
   } by {
     @alike_by_parts(ids, a, b)
   }
-
-  @links_are_alike()
 }
 
 proof fn Trial.alike_by_parts(self, ids: [Int], a: Size, b: Size) {
@@ -173,8 +169,6 @@ proof fn Trial.alike_by_parts(self, ids: [Int], a: Size, b: Size) {
   prove every target: Term { @reads_as(a, target) == @reads_as(b, target) } by {
     @node_reads_by_parts(a, target)
     @node_reads_by_parts(b, target)
-    @scopes.unifier.syntax.roots_chain(@graph.parts[a].term, @graph.parts[b].term, target)
-    prove @children_read_as(a, target) == @children_read_as(b, target)
   }
 }
 
@@ -207,14 +201,10 @@ proof fn Trial.route_is_a_path(
   decreases route.size
   claim @scopes.unifier.syntax.subterm(target, path) is some(found) and @reads_as(right, found)
 
-  if route.size == 0 {
-    prove @are_alike(1, right)
-    return
-  }
+  if route.size == 0 { return }
 
   (frame, above) = (route[route.size - 1], path[..path.size - 1])
   @route_is_a_path(ids, route[..route.size - 1], above, frame.left, frame.right, target)
-  prove @are_alike(child(@graph.nodes, frame.right, frame.index), right)
   if @scopes.unifier.syntax.subterm(target, above) is some(parent) {
     @node_reads_by_parts(frame.right, parent)
   }
@@ -290,10 +280,7 @@ proof fn Scopes.solution_is_real(
     if solution.conflict is some(stop) {
       trial.route_is_a_path(ids, stop.route, stop.path, stop.left, stop.right, target)
     } else {
-      prove trial.are_alike(0, 1)
       prove trial.reads_as(0, target)
     }
   }
-
-  unfold start.has_choices(solved, @scheme.quantified.size)
 }

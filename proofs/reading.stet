@@ -135,8 +135,6 @@ proof fn Unifier.reading_is_unique(self, x: Reading<Term, Variable>, target: Ter
   } by {
     @reading_is_unique_within(x, target, other, depth.levels)
   }
-
-  unfold @reads_as(x, target)
 }
 
 proof fn Unifier.reading_is_unique_within(
@@ -170,7 +168,6 @@ proof fn Unifier.reading_is_unique_within(
       )
     }
 
-    @syntax.roots_chain(x.term, target, other)
     @syntax.equality_by_parts(as_is(target), as_is(other))
   }
 }
@@ -185,7 +182,6 @@ proof fn Unifier.reads_as_expansion(self, term: Term, expanded: Term, levels: In
   if @syntax.value_in(@bindings, term) is some(value) {
     @reads_as_expansion(value, expanded, levels - 1)
   } else {
-    @syntax.roots_chain(term, term, term)
     prove every index in 0..@syntax.arity(term) {
       @reads_as(@below(x, index), @syntax.child(expanded, index))
     } by {
@@ -240,7 +236,6 @@ proof fn Unifier.reads_as_filled_body(
   @syntax.equality_by_parts(under(values, body), as_is(filled))
   if @syntax.value_in(values, term) is some(value) {
     @syntax.equality_by_parts(as_is(value), as_is(filled))
-    prove @syntax.are_equal(as_is(value), as_is(filled))
     if @value_behind(x) is some(bound) {
       prove every depth: Depth {
         if @syntax.expands_within(@bindings, bound.term, value, depth.levels) {

@@ -14,7 +14,6 @@ proof fn Trial.same_target_is_alike(self, a: Int, b: Int, target: Term) {
 
   prove every other: Term { @reads_as(a, other) == @reads_as(b, other) } by {
     @scopes.unifier.reading_is_unique(@reading(@graph.parts[a]), target, other)
-    @scopes.unifier.reading_is_unique(@reading(@graph.parts[b]), target, other)
   }
 }
 
@@ -28,11 +27,8 @@ proof fn Trial.step_down_is_readable(self, above: Int, below: Int, target: Term)
   if node.first_use is none {
     @node_reads_by_parts(above, target)
     prove child(@graph.nodes, above, below - node.first_child) == below
-    prove @reads_as(below, @scopes.unifier.syntax.child(target, below - node.first_child))
   } else {
     @links_are_alike()
-    prove @are_alike(above, below)
-    prove @reads_as(below, target)
   }
 }
 
@@ -68,6 +64,8 @@ proof fn Trial.numbering_unifies(self, ids: [Int], target: Term) {
   } by {
     @node_reads_by_parts(a, part)
     @node_reads_by_parts(b, part)
+
+    // Their children are alike, since they read as the same children of that part.
     prove every index in 0..@graph.nodes[a].child_count {
       equal(ids, child(@graph.nodes, a, index), child(@graph.nodes, b, index))
     } by {

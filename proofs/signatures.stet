@@ -51,14 +51,7 @@ proof fn Trial.first_alike_is_shared(self, a: Int, b: Int, from: Int) {
   decreases @size() - from
   claim (@first_alike(a, from) == @first_alike(b, from)) == @are_alike(a, b)
 
-  @likeness_chains(a, b, from)
   if from < a and from < b { @first_alike_is_shared(a, b, from + 1) }
-}
-
-proof fn Trial.likeness_chains(self, a: Int, b: Int, c: Int) {
-  claim @are_alike(c, c) and @are_alike(a, b) == @are_alike(b, a)
-  claim if @are_alike(a, b) { @are_alike(a, c) == @are_alike(b, c) }
-  claim if @are_alike(a, c) and @are_alike(b, c) { @are_alike(a, b) }
 }
 
 // The `ids` by which the solver's claims know this trial.
@@ -149,14 +142,12 @@ proof fn Trial.node_reads_by_parts(self, at: Int, target: Term) {
   }
 
   x = @reading(@graph.parts[at])
-  prove @scopes.unifier.value_behind(x) is none
   prove every index in 0..syntax.arity(x.term) {
     @reads_as(child(@graph.nodes, at, index), syntax.child(target, index))
       == @scopes.unifier.reads_as(@scopes.unifier.below(x, index), syntax.child(target, index))
   }
 
   @scopes.unifier.reading_by_parts(x, target)
-  syntax.equality_by_parts(as_is(@root(at)), as_is(target))
 }
 
 spec fn Trial.choosing(self, chosen: Map<Variable, Term>) -> Trial<Term, Variable> {
@@ -195,7 +186,6 @@ proof fn Trial.step_down_is_fixed(self, above: Int, below: Int, target: Term) {
   node = @graph.nodes[above]
   if node.first_use is none {
     part = @scopes.unifier.syntax.child(target, below - node.first_child)
-    prove child(@graph.nodes, above, below - node.first_child) == below
     prove every chosen: Map<Variable, Term> { @choosing(chosen).reads_as(below, part) } by {
       @choosing(chosen).node_reads_by_parts(above, target)
     }
@@ -204,7 +194,6 @@ proof fn Trial.step_down_is_fixed(self, above: Int, below: Int, target: Term) {
   } else {
     prove every chosen: Map<Variable, Term> { @choosing(chosen).reads_as(below, target) } by {
       @choosing(chosen).links_are_alike()
-      prove @choosing(chosen).are_alike(above, below)
     }
 
     prove @is_fixed_as(below, target)
@@ -216,7 +205,6 @@ proof fn Trial.signature_is_ground(self, target: Term) {
   claim is_ground(@ground(), @graph.nodes, @graph.bindings)
 
   prove @is_fixed_as(1, target)
-  prove @is_fixed(1)
   prove every above in 0..@size(), below in 0..@size(), part: Term {
     if leads_down(@graph.nodes, @graph.bindings, above, below)
         and @is_fixed(above)
