@@ -77,6 +77,28 @@ test "a supplied variable is skipped if the scheme or the Unifier has it" {
   expect show_bindings(instance.fresh) == "A = V6; V3 = V5"
 }
 
+test "a supply that starts again skips an earlier instance's fresh variables" {
+  var unifier = Unifier.new(terms), other = Unifier.new(terms)
+  scheme = unifier.scheme_of(parse("fn(A, A)"))
+  first = instantiate(edit unifier, scheme, "V").term
+  second = instantiate(edit unifier, scheme, "V").term
+  expect show(unifier.apply(first)) == "fn(V1, V1)"
+  expect show(unifier.apply(second)) == "fn(V2, V2)"
+  expect unifier.unify(first, parse("fn(int, int)")) succeeds
+  expect unifier.unify(second, parse("fn(bool, bool)")) succeeds
+  expect show_instance(edit other, scheme, "V") == "fn(V1, V1)"
+}
+
+test "an instance doesn't bind an earlier one's fresh or shared variables" {
+  of_x = unifier_of("X = int").scheme_of(parse("X"))
+  var unifier = Unifier.new(terms)
+  scheme = unifier.scheme_of(parse("fn(A, V2)"), [parse("V2")])
+  first = instantiate(edit unifier, scheme, "V").term
+  expect show_instance(edit unifier, of_x, "V") == "int"
+  expect show(unifier.apply(first)) == "fn(V1, V2)"
+  expect unifier.get("V1") is none and unifier.get("V2") is none
+}
+
 test "a scheme works with another Unifier" {
   scheme = unifier_of("X = pair(A, A)").scheme_of(parse("fn(X, X)"))
   var other = unifier_of("X = int; A = bool")
