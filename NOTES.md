@@ -15,6 +15,7 @@
 12. Making an instance binds only supplied variables, and changes no value that the Unifier had.
 13. A scheme covers a signature just when replacing its quantified variables, and no others, can turn its body into the signature's.
 14. Checking a signature leaves the Unifier as it was, whatever the answer.
+15. Making an instance never changes an earlier one in that Unifier, or takes one of its variables, whatever the supply.
 
 ## Other rules
 - A path carries on through the variables that were bound before the failure, and the failure holds those bindings. So neither term need have the whole path as it's written.

@@ -216,6 +216,30 @@ fn instance_is_renamed_body(
   (a, b)
 }
 
+// Whatever the supply gives, a later instance leaves an earlier one as it was, and gets none of its
+// variables. The calls between the two can be of either kind that changes a Unifier.
+fn earlier_instance_is_kept(
+  edit unifier: Unifier<Tree, Int>,
+  schemes: [Scheme<Tree, Int>; 3],
+  equation: (Tree, Tree),
+  take supply: List<Tree>,
+) -> (Tree, Tree, Map<Int, Tree>) {
+  proved require unifier.syntax.is_lawful()
+  claim unifier.syntax.are_equal(as_is(result.0), as_is(result.1))
+  claim every _, term in result.2 {
+    unifier.syntax.variable_of(term) is some(name) and not unifier.syntax.mentions(result.0, name)
+  }
+
+  earlier = unifier.instantiate(schemes[0], () => next_of(edit supply)).term
+  unifier.unify(equation.0, equation.1) catch _ {}
+  _ = unifier.instantiate(schemes[1], () => next_of(edit supply))
+  before = unifier.apply(earlier)
+  later = unifier.instantiate(schemes[2], () => next_of(edit supply))
+  (before, unifier.apply(earlier), later.fresh)
+}
+
+fn next_of(edit supply: List<Tree>) -> Tree { supply.pop() else panic("the supply is long enough") }
+
 // A scheme quantifies its tree's free variables, apart from those of its environment.
 fn is_quantified(
   unifier: Unifier<Tree, Int>,

@@ -136,14 +136,17 @@ test "a supply that repeats itself, or gives no variable, is a panic" {
 }
 
 // The supply starts with the variables of the random terms, in any order, and goes on to those that
-// earlier instances took. Returns the instance.
+// earlier instances took. `earlier` has the Unifier's instances as the model made them. Returns the
+// instance.
 fn check_instance(
   edit unifier: Unifier<Term, Text>,
   scheme: Scheme<Term, Text>,
   expected: model.Scheme,
+  edit earlier: List<Term>,
   edit rng: random.Rng,
 ) -> Term {
   before = expanded(unifier)
+  were = earlier.map(term => unifier.apply(term))
   var first: List<Text> = ["U", "V", "W", "X", "Y", "Z"], supplied = List<Text>()
   rng.shuffle(edit first)
   instance = unifier.instantiate(scheme, () => {
@@ -152,7 +155,7 @@ fn check_instance(
     :variable(name)
   })
 
-  var skipped = model.variables(:node("all", before.values() + [expected.body]))
+  var skipped = model.variables(:node("all", before.values() + earlier + [expected.body]))
   skipped.extend(before.keys() + expected.quantified)
   usable = supplied.filter(name => not skipped.has(name))
   count = expected.quantified.size
@@ -160,14 +163,17 @@ fn check_instance(
   expect instance.fresh.values() == usable[..count].map(name => Term.variable(name))
   expect unifier.apply(instance.term) == model.substitute(expected.instance(instance.fresh), before)
   expect expanded(unifier).filter((name, _) => not usable[count..].has(name)) == before
+  expect earlier.map(term => unifier.apply(term)) == were
+  earlier.push(expected.instance(instance.fresh))
   instance.term
 }
 
 test "instances that are made between equations are the textbook's" (seed: Int) {
   var rng = random.new(seed), unifier = Unifier.new(terms)
   var schemes = List<(Scheme<Term, Text>, model.Scheme)>(), instance = parse("a")
+  var earlier = List<Term>()
   for _ in 0..12 {
-    if rng.below(5) == 0 { unifier = Unifier.new(terms) }
+    if rng.below(5) == 0 { (unifier, earlier) = (Unifier.new(terms), []) }
     unifier.unify(random_term(edit rng, 0), random_term(edit rng, 2)) catch _ {}
     unifier.unify(random_term(edit rng, 2), instance) catch _ {}
 
@@ -178,6 +184,6 @@ test "instances that are made between equations are the textbook's" (seed: Int) 
     )
 
     (scheme, expected) = schemes[rng.below(schemes.size)]
-    instance = check_instance(edit unifier, scheme, expected, edit rng)
+    instance = check_instance(edit unifier, scheme, expected, edit earlier, edit rng)
   }
 }
