@@ -33,6 +33,7 @@
 - A scheme's free variables are listed in the order that they first appear in its body, once the Unifier is applied to the variables that it shares.
 - A variable that was bound when a scheme was made is no part of the scheme. Another Unifier may bind it to something else, or take it from a supply.
 - A variable that a Unifier has only met, in an equation that failed or that put it in no binding, isn't skipped in a supply.
+- A copy of a Unifier skips the variables of the instances that were made before it, but a failure's `so_far` knows of no instances.
 - A supply that repeats itself within a call panics even if that variable was skipped.
 - A signature's quantified variable equals no free variable, even one of the same name that the Unifier puts in its body.
 - A signature that isn't covered gives only a path, and no terms, since a part of a body can be exponentially large.

@@ -11,8 +11,8 @@ pub data Instantiation<Term: Owned, Variable: Key + Owned> {
 // `fresh`, and those are left unbound. To keep the term small, this may take more and bind them.
 //
 // `fresh` has to return another variable each time, or this panics. One is skipped if the scheme
-// quantifies or shares it, or if this Unifier binds it or has it in a value. It's up to `fresh` to
-// keep clear of any others that you use, including those that it gave to earlier instances.
+// quantifies or shares it, or if this Unifier binds it or has it in a value or an earlier instance.
+// It's up to `fresh` to keep clear of any others that you use.
 pub fn Unifier.instantiate(
   edit self,
   scheme: Scheme<Term, Variable>,
@@ -41,6 +41,16 @@ pub fn Unifier.instantiate(
     }
   }
 
+  // An instance's variables stay in use, and a later one neither changes nor takes any of those.
+  claim @syntax.is_over(result.term, @in_use) and every used in was.in_use { @in_use.has(used) }
+  claim was.avoids_used(result.fresh)
+  claim every earlier: Term, expanded: Term {
+    if @syntax.is_over(earlier, was.in_use) {
+      @syntax.expands(@bindings, earlier, expanded)
+        == @syntax.expands(was.bindings, earlier, expanded)
+    }
+  }
+
   var supplied = Set<Variable>()
   renamed = @rename_quantified(scheme, edit supplied, fresh)
 
@@ -48,8 +58,8 @@ pub fn Unifier.instantiate(
   var names = copy renamed
   for done in 0..scheme.bindings.size {
     invariant identical(@syntax, was.syntax) and @binds_only_new(was, scheme)
-    invariant every used in was.in_values {
-      @in_values.has(used) and identical(@bindings.get(used), was.bindings.get(used))
+    invariant every used in was.in_use {
+      @in_use.has(used) and identical(@bindings.get(used), was.bindings.get(used))
     }
 
     invariant @are_supplied_and_free(renamed, supplied)
@@ -84,6 +94,8 @@ pub fn Unifier.instantiate(
     @substituting_copies(scheme, renamed, names, scheme.bindings.size, scheme.term, term)
   }
 
+  // The instance's other variables are in the values that these lead to.
+  @in_use.extend(@syntax.variables_in(term))
   proof @keeps_values(was)
   Instantiation { term, fresh: renamed }
 }
@@ -95,11 +107,13 @@ fn Unifier.rename_quantified(
   fresh: fn() -> Term,
 ) -> Map<Variable, Term> {
   claim @renames_apart(scheme, result) and @are_supplied_and_free(result, supplied)
+  claim @avoids_used(result)
   claim every variable: Variable { result.has(variable) == scheme.quantified.has(variable) }
 
   var renamed = Map<Variable, Term>()
   for variable in scheme.quantified {
     invariant @renames_apart(scheme, renamed) and @are_supplied_and_free(renamed, supplied)
+    invariant @avoids_used(renamed)
     invariant every other: Variable {
       renamed.has(other) == (scheme.quantified.has(other) and not _rest.has(other))
     }
@@ -118,7 +132,7 @@ fn Unifier.usable_variable(
   fresh: fn() -> Term,
 ) -> (Variable, Term) {
   claim @syntax.variable_of(result.1) == result.0
-  claim @is_new(scheme, result.0) and not @in_values.has(result.0)
+  claim @is_new(scheme, result.0) and not @in_use.has(result.0)
   claim not (old supplied).has(result.0) and supplied.has(result.0)
   claim every earlier in old supplied { supplied.has(earlier) }
 
@@ -131,7 +145,7 @@ fn Unifier.usable_variable(
     is_used = scheme.quantified.has(variable)
       or scheme.shared.has(variable)
       or @bindings.has(variable)
-      or @in_values.has(variable)
+      or @in_use.has(variable)
     if not is_used { return (variable, term) }
   }
 }
@@ -145,13 +159,13 @@ fn Unifier.bind_unused(edit self, variable: Variable, take value: Term) {
     other == variable or identical(@bindings.get(other), (old @bindings).get(other))
   }
 
-  claim every earlier in old @in_values { @in_values.has(earlier) }
+  claim every earlier in old @in_use { @in_use.has(earlier) }
 
   spec before = @bindings
-  @in_values.extend(@syntax.variables_in(value))
-  if @in_values.has(variable) { panic("a unifier has no cycle") }
+  @in_use.extend(@syntax.variables_in(value))
+  if @in_use.has(variable) { panic("a unifier has no cycle") }
   @bindings[variable] = value
-  proof if @syntax.is_lawful() { @syntax.unused_adds_no_cycle(before, @bindings, @in_values) }
+  proof if @syntax.is_lawful() { @syntax.unused_adds_no_cycle(before, @bindings, @in_use) }
 }
 
 // The claims above use these definitions, and those in meaning.stet and schemes.stet.
@@ -176,6 +190,15 @@ pub spec fn Unifier.renames_apart(
           other == variable
         }
       }
+    }
+  }
+}
+
+// Each value is a variable that's in none of this Unifier's values or instances.
+pub spec fn Unifier.avoids_used(self, renamed: Map<Variable, Term>) -> Bool {
+  every variable: Variable {
+    if renamed.get(variable) is some(term) {
+      @syntax.variable_of(term) is some(name) and not @in_use.has(name)
     }
   }
 }

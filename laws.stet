@@ -234,8 +234,29 @@ fn earlier_instance_is_kept(
   unifier.unify(equation.0, equation.1) catch _ {}
   _ = unifier.instantiate(schemes[1], () => next_of(edit supply))
   before = unifier.apply(earlier)
+  spec was = unifier
   later = unifier.instantiate(schemes[2], () => next_of(edit supply))
-  (before, unifier.apply(earlier), later.fresh)
+  after = unifier.apply(earlier)
+  prove every first: Depth, second: Depth {
+    if was.syntax.expands_within(was.bindings, earlier, before, first.levels)
+        and was.syntax.expands_within(was.bindings, earlier, after, second.levels) {
+      was.syntax.are_equal(as_is(before), as_is(after))
+    }
+  } by {
+    was.syntax.expansions_are_equal(
+      was.bindings, earlier, before, after, first.levels, second.levels,
+    )
+  }
+
+  prove every depth: Depth {
+    if was.syntax.expands_within(was.bindings, earlier, before, depth.levels) {
+      was.syntax.is_over(before, was.in_use)
+    }
+  } by {
+    was.expansion_is_in_use(earlier, before, depth.levels)
+  }
+
+  (before, after, later.fresh)
 }
 
 fn next_of(edit supply: List<Tree>) -> Tree { supply.pop() else panic("the supply is long enough") }

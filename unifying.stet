@@ -5,14 +5,14 @@ part of unify
 pub type Unifier<Term: Owned + Copy, Variable: Key + Owned + Copy> {
   syntax: Syntax<Term, Variable>,
   bindings: Map<Variable, Term>,
-  // The variables that are in a value, so that `instantiate` can skip them without a search. One
-  // only leaves the values once it's bound, and is skipped then too, so none is ever removed.
-  in_values: Set<Variable>,
+  // The variables that are in a value or an instance, so that `instantiate` can skip them without a
+  // search. One only leaves those once it's bound, and is skipped then too, so none is removed.
+  in_use: Set<Variable>,
   // How many bindings there were when chains were last shortened.
   shortened_at: Size,
 }
   claim if @syntax.is_lawful() { @syntax.is_acyclic(@bindings) }
-  claim @syntax.values_are_over(@bindings, @in_values)
+  claim @syntax.values_are_over(@bindings, @in_use)
 
 // Either two constructors differ, or this variable would have to contain itself.
 pub type Reason<Variable> = clash | occurs(Variable)
@@ -65,7 +65,7 @@ pub fn Unifier.new(take syntax: Syntax<Term, Variable>) -> Unifier<Term, Variabl
 
   bindings = Map<Variable, Term>()
   proof if syntax.is_lawful() { syntax.no_bindings_are_acyclic(bindings) }
-  Unifier { syntax, bindings, in_values: Set(), shortened_at: 0 }
+  Unifier { syntax, bindings, in_use: Set(), shortened_at: 0 }
 }
 
 // Makes these two terms equal as well as all that were unified before. A failure changes nothing.
@@ -73,6 +73,7 @@ pub fn Unifier.new(take syntax: Syntax<Term, Variable>) -> Unifier<Term, Variabl
 pub fn Unifier.unify(edit self, left: Term, right: Term) fails NoUnifier<Term, Variable> {
   claim if fails { identical(self, old self) }
   claim identical(@syntax, old @syntax)
+  claim every earlier in old @in_use { @in_use.has(earlier) }
 
   // The substitutions that solve it now are just those that solved it before and unify the terms.
   claim if succeeds and @syntax.is_lawful() {
@@ -117,26 +118,26 @@ pub fn Unifier.unify(edit self, left: Term, right: Term) fails NoUnifier<Term, V
       @syntax.occurrences_show_conflict(values, graph, conflict, left_part, right_part)
     }
 
-    var in_values = Set<Variable>()
-    @syntax.add_variables(edit in_values, solved)
+    var in_use = Set<Variable>()
+    @syntax.add_variables(edit in_use, solved)
     variable = @syntax.variable_of(left_part) else @syntax.variable_of(right_part)
     fail NoUnifier<Term, Variable> {
       reason: if variable is some(name) { :occurs(name) } else { :clash },
       path: conflict.path,
       left: left_part,
       right: right_part,
-      so_far: Unifier { syntax: @syntax, in_values, shortened_at: solved.size, bindings: solved },
+      so_far: Unifier { syntax: @syntax, in_use, shortened_at: solved.size, bindings: solved },
     }
   }
 
-  spec (numbered, before, added, known) = (graph, @bindings, solved, @in_values)
-  @syntax.add_variables(edit @in_values, solved)
+  spec (numbered, before, added, known) = (graph, @bindings, solved, @in_use)
+  @syntax.add_variables(edit @in_use, solved)
 
   // This saves the old bindings that were reached too, which shortens their chains of variables.
   put_all(edit @bindings, solved)
 
-  // Without this step, the claim about `in_values` takes a long search.
-  proof @syntax.saving_keeps_record(before, known, added, @bindings, @in_values)
+  // Without this step, the claim about `in_use` takes a long search.
+  proof @syntax.saving_keeps_record(before, known, added, @bindings, @in_use)
   proof if @syntax.is_lawful() {
     @syntax.saving_adds_no_cycle(numbered, before, added, @bindings)
   }
@@ -155,11 +156,11 @@ pub fn Unifier.unify(edit self, left: Term, right: Term) fails NoUnifier<Term, V
   @shortened_at = @bindings.size
 }
 
-fn Syntax.add_variables(self, edit in_values: Set<Variable>, bindings: Map<Variable, Term>) {
-  claim @values_are_over(bindings, in_values)
-  claim every earlier in old in_values { in_values.has(earlier) }
+fn Syntax.add_variables(self, edit in_use: Set<Variable>, bindings: Map<Variable, Term>) {
+  claim @values_are_over(bindings, in_use)
+  claim every earlier in old in_use { in_use.has(earlier) }
 
-  for _, value in bindings { in_values.extend(@variables_in(value)) }
+  for _, value in bindings { in_use.extend(@variables_in(value)) }
 }
 
 fn put_all<Term: Owned + Copy, Variable: Key + Owned + Copy>(

@@ -213,23 +213,39 @@ proof fn Unifier.binding_keeps_copies(
 
 proof fn Unifier.keeps_values(self, before: Unifier<Term, Variable>) {
   require identical(@syntax, before.syntax)
-  require every used in before.in_values {
-    identical(@bindings.get(used), before.bindings.get(used))
-  }
+  require every used in before.in_use { identical(@bindings.get(used), before.bindings.get(used)) }
 
-  claim every variable: Variable, expanded: Term, depth: Depth {
-    if before.bindings.get(variable) is some(value) {
-      @syntax.expands_within(@bindings, value, expanded, depth.levels)
-        == @syntax.expands_within(before.bindings, value, expanded, depth.levels)
+  claim every term: Term, expanded: Term, depth: Depth {
+    if @syntax.is_over(term, before.in_use) {
+      @syntax.expands_within(@bindings, term, expanded, depth.levels)
+        == @syntax.expands_within(before.bindings, term, expanded, depth.levels)
     }
   } by {
     @syntax.reached_bindings_suffice(
-      before.in_values.keys(),
+      before.in_use.keys(),
       before.bindings,
       @bindings,
-      before.bindings[variable],
+      term,
       expanded,
       depth.levels,
     )
+  }
+}
+
+proof fn Unifier.expansion_is_in_use(self, term: Term, expanded: Term, levels: Int) {
+  require @syntax.is_over(term, @in_use), @syntax.expands_within(@bindings, term, expanded, levels)
+  decreases levels
+  claim @syntax.is_over(expanded, @in_use)
+
+  @syntax.variables_by_parts(term)
+  @syntax.variables_by_parts(expanded)
+  if @syntax.value_in(@bindings, term) is some(value) {
+    @expansion_is_in_use(value, expanded, levels - 1)
+  } else {
+    prove every index in 0..@syntax.arity(term) {
+      @syntax.is_over(@syntax.child(expanded, index), @in_use)
+    } by {
+      @expansion_is_in_use(@syntax.child(term, index), @syntax.child(expanded, index), levels - 1)
+    }
   }
 }

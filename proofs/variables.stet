@@ -325,13 +325,13 @@ proof fn Syntax.saving_keeps_record(
   known: Set<Variable>,
   added: Map<Variable, Term>,
   after: Map<Variable, Term>,
-  in_values: Set<Variable>,
+  in_use: Set<Variable>,
 ) {
-  require @values_are_over(before, known), @values_are_over(added, in_values)
-  require every variable in known { in_values.has(variable) }
+  require @values_are_over(before, known), @values_are_over(added, in_use)
+  require every variable in known { in_use.has(variable) }
   require every variable: Variable {
     identical(after.get(variable), added.get(variable) else before.get(variable))
   }
 
-  claim @values_are_over(after, in_values)
+  claim @values_are_over(after, in_use)
 }
