@@ -367,6 +367,39 @@ fn many_signatures() -> Bool {
   true
 }
 
+// Stops as soon as the time is up, since a slow call would otherwise take many minutes.
+fn is_always_quick<E>(count: Int, is_right: fn(Int) -> Bool fails E) -> Bool fails E {
+  start = Clock.monotonic()
+  for at in 0..count {
+    if not is_right(at) { return false }
+    if at % 100 == 0 and Clock.monotonic() - start > 10s { panic("too slow") }
+  }
+
+  true
+}
+
+fn name_of(term: Term, names: List<Text>) -> Text { names[symbol_of(term) else 0] }
+
+fn listed_variable(term: Term, numbers: Set<Int>) -> Int? {
+  number = try variable_of(term)
+  if numbers.has(number) { number } else { none }
+}
+
+fn many_names() -> List<Text> { List.filled_by(many, at => "name{at}") }
+
+fn many_numbers() -> Set<Int> { Set.of(List<Int>.filled_by(many, at => at)) }
+
+fn clashes_at_root(edit unifier: Unifier<Term, Int>) -> Bool {
+  unifier.unify(leaf(1), leaf(2)) catch e { return e.reason is :clash and e.path.is_empty() }
+  false
+}
+
+fn clashes_with_tables() -> Bool {
+  var named = Unifier.new(Syntax { ..terms, label_of: name_of(_, many_names()) })
+  var listed = Unifier.new(Syntax { ..terms, variable_of: listed_variable(_, many_numbers()) })
+  is_always_quick(many, _ => clashes_at_root(edit named) and clashes_at_root(edit listed))
+}
+
 fn run<E>(name: Str, is_right: fn() -> Bool fails E, limit: Duration = time_limit) fails E {
   start = Clock.monotonic()
   if not is_right() { panic("a wrong answer") }
@@ -397,4 +430,5 @@ fn main() {
   run("a signature that's shared differently", differently_shared_signature, 10s)
   run("a deep and wide signature", deep_and_wide_signature)
   run("many signatures", many_signatures, 10s)
+  run("clashes with tables", clashes_with_tables)
 }
