@@ -400,6 +400,81 @@ fn clashes_with_tables() -> Bool {
   is_always_quick(many, _ => clashes_at_root(edit named) and clashes_at_root(edit listed))
 }
 
+// Each function of this Syntax holds the table, and otherwise does as those of `terms` do.
+fn holding<Table: Equal + Owned + Copy>(table: Table) -> Syntax<Term, Int> {
+  Syntax {
+    variable_of: variable_with(_, table),
+    same_constructor: same_with(_, _, table),
+    children_of: children_with(_, table),
+    rebuild: rebuild_with(_, _, table),
+    label_of: label_with(_, table),
+  }
+}
+
+fn variable_with<Table>(term: Term, _table: Table) -> Int? { variable_of(term) }
+
+fn same_with<Table>(a: Term, b: Term, _table: Table) -> Bool { same_constructor(a, b) }
+
+fn children_with<Table>(term: Term, _table: Table) -> List<read Term> {
+  from term
+
+  children_of(term)
+}
+
+fn rebuild_with<Table>(term: Term, take children: List<Term>, _table: Table) -> Term {
+  rebuild(term, children)
+}
+
+fn label_with<Table>(term: Term, _table: Table) -> Text { label_of(term) }
+
+// Makes every call on a Unifier or a Scheme, and has each fail in every way that it can.
+fn uses_unifier(edit unifier: Unifier<Term, Int>) -> Bool {
+  (x, y, z) = (Term.variable(0), Term.variable(1), Term.variable(2))
+  var next = 3, refusals = 0
+  unifier.unify(x, nested(1, leaf(1)))
+  for (left, right) in [(pair(y, x), pair(leaf(1), leaf(1))), (y, pair(y, x))] {
+    unifier.unify(left, right) catch e { refusals += e.so_far.bound_variables().size }
+  }
+
+  (general, special) = (unifier.scheme_of(pair(x, y), [z]), unifier.scheme_of(pair(x, x)))
+  instance = instance_of(edit unifier, general, edit next)
+  refusals == 3
+    and unifier.get(0) == unifier.apply(unifier.resolve(x))
+    and unifier.free_variables(instance) == [3]
+    and general.free_variables(unifier).is_empty()
+    and uncovered_at(unifier, general, special) is none
+    and uncovered_at(unifier, special, general) is some([1])
+}
+
+// Makes every call on a Syntax that starts no Unifier.
+fn uses_syntax(syntax: Syntax<Term, Int>) -> Bool {
+  (one, two) = (nested(1, leaf(1)), nested(1, leaf(2)))
+  template = generalise(syntax, one, two).template
+  _ = syntax.match_pattern(one, two) catch e {
+    return e.path == [0] and syntax.substitute(template, syntax.match_pattern(template, one)) == one
+  }
+
+  false
+}
+
+fn every_call_with_tables() -> Bool {
+  syntax = holding(many_names())
+  started = Unifier.new(syntax)
+  is_always_quick(many / 5, _ => {
+    var unifier = copy started
+    uses_unifier(edit unifier) and uses_syntax(syntax)
+  })
+}
+
+// Starting a Unifier copies the Syntax, so README.md advises a Frozen.
+fn new_unifiers_with_frozen_tables() -> Bool {
+  syntax = holding(Frozen.of(many_names()))
+  is_always_quick(many, _ => {
+    var unifier = Unifier.new(syntax)
+    syntax.unify(:variable(0), leaf(1)).get(0) == leaf(1) and clashes_at_root(edit unifier)
+  })
+}
+
 fn run<E>(name: Str, is_right: fn() -> Bool fails E, limit: Duration = time_limit) fails E {
   start = Clock.monotonic()
   if not is_right() { panic("a wrong answer") }
@@ -430,5 +505,7 @@ fn main() {
   run("a signature that's shared differently", differently_shared_signature, 10s)
   run("a deep and wide signature", deep_and_wide_signature)
   run("many signatures", many_signatures, 10s)
+  run("new Unifiers with frozen tables", new_unifiers_with_frozen_tables)
+  run("every call with tables", every_call_with_tables)
   run("clashes with tables", clashes_with_tables)
 }
