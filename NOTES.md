@@ -44,3 +44,4 @@
 - Each check of a signature reads both schemes and all the bindings that they lead to, even if they differ at the root.
 - `label_of` is optional, and without it `generalise` is quadratic in the number of differences.
 - Each instance is a whole copy of its scheme, even the parts that have no quantified variable.
+- Starting a Unifier, as a one-off `unify` does too, copies what the Syntax's functions hold, unless that's in a Frozen.

@@ -3,7 +3,8 @@ part of unify
 // A most general unifier. A variable's value may hold other bound variables, though never in a
 // cycle, which keeps this small even when the fully substituted terms are exponentially large.
 pub type Unifier<Term: Owned + Copy, Variable: Key + Owned + Copy> {
-  syntax: Syntax<Term, Variable>,
+  // Its functions may hold large tables, so a failure's `so_far` has to share it and not copy it.
+  syntax: Frozen<Syntax<Term, Variable>>,
   bindings: Map<Variable, Term>,
   // The variables that are in a value or an instance, so that `instantiate` can skip them without a
   // search. One only leaves those once it's bound, and is skipped then too, so none is removed.
@@ -38,6 +39,7 @@ NoUnifier<Term: Owned + Copy, Variable: Key + Owned + Copy> is Shown {
 }
 
 // Returns the most general unifier of two terms. Where two free variables meet, it binds the left.
+// Like `Unifier.new`, it copies the Syntax.
 pub fn Syntax.unify(self, left: Term, right: Term) -> Unifier<Term, Variable>
     fails NoUnifier<Term, Variable> {
   claim if succeeds { identical(result.syntax, self) }
@@ -58,14 +60,15 @@ pub fn Syntax.unify(self, left: Term, right: Term) -> Unifier<Term, Variable>
   unifier
 }
 
-// Returns a unifier that binds nothing.
+// Returns a unifier that binds nothing. If you go on using the Syntax, this copies all that its
+// functions hold, so keep a large table in a Frozen.
 pub fn Unifier.new(take syntax: Syntax<Term, Variable>) -> Unifier<Term, Variable> {
   claim identical(result.syntax, syntax)
     and every values: Map<Variable, Term> { result.is_solved_by(values) }
 
   bindings = Map<Variable, Term>()
   proof if syntax.is_lawful() { syntax.no_bindings_are_acyclic(bindings) }
-  Unifier { syntax, bindings, in_use: Set(), shortened_at: 0 }
+  Unifier { syntax: Frozen.of(syntax), bindings, in_use: Set(), shortened_at: 0 }
 }
 
 // Makes these two terms equal as well as all that were unified before. A failure changes nothing.
