@@ -1,5 +1,8 @@
 # Notes
 
+## Open question
+- Is it all right that a `const` can't hold a Unifier on which `unify` has failed, or a `NoUnifier`? A failure can only avoid copying the Syntax by sharing it in a Frozen, which Stet allows in no constant. Any other Unifier, and any Scheme, can be a `const`.
+
 ## Rules that must always hold
 1. Applying a unifier makes both terms equal.
 2. Every other unifier is a special case of the one that I get, and I'm only refused if there's none.
@@ -44,4 +47,4 @@
 - Each check of a signature reads both schemes and all the bindings that they lead to, even if they differ at the root.
 - `label_of` is optional, and without it `generalise` is quadratic in the number of differences.
 - Each instance is a whole copy of its scheme, even the parts that have no quantified variable.
-- Starting a Unifier, as a one-off `unify` does too, copies what the Syntax's functions hold, unless that's in a Frozen.
+- Starting a Unifier, as a one-off `unify` does too, copies what the Syntax's functions hold, unless that's in a Frozen. So does copying a Unifier that has had no failure.

@@ -26,28 +26,29 @@ pub fn Unifier.instantiate(
     result.fresh.has(variable) == scheme.quantified.has(variable)
   }
 
-  claim every _, term in result.fresh { @syntax.value_in(@bindings, term) is none }
+  claim every _, term in result.fresh { @syntax().value_in(@bindings, term) is none }
 
   // The term stands for the body with just those variables renamed.
-  claim if @syntax.is_lawful() and scheme.is_read_by(@syntax) {
+  claim if @syntax().is_lawful() and scheme.is_read_by(@syntax()) {
     @is_copy(scheme.bindings, result.fresh, scheme.term, result.term)
   }
 
   // Only new variables are bound, so every value stays as it was.
-  claim identical(@syntax, was.syntax) and @binds_only_new(was, scheme)
+  claim identical(@syntax(), was.syntax()) and @binds_only_new(was, scheme)
   claim every variable: Variable, expanded: Term {
     if was.bindings.get(variable) is some(value) {
-      @syntax.expands(@bindings, value, expanded) == @syntax.expands(was.bindings, value, expanded)
+      @syntax().expands(@bindings, value, expanded)
+        == @syntax().expands(was.bindings, value, expanded)
     }
   }
 
   // An instance's variables stay in use, and a later one neither changes nor takes any of those.
-  claim @syntax.is_over(result.term, @in_use) and every used in was.in_use { @in_use.has(used) }
+  claim @syntax().is_over(result.term, @in_use) and every used in was.in_use { @in_use.has(used) }
   claim was.avoids_used(result.fresh)
   claim every earlier: Term, expanded: Term {
-    if @syntax.is_over(earlier, was.in_use) {
-      @syntax.expands(@bindings, earlier, expanded)
-        == @syntax.expands(was.bindings, earlier, expanded)
+    if @syntax().is_over(earlier, was.in_use) {
+      @syntax().expands(@bindings, earlier, expanded)
+        == @syntax().expands(was.bindings, earlier, expanded)
     }
   }
 
@@ -57,31 +58,31 @@ pub fn Unifier.instantiate(
   // The scheme's bound variables get new names too, since this Unifier may use the old ones.
   var names = copy renamed
   for done in 0..scheme.bindings.size {
-    invariant identical(@syntax, was.syntax) and @binds_only_new(was, scheme)
+    invariant identical(@syntax(), was.syntax()) and @binds_only_new(was, scheme)
     invariant every used in was.in_use {
       @in_use.has(used) and identical(@bindings.get(used), was.bindings.get(used))
     }
 
     invariant @are_supplied_and_free(renamed, supplied)
-    invariant if @syntax.is_lawful() and scheme.is_read_by(@syntax) {
+    invariant if @syntax().is_lawful() and scheme.is_read_by(@syntax()) {
       @has_copied(scheme.bindings, renamed, names, done)
     }
 
     spec before = self
     (variable, value) = (scheme.bindings.key_at(done), scheme.bindings.value_at(done))
-    copied = @syntax.substitute(value, names)
-    proof if @syntax.is_lawful() and scheme.is_read_by(@syntax) {
+    copied = @syntax().substitute(value, names)
+    proof if @syntax().is_lawful() and scheme.is_read_by(@syntax()) {
       @substituting_copies(scheme, renamed, names, done, value, copied)
     }
 
     // A variable is small already, and binding another to it would make a chain.
-    if @syntax.variable_of(copied) is not none {
+    if @syntax().variable_of(copied) is not none {
       names[variable] = copied
     } else {
       (name, term) = @usable_variable(scheme, edit supplied, fresh)
       prove was.is_new(scheme, name)
       @bind_unused(name, copied)
-      proof if @syntax.is_lawful() {
+      proof if @syntax().is_lawful() {
         @binding_keeps_copies(before, scheme.bindings, renamed, value, term)
       }
 
@@ -89,13 +90,13 @@ pub fn Unifier.instantiate(
     }
   }
 
-  term = @syntax.substitute(scheme.term, names)
-  proof if @syntax.is_lawful() and scheme.is_read_by(@syntax) {
+  term = @syntax().substitute(scheme.term, names)
+  proof if @syntax().is_lawful() and scheme.is_read_by(@syntax()) {
     @substituting_copies(scheme, renamed, names, scheme.bindings.size, scheme.term, term)
   }
 
   // The instance's other variables are in the values that these lead to.
-  @in_use.extend(@syntax.variables_in(term))
+  @in_use.extend(@syntax().variables_in(term))
   proof @keeps_values(was)
   Instantiation { term, fresh: renamed }
 }
@@ -131,7 +132,7 @@ fn Unifier.usable_variable(
   edit supplied: Set<Variable>,
   fresh: fn() -> Term,
 ) -> (Variable, Term) {
-  claim @syntax.variable_of(result.1) == result.0
+  claim @syntax().variable_of(result.1) == result.0
   claim @is_new(scheme, result.0) and not @in_use.has(result.0)
   claim not (old supplied).has(result.0) and supplied.has(result.0)
   claim every earlier in old supplied { supplied.has(earlier) }
@@ -140,7 +141,8 @@ fn Unifier.usable_variable(
     invariant every earlier in old supplied { supplied.has(earlier) }
 
     term = fresh()
-    variable = @syntax.variable_of(term) else panic("`fresh` returned a term that isn't a variable")
+    variable =
+      @syntax().variable_of(term) else panic("`fresh` returned a term that isn't a variable")
     if not supplied.add(variable) { panic("`fresh` returned the same variable twice") }
     is_used = scheme.quantified.has(variable)
       or scheme.shared.has(variable)
@@ -153,7 +155,7 @@ fn Unifier.usable_variable(
 // `unify` would read all the bindings that the value leads to, which makes an instance quadratic.
 // A variable that's in no value needs no such occurs check.
 fn Unifier.bind_unused(edit self, variable: Variable, take value: Term) {
-  claim identical(@syntax, old @syntax)
+  claim identical(@syntax(), (old self).syntax())
   claim @bindings.get(variable) is some(bound) and identical(bound, value)
   claim every other: Variable {
     other == variable or identical(@bindings.get(other), (old @bindings).get(other))
@@ -161,11 +163,11 @@ fn Unifier.bind_unused(edit self, variable: Variable, take value: Term) {
 
   claim every earlier in old @in_use { @in_use.has(earlier) }
 
-  spec before = @bindings
-  @in_use.extend(@syntax.variables_in(value))
+  spec (syntax, before) = (@syntax(), @bindings)
+  @in_use.extend(@syntax().variables_in(value))
   if @in_use.has(variable) { panic("a unifier has no cycle") }
   @bindings[variable] = value
-  proof if @syntax.is_lawful() { @syntax.unused_adds_no_cycle(before, @bindings, @in_use) }
+  proof if syntax.is_lawful() { syntax.unused_adds_no_cycle(before, @bindings, @in_use) }
 }
 
 // The claims above use these definitions, and those in meaning.stet and schemes.stet.
@@ -173,7 +175,7 @@ fn Unifier.bind_unused(edit self, variable: Variable, take value: Term) {
 // The scheme doesn't quantify or share it, and this Unifier doesn't bind it or have it in a value.
 pub spec fn Unifier.is_new(self, scheme: Scheme<Term, Variable>, variable: Variable) -> Bool {
   not scheme.has_in_body(variable) and not @bindings.has(variable) and every other: Variable {
-    if @bindings.get(other) is some(value) { not @syntax.mentions(value, variable) }
+    if @bindings.get(other) is some(value) { not @syntax().mentions(value, variable) }
   }
 }
 
@@ -185,11 +187,13 @@ pub spec fn Unifier.renames_apart(
 ) -> Bool {
   every variable: Variable {
     if renamed.get(variable) is some(term) {
-      @syntax.variable_of(term) is some(name) and @is_new(scheme, name) and every other: Variable {
-        if renamed.get(other) is some(second) and @syntax.variable_of(second) == name {
-          other == variable
+      @syntax().variable_of(term) is some(name)
+        and @is_new(scheme, name)
+        and every other: Variable {
+          if renamed.get(other) is some(second) and @syntax().variable_of(second) == name {
+            other == variable
+          }
         }
-      }
     }
   }
 }
@@ -198,7 +202,7 @@ pub spec fn Unifier.renames_apart(
 pub spec fn Unifier.avoids_used(self, renamed: Map<Variable, Term>) -> Bool {
   every variable: Variable {
     if renamed.get(variable) is some(term) {
-      @syntax.variable_of(term) is some(name) and not @in_use.has(name)
+      @syntax().variable_of(term) is some(name) and not @in_use.has(name)
     }
   }
 }
@@ -227,9 +231,9 @@ pub spec fn Unifier.is_copy(
 
   every values: Map<Variable, Term>, body: Term, target: Term {
     if @is_solved_by(values)
-        and @syntax.expands(parts, original, body)
-        and @syntax.turns_into(renamed, body, target) {
-      @syntax.unifies(values, copied, target)
+        and @syntax().expands(parts, original, body)
+        and @syntax().turns_into(renamed, body, target) {
+      @syntax().unifies(values, copied, target)
     }
   }
 }

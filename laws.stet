@@ -54,25 +54,25 @@ proof fn is_no_deeper_than_its_size(tree: Tree, levels: Int) {
 
 // Applying a unifier makes both trees equal.
 fn unifier_makes_equal(edit unifier: Unifier<Tree, Int>, left: Tree, right: Tree) -> (Tree, Tree)? {
-  proved require unifier.syntax.is_lawful()
-  claim if result is some((a, b)) { unifier.syntax.are_equal(as_is(a), as_is(b)) }
+  proved require unifier.syntax().is_lawful()
+  claim if result is some((a, b)) { unifier.syntax().are_equal(as_is(a), as_is(b)) }
 
   unifier.unify(left, right) catch _ { return none }
   _values = solved_form(unifier)
   (a, b) = (unifier.apply(left), unifier.apply(right))
   proof {
-    unifier.syntax.solved_form_solves(_values, unifier.bindings)
-    unifier.syntax.solved_form_gives(_values, unifier.bindings, left, a)
-    unifier.syntax.solved_form_gives(_values, unifier.bindings, right, b)
-    unifier.syntax.equality_chains(under(_values, left), under(_values, right), as_is(b))
+    unifier.syntax().solved_form_solves(_values, unifier.bindings)
+    unifier.syntax().solved_form_gives(_values, unifier.bindings, left, a)
+    unifier.syntax().solved_form_gives(_values, unifier.bindings, right, b)
+    unifier.syntax().equality_chains(under(_values, left), under(_values, right), as_is(b))
   }
 
   (a, b)
 }
 
 fn solved_form(unifier: Unifier<Tree, Int>) -> Map<Int, Tree> {
-  proved require unifier.syntax.is_lawful()
-  claim unifier.syntax.is_solved_form(result, unifier.bindings)
+  proved require unifier.syntax().is_lawful()
+  claim unifier.syntax().is_solved_form(result, unifier.bindings)
 
   var values = Map<Int, Tree>()
   variables = unifier.bound_variables()
@@ -80,7 +80,7 @@ fn solved_form(unifier: Unifier<Tree, Int>) -> Map<Int, Tree> {
     invariant every earlier in variables[..done] { values.has(earlier) }
     invariant every name, value in values {
       unifier.bindings.get(name) is some(bound)
-        and unifier.syntax.expands(unifier.bindings, bound, value)
+        and unifier.syntax().expands(unifier.bindings, bound, value)
     }
 
     if unifier.get(variable) is some(value) { values[variable] = value }
@@ -97,13 +97,13 @@ fn unifier_is_most_general(
   right: Tree,
   tree: Tree,
 ) -> (Tree, Tree)? {
-  proved require unifier.syntax.is_lawful()
+  proved require unifier.syntax().is_lawful()
   claim every values: Map<Int, Tree> {
     if (old unifier).is_solved_by(values)
-        and unifier.syntax.unifies(values, left, right)
+        and unifier.syntax().unifies(values, left, right)
         and result is some((applied, resolved)) {
-      unifier.syntax.unifies(values, tree, applied)
-        and unifier.syntax.unifies(values, tree, resolved)
+      unifier.syntax().unifies(values, tree, applied)
+        and unifier.syntax().unifies(values, tree, resolved)
     }
   }
 
@@ -111,11 +111,12 @@ fn unifier_is_most_general(
   applied = unifier.apply(tree)
   prove every values: Map<Int, Tree>, depth: Depth {
     if unifier.is_solved_by(values)
-        and unifier.syntax.expands_within(unifier.bindings, tree, applied, depth.levels) {
-      unifier.syntax.unifies(values, tree, applied)
+        and unifier.syntax().expands_within(unifier.bindings, tree, applied, depth.levels) {
+      unifier.syntax().unifies(values, tree, applied)
     }
   } by {
-    unifier.syntax.solution_absorbs_expansion(values, unifier.bindings, tree, applied, depth.levels)
+    unifier.syntax()
+      .solution_absorbs_expansion(values, unifier.bindings, tree, applied, depth.levels)
   }
 
   (applied, copy unifier.resolve(tree))
@@ -166,19 +167,19 @@ fn generalisation_gives_back(left: Tree, right: Tree) -> (Tree, Tree) {
 
 // The free variables are those that `apply` leaves.
 fn free_variables_are_left(unifier: Unifier<Tree, Int>, tree: Tree) -> (List<Int>, Tree) {
-  proved require unifier.syntax.is_lawful()
+  proved require unifier.syntax().is_lawful()
   claim every name: Int {
-    result.0.has(name) == unifier.syntax.mentions(result.1, name)
+    result.0.has(name) == unifier.syntax().mentions(result.1, name)
   }
 
   applied = unifier.apply(tree)
   prove every name: Int, depth: Depth {
-    if unifier.syntax.expands_within(unifier.bindings, tree, applied, depth.levels) {
-      unifier.syntax.mentions(applied, name)
-        == unifier.syntax.is_free_in(unifier.bindings, tree, name)
+    if unifier.syntax().expands_within(unifier.bindings, tree, applied, depth.levels) {
+      unifier.syntax().mentions(applied, name)
+        == unifier.syntax().is_free_in(unifier.bindings, tree, name)
     }
   } by {
-    unifier.syntax.expansion_has_the_free(unifier.bindings, tree, applied, name, depth.levels)
+    unifier.syntax().expansion_has_the_free(unifier.bindings, tree, applied, name, depth.levels)
   }
 
   (unifier.free_variables(tree), applied)
@@ -193,8 +194,8 @@ fn instance_is_renamed_body(
   terms: [Tree],
   schemes: [Scheme<Tree, Int>],
 ) -> (Tree, Tree) {
-  proved require user.syntax.is_lawful() and identical(maker.syntax, user.syntax)
-  claim user.syntax.are_equal(as_is(result.0), as_is(result.1))
+  proved require user.syntax().is_lawful() and identical(maker.syntax(), user.syntax())
+  claim user.syntax().are_equal(as_is(result.0), as_is(result.1))
 
   var name = 0
   instance = user.instantiate(maker.scheme_of(tree, terms, schemes), () => {
@@ -202,15 +203,15 @@ fn instance_is_renamed_body(
     :variable(name)
   })
 
-  renamed = user.syntax.substitute(maker.apply(tree), instance.fresh)
+  renamed = user.syntax().substitute(maker.apply(tree), instance.fresh)
   _values = solved_form(user)
   (a, b) = (user.apply(instance.term), user.apply(renamed))
   proof {
-    user.syntax.solved_form_solves(_values, user.bindings)
-    user.syntax.solved_form_gives(_values, user.bindings, instance.term, a)
-    user.syntax.solved_form_gives(_values, user.bindings, renamed, b)
-    user.syntax.equality_chains(under(_values, instance.term), under(_values, renamed), as_is(b))
-    user.syntax.equality_chains(under(_values, instance.term), as_is(a), as_is(b))
+    user.syntax().solved_form_solves(_values, user.bindings)
+    user.syntax().solved_form_gives(_values, user.bindings, instance.term, a)
+    user.syntax().solved_form_gives(_values, user.bindings, renamed, b)
+    user.syntax().equality_chains(under(_values, instance.term), under(_values, renamed), as_is(b))
+    user.syntax().equality_chains(under(_values, instance.term), as_is(a), as_is(b))
   }
 
   (a, b)
@@ -224,10 +225,11 @@ fn earlier_instance_is_kept(
   equation: (Tree, Tree),
   take supply: List<Tree>,
 ) -> (Tree, Tree, Map<Int, Tree>) {
-  proved require unifier.syntax.is_lawful()
-  claim unifier.syntax.are_equal(as_is(result.0), as_is(result.1))
+  proved require unifier.syntax().is_lawful()
+  claim unifier.syntax().are_equal(as_is(result.0), as_is(result.1))
   claim every _, term in result.2 {
-    unifier.syntax.variable_of(term) is some(name) and not unifier.syntax.mentions(result.0, name)
+    unifier.syntax().variable_of(term) is some(name)
+      and not unifier.syntax().mentions(result.0, name)
   }
 
   earlier = unifier.instantiate(schemes[0], () => next_of(edit supply)).term
@@ -238,19 +240,18 @@ fn earlier_instance_is_kept(
   later = unifier.instantiate(schemes[2], () => next_of(edit supply))
   after = unifier.apply(earlier)
   prove every first: Depth, second: Depth {
-    if was.syntax.expands_within(was.bindings, earlier, before, first.levels)
-        and was.syntax.expands_within(was.bindings, earlier, after, second.levels) {
-      was.syntax.are_equal(as_is(before), as_is(after))
+    if was.syntax().expands_within(was.bindings, earlier, before, first.levels)
+        and was.syntax().expands_within(was.bindings, earlier, after, second.levels) {
+      was.syntax().are_equal(as_is(before), as_is(after))
     }
   } by {
-    was.syntax.expansions_are_equal(
-      was.bindings, earlier, before, after, first.levels, second.levels,
-    )
+    was.syntax()
+      .expansions_are_equal(was.bindings, earlier, before, after, first.levels, second.levels)
   }
 
   prove every depth: Depth {
-    if was.syntax.expands_within(was.bindings, earlier, before, depth.levels) {
-      was.syntax.is_over(before, was.in_use)
+    if was.syntax().expands_within(was.bindings, earlier, before, depth.levels) {
+      was.syntax().is_over(before, was.in_use)
     }
   } by {
     was.expansion_is_in_use(earlier, before, depth.levels)
@@ -288,19 +289,20 @@ fn filled_body(
   schemes: [Scheme<Tree, Int>],
   chosen: Map<Int, Tree>,
 ) -> (Scheme<Tree, Int>, Tree) {
-  proved require user.syntax.is_lawful() and identical(maker.syntax, user.syntax)
+  proved require user.syntax().is_lawful() and identical(maker.syntax(), user.syntax())
   claim every target: Tree {
-    user.becomes(result.0, chosen, target) == user.syntax.are_equal(as_is(result.1), as_is(target))
+    user.becomes(result.0, chosen, target)
+      == user.syntax().are_equal(as_is(result.1), as_is(target))
   }
 
   (scheme, body) = (maker.scheme_of(tree, terms, schemes), maker.apply(tree))
   var values = solved_form(user).filter((name, _) => not scheme.quantified.has(name))
   put_all(edit values, chosen.filter((name, _) => scheme.quantified.has(name)))
-  filled = user.syntax.substitute(body, values)
+  filled = user.syntax().substitute(body, values)
   spec filling = Filling { scheme, chosen }
   prove user.spells_out(filling, values)
   prove every depth: Depth {
-    if user.syntax.expands_within(scheme.bindings, scheme.term, body, depth.levels) {
+    if user.syntax().expands_within(scheme.bindings, scheme.term, body, depth.levels) {
       user.becomes(scheme, chosen, filled)
     }
   } by {
@@ -308,7 +310,7 @@ fn filled_body(
   }
 
   prove every target: Tree {
-    user.becomes(scheme, chosen, target) == user.syntax.are_equal(as_is(filled), as_is(target))
+    user.becomes(scheme, chosen, target) == user.syntax().are_equal(as_is(filled), as_is(target))
   } by {
     user.reading_is_unique(Reading { term: scheme.term, inside: filling }, filled, target)
   }
@@ -324,7 +326,7 @@ fn scheme_covers_itself(
   terms: [Tree],
   schemes: [Scheme<Tree, Int>],
 ) -> Bool {
-  proved require user.syntax.is_lawful() and identical(maker.syntax, user.syntax)
+  proved require user.syntax().is_lawful() and identical(maker.syntax(), user.syntax())
   claim result
 
   var other = copy user, name = 0
@@ -334,7 +336,7 @@ fn scheme_covers_itself(
   })
 
   (scheme, _target) = filled_body(maker, user, tree, terms, schemes, instance.fresh)
-  proof user.syntax.equals_itself(as_is(_target))
+  proof user.syntax().equals_itself(as_is(_target))
   prove user.becomes(scheme, instance.fresh, _target)
   prove user.names_constants(scheme, scheme, instance.fresh)
   user.check_signature(scheme, scheme) catch _ { return false }

@@ -22,22 +22,22 @@ pub fn Unifier.scheme_of(
   schemes: [Scheme<Term, Variable>] = [],
 ) -> Scheme<Term, Variable> {
   claim every variable: Variable {
-    is_free = @syntax.is_free_in(@bindings, term, variable)
+    is_free = @syntax().is_free_in(@bindings, term, variable)
     is_held = @is_free_in_environment(terms, schemes, variable)
     result.quantified.has(variable) == (is_free and not is_held)
       and result.shared.has(variable) == (is_free and is_held)
   }
 
   claim every body: Term {
-    result.has_body(@syntax, body) == @syntax.expands(@bindings, term, body)
+    result.has_body(@syntax(), body) == @syntax().expands(@bindings, term, body)
   }
 
-  claim result.is_read_by(@syntax)
+  claim result.is_read_by(@syntax())
 
   in_environment = @free_in_environment(terms, schemes)
-  reached = @syntax.reach(@bindings, @syntax.variables_in(term))
+  reached = @syntax().reach(@bindings, @syntax().variables_in(term))
   bindings = @bindings_of(reached.bound)
-  proof reached.bindings_suffice(@syntax, @bindings, bindings, term)
+  proof reached.bindings_suffice(@syntax(), @bindings, bindings, term)
   Scheme {
     term,
     bindings,
@@ -79,10 +79,10 @@ fn Unifier.free_in_environment(
   var roots = List<Variable>()
   for done, term in terms {
     invariant every root: Variable {
-      roots.has(root) == any earlier in terms[..done] { @syntax.mentions(earlier, root) }
+      roots.has(root) == any earlier in terms[..done] { @syntax().mentions(earlier, root) }
     }
 
-    roots.append(@syntax.variables_in(term))
+    roots.append(@syntax().variables_in(term))
   }
 
   spec in_terms = roots
@@ -95,7 +95,7 @@ fn Unifier.free_in_environment(
     roots.append(scheme.shared.keys())
   }
 
-  @syntax.reach(@bindings, roots).free
+  @syntax().reach(@bindings, roots).free
 }
 
 // Lists the quantified variables, in the order that they first appear in the body.
@@ -111,7 +111,7 @@ pub fn Scheme.free_variables(self, unifier: Unifier<Term, Variable>) -> List<Var
   claim every variable: Variable { result.has(variable) == @has_free(unifier, variable) }
   claim result.all_distinct(variable => variable)
 
-  unifier.syntax.reach(unifier.bindings, @shared.keys()).free.into_list()
+  unifier.syntax().reach(unifier.bindings, @shared.keys()).free.into_list()
 }
 
 // The claims above use these definitions, and those in meaning.stet.
@@ -122,7 +122,7 @@ pub spec fn Scheme.has_body(self, syntax: Syntax<Term, Variable>, body: Term) ->
 
 pub spec fn Scheme.has_free(self, unifier: Unifier<Term, Variable>, variable: Variable) -> Bool {
   any root in @shared {
-    unifier.syntax.is_free_under(unifier.bindings, root, variable)
+    unifier.syntax().is_free_under(unifier.bindings, root, variable)
   }
 }
 
@@ -132,7 +132,7 @@ pub spec fn Unifier.is_free_in_environment(
   schemes: [Scheme<Term, Variable>],
   variable: Variable,
 ) -> Bool {
-  (any term in terms { @syntax.is_free_in(@bindings, term, variable) })
+  (any term in terms { @syntax().is_free_in(@bindings, term, variable) })
     or any scheme in schemes { scheme.has_free(self, variable) }
 }
 

@@ -18,7 +18,7 @@ pub fn Unifier.check_signature(
   signature: Scheme<Term, Variable>,
 ) fails NotCovered {
   // If it succeeds, the scheme can become whatever the signature can.
-  claim if succeeds and @syntax.is_lawful() {
+  claim if succeeds and @syntax().is_lawful() {
     every target: Term {
       if @can_become(signature, target) { @can_become(scheme, target) }
     }
@@ -27,9 +27,9 @@ pub fn Unifier.check_signature(
   // It only fails if nothing would turn the scheme into the signature, whose quantified variables
   // are given new names so that each equals only itself.
   claim if fails
-      and @syntax.is_lawful()
-      and scheme.is_read_by(@syntax)
-      and signature.is_read_by(@syntax) {
+      and @syntax().is_lawful()
+      and scheme.is_read_by(@syntax())
+      and signature.is_read_by(@syntax()) {
     every given: Map<Variable, Term>, chosen: Map<Variable, Term>, target: Term {
       if @names_constants(scheme, signature, given) and @becomes(signature, given, target) {
         not @becomes(scheme, chosen, target)
@@ -37,9 +37,9 @@ pub fn Unifier.check_signature(
     }
   }
 
-  claim if fails failure and @syntax.is_lawful() {
+  claim if fails failure and @syntax().is_lawful() {
     every target: Term {
-      if @can_become(signature, target) { @syntax.subterm(target, failure.path) is not none }
+      if @can_become(signature, target) { @syntax().subterm(target, failure.path) is not none }
     }
   }
 
@@ -51,9 +51,9 @@ pub fn Unifier.check_signature(
   solution =
     solver.solve(graph.nodes, graph.bindings, (a, b) => scopes.same_root(graph.parts, a, b))
   prove every given: Map<Variable, Term>, target: Term {
-    if @syntax.is_lawful() and @becomes(signature, given, target) {
+    if @syntax().is_lawful() and @becomes(signature, given, target) {
       if solution.conflict is some(stop) {
-        @syntax.subterm(target, stop.path) is not none
+        @syntax().subterm(target, stop.path) is not none
       } else {
         @can_become(scheme, target)
       }
@@ -64,7 +64,7 @@ pub fn Unifier.check_signature(
 
   conflict = solution.conflict else return
   prove every given: Map<Variable, Term>, chosen: Map<Variable, Term>, target: Term {
-    if @syntax.is_lawful()
+    if @syntax().is_lawful()
         and scopes.has_read_schemes()
         and @names_constants(scheme, signature, given)
         and @becomes(signature, given, target) {
@@ -106,7 +106,7 @@ fn Scheme.is_private(self, variable: Variable) -> Bool {
 }
 
 fn Scopes.name_of(self, part: ScopedTerm<Term>) -> ScopedName<Variable>? {
-  variable = try @unifier.syntax.variable_of(part.term)
+  variable = try @unifier.syntax().variable_of(part.term)
   is_private = match part.scope {
     :scheme => @scheme.is_private(variable)
     :signature => @signature.is_private(variable)
@@ -138,7 +138,7 @@ fn Scopes.same_root(self, parts: [ScopedTerm<Term>], a: Size, b: Size) -> Bool {
     and b < parts.size
     and @name_of(parts[a]) == @name_of(parts[b])
     and (@name_of(parts[a]) is not none
-      or @unifier.syntax.same_constructor(parts[a].term, parts[b].term))
+      or @unifier.syntax().same_constructor(parts[a].term, parts[b].term))
 }
 
 // The bodies become nodes 0 and 1. The graph takes in just the bindings that they lead to.
@@ -169,7 +169,7 @@ fn Scopes.graph(self) -> ScopedGraph<Term> {
     part = parts[at]
     proof if @has_read_schemes() { @accounts_for_all_below(part) }
     name = @name_of(part) else {
-      children = @unifier.syntax.children_of(part.term)
+      children = @unifier.syntax().children_of(part.term)
       nodes.push(Node { first_child: parts.size, child_count: children.size })
       spec before = parts
       for done, term in children {
@@ -177,7 +177,10 @@ fn Scopes.graph(self) -> ScopedGraph<Term> {
           and every kept in 0..before.size { identical(parts[kept], before[kept]) }
         invariant every added in before.size..parts.size {
           parts[added].scope == part.scope
-            and identical(parts[added].term, @unifier.syntax.child(part.term, added - before.size))
+            and identical(
+              parts[added].term,
+              @unifier.syntax().child(part.term, added - before.size),
+            )
         }
 
         parts.push(ScopedTerm { scope: part.scope, term })
@@ -264,14 +267,14 @@ pub spec fn Unifier.reads_within(
 
   if levels <= 0 { return false }
   if @value_behind(x) is some(value) { return @reads_within(value, target, levels - 1) }
-  if @choice_for(x) is some(choice) { return @syntax.are_equal(as_is(choice), as_is(target)) }
-  @syntax.same_root(x.term, target) and every index in 0..@syntax.arity(x.term) {
-    @reads_within(@below(x, index), @syntax.child(target, index), levels - 1)
+  if @choice_for(x) is some(choice) { return @syntax().are_equal(as_is(choice), as_is(target)) }
+  @syntax().same_root(x.term, target) and every index in 0..@syntax().arity(x.term) {
+    @reads_within(@below(x, index), @syntax().child(target, index), levels - 1)
   }
 }
 
 spec fn Unifier.value_behind(self, x: Reading<Term, Variable>) -> Reading<Term, Variable>? {
-  variable = try @syntax.variable_of(x.term)
+  variable = try @syntax().variable_of(x.term)
   if x.inside is some(filling) {
     if filling.scheme.bindings.get(variable) is some(term) {
       return Reading { term, inside: x.inside }
@@ -284,11 +287,11 @@ spec fn Unifier.value_behind(self, x: Reading<Term, Variable>) -> Reading<Term, 
 }
 
 spec fn Unifier.choice_for(self, x: Reading<Term, Variable>) -> Term? {
-  variable = try @syntax.variable_of(x.term)
+  variable = try @syntax().variable_of(x.term)
   filling = try x.inside
   if filling.scheme.quantified.has(variable) { filling.chosen.get(variable) } else { none }
 }
 
 spec fn Unifier.below(self, x: Reading<Term, Variable>, index: Int) -> Reading<Term, Variable> {
-  Reading { term: @syntax.child(x.term, index), inside: x.inside }
+  Reading { term: @syntax().child(x.term, index), inside: x.inside }
 }

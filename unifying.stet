@@ -3,8 +3,7 @@ part of unify
 // A most general unifier. A variable's value may hold other bound variables, though never in a
 // cycle, which keeps this small even when the fully substituted terms are exponentially large.
 pub type Unifier<Term: Owned + Copy, Variable: Key + Owned + Copy> {
-  // Its functions may hold large tables, so a failure's `so_far` has to share it and not copy it.
-  syntax: Frozen<Syntax<Term, Variable>>,
+  held: HeldSyntax<Term, Variable>,
   bindings: Map<Variable, Term>,
   // The variables that are in a value or an instance, so that `instantiate` can skip them without a
   // search. One only leaves those once it's bound, and is skipped then too, so none is removed.
@@ -12,8 +11,31 @@ pub type Unifier<Term: Owned + Copy, Variable: Key + Owned + Copy> {
   // How many bindings there were when chains were last shortened.
   shortened_at: Size,
 }
-  claim if @syntax.is_lawful() { @syntax.is_acyclic(@bindings) }
-  claim @syntax.values_are_over(@bindings, @in_use)
+  claim if @syntax().is_lawful() { @syntax().is_acyclic(@bindings) }
+  claim @syntax().values_are_over(@bindings, @in_use)
+
+// A Syntax's functions may hold large tables, so a failure's `so_far` has to share it. It's only
+// frozen for that at the first failure, since a `const` Unifier can't hold a Frozen.
+type HeldSyntax<Term: Owned + Copy, Variable: Key + Owned + Copy> =
+  | owned(Syntax<Term, Variable>)
+  | frozen(Frozen<Syntax<Term, Variable>>)
+
+fn HeldSyntax.freeze(take self) -> HeldSyntax<Term, Variable> {
+  match take self {
+    :owned(syntax) => :frozen(Frozen.of(syntax))
+    :frozen(syntax) => :frozen(syntax)
+  }
+}
+
+fn HeldSyntax.syntax(self) -> read Syntax<Term, Variable> {
+  match self {
+    :owned(syntax) => syntax
+    :frozen(syntax) => syntax.value
+  }
+}
+
+// This borrows the whole Unifier, so a call that edits another field has to use `@held.syntax()`.
+fn Unifier.syntax(self) -> read Syntax<Term, Variable> { @held.syntax() }
 
 // Either two constructors differ, or this variable would have to contain itself.
 pub type Reason<Variable> = clash | occurs(Variable)
@@ -42,7 +64,7 @@ NoUnifier<Term: Owned + Copy, Variable: Key + Owned + Copy> is Shown {
 // Like `Unifier.new`, it copies the Syntax.
 pub fn Syntax.unify(self, left: Term, right: Term) -> Unifier<Term, Variable>
     fails NoUnifier<Term, Variable> {
-  claim if succeeds { identical(result.syntax, self) }
+  claim if succeeds { identical(result.syntax(), self) }
   claim if succeeds and @is_lawful() {
     every values: Map<Variable, Term> {
       result.is_solved_by(values) == @unifies(values, left, right)
@@ -63,99 +85,103 @@ pub fn Syntax.unify(self, left: Term, right: Term) -> Unifier<Term, Variable>
 // Returns a unifier that binds nothing. If you go on using the Syntax, this copies all that its
 // functions hold, so keep a large table in a Frozen.
 pub fn Unifier.new(take syntax: Syntax<Term, Variable>) -> Unifier<Term, Variable> {
-  claim identical(result.syntax, syntax)
+  claim identical(result.syntax(), syntax)
     and every values: Map<Variable, Term> { result.is_solved_by(values) }
 
   bindings = Map<Variable, Term>()
   proof if syntax.is_lawful() { syntax.no_bindings_are_acyclic(bindings) }
-  Unifier { syntax: Frozen.of(syntax), bindings, in_use: Set(), shortened_at: 0 }
+  Unifier { held: :owned(syntax), bindings, in_use: Set(), shortened_at: 0 }
 }
 
 // Makes these two terms equal as well as all that were unified before. A failure changes nothing.
 // On average, the time that it takes depends on the terms and the bindings that they lead to.
 pub fn Unifier.unify(edit self, left: Term, right: Term) fails NoUnifier<Term, Variable> {
-  claim if fails { identical(self, old self) }
-  claim identical(@syntax, old @syntax)
+  claim if fails { identical(self, Unifier { ..old self, held: @held }) }
+  claim identical(@syntax(), (old self).syntax())
   claim every earlier in old @in_use { @in_use.has(earlier) }
 
   // The substitutions that solve it now are just those that solved it before and unify the terms.
-  claim if succeeds and @syntax.is_lawful() {
+  claim if succeeds and @syntax().is_lawful() {
     every values: Map<Variable, Term> {
       @is_solved_by(values)
-        == ((old self).is_solved_by(values) and @syntax.unifies(values, left, right))
+        == ((old self).is_solved_by(values) and @syntax().unifies(values, left, right))
     }
   }
 
   // It only fails if there are none.
-  claim if fails and @syntax.is_lawful() {
+  claim if fails and @syntax().is_lawful() {
     every values: Map<Variable, Term> {
-      not (@is_solved_by(values) and @syntax.unifies(values, left, right))
+      not (@is_solved_by(values) and @syntax().unifies(values, left, right))
     }
   }
 
-  claim if fails failure and @syntax.is_lawful() { failure.is_true_of(@syntax, left, right) }
+  claim if fails failure and @syntax().is_lawful() { failure.is_true_of(@syntax(), left, right) }
 
-  graph = TermGraph.of(@syntax, [left, right], @bindings)
+  graph = TermGraph.of(@syntax(), [left, right], @bindings)
 
   // The graph's bindings are among the Unifier's, so a conflict with them is one with it.
   prove every values: Map<Variable, Term> {
-    if @is_solved_by(values) { @syntax.solves_nodes(values, graph, graph.bindings) }
+    if @is_solved_by(values) { @syntax().solves_nodes(values, graph, graph.bindings) }
   } by {
-    @syntax.graph_has_solutions(graph, @bindings, values)
+    @syntax().graph_has_solutions(graph, @bindings, values)
   }
 
-  (solved, stopped) = @syntax.solve(graph)
+  (solved, stopped) = @syntax().solve(graph)
   if take stopped is some(conflict) {
-    proof if @syntax.is_lawful() { @syntax.safe_bindings_are_acyclic(graph, solved) }
+    proof if @syntax().is_lawful() { @syntax().safe_bindings_are_acyclic(graph, solved) }
 
     // The solver knows a variable by its first use, which may have another source position.
     left_part = graph.terms[graph.occurrence_at(0, conflict.path, conflict.left)]
     right_part = graph.terms[graph.occurrence_at(1, conflict.path, conflict.right)]
     prove every values: Map<Variable, Term> {
-      if @syntax.is_lawful() and @syntax.solves(values, solved) {
-        @syntax.has_at(values, left, conflict.path, left_part)
-          and @syntax.has_at(values, right, conflict.path, right_part)
-          and not @syntax.unifies(values, left_part, right_part)
+      if @syntax().is_lawful() and @syntax().solves(values, solved) {
+        @syntax().has_at(values, left, conflict.path, left_part)
+          and @syntax().has_at(values, right, conflict.path, right_part)
+          and not @syntax().unifies(values, left_part, right_part)
       }
     } by {
-      @syntax.occurrences_show_conflict(values, graph, conflict, left_part, right_part)
+      @syntax().occurrences_show_conflict(values, graph, conflict, left_part, right_part)
     }
 
     var in_use = Set<Variable>()
-    @syntax.add_variables(edit in_use, solved)
-    variable = @syntax.variable_of(left_part) else @syntax.variable_of(right_part)
+    @syntax().add_variables(edit in_use, solved)
+    variable = @syntax().variable_of(left_part) else @syntax().variable_of(right_part)
+
+    // The graph borrows from the Syntax, so it's finished with before that's moved.
+    (left_copy, right_copy) = (copy left_part, copy right_part)
+    @held = @held.freeze()
     fail NoUnifier<Term, Variable> {
       reason: if variable is some(name) { :occurs(name) } else { :clash },
       path: conflict.path,
-      left: left_part,
-      right: right_part,
-      so_far: Unifier { syntax: @syntax, in_use, shortened_at: solved.size, bindings: solved },
+      left: left_copy,
+      right: right_copy,
+      so_far: Unifier { held: @held, in_use, shortened_at: solved.size, bindings: solved },
     }
   }
 
   spec (numbered, before, added, known) = (graph, @bindings, solved, @in_use)
-  @syntax.add_variables(edit @in_use, solved)
+  @held.syntax().add_variables(edit @in_use, solved)
 
   // This saves the old bindings that were reached too, which shortens their chains of variables.
   put_all(edit @bindings, solved)
 
   // Without this step, the claim about `in_use` takes a long search.
-  proof @syntax.saving_keeps_record(before, known, added, @bindings, @in_use)
-  proof if @syntax.is_lawful() {
-    @syntax.saving_adds_no_cycle(numbered, before, added, @bindings)
+  proof @syntax().saving_keeps_record(before, known, added, @bindings, @in_use)
+  proof if @syntax().is_lawful() {
+    @syntax().saving_adds_no_cycle(numbered, before, added, @bindings)
   }
 
   prove every values: Map<Variable, Term> {
-    if @syntax.is_lawful() {
+    if @syntax().is_lawful() {
       @is_solved_by(values)
-        == (@syntax.solves(values, before) and @syntax.unifies(values, left, right))
+        == (@syntax().solves(values, before) and @syntax().unifies(values, left, right))
     }
   } by {
-    @syntax.saving_keeps_solutions(numbered, before, added, @bindings, values)
+    @syntax().saving_keeps_solutions(numbered, before, added, @bindings, values)
   }
 
   // This counts the bindings that `instantiate` has added too, or their turns would be missed.
-  @syntax.shorten_chains(edit @bindings, @shortened_at)
+  @held.syntax().shorten_chains(edit @bindings, @shortened_at)
   @shortened_at = @bindings.size
 }
 
@@ -333,16 +359,16 @@ fn Syntax.compact_bindings(
 // terms that were unified. But each variable's value is built once and then copied, so a type that
 // keeps its children in a Frozen stays small.
 pub fn Unifier.apply(self, term: Term) -> Term {
-  claim if @syntax.is_lawful() { @syntax.expands(@bindings, term, result) }
+  claim if @syntax().is_lawful() { @syntax().expands(@bindings, term, result) }
 
-  graph = TermGraph.of(@syntax, [term], @bindings)
+  graph = TermGraph.of(@syntax(), [term], @bindings)
   links = links_of(graph.nodes, graph.bindings)
   order = parents_first(graph.nodes, links) else panic("a unifier has no cycle")
   var uses_left = count_parents(graph.nodes, links)
   var values = List<Term?>.filled(graph.nodes.size, none)
   for position, at in reverse order {
     invariant values.size == graph.nodes.size and uses_left.size == graph.nodes.size
-    invariant if @syntax.is_lawful() { @are_expansions(graph, values, order.size - position) }
+    invariant if @syntax().is_lawful() { @are_expansions(graph, values, order.size - position) }
 
     spec (before, levels) = (values, order.size - position)
     node = graph.nodes[at]
@@ -354,17 +380,17 @@ pub fn Unifier.apply(self, term: Term) -> Term {
       copy graph.terms[at]
     } else {
       children = use_values(edit values, edit uses_left, node.first_child, node.child_count)
-      proof @syntax.rebuild_keeps_parts(graph.terms[at], children)
-      @syntax.rebuild(graph.terms[at], children)
+      proof @syntax().rebuild_keeps_parts(graph.terms[at], children)
+      @syntax().rebuild(graph.terms[at], children)
     }
 
-    proof if @syntax.is_lawful() { @node_expands(graph, links, before, at, value, levels) }
+    proof if @syntax().is_lawful() { @node_expands(graph, links, before, at, value, levels) }
     values[at] = value
   }
 
   spec depth = Depth { levels: order.size }
-  prove if @syntax.is_lawful() and values[0] is some(expanded) {
-    @syntax.expands_within(@bindings, term, expanded, depth.levels)
+  prove if @syntax().is_lawful() and values[0] is some(expanded) {
+    @syntax().expands_within(@bindings, term, expanded, depth.levels)
   }
 
   values[0].take() else panic("nothing is above the root")
@@ -412,8 +438,8 @@ fn use_value<Term: Owned + Copy>(
 // Returns the variable's fully substituted value, or none if it's free.
 pub fn Unifier.get(self, variable: Variable) -> Term? {
   claim (result is not none) == @bindings.has(variable)
-  claim if @syntax.is_lawful() and result is some(expanded) {
-    @syntax.expands(@bindings, @bindings[variable], expanded)
+  claim if @syntax().is_lawful() and result is some(expanded) {
+    @syntax().expands(@bindings, @bindings[variable], expanded)
   }
 
   @apply(try @bindings.get(variable))
@@ -423,23 +449,23 @@ pub fn Unifier.get(self, variable: Variable) -> Term? {
 // It lets you look into a term that would be too large to `apply`.
 pub fn Unifier.resolve(self, term: Term) -> read Term {
   claim terminates
-  claim @syntax.value_in(@bindings, result) is none
-  claim if @syntax.value_in(@bindings, term) is none { identical(result, term) }
+  claim @syntax().value_in(@bindings, result) is none
+  claim if @syntax().value_in(@bindings, term) is none { identical(result, term) }
   claim every values: Map<Variable, Term> {
-    if @syntax.is_lawful() and @is_solved_by(values) { @syntax.unifies(values, term, result) }
+    if @syntax().is_lawful() and @is_solved_by(values) { @syntax().unifies(values, term, result) }
   }
 
   prove every values: Map<Variable, Term> {
-    if @syntax.is_lawful() { @syntax.unifies(values, term, term) }
+    if @syntax().is_lawful() { @syntax().unifies(values, term, term) }
   } by {
-    @syntax.equals_itself(under(values, term))
+    @syntax().equals_itself(under(values, term))
   }
 
   var current: read Term = term
 
   // A chain has no variable twice, so it's no longer than the bindings.
   for _ in 0..=@bindings.size {
-    variable = @syntax.variable_of(current) else return current
+    variable = @syntax().variable_of(current) else return current
     value = @bindings.get(variable) else return current
     proof @value_stands_in(term, current, value)
     current = value
@@ -454,7 +480,7 @@ pub fn Unifier.bound_variables(self) -> List<Variable> { @bindings.keys() }
 
 // The substitution is a special case of this unifier.
 pub spec fn Unifier.is_solved_by(self, values: Map<Variable, Term>) -> Bool {
-  @syntax.solves(values, @bindings)
+  @syntax().solves(values, @bindings)
 }
 
 // Under any special case of `so_far`, the path leads to the failure's two terms, and they're
@@ -472,7 +498,7 @@ pub spec fn NoUnifier.is_true_of(
     variable is none and not syntax.same_root(@left, @right)
   }
 
-  has_right_reason and identical(@so_far.syntax, syntax) and every values: Map<Variable, Term> {
+  has_right_reason and identical(@so_far.syntax(), syntax) and every values: Map<Variable, Term> {
     if @so_far.is_solved_by(values) {
       syntax.has_at(values, left, @path, @left)
         and syntax.has_at(values, right, @path, @right)

@@ -6,12 +6,12 @@ part of unify
 // appear from left to right. It reads each binding that the term leads to once.
 pub fn Unifier.free_variables(self, term: Term) -> List<Variable> {
   claim every variable: Variable {
-    result.has(variable) == @syntax.is_free_in(@bindings, term, variable)
+    result.has(variable) == @syntax().is_free_in(@bindings, term, variable)
   }
 
   claim result.all_distinct(variable => variable)
 
-  @syntax.reach(@bindings, @syntax.variables_in(term)).free.into_list()
+  @syntax().reach(@bindings, @syntax().variables_in(term)).free.into_list()
 }
 
 // Lists each occurrence of a variable in the term as it's written, from left to right.

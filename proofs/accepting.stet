@@ -12,7 +12,7 @@ spec fn Trial.is_matched_by(self, solved: [Binding]) -> Bool {
 }
 
 spec fn Trial.variable_at(self, at: Int) -> Variable? {
-  @scopes.unifier.syntax.variable_of((try @graph.parts.get(at)).term)
+  @scopes.unifier.syntax().variable_of((try @graph.parts.get(at)).term)
 }
 
 proof fn Trial.binds_quantified(self, solved: [Binding], at: Int) {
@@ -199,13 +199,13 @@ proof fn Trial.route_is_a_path(
   require right < ids.size, leads_to(ids, @graph.nodes, route, left, right)
   require path.size == route.size, every depth, frame in route { path[depth] == frame.index }
   decreases route.size
-  claim @scopes.unifier.syntax.subterm(target, path) is some(found) and @reads_as(right, found)
+  claim @scopes.unifier.syntax().subterm(target, path) is some(found) and @reads_as(right, found)
 
   if route.size == 0 { return }
 
   (frame, above) = (route[route.size - 1], path[..path.size - 1])
   @route_is_a_path(ids, route[..route.size - 1], above, frame.left, frame.right, target)
-  if @scopes.unifier.syntax.subterm(target, above) is some(parent) {
+  if @scopes.unifier.syntax().subterm(target, above) is some(parent) {
     @node_reads_by_parts(frame.right, parent)
   }
 }
@@ -255,7 +255,7 @@ proof fn Scopes.solution_is_real(
   }
 
   claim if solution.conflict is some(conflict) {
-    @unifier.syntax.subterm(target, conflict.path) is not none
+    @unifier.syntax().subterm(target, conflict.path) is not none
   } else {
     @unifier.can_become(@scheme, target)
   }
@@ -265,7 +265,7 @@ proof fn Scopes.solution_is_real(
   prove every chosen: Map<Variable, Term> {
     if start.suits_first(solved, chosen, @scheme.quantified.size) {
       if solution.conflict is some(conflict) {
-        @unifier.syntax.subterm(target, conflict.path) is not none
+        @unifier.syntax().subterm(target, conflict.path) is not none
       } else {
         @unifier.becomes(@scheme, chosen, target)
       }

@@ -8,7 +8,7 @@ spec fn Unifier.are_expansions(
 ) -> Bool {
   values.size == graph.terms.size and every at in 0..values.size {
     if values[at] is some(value) {
-      @syntax.expands_within(@bindings, graph.terms[at], value, levels)
+      @syntax().expands_within(@bindings, graph.terms[at], value, levels)
     }
   }
 }
@@ -30,7 +30,7 @@ proof fn Unifier.node_expands(
   value: Term,
   levels: Int,
 ) {
-  require @syntax.is_lawful(), graph.is_read_by(@syntax), graph.takes_in(@syntax, @bindings)
+  require @syntax().is_lawful(), graph.is_read_by(@syntax()), graph.takes_in(@syntax(), @bindings)
   require are_links_of(links, graph.nodes, graph.bindings), at < links.size
   require levels > 0, @are_expansions(graph, values, levels - 1)
   require if graph.nodes[at].first_use is some(first) and links[first] != first {
@@ -38,22 +38,22 @@ proof fn Unifier.node_expands(
   } else if graph.nodes[at].child_count == 0 {
     identical(value, graph.terms[at])
   } else {
-    @syntax.same_root(graph.terms[at], value) and every index in 0..graph.nodes[at].child_count {
+    @syntax().same_root(graph.terms[at], value) and every index in 0..graph.nodes[at].child_count {
       values[graph.nodes[at].first_child + index] is some(part)
-        and identical(@syntax.child(value, index), part)
+        and identical(@syntax().child(value, index), part)
     }
   }
 
-  claim @syntax.expands_within(@bindings, graph.terms[at], value, levels)
+  claim @syntax().expands_within(@bindings, graph.terms[at], value, levels)
   claim @are_expansions(graph, values, levels)
 
   prove every other in 0..values.size {
     if values[other] is some(built) {
-      @syntax.expands_within(@bindings, graph.terms[other], built, levels)
+      @syntax().expands_within(@bindings, graph.terms[other], built, levels)
     }
   } by {
     if values[other] is some(made) {
-      @syntax.expands_within_more(@bindings, graph.terms[other], made, levels - 1)
+      @syntax().expands_within_more(@bindings, graph.terms[other], made, levels - 1)
     }
   }
 }
@@ -81,13 +81,15 @@ proof fn Syntax.expands_within_more(
 }
 
 proof fn Unifier.value_stands_in(self, term: Term, variable: Term, value: Term) {
-  require @syntax.value_in(@bindings, variable) is some(bound) and identical(bound, value)
+  require @syntax().value_in(@bindings, variable) is some(bound) and identical(bound, value)
   claim every values: Map<Variable, Term> {
-    if @syntax.is_lawful() and @is_solved_by(values) and @syntax.unifies(values, term, variable) {
-      @syntax.unifies(values, term, value)
+    if @syntax().is_lawful()
+        and @is_solved_by(values)
+        and @syntax().unifies(values, term, variable) {
+      @syntax().unifies(values, term, value)
     }
   } by {
-    @syntax.equality_chains(under(values, term), under(values, variable), under(values, value))
+    @syntax().equality_chains(under(values, term), under(values, variable), under(values, value))
   }
 }
 

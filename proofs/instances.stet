@@ -9,7 +9,7 @@ spec fn Unifier.are_supplied_and_free(
 ) -> Bool {
   every variable: Variable {
     if renamed.get(variable) is some(term) {
-      @syntax.variable_of(term) is some(name) and supplied.has(name) and not @bindings.has(name)
+      @syntax().variable_of(term) is some(name) and supplied.has(name) and not @bindings.has(name)
     }
   }
 }
@@ -41,18 +41,18 @@ proof fn Unifier.substituting_copies(
   original: Term,
   copied: Term,
 ) {
-  require @syntax.is_lawful(),
-    scheme.is_read_by(@syntax),
-    scheme.accounts_for(@syntax, original, count)
+  require @syntax().is_lawful(),
+    scheme.is_read_by(@syntax()),
+    scheme.accounts_for(@syntax(), original, count)
   require @has_copied(scheme.bindings, renamed, names, count),
-    @syntax.turns_into(names, original, copied)
+    @syntax().turns_into(names, original, copied)
   claim @is_copy(scheme.bindings, renamed, original, copied)
 
   prove every values: Map<Variable, Term>, body: Term, target: Term, depth: Depth {
     if @is_solved_by(values)
-        and @syntax.expands_within(scheme.bindings, original, body, depth.levels)
-        and @syntax.turns_into(renamed, body, target) {
-      @syntax.unifies(values, copied, target)
+        and @syntax().expands_within(scheme.bindings, original, body, depth.levels)
+        and @syntax().turns_into(renamed, body, target) {
+      @syntax().unifies(values, copied, target)
     }
   } by {
     @copy_meets_target(
@@ -74,39 +74,39 @@ proof fn Unifier.copy_meets_target(
   target: Term,
   levels: Int,
 ) {
-  require @syntax.is_lawful(),
-    scheme.is_read_by(@syntax),
-    scheme.accounts_for(@syntax, original, count)
+  require @syntax().is_lawful(),
+    scheme.is_read_by(@syntax()),
+    scheme.accounts_for(@syntax(), original, count)
   require @has_copied(scheme.bindings, renamed, names, count),
-    @syntax.turns_into(names, original, copied)
-  require @is_solved_by(values), @syntax.turns_into(renamed, body, target)
-  require @syntax.expands_within(scheme.bindings, original, body, levels)
+    @syntax().turns_into(names, original, copied)
+  require @is_solved_by(values), @syntax().turns_into(renamed, body, target)
+  require @syntax().expands_within(scheme.bindings, original, body, levels)
   decreases levels
-  claim @syntax.unifies(values, copied, target)
+  claim @syntax().unifies(values, copied, target)
 
-  @syntax.variables_by_parts(original)
-  @syntax.equality_by_parts(under(names, original), as_is(copied))
-  @syntax.equality_by_parts(under(renamed, body), as_is(target))
-  if @syntax.value_in(names, original) is some(name) {
-    @syntax.equal_terms_unify(values, name, copied)
-    if @syntax.value_in(scheme.bindings, original) is some(value) {
-      @syntax.expands_at(scheme.bindings, value, body, Depth { levels: levels - 1 })
+  @syntax().variables_by_parts(original)
+  @syntax().equality_by_parts(under(names, original), as_is(copied))
+  @syntax().equality_by_parts(under(renamed, body), as_is(target))
+  if @syntax().value_in(names, original) is some(name) {
+    @syntax().equal_terms_unify(values, name, copied)
+    if @syntax().value_in(scheme.bindings, original) is some(value) {
+      @syntax().expands_at(scheme.bindings, value, body, Depth { levels: levels - 1 })
       prove @is_copy(scheme.bindings, renamed, value, name)
     } else {
-      @syntax.equal_terms_unify(values, name, target)
+      @syntax().equal_terms_unify(values, name, target)
     }
 
-    @syntax.equality_chains(under(values, name), under(values, copied), under(values, target))
+    @syntax().equality_chains(under(values, name), under(values, copied), under(values, target))
     return
   }
 
-  prove @syntax.value_in(scheme.bindings, original) is none
-  @syntax.roots_chain(original, copied, target)
-  prove @syntax.same_root(copied, target)
-  if @syntax.variable_of(original) is not none { return }
+  prove @syntax().value_in(scheme.bindings, original) is none
+  @syntax().roots_chain(original, copied, target)
+  prove @syntax().same_root(copied, target)
+  if @syntax().variable_of(original) is not none { return }
 
-  prove every index in 0..@syntax.arity(original) {
-    @syntax.unifies(values, @syntax.child(copied, index), @syntax.child(target, index))
+  prove every index in 0..@syntax().arity(original) {
+    @syntax().unifies(values, @syntax().child(copied, index), @syntax().child(target, index))
   } by {
     @copy_meets_target(
       scheme,
@@ -114,15 +114,15 @@ proof fn Unifier.copy_meets_target(
       names,
       count,
       values,
-      @syntax.child(original, index),
-      @syntax.child(copied, index),
-      @syntax.child(body, index),
-      @syntax.child(target, index),
+      @syntax().child(original, index),
+      @syntax().child(copied, index),
+      @syntax().child(body, index),
+      @syntax().child(target, index),
       levels - 1,
     )
   }
 
-  @syntax.equality_by_parts(under(values, copied), under(values, target))
+  @syntax().equality_by_parts(under(values, copied), under(values, target))
 }
 
 proof fn Syntax.expands_at(
@@ -178,7 +178,7 @@ proof fn Unifier.binding_keeps_copies(
   part: Term,
   name: Term,
 ) {
-  require @syntax.is_lawful(), identical(@syntax, before.syntax)
+  require @syntax().is_lawful(), identical(@syntax(), before.syntax())
   require every variable: Variable {
     if before.bindings.has(variable) {
       identical(@bindings.get(variable), before.bindings.get(variable))
@@ -191,7 +191,7 @@ proof fn Unifier.binding_keeps_copies(
     }
   }
 
-  claim if @syntax.value_in(@bindings, name) is some(value)
+  claim if @syntax().value_in(@bindings, name) is some(value)
       and before.is_copy(parts, renamed, part, value) {
     @is_copy(parts, renamed, part, name)
   }
@@ -200,28 +200,28 @@ proof fn Unifier.binding_keeps_copies(
     if @is_solved_by(values) { before.is_solved_by(values) }
   }
 
-  if @syntax.value_in(@bindings, name) is some(value) {
+  if @syntax().value_in(@bindings, name) is some(value) {
     prove every values: Map<Variable, Term>, target: Term {
-      if @is_solved_by(values) and @syntax.unifies(values, value, target) {
-        @syntax.unifies(values, name, target)
+      if @is_solved_by(values) and @syntax().unifies(values, value, target) {
+        @syntax().unifies(values, name, target)
       }
     } by {
-      @syntax.equality_chains(under(values, name), under(values, value), under(values, target))
+      @syntax().equality_chains(under(values, name), under(values, value), under(values, target))
     }
   }
 }
 
 proof fn Unifier.keeps_values(self, before: Unifier<Term, Variable>) {
-  require identical(@syntax, before.syntax)
+  require identical(@syntax(), before.syntax())
   require every used in before.in_use { identical(@bindings.get(used), before.bindings.get(used)) }
 
   claim every term: Term, expanded: Term, depth: Depth {
-    if @syntax.is_over(term, before.in_use) {
-      @syntax.expands_within(@bindings, term, expanded, depth.levels)
-        == @syntax.expands_within(before.bindings, term, expanded, depth.levels)
+    if @syntax().is_over(term, before.in_use) {
+      @syntax().expands_within(@bindings, term, expanded, depth.levels)
+        == @syntax().expands_within(before.bindings, term, expanded, depth.levels)
     }
   } by {
-    @syntax.reached_bindings_suffice(
+    @syntax().reached_bindings_suffice(
       before.in_use.keys(),
       before.bindings,
       @bindings,
@@ -233,19 +233,24 @@ proof fn Unifier.keeps_values(self, before: Unifier<Term, Variable>) {
 }
 
 proof fn Unifier.expansion_is_in_use(self, term: Term, expanded: Term, levels: Int) {
-  require @syntax.is_over(term, @in_use), @syntax.expands_within(@bindings, term, expanded, levels)
+  require @syntax().is_over(term, @in_use),
+    @syntax().expands_within(@bindings, term, expanded, levels)
   decreases levels
-  claim @syntax.is_over(expanded, @in_use)
+  claim @syntax().is_over(expanded, @in_use)
 
-  @syntax.variables_by_parts(term)
-  @syntax.variables_by_parts(expanded)
-  if @syntax.value_in(@bindings, term) is some(value) {
+  @syntax().variables_by_parts(term)
+  @syntax().variables_by_parts(expanded)
+  if @syntax().value_in(@bindings, term) is some(value) {
     @expansion_is_in_use(value, expanded, levels - 1)
   } else {
-    prove every index in 0..@syntax.arity(term) {
-      @syntax.is_over(@syntax.child(expanded, index), @in_use)
+    prove every index in 0..@syntax().arity(term) {
+      @syntax().is_over(@syntax().child(expanded, index), @in_use)
     } by {
-      @expansion_is_in_use(@syntax.child(term, index), @syntax.child(expanded, index), levels - 1)
+      @expansion_is_in_use(
+        @syntax().child(term, index),
+        @syntax().child(expanded, index),
+        levels - 1,
+      )
     }
   }
 }

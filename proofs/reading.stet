@@ -21,10 +21,10 @@ proof fn Unifier.reads_within_more(
   if @value_behind(x) is some(value) {
     @reads_within_more(value, target, levels - 1, limit - 1)
   } else if @choice_for(x) is none {
-    prove every index in 0..@syntax.arity(x.term) {
-      @reads_within(@below(x, index), @syntax.child(target, index), limit - 1)
+    prove every index in 0..@syntax().arity(x.term) {
+      @reads_within(@below(x, index), @syntax().child(target, index), limit - 1)
     } by {
-      @reads_within_more(@below(x, index), @syntax.child(target, index), levels - 1, limit - 1)
+      @reads_within_more(@below(x, index), @syntax().child(target, index), levels - 1, limit - 1)
     }
   }
 }
@@ -37,15 +37,15 @@ spec fn Unifier.children_read_within(
   depth: Depth,
 ) -> Bool {
   every index in 0..count {
-    @reads_within(@below(x, index), @syntax.child(target, index), depth.levels)
+    @reads_within(@below(x, index), @syntax().child(target, index), depth.levels)
   }
 }
 
 spec fn Unifier.parts_read_as(self, x: Reading<Term, Variable>, target: Term) -> Bool {
   if @value_behind(x) is some(value) { return @reads_as(value, target) }
-  if @choice_for(x) is some(choice) { return @syntax.are_equal(as_is(choice), as_is(target)) }
-  @syntax.same_root(x.term, target) and every index in 0..@syntax.arity(x.term) {
-    @reads_as(@below(x, index), @syntax.child(target, index))
+  if @choice_for(x) is some(choice) { return @syntax().are_equal(as_is(choice), as_is(target)) }
+  @syntax().same_root(x.term, target) and every index in 0..@syntax().arity(x.term) {
+    @reads_as(@below(x, index), @syntax().child(target, index))
   }
 }
 
@@ -59,7 +59,7 @@ proof fn Unifier.children_read_together(
   reached: Depth,
 ) {
   require @value_behind(x) is none, @choice_for(x) is none, @parts_read_as(x, target)
-  require 0 <= done <= count, count == @syntax.arity(x.term)
+  require 0 <= done <= count, count == @syntax().arity(x.term)
   require @children_read_within(x, target, done, reached), reached.levels >= 0
   decreases count - done
   claim @reads_as(x, target)
@@ -70,23 +70,23 @@ proof fn Unifier.children_read_together(
   }
 
   prove every depth: Depth {
-    if @reads_within(@below(x, done), @syntax.child(target, done), depth.levels) {
+    if @reads_within(@below(x, done), @syntax().child(target, done), depth.levels) {
       @reads_as(x, target)
     }
   } by {
     deeper = Depth { levels: max(reached.levels, depth.levels) }
     prove every index in 0..done + 1 {
-      @reads_within(@below(x, index), @syntax.child(target, index), deeper.levels)
+      @reads_within(@below(x, index), @syntax().child(target, index), deeper.levels)
     } by {
       levels = if index == done { depth.levels } else { reached.levels }
-      @reads_within_more(@below(x, index), @syntax.child(target, index), levels, deeper.levels)
+      @reads_within_more(@below(x, index), @syntax().child(target, index), levels, deeper.levels)
     }
 
     @children_read_together(x, target, count, done + 1, deeper)
   }
 
-  prove @reads_as(@below(x, done), @syntax.child(target, done))
-  unfold @reads_as(@below(x, done), @syntax.child(target, done))
+  prove @reads_as(@below(x, done), @syntax().child(target, done))
+  unfold @reads_as(@below(x, done), @syntax().child(target, done))
 }
 
 proof fn Unifier.reading_by_parts(self, x: Reading<Term, Variable>, target: Term) {
@@ -99,10 +99,10 @@ proof fn Unifier.reading_by_parts(self, x: Reading<Term, Variable>, target: Term
     if @value_behind(x) is some(behind) {
       @reads_at(behind, target, lower)
     } else if @choice_for(x) is none {
-      prove every index in 0..@syntax.arity(x.term) {
-        @reads_as(@below(x, index), @syntax.child(target, index))
+      prove every index in 0..@syntax().arity(x.term) {
+        @reads_as(@below(x, index), @syntax().child(target, index))
       } by {
-        @reads_at(@below(x, index), @syntax.child(target, index), lower)
+        @reads_at(@below(x, index), @syntax().child(target, index), lower)
       }
     }
   }
@@ -118,19 +118,19 @@ proof fn Unifier.reading_by_parts(self, x: Reading<Term, Variable>, target: Term
 
     unfold @reads_as(value, target)
   } else if @choice_for(x) is none {
-    @children_read_together(x, target, @syntax.arity(x.term), 0, Depth { levels: 0 })
+    @children_read_together(x, target, @syntax().arity(x.term), 0, Depth { levels: 0 })
   } else {
     @reads_at(x, target, Depth { levels: 1 })
   }
 }
 
 proof fn Unifier.reading_is_unique(self, x: Reading<Term, Variable>, target: Term, other: Term) {
-  require @syntax.is_lawful(), @reads_as(x, target)
-  claim @reads_as(x, other) == @syntax.are_equal(as_is(target), as_is(other))
+  require @syntax().is_lawful(), @reads_as(x, target)
+  claim @reads_as(x, other) == @syntax().are_equal(as_is(target), as_is(other))
 
   prove every depth: Depth {
     if @reads_within(x, target, depth.levels) {
-      @reads_as(x, other) == @syntax.are_equal(as_is(target), as_is(other))
+      @reads_as(x, other) == @syntax().are_equal(as_is(target), as_is(other))
     }
   } by {
     @reading_is_unique_within(x, target, other, depth.levels)
@@ -144,48 +144,50 @@ proof fn Unifier.reading_is_unique_within(
   other: Term,
   levels: Int,
 ) {
-  require @syntax.is_lawful(), @reads_within(x, target, levels)
+  require @syntax().is_lawful(), @reads_within(x, target, levels)
   decreases levels
-  claim @reads_as(x, other) == @syntax.are_equal(as_is(target), as_is(other))
+  claim @reads_as(x, other) == @syntax().are_equal(as_is(target), as_is(other))
 
   @reading_by_parts(x, other)
   if @value_behind(x) is some(value) {
     @reading_is_unique_within(value, target, other, levels - 1)
   } else if @choice_for(x) is some(choice) {
-    @syntax.equality_chains(as_is(choice), as_is(target), as_is(other))
+    @syntax().equality_chains(as_is(choice), as_is(target), as_is(other))
   } else {
-    prove every index in 0..@syntax.arity(x.term) {
-      @reads_as(@below(x, index), @syntax.child(other, index)) == @syntax.are_equal(
-        @syntax.branch(as_is(target), index),
-        @syntax.branch(as_is(other), index),
-      )
+    prove every index in 0..@syntax().arity(x.term) {
+      @reads_as(@below(x, index), @syntax().child(other, index)) == @syntax()
+        .are_equal(@syntax().branch(as_is(target), index), @syntax().branch(as_is(other), index))
     } by {
       @reading_is_unique_within(
         @below(x, index),
-        @syntax.child(target, index),
-        @syntax.child(other, index),
+        @syntax().child(target, index),
+        @syntax().child(other, index),
         levels - 1,
       )
     }
 
-    @syntax.equality_by_parts(as_is(target), as_is(other))
+    @syntax().equality_by_parts(as_is(target), as_is(other))
   }
 }
 
 // Outside a scheme, reading a term is applying the Unifier.
 proof fn Unifier.reads_as_expansion(self, term: Term, expanded: Term, levels: Int) {
-  require @syntax.is_lawful(), @syntax.expands_within(@bindings, term, expanded, levels)
+  require @syntax().is_lawful(), @syntax().expands_within(@bindings, term, expanded, levels)
   decreases levels
   claim @reads_as(Reading { term, inside: none }, expanded)
 
   x = Reading<Term, Variable> { term, inside: none }
-  if @syntax.value_in(@bindings, term) is some(value) {
+  if @syntax().value_in(@bindings, term) is some(value) {
     @reads_as_expansion(value, expanded, levels - 1)
   } else {
-    prove every index in 0..@syntax.arity(term) {
-      @reads_as(@below(x, index), @syntax.child(expanded, index))
+    prove every index in 0..@syntax().arity(term) {
+      @reads_as(@below(x, index), @syntax().child(expanded, index))
     } by {
-      @reads_as_expansion(@syntax.child(term, index), @syntax.child(expanded, index), levels - 1)
+      @reads_as_expansion(
+        @syntax().child(term, index),
+        @syntax().child(expanded, index),
+        levels - 1,
+      )
     }
   }
 
@@ -202,7 +204,7 @@ spec fn Unifier.spells_out(
     if filling.scheme.quantified.has(variable) {
       identical(values.get(variable), filling.chosen.get(variable))
     } else if @bindings.get(variable) is some(bound) {
-      values.get(variable) is some(value) and @syntax.expands(@bindings, bound, value)
+      values.get(variable) is some(value) and @syntax().expands(@bindings, bound, value)
     } else {
       not values.has(variable)
     }
@@ -219,26 +221,26 @@ proof fn Unifier.reads_as_filled_body(
   filled: Term,
   levels: Int,
 ) {
-  require @syntax.is_lawful(),
+  require @syntax().is_lawful(),
     @spells_out(filling, values),
-    @syntax.turns_into(values, body, filled)
-  require @syntax.expands_within(filling.scheme.bindings, term, body, levels)
+    @syntax().turns_into(values, body, filled)
+  require @syntax().expands_within(filling.scheme.bindings, term, body, levels)
   decreases levels
   claim @reads_as(Reading { term, inside: filling }, filled)
 
   x = Reading<Term, Variable> { term, inside: filling }
   @reading_by_parts(x, filled)
-  if @syntax.value_in(filling.scheme.bindings, term) is some(part) {
+  if @syntax().value_in(filling.scheme.bindings, term) is some(part) {
     @reads_as_filled_body(filling, values, part, body, filled, levels - 1)
     return
   }
 
-  @syntax.equality_by_parts(under(values, body), as_is(filled))
-  if @syntax.value_in(values, term) is some(value) {
-    @syntax.equality_by_parts(as_is(value), as_is(filled))
+  @syntax().equality_by_parts(under(values, body), as_is(filled))
+  if @syntax().value_in(values, term) is some(value) {
+    @syntax().equality_by_parts(as_is(value), as_is(filled))
     if @value_behind(x) is some(bound) {
       prove every depth: Depth {
-        if @syntax.expands_within(@bindings, bound.term, value, depth.levels) {
+        if @syntax().expands_within(@bindings, bound.term, value, depth.levels) {
           @reads_as(bound, filled)
         }
       } by {
@@ -247,16 +249,16 @@ proof fn Unifier.reads_as_filled_body(
       }
     }
   } else {
-    @syntax.roots_chain(term, body, filled)
-    prove every index in 0..@syntax.arity(term) {
-      @reads_as(@below(x, index), @syntax.child(filled, index))
+    @syntax().roots_chain(term, body, filled)
+    prove every index in 0..@syntax().arity(term) {
+      @reads_as(@below(x, index), @syntax().child(filled, index))
     } by {
       @reads_as_filled_body(
         filling,
         values,
-        @syntax.child(term, index),
-        @syntax.child(body, index),
-        @syntax.child(filled, index),
+        @syntax().child(term, index),
+        @syntax().child(body, index),
+        @syntax().child(filled, index),
         levels - 1,
       )
     }

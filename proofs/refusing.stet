@@ -9,11 +9,12 @@ spec fn Trial.is_readable(self, at: Int) -> Bool {
 }
 
 proof fn Trial.same_target_is_alike(self, a: Int, b: Int, target: Term) {
-  require @scopes.unifier.syntax.is_lawful(), @reads_as(a, target), @reads_as(b, target)
+  require @scopes.unifier.syntax().is_lawful(), @reads_as(a, target), @reads_as(b, target)
   claim @are_alike(a, b) and @is_readable(a) and @is_readable(b)
 
   prove every other: Term { @reads_as(a, other) == @reads_as(b, other) } by {
     @scopes.unifier.reading_is_unique(@reading(@graph.parts[a]), target, other)
+    @scopes.unifier.reading_is_unique(@reading(@graph.parts[b]), target, other)
   }
 }
 
@@ -72,7 +73,7 @@ proof fn Trial.numbering_unifies(self, ids: [Int], target: Term) {
       @same_target_is_alike(
         child(@graph.nodes, a, index),
         child(@graph.nodes, b, index),
-        @scopes.unifier.syntax.child(part, index),
+        @scopes.unifier.syntax().child(part, index),
       )
     }
   }
@@ -87,7 +88,7 @@ proof fn Trial.joined_roots_are_same(self, a: Size, b: Size) {
   claim @graph.nodes[a].child_count == @graph.nodes[b].child_count
     and @scopes.same_root(@graph.parts, a, b)
 
-  syntax = @scopes.unifier.syntax
+  syntax = @scopes.unifier.syntax()
   prove every target: Term {
     if @reads_as(a, target) and @reads_as(b, target) { syntax.same_root(@root(a), @root(b)) }
   } by {

@@ -30,13 +30,13 @@ spec fn has_parent(nodes: [Node], bindings: [Binding], at: Int) -> Bool {
 spec fn Scopes.has_shapes(self, parts: [ScopedTerm<Term>], nodes: [Node]) -> Bool {
   nodes.size <= parts.size and every at, node in nodes {
     (node.first_use is not none) == (@name_of(parts[at]) is some(name) and not @is_constant(name))
-      and node.child_count == @unifier.syntax.arity(parts[at].term)
+      and node.child_count == @unifier.syntax().arity(parts[at].term)
       and node.first_child + node.child_count <= parts.size
       and every index in 0..node.child_count {
         parts[node.first_child + index].scope == parts[at].scope
           and identical(
             parts[node.first_child + index].term,
-            @unifier.syntax.child(parts[at].term, index),
+            @unifier.syntax().child(parts[at].term, index),
           )
       }
   }
@@ -97,7 +97,7 @@ spec fn Scopes.has_bindings(
 }
 
 spec fn Scopes.has_read_schemes(self) -> Bool {
-  @scheme.is_read_by(@unifier.syntax) and @signature.is_read_by(@unifier.syntax)
+  @scheme.is_read_by(@unifier.syntax()) and @signature.is_read_by(@unifier.syntax())
 }
 
 // The part's scope knows each of its variables.
@@ -105,7 +105,7 @@ spec fn Scopes.accounts_for(self, part: ScopedTerm<Term>) -> Bool {
   opaque
 
   every variable: Variable {
-    if @unifier.syntax.mentions(part.term, variable) { @knows(part.scope, variable) }
+    if @unifier.syntax().mentions(part.term, variable) { @knows(part.scope, variable) }
   }
 }
 
@@ -119,11 +119,11 @@ spec fn Scopes.knows(self, scope: Scope, variable: Variable) -> Bool {
 
 proof fn Scopes.accounts_for_all_below(self, part: ScopedTerm<Term>) {
   require @has_read_schemes(), @accounts_for(part)
-  claim every index in 0..@unifier.syntax.arity(part.term) {
-    @accounts_for(ScopedTerm { scope: part.scope, term: @unifier.syntax.child(part.term, index) })
+  claim every index in 0..@unifier.syntax().arity(part.term) {
+    @accounts_for(ScopedTerm { scope: part.scope, term: @unifier.syntax().child(part.term, index) })
   }
 
   claim if @name_of(part) is some(name) and @value_of(name) is some(value) { @accounts_for(value) }
 
-  @unifier.syntax.variables_by_parts(part.term)
+  @unifier.syntax().variables_by_parts(part.term)
 }

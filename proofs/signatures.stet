@@ -12,7 +12,7 @@ spec data Trial<Term: Owned + Copy, Variable: Key + Owned + Copy> {
 }
 
 spec fn Trial.is_valid(self) -> Bool {
-  @scopes.unifier.syntax.is_lawful() and @scopes.has_graph(@graph)
+  @scopes.unifier.syntax().is_lawful() and @scopes.has_graph(@graph)
 }
 
 spec fn Trial.size(self) -> Int { @graph.nodes.size }
@@ -121,12 +121,12 @@ spec fn Trial.children_read_as(self, at: Int, target: Term) -> Bool {
   require 0 <= at < @size()
 
   every index in 0..@graph.nodes[at].child_count {
-    @reads_as(child(@graph.nodes, at, index), @scopes.unifier.syntax.child(target, index))
+    @reads_as(child(@graph.nodes, at, index), @scopes.unifier.syntax().child(target, index))
   }
 }
 
 proof fn Trial.node_reads_by_parts(self, at: Int, target: Term) {
-  spec syntax = @scopes.unifier.syntax
+  spec syntax = @scopes.unifier.syntax()
 
   require @scopes.has_shapes(@graph.parts, @graph.nodes),
     0 <= at < @size(),
@@ -185,7 +185,7 @@ proof fn Trial.step_down_is_fixed(self, above: Int, below: Int, target: Term) {
 
   node = @graph.nodes[above]
   if node.first_use is none {
-    part = @scopes.unifier.syntax.child(target, below - node.first_child)
+    part = @scopes.unifier.syntax().child(target, below - node.first_child)
     prove every chosen: Map<Variable, Term> { @choosing(chosen).reads_as(below, part) } by {
       @choosing(chosen).node_reads_by_parts(above, target)
     }

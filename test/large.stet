@@ -427,10 +427,11 @@ fn rebuild_with<Table>(term: Term, take children: List<Term>, _table: Table) -> 
 
 fn label_with<Table>(term: Term, _table: Table) -> Text { label_of(term) }
 
-// Makes every call on a Unifier or a Scheme, and has each fail in every way that it can.
-fn uses_unifier(edit unifier: Unifier<Term, Int>) -> Bool {
-  (x, y, z) = (Term.variable(0), Term.variable(1), Term.variable(2))
-  var next = 3, refusals = 0
+// Makes every call on a Unifier or a Scheme, and has each fail in every way that it can. It uses up
+// to ten variables, from `first` on.
+fn uses_unifier(edit unifier: Unifier<Term, Int>, first: Int) -> Bool {
+  (x, y, z) = (Term.variable(first), Term.variable(first + 1), Term.variable(first + 2))
+  var next = first + 3, refusals = 0
   unifier.unify(x, nested(1, leaf(1)))
   for (left, right) in [(pair(y, x), pair(leaf(1), leaf(1))), (y, pair(y, x))] {
     unifier.unify(left, right) catch e { refusals += e.so_far.bound_variables().size }
@@ -439,8 +440,8 @@ fn uses_unifier(edit unifier: Unifier<Term, Int>) -> Bool {
   (general, special) = (unifier.scheme_of(pair(x, y), [z]), unifier.scheme_of(pair(x, x)))
   instance = instance_of(edit unifier, general, edit next)
   refusals == 3
-    and unifier.get(0) == unifier.apply(unifier.resolve(x))
-    and unifier.free_variables(instance) == [3]
+    and unifier.get(first) == unifier.apply(unifier.resolve(x))
+    and unifier.free_variables(instance) == [first + 3]
     and general.free_variables(unifier).is_empty()
     and uncovered_at(unifier, general, special) is none
     and uncovered_at(unifier, special, general) is some([1])
@@ -459,11 +460,15 @@ fn uses_syntax(syntax: Syntax<Term, Int>) -> Bool {
 
 fn every_call_with_tables() -> Bool {
   syntax = holding(many_names())
-  started = Unifier.new(syntax)
-  is_always_quick(many / 5, _ => {
-    var unifier = copy started
-    uses_unifier(edit unifier) and uses_syntax(syntax)
+  var unifier = Unifier.new(syntax)
+
+  // A Unifier holds its Syntax in another way once it has had a failure.
+  is_always_quick(many, at => {
+    unifier.unify(:variable(-at - 1), leaf(1))
+    instance = unifier.instantiate(unifier.scheme_of(:variable(0)), () => :variable(-many - at - 1))
+    unifier.free_variables(instance.term).size == 1
   })
+    and is_always_quick(many / 5, at => uses_unifier(edit unifier, 10 * at) and uses_syntax(syntax))
 }
 
 // Starting a Unifier copies the Syntax, so README.md advises a Frozen.

@@ -4,7 +4,7 @@ import tasks
 import unify { NoUnifier, Syntax, Unifier }
 import ./model
 import ./samples { random_pair, random_term, small_terms }
-import ./terms { Term, expanded, parse, show, show_bindings, terms }
+import ./terms { Term, expanded, parse, show, show_bindings, terms, unifier_of }
 
 fn unified(left_text: Str, right_text: Str) -> Text {
   (left, right) = (parse(left_text), parse(right_text))
@@ -231,4 +231,14 @@ test "unifying step by step is the same as unifying the accepted steps at once" 
     lefts.push(left)
     rights.push(right)
   }
+}
+
+const known: Unifier<Term, Text> = unifier_of("X = list(Y)")
+
+test "a Unifier can be a constant" {
+  var unifier = copy known
+  expect unifier.unify(parse("X"), parse("a")) fails NoUnifier { reason: :clash, .. }
+  unifier.unify(parse("Y"), parse("a"))
+  expect show(unifier.apply(parse("X"))) == "list(a)"
+  expect show(known.apply(parse("X"))) == "list(Y)"
 }
