@@ -480,6 +480,26 @@ fn new_unifiers_with_frozen_tables() -> Bool {
   })
 }
 
+fn cons(take head: Term, take tail: Term) -> Term { :node(2, [head, tail]) }
+
+fn mismatch_at(pattern: Term, subject: Term) -> List<Size>? {
+  _ = terms.match_pattern(pattern, subject) catch e { return e.path }
+  none
+}
+
+// Tries two patterns at each tail of a list, as a rewriter does.
+fn patterns_at_each_tail() -> Bool {
+  var list = leaf(3)
+  for _ in 0..size { list = cons(leaf(1), list) }
+  (at_root, at_tail) = (nested(1, :variable(0)), cons(:variable(0), nested(1, :variable(1))))
+  var tail: read Term = list
+  is_always_quick(size + 1, at => {
+    if at > 0 { tail = children_of(tail)[1] }
+    expected: List<Size> = if at < size { [1] } else { [] }
+    mismatch_at(at_root, tail) is some([]) and mismatch_at(at_tail, tail) == expected
+  })
+}
+
 fn run<E>(name: Str, is_right: fn() -> Bool fails E, limit: Duration = time_limit) fails E {
   start = Clock.monotonic()
   if not is_right() { panic("a wrong answer") }
@@ -513,4 +533,5 @@ fn main() {
   run("new Unifiers with frozen tables", new_unifiers_with_frozen_tables)
   run("every call with tables", every_call_with_tables)
   run("clashes with tables", clashes_with_tables)
+  run("patterns at each tail", patterns_at_each_tail)
 }
