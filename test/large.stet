@@ -500,6 +500,31 @@ fn patterns_at_each_tail() -> Bool {
   })
 }
 
+// Only its root has to be read to tell it from another.
+fn large(symbol: Int) -> Term { :node(symbol, [nested(size / 10, leaf(1))]) }
+
+// Each has a pattern, a subject that it doesn't match, and the path. There's one for each way to
+// fail, and large terms are on both sides, in a variable's value and to the right of the failure.
+fn large_mismatches() -> List<(Term, Term, List<Size>)> {
+  x = Term.variable(0)
+  [
+    (large(1), large(2), []),
+    (large(1), :node(1, [large(1), large(1)]), []),
+    (large(1), x, []),
+    (cons(x, leaf(1)), cons(large(1), large(2)), [1]),
+    (cons(large(1), large(3)), cons(large(2), large(3)), [0]),
+    (cons(x, x), cons(large(1), large(2)), [1]),
+    (cons(x, x), cons(cons(large(1), large(3)), cons(large(2), large(3))), [1, 0]),
+  ]
+}
+
+fn failures_beside_large_terms() -> Bool {
+  mismatches = large_mismatches()
+  is_always_quick(many, _ => mismatches.all(((pattern, subject, path)) => {
+    mismatch_at(pattern, subject) == path
+  }))
+}
+
 fn run<E>(name: Str, is_right: fn() -> Bool fails E, limit: Duration = time_limit) fails E {
   start = Clock.monotonic()
   if not is_right() { panic("a wrong answer") }
@@ -533,5 +558,6 @@ fn main() {
   run("new Unifiers with frozen tables", new_unifiers_with_frozen_tables)
   run("every call with tables", every_call_with_tables)
   run("clashes with tables", clashes_with_tables)
+  run("failures beside large terms", failures_beside_large_terms)
   run("patterns at each tail", patterns_at_each_tail)
 }
