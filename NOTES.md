@@ -42,7 +42,7 @@
 - A signature that isn't covered gives only a path, and no terms, since a part of a body can be exponentially large.
 
 ## Limits
-- A term costs its size as a tree, however it's shared.
+- A term costs its size as a tree, however it's shared. But a `try_pattern` that fails costs only what it compared.
 - Each `unify` may read all the bindings that its terms lead to.
 - Each check of a signature reads both schemes and all the bindings that they lead to, even if they differ at the root.
 - `label_of` is optional, and without it `generalise` is quadratic in the number of differences.

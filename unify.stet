@@ -18,7 +18,7 @@ import ./nodes {
   Binding, Links, Node, Nodes, are_ends_of, are_links_of, are_within, binds_variables, ends_of,
   equal, has_first_uses, is_forest, links_of, names_variables, satisfies,
 }
-import ./pair_walk { PairWalk, find_difference }
+import ./pair_walk { Difference, PairWalk, find_difference }
 import ./solver {
   Frame, child, children_equal, equal_by_parts, is_ground, is_unifier, leads_to, parts_are_equal,
   same_shape, take_values_from,

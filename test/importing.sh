@@ -44,6 +44,7 @@ fn main() {
   is_right = unifier.apply(pattern) == subject
     and unifier.resolve(x).code == 2
     and terms.substitute(pattern, terms.match_pattern(pattern, subject)) == subject
+    and terms.try_pattern(pattern, subject).size == 1
     and terms.generalise(subject, other, () => x).template == pattern
     and scheme.quantified_variables() == [1]
     and scheme.free_variables(later).is_empty()

@@ -452,7 +452,11 @@ fn uses_syntax(syntax: Syntax<Term, Int>) -> Bool {
   (one, two) = (nested(1, leaf(1)), nested(1, leaf(2)))
   template = generalise(syntax, one, two).template
   _ = syntax.match_pattern(one, two) catch e {
-    return e.path == [0] and syntax.substitute(template, syntax.match_pattern(template, one)) == one
+    _ = syntax.try_pattern(one, two) catch again {
+      return e.path == again.path
+        and syntax.substitute(template, syntax.match_pattern(template, one)) == one
+        and syntax.try_pattern(template, one).size == 1
+    }
   }
 
   false
@@ -483,7 +487,7 @@ fn new_unifiers_with_frozen_tables() -> Bool {
 fn cons(take head: Term, take tail: Term) -> Term { :node(2, [head, tail]) }
 
 fn mismatch_at(pattern: Term, subject: Term) -> List<Size>? {
-  _ = terms.match_pattern(pattern, subject) catch e { return e.path }
+  _ = terms.try_pattern(pattern, subject) catch e { return e.path }
   none
 }
 

@@ -1,4 +1,5 @@
 import random
+import unify { Mismatch }
 import ./model
 import ./samples { random_pair, random_term, small_terms, with_slips }
 import ./terms { Term, parse, show, show_bindings, terms }
@@ -40,6 +41,17 @@ test "a failed match says where" {
   expect message == "the subject doesn't match the pattern at path [1, 0]"
 }
 
+fn tried(pattern: Str, subject: Str) -> Text {
+  (pattern_term, subject_term) = (parse(pattern), parse(subject))
+  show_bindings(terms.try_pattern(pattern_term, subject_term) catch e { return "{e}" })
+}
+
+test "a pattern can be tried for its bindings or just a path" {
+  expect tried("cons(X, cons(X, Y))", "cons(a, cons(a, nil))") == "X = a; Y = nil"
+  expect tried("cons(X, cons(X, Y))", "cons(a, cons(b, nil))")
+    == "the subject doesn't match the pattern at path [1, 0]"
+}
+
 fn check_match(pattern: Term, subject: Term) {
   bindings = terms.match_pattern(pattern, subject) catch e {
     expect not model.is_instance(subject, pattern)
@@ -47,8 +59,11 @@ fn check_match(pattern: Term, subject: Term) {
     expect not model.same_root(e.expected, e.found)
     expect model.mismatch(pattern, subject)
       == model.Mismatch { path: e.path, expected: e.expected, found: e.found }
+    expect terms.try_pattern(pattern, subject) fails Mismatch { path: e.path }
     return
   }
+
+  expect terms.try_pattern(pattern, subject).into_list() == bindings.into_list()
 
   expect Set.of(bindings.keys()) == model.variables(pattern)
   expect model.substitute(pattern, bindings) == subject
