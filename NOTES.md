@@ -13,12 +13,13 @@
 7. Only asking for a fully substituted term can take time or memory that's exponential in the size of the terms that I passed, and no term is too deep. A term's size is that of its tree, so a subterm that it shares counts each time, even if `apply` made it.
 8. A fresh variable is new to both terms, and a supply that gives only variables and never repeats itself causes no panic.
 9. If each constructor has a label of its own, generalising takes time that's linear in the size of the two terms.
-10. An instance is its scheme's body with just the quantified variables renamed, each to a different new variable, whatever has been unified since the scheme was made.
+10. An instance is its scheme's body with just the quantified variables renamed, each to a different new variable, in any Unifier and whatever has been unified since the scheme was made.
 11. A scheme quantifies just those of its term's free variables that aren't free in its environment.
 12. Making an instance binds only supplied variables, and changes no value that the Unifier had.
 13. A scheme covers a signature just when replacing its quantified variables, and no others, can turn its body into the signature's.
 14. Checking a signature leaves the Unifier as it was, whatever the answer.
 15. Making an instance never changes an earlier one in that Unifier, or takes one of its variables, whatever the supply.
+16. The parts of a scheme that have no quantified variable never make a run of lets exponential.
 
 ## Other rules
 - A path carries on through the variables that were bound before the failure, and the failure holds those bindings. So neither term need have the whole path as it's written.

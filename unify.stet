@@ -34,8 +34,8 @@ pub data Syntax<Term: Owned + Copy, Variable: Key + Owned + Copy> {
   // Whether two terms are equal apart from their children. It has to be an equivalence, and may
   // ignore what doesn't matter, such as a source position. It needn't count the children.
   same_constructor: fn(Term, Term) -> Bool,
-  // Lends the term's children, always in the same order. Two terms' children are paired by position,
-  // so named fields have to be put in one order, such as that of their names.
+  // Lends the term's children, always in the same order. Children are paired by position, so named
+  // fields have to be put in one order, such as that of their names.
   children_of: fn(Term) -> List<read Term>,
   // Returns a term like this one, with other children. It's given as many as the term has, in the
   // order of `children_of`, and isn't called for a term that has none.

@@ -106,6 +106,20 @@ test "a scheme works with another Unifier" {
   expect show(other.apply(parse("t(X, A)"))) == "t(int, bool)"
 }
 
+test "an instance has its own body, whatever a Unifier binds the same names to" {
+  var unifier = unifier_of("X = list(Y)")
+  first = unifier.scheme_of(parse("X"))
+  unifier.unify(parse("Y"), parse("int"))
+  second = unifier.scheme_of(parse("X"))
+  expect show_instance(edit unifier, first, "V") == "list(V1)"
+  expect show_instance(edit unifier, second, "V") == "list(int)"
+
+  var other = unifier_of("X = list(Y); Y = bool"), third = unifier_of("X = list(Y)")
+  expect show_instance(edit other, second, "V") == "list(int)"
+  expect show_instance(edit third, second, "V") == "list(int)"
+  expect third.get("Y") is none
+}
+
 test "another Unifier can be supplied with the variables that were bound in the first" {
   scheme = unifier_of("V2 = f(V1, V3); V1 = g(V3); V3 = h(A)").scheme_of(parse("V2"))
   var other = Unifier.new(terms)
