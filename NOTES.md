@@ -38,6 +38,7 @@
 - A variable that was bound when a scheme was made is no part of the scheme. Another Unifier may bind it to something else, or take it from a supply.
 - A variable that a Unifier has only met, in an equation that failed or that put it in no binding, isn't skipped in a supply.
 - A copy of a Unifier skips the variables of the instances that were made before it, but a failure's `so_far` knows of no instances.
+- An instance may take a variable from the supply for a part with no quantified variable, even if the scheme was made with nothing bound. Its `term` may be just that variable.
 - A supply that repeats itself within a call panics even if that variable was skipped.
 - A signature's quantified variable equals no free variable, even one of the same name that the Unifier puts in its body.
 - A signature that isn't covered gives only a path, and no terms, since a part of a body can be exponentially large.
@@ -47,5 +48,6 @@
 - Each `unify` may read all the bindings that its terms lead to.
 - Each check of a signature reads both schemes and all the bindings that they lead to, even if they differ at the root.
 - `label_of` is optional, and without it `generalise` is quadratic in the number of differences.
-- Each instance is a whole copy of its scheme, even the parts that have no quantified variable.
+- Each instance reads its whole scheme, and copies the parts that have quantified variables, so those may double in each round of a run of lets.
+- A part with no quantified variable is copied into a Unifier again once a variable that it shares has been bound.
 - Starting a Unifier, as a one-off `unify` does too, copies what the Syntax's functions hold, unless that's in a Frozen. So does copying a Unifier that has had no failure.

@@ -55,8 +55,11 @@ pub fn Unifier.instantiate(
   var supplied = Set<Variable>()
   renamed = @rename_quantified(scheme, edit supplied, fresh)
 
-  // The scheme's bound variables get new names too, since this Unifier may use the old ones.
+  // The scheme's bound variables are renamed too, since this Unifier may use their names.
   var names = copy renamed
+
+  // These names stand for quantified variables, or for parts that have one.
+  var varying = Set.of(renamed.filter_map((_, name) => @syntax().variable_of(name)))
   for done in 0..scheme.bindings.size {
     invariant identical(@syntax(), was.syntax()) and @binds_only_new(was, scheme)
     invariant every used in was.in_use {
@@ -75,30 +78,62 @@ pub fn Unifier.instantiate(
       @substituting_copies(scheme, renamed, names, done, value, copied)
     }
 
-    // A variable is small already, and binding another to it would make a chain.
-    if @syntax().variable_of(copied) is not none {
-      names[variable] = copied
-    } else {
-      (name, term) = @usable_variable(scheme, edit supplied, fresh)
-      prove was.is_new(scheme, name)
-      @bind_unused(name, copied)
-      proof if @syntax().is_lawful() {
-        @binding_keeps_copies(before, scheme.bindings, renamed, value, term)
-      }
-
-      names[variable] = term
-    }
+    spec part = copied
+    name = @name_part(scheme, variable, copied, names, edit varying, edit supplied, fresh)
+    proof if @syntax().is_lawful() { @keeps_copies(before, scheme.bindings, renamed, part, name) }
+    names[variable] = name
   }
 
-  term = @syntax().substitute(scheme.term, names)
+  whole = @syntax().substitute(scheme.term, names)
   proof if @syntax().is_lawful() and scheme.is_read_by(@syntax()) {
-    @substituting_copies(scheme, renamed, names, scheme.bindings.size, scheme.term, term)
+    @substituting_copies(scheme, renamed, names, scheme.bindings.size, scheme.term, whole)
   }
+
+  spec (unnamed, body) = (self, whole)
+  term = @name_large_parts(scheme, whole, varying, edit supplied, fresh)
+  spec named = self
 
   // The instance's other variables are in the values that these lead to.
   @in_use.extend(@syntax().variables_in(term))
+  proof @keeps_equations(named)
+  proof if @syntax().is_lawful() { @keeps_copies(unnamed, scheme.bindings, renamed, body, term) }
   proof @keeps_values(was)
   Instantiation { term, fresh: renamed }
+}
+
+// Returns a variable that stands for `copied`, which is the value of the scheme's `variable` with
+// new `names`.
+fn Unifier.name_part(
+  edit self,
+  scheme: Scheme<Term, Variable>,
+  variable: Variable,
+  take copied: Term,
+  names: Map<Variable, Term>,
+  edit varying: Set<Variable>,
+  edit supplied: Set<Variable>,
+  fresh: fn() -> Term,
+) -> Term {
+  claim @extends(old self, scheme, old supplied) and supplied.has_all(old supplied)
+  claim if @syntax().is_lawful() { @equates(copied, result) }
+
+  // A variable is small already, and binding another to it would make a chain.
+  if @syntax().variable_of(copied) is not none {
+    proof if @syntax().is_lawful() { @equates_itself(copied) }
+    return copied
+  }
+
+  if not @syntax().variables_in(copied).any(inner => varying.has(inner)) {
+    mark = scheme.mark_for(@syntax(), variable, copied, names)
+    return @share(scheme, copied, mark, edit supplied, fresh)
+  }
+
+  spec whole = copied
+  shrunk = @name_large_parts(scheme, copied, varying, edit supplied, fresh)
+  spec (before, value) = (self, shrunk)
+  (bound, name) = @bind_new(scheme, shrunk, edit supplied, fresh)
+  proof if @syntax().is_lawful() { @equations_chain(before, whole, value, name) }
+  varying.add(bound)
+  name
 }
 
 fn Unifier.rename_quantified(
@@ -150,6 +185,23 @@ fn Unifier.usable_variable(
       or @in_use.has(variable)
     if not is_used { return (variable, term) }
   }
+}
+
+// Binds the next usable variable to the value, and returns it.
+fn Unifier.bind_new(
+  edit self,
+  scheme: Scheme<Term, Variable>,
+  take value: Term,
+  edit supplied: Set<Variable>,
+  fresh: fn() -> Term,
+) -> (Variable, Term) {
+  claim @extends(old self, scheme, old supplied) and supplied.has_all(old supplied)
+  claim if @syntax().is_lawful() { @equates(value, result.1) }
+
+  (variable, term) = @usable_variable(scheme, edit supplied, fresh)
+  @bind_unused(variable, value)
+  proof if @syntax().is_lawful() { @equates_binding(term) }
+  (variable, term)
 }
 
 // `unify` would read all the bindings that the value leads to, which makes an instance quadratic.

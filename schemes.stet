@@ -11,6 +11,8 @@ pub type Scheme<Term: Owned + Copy, Variable: Key + Owned + Copy> {
   bindings: Map<Variable, Term>,
   quantified: Set<Variable>,
   shared: Set<Variable>,
+  // Those of the bindings that an instance had made keep their marks.
+  marks: Map<Variable, Mark<Variable>>,
 }
 
 // Returns a scheme whose body is the term with this Unifier applied. It quantifies the free
@@ -43,7 +45,17 @@ pub fn Unifier.scheme_of(
     bindings,
     quantified: reached.free.filter(variable => not in_environment.has(variable)),
     shared: reached.free.filter(variable => in_environment.has(variable)),
+    marks: @marks_of(reached.bound),
   }
+}
+
+fn Unifier.marks_of(self, variables: Set<Variable>) -> Map<Variable, Mark<Variable>> {
+  var marks = Map<Variable, Mark<Variable>>()
+  for variable in variables {
+    if @marks.get(variable) is some(mark) { marks[variable] = mark }
+  }
+
+  marks
 }
 
 // Copies the bindings of some bound variables, in their order.

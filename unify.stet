@@ -7,12 +7,14 @@ pub module
 
 must only panic explicitly
 
-part chains, generalising, instances, laws, matching, meaning, schemes, signatures, unifying
-part variables
+part chains, fixed_parts, generalising, instances, laws, matching, meaning, schemes, signatures
+part unifying, variables
 part proofs/accepting, proofs/acyclic, proofs/applying, proofs/chains, proofs/equality
-part proofs/generalising, proofs/instances, proofs/matching, proofs/reading, proofs/refusing
-part proofs/scopes, proofs/signatures, proofs/substituting, proofs/unifying, proofs/variables
+part proofs/fixed_parts, proofs/generalising, proofs/instances, proofs/matching, proofs/reading
+part proofs/refusing, proofs/scopes, proofs/signatures, proofs/substituting, proofs/unifying
+part proofs/variables
 
+import fnv
 import ./cycles { count_parents, has_no_cycle, leads_down, occurs_in, parents_first, steps_rise }
 import ./nodes {
   Binding, Links, Node, Nodes, are_ends_of, are_links_of, are_within, binds_variables, ends_of,
@@ -40,8 +42,9 @@ pub data Syntax<Term: Owned + Copy, Variable: Key + Owned + Copy> {
   // Returns a term like this one, with other children. It's given as many as the term has, in the
   // order of `children_of`, and isn't called for a term that has none.
   rebuild: fn(Term, take List<Term>) -> Term,
-  // Names a term's constructor, so that `generalise` can look differences up instead of comparing
-  // each with the others. Terms with the same constructor must have the same label. Others may too.
+  // Names a term's constructor, so that `generalise` and `instantiate` can look subterms up instead
+  // of comparing each with the others. Terms with the same constructor must have the same label.
+  // Others may too.
   label_of: (fn(Term) -> Text)? = none,
 }
 

@@ -10,6 +10,10 @@ pub type Unifier<Term: Owned + Copy, Variable: Key + Owned + Copy> {
   in_use: Set<Variable>,
   // How many bindings there were when chains were last shortened.
   shortened_at: Size,
+  // The variables that `instantiate` has bound to copies of fixed parts, and the mark of each.
+  // These are only hints, since a copy is compared before it's shared. See fixed_parts.stet.
+  copies: Map<Mark<Variable>, List<Term>> = Map(),
+  marks: Map<Variable, Mark<Variable>> = Map(),
 }
   claim if @syntax().is_lawful() { @syntax().is_acyclic(@bindings) }
   claim @syntax().values_are_over(@bindings, @in_use)
@@ -159,6 +163,7 @@ pub fn Unifier.unify(edit self, left: Term, right: Term) fails NoUnifier<Term, V
     }
   }
 
+  spec syntax = @syntax()
   spec (numbered, before, added, known) = (graph, @bindings, solved, @in_use)
   @held.syntax().add_variables(edit @in_use, solved)
 
@@ -166,18 +171,18 @@ pub fn Unifier.unify(edit self, left: Term, right: Term) fails NoUnifier<Term, V
   put_all(edit @bindings, solved)
 
   // Without this step, the claim about `in_use` takes a long search.
-  proof @syntax().saving_keeps_record(before, known, added, @bindings, @in_use)
-  proof if @syntax().is_lawful() {
-    @syntax().saving_adds_no_cycle(numbered, before, added, @bindings)
+  proof syntax.saving_keeps_record(before, known, added, @bindings, @in_use)
+  proof if syntax.is_lawful() {
+    syntax.saving_adds_no_cycle(numbered, before, added, @bindings)
   }
 
   prove every values: Map<Variable, Term> {
-    if @syntax().is_lawful() {
-      @is_solved_by(values)
-        == (@syntax().solves(values, before) and @syntax().unifies(values, left, right))
+    if syntax.is_lawful() {
+      syntax.solves(values, @bindings)
+        == (syntax.solves(values, before) and syntax.unifies(values, left, right))
     }
   } by {
-    @syntax().saving_keeps_solutions(numbered, before, added, @bindings, values)
+    syntax.saving_keeps_solutions(numbered, before, added, @bindings, values)
   }
 
   // This counts the bindings that `instantiate` has added too, or their turns would be missed.

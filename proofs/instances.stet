@@ -169,16 +169,16 @@ proof fn Syntax.equal_terms_agree_under(
   }
 }
 
-// More bindings leave fewer special cases, and a variable that's bound to a copy is one too.
-proof fn Unifier.binding_keeps_copies(
+// More bindings leave fewer special cases, and a term that's equal to a copy is one too.
+proof fn Unifier.keeps_copies(
   self,
   before: Unifier<Term, Variable>,
   parts: Map<Variable, Term>,
   renamed: Map<Variable, Term>,
-  part: Term,
+  value: Term,
   name: Term,
 ) {
-  require @syntax().is_lawful(), identical(@syntax(), before.syntax())
+  require @syntax().is_lawful(), identical(@syntax(), before.syntax()), @equates(value, name)
   require every variable: Variable {
     if before.bindings.has(variable) {
       identical(@bindings.get(variable), before.bindings.get(variable))
@@ -191,23 +191,20 @@ proof fn Unifier.binding_keeps_copies(
     }
   }
 
-  claim if @syntax().value_in(@bindings, name) is some(value)
-      and before.is_copy(parts, renamed, part, value) {
-    @is_copy(parts, renamed, part, name)
+  claim every original: Term {
+    if before.is_copy(parts, renamed, original, value) { @is_copy(parts, renamed, original, name) }
   }
 
   prove every values: Map<Variable, Term> {
     if @is_solved_by(values) { before.is_solved_by(values) }
   }
 
-  if @syntax().value_in(@bindings, name) is some(value) {
-    prove every values: Map<Variable, Term>, target: Term {
-      if @is_solved_by(values) and @syntax().unifies(values, value, target) {
-        @syntax().unifies(values, name, target)
-      }
-    } by {
-      @syntax().equality_chains(under(values, name), under(values, value), under(values, target))
+  prove every values: Map<Variable, Term>, target: Term {
+    if @is_solved_by(values) and @syntax().unifies(values, value, target) {
+      @syntax().unifies(values, name, target)
     }
+  } by {
+    @syntax().equality_chains(under(values, value), under(values, name), under(values, target))
   }
 }
 

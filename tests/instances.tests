@@ -149,6 +149,11 @@ test "a supply that repeats itself, or gives no variable, is a panic" {
   }) fails tasks.StopReport { .. }
 }
 
+// It's often large enough to get a variable of its own, and may or may not have a quantified one.
+fn large_term(edit rng: random.Rng) -> Term {
+  :node("t", List.filled(rng.below(20), parse("a")) + [random_term(edit rng, 1)])
+}
+
 // The supply starts with the variables of the random terms, in any order, and goes on to those that
 // earlier instances took. `earlier` has the Unifier's instances as the model made them. Returns the
 // instance.
@@ -191,7 +196,7 @@ test "instances that are made between equations are the textbook's" (seed: Int) 
     unifier.unify(random_term(edit rng, 0), random_term(edit rng, 2)) catch _ {}
     unifier.unify(random_term(edit rng, 2), instance) catch _ {}
 
-    term = Term.node("f", [random_term(edit rng, 2), instance])
+    term = Term.node("f", [random_term(edit rng, 2), instance, large_term(edit rng)])
     environment = [random_term(edit rng, 2)]
     schemes.push(
       (unifier.scheme_of(term, environment), model.scheme_of(term, environment, expanded(unifier)))

@@ -166,3 +166,43 @@ test "no way of writing a run of lets makes it exponential" (style: Style, seed:
   last = style.form.term_for(parse("A"), parse("R{schemes.size - 1}"))
   expect_alike(start.known, schemes[schemes.size - 1], written.scheme_of(last, shared))
 }
+
+// Each scheme is made in a Unifier of its own, so all of them use the same names in the same way.
+test "runs that differ only in a constant are told apart, and each stays small" {
+  constants = ["a", "b", "c", "d", "e"]
+  start = Checker { known: Unifier.new(terms) }
+  var schemes = constants.map(name => start.known.scheme_of(parse("list({name})")))
+  for round in 0..styled_rounds {
+    schemes = List.filled_by(schemes.size, own => {
+      var checker = copy start, seen = Set<Text>()
+      first = checker.instance(schemes[own])
+      for at, scheme in schemes {
+        if at != own { _ = checker.instance(scheme) }
+      }
+
+      (both, x) = (pair(first, checker.instance(schemes[own])), checker.variable())
+      checker.known.unify(x, both)
+      expect held_nodes(checker.known, x, edit seen) <= 20 + 3 * round
+      checker.known.scheme_of(x)
+    })
+  }
+
+  for at, name in constants {
+    var checker = copy start
+    checker.double_from("list({name})")
+    expect_alike(start.known, schemes[at], checker.known.scheme_of(parse("X{styled_rounds}")))
+  }
+}
+
+test "a run stays small while its shared variable is bound further in each round" {
+  environment = [parse("B0")]
+  var checker = Checker { known: Unifier.new(terms) }
+  var scheme = checker.known.scheme_of(parse("B0"), environment), earlier = copy scheme
+  for round in 0..styled_rounds {
+    both = pair(checker.instance(scheme), checker.instance(earlier))
+    checker.known.unify(parse("B{round}"), parse("list(B{round + 1})"))
+    earlier = replace(edit scheme, checker.known.scheme_of(both, environment))
+    var seen = Set<Text>()
+    expect held_nodes(checker.known, both, edit seen) <= 20 + 30 * round
+  }
+}

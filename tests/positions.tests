@@ -143,3 +143,22 @@ test "an instance has the lines of its body, whatever has been unified since" (s
     expect unifier.apply(instance.term) == unifier.apply(filled(body, instance.fresh))
   }
 }
+
+test "a part that wasn't a variable's value keeps its lines, though the Unifier has an equal one" {
+  count = each(2, 50)
+  var unifier = Unifier.new(forms), supplied = 0
+  for line in [100, 200] {
+    fixed = Form.sum(List.filled_by(count, at => :number(0.5, line + at)), line)
+
+    // It's the whole term, a part of it, or a part of a value that has a quantified variable.
+    unifier.unify(:hole(line, 1), :sum([fixed, :hole(0, 2)], 3))
+    for form in [fixed, :sum([:hole(0, 4), fixed], 5), :hole(line, 6)] {
+      instance = unifier.instantiate(unifier.scheme_of(form), () => {
+        supplied += 1
+        :hole(-supplied, 0)
+      })
+
+      expect unifier.apply(instance.term) == filled(unifier.apply(form), instance.fresh)
+    }
+  }
+}

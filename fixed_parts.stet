@@ -1,0 +1,255 @@
+// Keeps a scheme's fixed parts, which have no quantified variable, from multiplying in a run of
+// lets. One that's a bound variable's value is copied into a Unifier once, and then shared. Any
+// other has to keep its source positions, so it's copied, but becomes a variable's value.
+
+part of unify
+
+// A fixed part with fewer nodes than this stays where it's written, and takes no variable.
+const large_size = 16
+
+// Says where a copy came from, so that it's found again from any later scheme. It describes the
+// value as that was written when it was first copied, since `unify` may later put a variable in
+// place of any subterm. Values from two Unifiers can have the same mark and still be unequal.
+type Mark<Variable: Key + Owned + Copy> {
+  // The variable that had the value then.
+  origin: Variable,
+  size: Size,
+  sketch_hash: u64,
+  // The value's variables, by the names that they have here.
+  variables: List<Variable>,
+}
+
+// Returns the mark of `copied`, which is the value of the scheme's `variable` with new `names`.
+fn Scheme.mark_for(
+  self,
+  syntax: Syntax<Term, Variable>,
+  variable: Variable,
+  copied: Term,
+  names: Map<Variable, Term>,
+) -> Mark<Variable> {
+  if @marks.get(variable) is some(mark) {
+    variables = mark.variables.map(old_name => {
+      name = names.get(old_name) else return old_name
+      syntax.variable_of(name) else panic("each name is a variable")
+    })
+
+    return Mark { ..mark, variables }
+  }
+
+  no_bindings = Map<Variable, Term>()
+  graph = TermGraph.of(syntax, [copied], no_bindings)
+  Mark {
+    origin: variable,
+    size: graph.nodes.size,
+    sketch_hash: fnv.hash_64(graph.sketch(syntax, 0)),
+    variables: graph.first_uses.keys(),
+  }
+}
+
+// Returns the variable of an earlier copy that's equal to the value, or else binds a new one to it.
+fn Unifier.share(
+  edit self,
+  scheme: Scheme<Term, Variable>,
+  take value: Term,
+  take mark: Mark<Variable>,
+  edit supplied: Set<Variable>,
+  fresh: fn() -> Term,
+) -> Term {
+  claim @extends(old self, scheme, old supplied) and supplied.has_all(old supplied)
+  claim if @syntax().is_lawful() { @equates(value, result) }
+
+  // Any number of schemes may have used this mark, so only the latest copies are tried. Those
+  // include all that this call has made, so duplicates never pile up from round to round.
+  if @copies.get(mark) is some(copies) {
+    for name in reverse copies.last_items(scheme.bindings.size) {
+      if @finds_equal(value, name, mark.size) { return name }
+    }
+  }
+
+  (variable, name) = @bind_new(scheme, value, edit supplied, fresh)
+  spec bound = self
+  @copies.get_or_insert(mark, []).push(name)
+  @marks[variable] = mark
+  proof @keeps_equations(bound)
+  name
+}
+
+// Returns true if the Unifier already makes the terms equal, and it takes no more than `limit`
+// pairs of nodes to see that. It doesn't look below a variable that both have in the same place.
+fn Unifier.finds_equal(self, left: Term, right: Term, limit: Size) -> Bool {
+  claim if result and @syntax().is_lawful() { @equates(left, right) }
+
+  syntax = @syntax()
+  var pending: List<(read Term, read Term)> = [(left, right)]
+  for done in 0..limit {
+    invariant every values: Map<Variable, Term> {
+      if syntax.is_lawful() and @is_solved_by(values) and syntax.unifies_all(values, pending) {
+        syntax.unifies(values, left, right)
+      }
+    }
+
+    if pending.size > limit - done { return false }
+    pair = pending.pop() else break
+    (a, b) = (@last_alias(pair.0), @last_alias(pair.1))
+    proof if syntax.is_lawful() { @pair_unifies_by_parts(pair.0, pair.1, a, b) }
+    if syntax.variable_of(a) is some(variable) and syntax.variable_of(b) == variable { continue }
+
+    (x, y) = (@resolve(a), @resolve(b))
+    if syntax.variable_of(x) is not none or syntax.variable_of(y) is not none { return false }
+    if not syntax.same_constructor(x, y) { return false }
+    (lefts, rights) = (syntax.children_of(x), syntax.children_of(y))
+    if lefts.size != rights.size { return false }
+    proof if syntax.is_lawful() { @pair_unifies_by_parts(a, b, x, y) }
+    spec rest = pending
+    for index, child in lefts {
+      invariant every values: Map<Variable, Term> {
+        if syntax.unifies_all(values, pending) {
+          syntax.unifies_all(values, rest) and syntax.unifies_children(values, x, y, index)
+        }
+      }
+
+      pending.push((child, rights[index]))
+    }
+  }
+
+  pending.is_empty()
+}
+
+// Follows a variable that's bound to another, and stops at one that's free or has a constructor.
+fn Unifier.last_alias(self, term: Term) -> read Term {
+  claim every values: Map<Variable, Term> {
+    if @syntax().is_lawful() and @is_solved_by(values) { @syntax().unifies(values, term, result) }
+  }
+
+  proof if @syntax().is_lawful() { @equates_itself(term) }
+  var current: read Term = term
+  for _ in 0..=@bindings.size {
+    variable = @syntax().variable_of(current) else return current
+    value = @bindings.get(variable) else return current
+    if @syntax().variable_of(value) is none { return current }
+    proof @value_stands_in(term, current, value)
+    current = value
+  }
+
+  panic("a unifier has no cycle")
+}
+
+// Returns the term with a new bound variable in place of each large part that has no `varying`
+// variable.
+fn Unifier.name_large_parts(
+  edit self,
+  scheme: Scheme<Term, Variable>,
+  take term: Term,
+  varying: Set<Variable>,
+  edit supplied: Set<Variable>,
+  fresh: fn() -> Term,
+) -> Term {
+  claim @extends(old self, scheme, old supplied) and supplied.has_all(old supplied)
+  claim if @syntax().is_lawful() { @equates(term, result) }
+
+  proof if @syntax().is_lawful() { @equates_itself(term) }
+  (shrunk, parts) = @cut_large_parts(scheme, term, varying, edit supplied, fresh) else return term
+  for done in 0..parts.size {
+    invariant @extends(old self, scheme, old supplied)
+    invariant every variable: Variable {
+      if parts.position(variable) is some(at) and at < done {
+        identical(@bindings.get(variable), parts.get(variable))
+      }
+    }
+
+    @bind_unused(parts.key_at(done), parts.value_at(done))
+  }
+
+  proof @solutions_solve(parts)
+  shrunk
+}
+
+// Returns none if there's no large fixed part.
+fn Unifier.cut_large_parts(
+  self,
+  scheme: Scheme<Term, Variable>,
+  term: Term,
+  varying: Set<Variable>,
+  edit supplied: Set<Variable>,
+  fresh: fn() -> Term,
+) -> (Term, Map<Variable, Term>)? {
+  claim supplied.has_all(old supplied)
+  claim if result is some((_, parts)) {
+    every variable: Variable {
+      if parts.has(variable) { @could_take(scheme, old supplied, variable) }
+    }
+  }
+
+  claim if result is some((shrunk, parts)) and @syntax().is_lawful() {
+    every values: Map<Variable, Term> {
+      if @syntax().solves(values, parts) { @syntax().unifies(values, term, shrunk) }
+    }
+  }
+
+  no_bindings = Map<Variable, Term>()
+  graph = TermGraph.of(@syntax(), [term], no_bindings)
+  roots = @syntax().large_parts(graph, varying)
+  if roots.is_empty() { return none }
+
+  var names = List<Term?>.filled(graph.nodes.size, none), parts = Map<Variable, Term>()
+  for at in roots {
+    invariant supplied.has_all(old supplied) and names.size == graph.nodes.size
+    invariant every variable: Variable {
+      if parts.has(variable) {
+        supplied.has(variable) and @could_take(scheme, old supplied, variable)
+      }
+    }
+
+    invariant every named in 0..names.size {
+      if names[named] is some(name) { @syntax().stands_for(parts, name, graph.terms[named]) }
+    }
+
+    (variable, name) = @usable_variable(scheme, edit supplied, fresh)
+    parts[variable] = graph.terms[at]
+    names[at] = name
+  }
+
+  replacements = List<read Term?>.filled_by(graph.nodes.size, at => try names[at])
+  shrunk = graph.build(@syntax(), 0, replacements)
+  prove every values: Map<Variable, Term> {
+    if @syntax().is_lawful() and @syntax().solves(values, parts) {
+      @syntax().unifies(values, term, shrunk)
+    }
+  } by {
+    @syntax().naming_keeps_meaning(graph, parts, replacements, shrunk, values)
+  }
+
+  (shrunk, parts)
+}
+
+// Counting stops once a part is large.
+type PartSize = Int where 1 <= it <= large_size
+
+// Lists the roots of the large fixed parts that are inside no other.
+fn Syntax.large_parts(
+  self,
+  graph: TermGraph<Term, Variable>,
+  varying: Set<Variable>,
+) -> List<Size> {
+  claim result.all(at => at < graph.nodes.size)
+
+  var roots = List<Size>()
+  if graph.nodes.size < large_size { return roots }
+
+  // A part that isn't fixed has no size.
+  var sizes = List<PartSize?>.filled(graph.nodes.size, 1)
+  for at, node in reverse graph.nodes {
+    if @variable_of(graph.terms[at]) is some(name) and varying.has(name) { sizes[at] = none }
+    (first, end) = (node.first_child, node.first_child + node.child_count)
+    for below in first..end { sizes[at] = joined_size(sizes[at], sizes[below]) }
+    if sizes[at] is not none { continue }
+    for below in first..end {
+      if sizes[below] == large_size { roots.push(below) }
+    }
+  }
+
+  if sizes[0] == large_size { roots.push(0) }
+  roots
+}
+
+fn joined_size(a: PartSize?, b: PartSize?) -> PartSize? { min((try a) + (try b), large_size) }
