@@ -67,10 +67,8 @@ fn Unifier.share(
   }
 
   (variable, name) = @bind_new(scheme, value, edit supplied, fresh)
-  spec bound = self
   @copies.get_or_insert(mark, []).push(name)
   @marks[variable] = mark
-  proof @keeps_equations(bound)
   name
 }
 
@@ -121,7 +119,6 @@ fn Unifier.last_alias(self, term: Term) -> read Term {
     if @syntax().is_lawful() and @is_solved_by(values) { @syntax().unifies(values, term, result) }
   }
 
-  proof if @syntax().is_lawful() { @equates_itself(term) }
   var current: read Term = term
   for _ in 0..=@bindings.size {
     variable = @syntax().variable_of(current) else return current
@@ -149,16 +146,7 @@ fn Unifier.name_large_parts(
 
   proof if @syntax().is_lawful() { @equates_itself(term) }
   (shrunk, parts) = @cut_large_parts(scheme, term, varying, edit supplied, fresh) else return term
-  for done in 0..parts.size {
-    invariant @extends(old self, scheme, old supplied)
-    invariant every variable: Variable {
-      if parts.position(variable) is some(at) and at < done {
-        identical(@bindings.get(variable), parts.get(variable))
-      }
-    }
-
-    @bind_unused(parts.key_at(done), parts.value_at(done))
-  }
+  for done in 0..parts.size { @bind_unused(parts.key_at(done), parts.value_at(done)) }
 
   proof @solutions_solve(parts)
   shrunk

@@ -117,10 +117,7 @@ fn Unifier.name_part(
   claim if @syntax().is_lawful() { @equates(copied, result) }
 
   // A variable is small already, and binding another to it would make a chain.
-  if @syntax().variable_of(copied) is not none {
-    proof if @syntax().is_lawful() { @equates_itself(copied) }
-    return copied
-  }
+  if @syntax().variable_of(copied) is not none { return copied }
 
   if not @syntax().variables_in(copied).any(inner => varying.has(inner)) {
     mark = scheme.mark_for(@syntax(), variable, copied, names)

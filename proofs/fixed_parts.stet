@@ -167,7 +167,6 @@ proof fn Syntax.naming_keeps_meaning(
   reached = graph.terms.map(_ => true)
   prove every at in 0..names.size { graph.meets_goal(self, at, names, values, goals, reached) } by {
     @equals_itself(goals[at])
-    @roots_chain(graph.terms[at], graph.terms[at], graph.terms[at])
   }
 
   graph.built_meets_goal(self, 0, names, values, goals, reached, built)

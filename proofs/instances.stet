@@ -101,7 +101,6 @@ proof fn Unifier.copy_meets_target(
   }
 
   prove @syntax().value_in(scheme.bindings, original) is none
-  @syntax().roots_chain(original, copied, target)
   prove @syntax().same_root(copied, target)
   if @syntax().variable_of(original) is not none { return }
 
@@ -236,7 +235,6 @@ proof fn Unifier.expansion_is_in_use(self, term: Term, expanded: Term, levels: I
   claim @syntax().is_over(expanded, @in_use)
 
   @syntax().variables_by_parts(term)
-  @syntax().variables_by_parts(expanded)
   if @syntax().value_in(@bindings, term) is some(value) {
     @expansion_is_in_use(value, expanded, levels - 1)
   } else {
