@@ -1,7 +1,8 @@
 # Notes
 
-## Open question
+## Open questions
 - Is it all right that a `const` can't hold a Unifier on which `unify` has failed, or a `NoUnifier`? A failure can only avoid copying the Syntax by sharing it in a Frozen, which Stet allows in no constant. Any other Unifier, and any Scheme, can be a `const`.
+- Is it all right that, with no `label_of`, `instantiate` is quadratic in a scheme's parts that had the same variable in different Unifiers and differ only in their constructors? Only comparing can tell those apart, and giving up on it would break rule 16, so the rule was kept.
 
 ## Rules that must always hold
 1. Applying a unifier makes both terms equal.
