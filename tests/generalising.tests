@@ -4,11 +4,12 @@ import tasks
 import unify { Generalisation, Syntax }
 import ./model
 import ./samples { random_pair, random_term, small_terms, with_slips }
+import ./supplies { counting }
 import ./terms { Term, labelled_terms, parse, parse_bindings, show, show_bindings, terms }
 
 // Labels mustn't change the answer, so this tries it with and without them.
-// The supply starts with names that the terms may have too, and goes on with H1, H2 and so on.
-fn generalise(left: Term, right: Term, first_names: [Str] = []) -> Generalisation<Term, Text> {
+// The supply is V1, V2 and so on, unless it's given other names to start with.
+fn generalise(left: Term, right: Term, first_names: List<Text> = []) -> Generalisation<Term, Text> {
   found = generalise_in(terms, left, right, first_names)
   expect generalise_in(labelled_terms, left, right, first_names) == found
   found
@@ -18,13 +19,10 @@ fn generalise_in(
   syntax: Syntax<Term, Text>,
   left: Term,
   right: Term,
-  first_names: [Str],
+  first_names: List<Text> = [],
 ) -> Generalisation<Term, Text> {
-  var count = 0
-  syntax.generalise(left, right, () => {
-    count += 1
-    if first_names.get(count - 1) is some(name) { :variable(name) } else { :variable("H{count}") }
-  })
+  var supply = counting("V", first_names)
+  syntax.generalise(left, right, () => supply.next())
 }
 
 fn generalised(left: Str, right: Str) -> Text {
@@ -34,30 +32,22 @@ fn generalised(left: Str, right: Str) -> Text {
 
 test generalised {
   "f(a, X)", "f(a, X)"       => "f(a, X) [] []"
-  "a", "b"                   => "H1 [H1 = a] [H1 = b]"
-  "f(a)", "f(a, a)"          => "H1 [H1 = f(a)] [H1 = f(a, a)]"
-  "f(a, g(a))", "f(b, g(b))" => "f(H1, g(H1)) [H1 = a] [H1 = b]"
-  "f(a, b)", "f(b, a)"       => "f(H1, H2) [H1 = a; H2 = b] [H1 = b; H2 = a]"
-  "f(a, a)", "f(b, c)"       => "f(H1, H2) [H1 = a; H2 = a] [H1 = b; H2 = c]"
-  "f(g(a), g(b))", "f(c, c)" => "f(H1, H2) [H1 = g(a); H2 = g(b)] [H1 = c; H2 = c]"
-  "f(a1, a2)", "f(b, b)"     => "f(H1, H2) [H1 = a1; H2 = a2] [H1 = b; H2 = b]"
-  "f(X, X)", "f(X, Y)"       => "f(X, H1) [H1 = X] [H1 = Y]"
-  "f(H1, a)", "f(H1, H2)"    => "f(H1, H3) [H3 = a] [H3 = H2]"
+  "a", "b"                   => "V1 [V1 = a] [V1 = b]"
+  "f(a)", "f(a, a)"          => "V1 [V1 = f(a)] [V1 = f(a, a)]"
+  "f(a, g(a))", "f(b, g(b))" => "f(V1, g(V1)) [V1 = a] [V1 = b]"
+  "f(a, b)", "f(b, a)"       => "f(V1, V2) [V1 = a; V2 = b] [V1 = b; V2 = a]"
+  "f(a, a)", "f(b, c)"       => "f(V1, V2) [V1 = a; V2 = a] [V1 = b; V2 = c]"
+  "f(g(a), g(b))", "f(c, c)" => "f(V1, V2) [V1 = g(a); V2 = g(b)] [V1 = c; V2 = c]"
+  "f(a1, a2)", "f(b, b)"     => "f(V1, V2) [V1 = a1; V2 = a2] [V1 = b; V2 = b]"
+  "f(X, X)", "f(X, Y)"       => "f(X, V1) [V1 = X] [V1 = Y]"
+  "f(V1, a)", "f(V1, V2)"    => "f(V1, V3) [V3 = a] [V3 = V2]"
 }
 
-// Checks a whole answer, with and without labels, for the supply V1, V2 and so on.
 fn check_case(left: Str, right: Str, template: Str, left_values: Str, right_values: Str) {
-  for syntax in [terms, labelled_terms] {
-    var count = 0
-    found = syntax.generalise(parse(left), parse(right), () => {
-      count += 1
-      :variable("V{count}")
-    })
-
-    expect found.template == parse(template)
-    expect found.left == parse_bindings(left_values)
-    expect found.right == parse_bindings(right_values)
-  }
+  found = generalise(parse(left), parse(right))
+  expect found.template == parse(template)
+  expect found.left == parse_bindings(left_values)
+  expect found.right == parse_bindings(right_values)
 }
 
 // Returns what `item` gives for 1, 2 and so on up to `count`.
@@ -196,8 +186,8 @@ fn count_holes(take differences: List<Term>) -> Int {
   syntax = Syntax { ..terms, same_constructor: only_in_the_walk, label_of: full_name }
   constants = Term.node("t", differences.map(_ => leaf("c")))
   varied = Term.node("t", differences)
-  count = generalise_in(syntax, varied, constants, []).left.size
-  expect generalise_in(syntax, constants, varied, []).left.size == count
+  count = generalise_in(syntax, varied, constants).left.size
+  expect generalise_in(syntax, constants, varied).left.size == count
   count
 }
 

@@ -4,6 +4,7 @@ import tasks
 import unify { Instantiation, Scheme, Unifier }
 import ./model
 import ./samples { random_term }
+import ./supplies { counting }
 import ./terms { Term, expanded, parse, show, show_bindings, terms, unifier_of }
 
 // With the prefix V, the supply is V1, V2 and so on.
@@ -12,11 +13,8 @@ fn instantiate(
   scheme: Scheme<Term, Text>,
   prefix: Str,
 ) -> Instantiation<Term, Text> {
-  var count = 0
-  unifier.instantiate(scheme, () => {
-    count += 1
-    :variable("{prefix}{count}")
-  })
+  var supply = counting(prefix)
+  unifier.instantiate(scheme, () => supply.next())
 }
 
 fn show_instance(

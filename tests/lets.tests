@@ -2,22 +2,18 @@
 
 import random
 import unify { Scheme, Unifier }
+import ./supplies { Supply, counting }
 import ./terms { Term, parse, terms }
 
 const rounds = 200
 
 // One supply carries on from call to call.
-type Checker { known: Unifier<Term, Text>, supplied: Int = 0 }
+type Checker { known: Unifier<Term, Text>, supply: Supply<Term> = counting("V") }
 
-fn next_variable(edit supplied: Int) -> Term {
-  supplied += 1
-  :variable("V{supplied}")
-}
-
-fn Checker.variable(edit self) -> Term { next_variable(edit @supplied) }
+fn Checker.variable(edit self) -> Term { @supply.next() }
 
 fn Checker.instance(edit self, scheme: Scheme<Term, Text>) -> Term {
-  @known.instantiate(scheme, () => next_variable(edit @supplied)).term
+  @known.instantiate(scheme, () => @supply.next()).term
 }
 
 // Returns what an instance of a function's scheme gives for a `bool`.

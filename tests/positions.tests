@@ -3,6 +3,7 @@
 import random
 import unify { NoUnifier, Syntax, Unifier }
 import ./samples { random_pair }
+import ./supplies { Supply }
 import ./terms { Term }
 
 type Form = hole(Int, Int) | number(F64, Int) | sum(List<Form>, Int)
@@ -126,16 +127,18 @@ test "a failure has the very nodes at its path, unless a bound variable is there
   }
 }
 
+// No form in these tests has a negative hole.
+fn new_holes() -> Supply<Form> { Supply { variable_for: negative_hole } }
+
+fn negative_hole(number: Int) -> Form { :hole(-number, 0) }
+
 test "an instance has the lines of its body, whatever has been unified since" (seed: Int) {
-  var rng = random.new(seed), line = 0, unifier = Unifier.new(forms), supplied = 0
+  var rng = random.new(seed), line = 0, unifier = Unifier.new(forms), supply = new_holes()
   for _ in 0..5 {
     (left, right) = random_forms(edit rng, edit line)
     (scheme, body) = (unifier.scheme_of(left), unifier.apply(left))
     unifier.unify(left, right) catch _ {}
-    instance = unifier.instantiate(scheme, () => {
-      supplied += 1
-      :hole(-supplied, 0)
-    })
+    instance = unifier.instantiate(scheme, () => supply.next())
 
     expect unifier.apply(instance.term) == filled(body, instance.fresh)
 
@@ -146,17 +149,14 @@ test "an instance has the lines of its body, whatever has been unified since" (s
 
 test "a part that wasn't a variable's value keeps its lines, though the Unifier has an equal one" {
   count = each(2, 50)
-  var unifier = Unifier.new(forms), supplied = 0
+  var unifier = Unifier.new(forms), supply = new_holes()
   for line in [100, 200] {
     fixed = Form.sum(List.filled_by(count, at => :number(0.5, line + at)), line)
 
     // It's the whole term, a part of it, or a part of a value that has a quantified variable.
     unifier.unify(:hole(line, 1), :sum([fixed, :hole(0, 2)], 3))
     for form in [fixed, :sum([:hole(0, 4), fixed], 5), :hole(line, 6)] {
-      instance = unifier.instantiate(unifier.scheme_of(form), () => {
-        supplied += 1
-        :hole(-supplied, 0)
-      })
+      instance = unifier.instantiate(unifier.scheme_of(form), () => supply.next())
 
       expect unifier.apply(instance.term) == filled(unifier.apply(form), instance.fresh)
     }
