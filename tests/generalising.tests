@@ -1,7 +1,7 @@
 import random
 import sim
 import tasks
-import unify { Generalisation, Syntax }
+import unify { Generalisation, Mismatch, Syntax }
 import ./model
 import ./samples { random_pair, random_term, small_terms, with_slips }
 import ./supplies { counting }
@@ -101,6 +101,15 @@ test "supplied variables are skipped however many the terms have" {
     "{hole} = a",
     "{hole} = b",
   )
+}
+
+test "a template can be generalised again, and then tried as a pattern" {
+  check_case("f(a, a, k)", "f(b, b, k)", "f(V1, V1, k)", "V1 = a", "V1 = b")
+  check_case("f(V1, V1, k)", "f(c, d, k)", "f(V2, V3, k)", "V2 = V1; V3 = V1", "V2 = c; V3 = d")
+
+  pattern = parse("f(V2, V3, k)")
+  expect terms.try_pattern(pattern, parse("f(a, a, k)")) == parse_bindings("V2 = a; V3 = a")
+  expect terms.try_pattern(pattern, parse("f(a, b, j)")) fails Mismatch { path: [2] }
 }
 
 test "a supply that repeats itself, or gives no variable, is a panic" {

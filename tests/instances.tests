@@ -1,7 +1,7 @@
 import random
 import sim
 import tasks
-import unify { Instantiation, Scheme, Unifier }
+import unify { Instantiation, NoUnifier, Scheme, Unifier }
 import ./model
 import ./samples { random_term }
 import ./supplies { counting }
@@ -132,6 +132,85 @@ test "a failure's variables are skipped by its so_far, and not by the Unifier th
   unifier.unify(left, right) catch e { so_far = e.so_far }
   expect show_instance(edit so_far, scheme, "V") == "V3"
   expect show_instance(edit unifier, scheme, "V") == "V1"
+}
+
+const identity: Scheme<Term, Text> =
+  Unifier.new(terms).scheme_of(:node("fn", [:variable("A"), :variable("A")]))
+
+test "a copy of a Unifier skips the instances that were made before it, and no later ones" {
+  var unifier = Unifier.new(terms)
+  expect show_instance(edit unifier, identity, "V") == "fn(V1, V1)"
+
+  var copied = copy unifier
+  expect show_instance(edit copied, identity, "V") == "fn(V2, V2)"
+  expect show_instance(edit unifier, identity, "V") == "fn(V2, V2)"
+}
+
+test "a failure's so_far is a Unifier of its own, which knows of no instances" {
+  var unifier = Unifier.new(terms), so_far = Unifier.new(terms)
+  expect show_instance(edit unifier, identity, "V") == "fn(V1, V1)"
+
+  (left, right) = (parse("f(X, a)"), parse("f(b, c)"))
+  unifier.unify(left, right) catch e { so_far = e.so_far }
+  expect unifier.unify(left, right) fails NoUnifier { reason: :clash, path: [1], .. }
+  expect show_instance(edit so_far, identity, "V") == "fn(V1, V1)"
+
+  so_far.unify(parse("Y"), parse("g(X)"))
+  expect so_far.get("Y") == parse("g(b)")
+  expect so_far.unify(parse("Y"), parse("g(c)")) fails NoUnifier { reason: :clash, path: [0], .. }
+  expect unifier.get("X") is none and unifier.get("Y") is none
+  expect show_instance(edit unifier, identity, "V") == "fn(V2, V2)"
+}
+
+// Returns `t(a, …, a)`.
+fn row(child_count: Size) -> Term { :node("t", List.filled(child_count, parse("a"))) }
+
+test "a part of 15 nodes stays in its instance" {
+  var unifier = Unifier.new(terms)
+  scheme = unifier.scheme_of(row(14))
+  for _ in 0..2 {
+    expect instantiate(edit unifier, scheme, "V").term == row(14)
+  }
+
+  expect unifier.bound_variables().is_empty()
+}
+
+test "a part of 16 nodes gets a variable in each instance" {
+  var unifier = Unifier.new(terms)
+  scheme = unifier.scheme_of(row(15))
+  for variable in [parse("V1"), parse("V2")] {
+    expect instantiate(edit unifier, scheme, "V").term == variable
+    expect unifier.apply(variable) == row(15)
+  }
+
+  expect unifier.bound_variables() == ["V1", "V2"]
+}
+
+// Makes 1,000 instances in a new Unifier. Returns the last, and how many bindings they leave.
+fn after_many_instances(scheme: Scheme<Term, Text>) -> (Text, Size) {
+  var unifier = Unifier.new(terms)
+  for _ in 1..1000 { _ = instantiate(edit unifier, scheme, "V") }
+  last = show_instance(edit unifier, scheme, "V")
+  (last, unifier.bound_variables().size)
+}
+
+test "a large part is copied once if it was a variable's value, and otherwise for each instance" {
+  r = show(row(20))
+  maker = unifier_of("R = {r}")
+  expect after_many_instances(maker.scheme_of(parse("fn(R, A)"))) == ("fn({r}, V1001)", 1)
+  expect after_many_instances(maker.scheme_of(parse("fn({r}, A)"))) == ("fn({r}, V1999)", 1000)
+}
+
+test "a part with only shared variables follows their bindings in each Unifier" {
+  var unifier = unifier_of("X = list(B)"), other = Unifier.new(terms)
+  scheme = unifier.scheme_of(parse("fn(A, X)"), [parse("B")])
+  first = instantiate(edit unifier, scheme, "V").term
+  expect show(unifier.apply(first)) == "fn(V1, list(B))"
+
+  unifier.unify(parse("B"), parse("int"))
+  expect show(unifier.apply(first)) == "fn(V1, list(int))"
+  expect show_instance(edit unifier, scheme, "V") == "fn(V3, list(int))"
+  expect show_instance(edit other, scheme, "V") == "fn(V1, list(B))"
 }
 
 test "a supply that repeats itself, or gives no variable, is a panic" {
