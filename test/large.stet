@@ -10,7 +10,6 @@ import unify { Generalisation, Scheme, Syntax, Unifier }
 
 const size = 200_000
 const many = 100_000
-const time_limit = 60s
 
 fn main() {
   run_unifying()
@@ -22,21 +21,30 @@ fn main() {
   run_tables()
 }
 
-fn run<E>(name: Str, is_right: fn() -> Bool fails E, limit: Duration = time_limit) fails E {
-  start = Clock.monotonic()
-  if not is_right() { panic("a wrong answer") }
-  elapsed = Clock.monotonic() - start
-  Console.print("{name}: {elapsed.ms()} ms")
-  if elapsed > limit { panic("too slow") }
+// A check that's under way. It stops the script, and gives its name, if anything is wrong or late.
+type Check { name: Str, limit: Duration, start: MonotonicTime }
+
+// The limit is on the whole check, including the time that it takes to build its terms.
+fn run<E: Shown>(name: Str, body: fn(Check) fails E, limit: Duration = 60s) {
+  check = Check { name, limit, start: Clock.monotonic() }
+  body(check) catch e { check.stop("a call failed: {e}") }
+  check.keep_time()
+  Console.print("{name}: {check.elapsed().ms()} ms")
 }
 
-// Stops as soon as the time is up, since a slow call would otherwise take many minutes.
-fn is_always_quick<E>(count: Int, is_right: fn(Int) -> Bool fails E) -> Bool fails E {
-  start = Clock.monotonic()
-  for at in 0..count {
-    if not is_right(at) { return false }
-    if at % 100 == 0 and Clock.monotonic() - start > 10s { panic("too slow") }
-  }
+// This looks at the clock too, so a slow loop stops when its time is up, and not minutes later.
+fn Check.that(self, statement: Str, is_true: Bool) {
+  if not is_true { @stop("it's false that {statement}") }
+  @keep_time()
+}
 
-  true
+fn Check.keep_time(self) {
+  if @elapsed() > @limit { @stop("it took more than {@limit}") }
+}
+
+fn Check.elapsed(self) -> Duration { Clock.monotonic() - @start }
+
+fn Check.stop(self, problem: Str) {
+  Log.line("{@name}: {problem}")
+  panic("a check failed")
 }

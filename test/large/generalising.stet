@@ -5,8 +5,8 @@ part of large
 fn run_generalising() {
   run("repeated differences", repeated_differences)
   run("a supply already used", supply_already_used)
-  run("differences far down", differences_far_down)
-  run("differences in variables", differences_in_variables)
+  run("differences far down", differences_far_down, 10s)
+  run("differences in variables", differences_in_variables, 10s)
 }
 
 // The supply gives the variables 0, 1 and so on.
@@ -19,34 +19,36 @@ fn generalise(syntax: Syntax<Term, Int>, left: Term, right: Term) -> Generalisat
 }
 
 // Without labels this is quadratic, so it's smaller than the others. Each difference comes twice.
-fn repeated_differences() -> Bool {
+fn repeated_differences(check: Check) {
   count = 3000
   found =
     generalise(unlabelled, row(2 * count, at => leaf(at % count)), row(2 * count, _ => leaf(-1)))
 
-  found.template == row(2 * count, at => :variable(at % count))
+  expected = row(2 * count, at => :variable(at % count))
+  check.that("equal differences have one variable", found.template == expected)
 }
 
 // The supply starts with every variable that the terms have, as when a template is used again.
-fn supply_already_used() -> Bool {
+fn supply_already_used(check: Check) {
   variables = wide(at => :variable(at))
   found = generalise(terms, :node(0, [variables, leaf(1)]), :node(0, [variables, leaf(2)]))
-  found.template == :node(0, [variables, :variable(size)])
+  expected = Term.node(0, [variables, :variable(size)])
+  check.that("the difference has the first new variable", found.template == expected)
 }
 
-// With labels, `many` unequal differences have to take well under 10 s, on either side.
-fn are_told_apart_quickly(difference_at: fn(Int) -> Term) -> Bool {
+// With labels, `many` unequal differences have to be quick, on either side.
+fn Check.are_told_apart(self, difference_at: fn(Int) -> Term) {
   (varied, constants) = (row(many, difference_at), row(many, _ => leaf(-1)))
-  start = Clock.monotonic()
-  (one_way, other_way) =
-    (generalise(terms, varied, constants), generalise(terms, constants, varied))
-  if Clock.monotonic() - start > 10s { panic("too slow") }
   template = row(many, at => :variable(at))
-  one_way.template == template and other_way.template == template
+  @that(
+    "each on the left has a variable",
+    generalise(terms, varied, constants).template == template,
+  )
+  @that("each on the right has one", generalise(terms, constants, varied).template == template)
 }
 
-fn differences_far_down() -> Bool { are_told_apart_quickly(at => nested(3, leaf(at + 1))) }
+fn differences_far_down(check: Check) { check.are_told_apart(at => nested(3, leaf(at + 1))) }
 
-fn differences_in_variables() -> Bool {
-  are_told_apart_quickly(at => nested(1, :variable(many + at)))
+fn differences_in_variables(check: Check) {
+  check.are_told_apart(at => nested(1, :variable(many + at)))
 }

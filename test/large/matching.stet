@@ -3,8 +3,8 @@
 part of large
 
 fn run_matching() {
-  run("patterns at each tail", patterns_at_each_tail)
-  run("failures beside large terms", failures_beside_large_terms)
+  run("patterns at each tail", patterns_at_each_tail, 10s)
+  run("failures beside large terms", failures_beside_large_terms, 10s)
 }
 
 fn mismatch_at(pattern: Term, subject: Term) -> List<Size>? {
@@ -13,16 +13,17 @@ fn mismatch_at(pattern: Term, subject: Term) -> List<Size>? {
 }
 
 // Tries two patterns at each tail of a list, as a rewriter does.
-fn patterns_at_each_tail() -> Bool {
+fn patterns_at_each_tail(check: Check) {
   var list = leaf(3)
   for _ in 0..size { list = cons(leaf(1), list) }
   (at_root, at_tail) = (nested(1, :variable(0)), cons(:variable(0), nested(1, :variable(1))))
   var tail: read Term = list
-  is_always_quick(size + 1, at => {
+  for at in 0..=size {
     if at > 0 { tail = children_of(tail)[1] }
     expected: List<Size> = if at < size { [1] } else { [] }
-    mismatch_at(at_root, tail) is some([]) and mismatch_at(at_tail, tail) == expected
-  })
+    check.that("one pattern fails at the root", mismatch_at(at_root, tail) is some([]))
+    check.that("the other fails at the tail", mismatch_at(at_tail, tail) == expected)
+  }
 }
 
 // Only its root has to be read to tell it from another.
@@ -43,9 +44,9 @@ fn large_mismatches() -> List<(Term, Term, List<Size>)> {
   ]
 }
 
-fn failures_beside_large_terms() -> Bool {
-  mismatches = large_mismatches()
-  is_always_quick(many, _ => mismatches.all(((pattern, subject, path)) => {
-    mismatch_at(pattern, subject) == path
-  }))
+fn failures_beside_large_terms(check: Check) {
+  for index, (pattern, subject, path) in large_mismatches() {
+    statement = "mismatch {index} is at {path}"
+    for _ in 0..many { check.that(statement, mismatch_at(pattern, subject) == path) }
+  }
 }

@@ -19,16 +19,19 @@ fn uncovered_at(
 }
 
 // One scheme doubles by its own bindings, and the other by the Unifier's.
-fn exponential_signatures() -> Bool {
+fn exponential_signatures(check: Check) {
   (xs, values) = doubling(0)
   (unifier, last) = (terms.unify(xs, values), Term.variable(size))
   (general, sharing) = (unifier.scheme_of(last), Unifier.new(terms).scheme_of(last, [last]))
   twice = unifier.scheme_of(pair(:variable(-1), :variable(-1)))
   uneven = unifier.scheme_of(pair(last, :variable(size - 1)))
-  uncovered_at(unifier, general, general) is none
-    and uncovered_at(unifier, general, sharing) is none
-    and uncovered_at(unifier, sharing, general)?.size == size
-    and uncovered_at(unifier, twice, uneven)?.size == size
+  check.that("a scheme covers itself", uncovered_at(unifier, general, general) is none)
+  check.that("quantifying covers sharing", uncovered_at(unifier, general, sharing) is none)
+  check.that(
+    "the reverse fails at the bottom",
+    uncovered_at(unifier, sharing, general)?.size == size,
+  )
+  check.that("uneven halves fail at the bottom", uncovered_at(unifier, twice, uneven)?.size == size)
 }
 
 // Each variable is a pair of two in the next layer, so every stride gives the same body.
@@ -48,29 +51,29 @@ fn layered_scheme(stride: Int) -> Scheme<Term, Int> {
 }
 
 // Each part meets thousands of others, so it isn't enough to remember the pairs that were compared.
-fn differently_shared_signature() -> Bool {
-  uncovered_at(Unifier.new(terms), layered_scheme(3), layered_scheme(7)) is none
+fn differently_shared_signature(check: Check) {
+  (scheme, signature) = (layered_scheme(3), layered_scheme(7))
+  check.that("it's covered", uncovered_at(Unifier.new(terms), scheme, signature) is none)
 }
 
-fn deep_and_wide_signature() -> Bool {
+fn deep_and_wide_signature(check: Check) {
   unifier = Unifier.new(terms)
   general = unifier.scheme_of(nested(size, variables_from(0)))
   special = unifier.scheme_of(nested(size, wide(at => :variable(at % (size - 1)))))
-  path = uncovered_at(unifier, special, general) else return false
-  uncovered_at(unifier, general, special) is none
-    and path.size == size + 1
-    and path.last() == size - 1
+  check.that("the special one is covered", uncovered_at(unifier, general, special) is none)
+
+  path = uncovered_at(unifier, special, general)
+  check.that("the reverse fails at the bottom", path?.size == size + 1)
+  check.that("the reverse fails at the last child", path?.last() == size - 1)
 }
 
 // None of these checks leads to the Unifier's many other bindings.
-fn many_signatures() -> Bool {
+fn many_signatures(check: Check) {
   (xs, values) = doubling(0)
   unifier = terms.unify(xs, values)
   scheme = Unifier.new(terms).scheme_of(pair(:variable(-1), :variable(1)), [:variable(1)])
   for at in 0..many {
     signature = unifier.scheme_of(pair(leaf(at), :variable(1)), [:variable(1)])
-    if uncovered_at(unifier, scheme, signature) is not none { return false }
+    check.that("each is covered", uncovered_at(unifier, scheme, signature) is none)
   }
-
-  true
 }

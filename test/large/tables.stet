@@ -3,9 +3,9 @@
 part of large
 
 fn run_tables() {
-  run("clashes with tables", clashes_with_tables)
-  run("every call with tables", every_call_with_tables)
-  run("new Unifiers with frozen tables", new_unifiers_with_frozen_tables)
+  run("clashes with tables", clashes_with_tables, 10s)
+  run("every call with tables", every_call_with_tables, 10s)
+  run("new Unifiers with frozen tables", new_unifiers_with_frozen_tables, 10s)
 }
 
 fn name_of(term: Term, names: List<Text>) -> Text { names[symbol_of(term) else 0] }
@@ -24,10 +24,13 @@ fn clashes_at_root(edit unifier: Unifier<Term, Int>) -> Bool {
   false
 }
 
-fn clashes_with_tables() -> Bool {
+fn clashes_with_tables(check: Check) {
   var named = Unifier.new(Syntax { ..terms, label_of: name_of(_, many_names()) })
   var listed = Unifier.new(Syntax { ..terms, variable_of: listed_variable(_, many_numbers()) })
-  is_always_quick(many, _ => clashes_at_root(edit named) and clashes_at_root(edit listed))
+  for _ in 0..many {
+    check.that("the leaves clash with a table of names", clashes_at_root(edit named))
+    check.that("the leaves clash with a table of variables", clashes_at_root(edit listed))
+  }
 }
 
 // Each function of this Syntax holds the table, and otherwise does as those of `terms` do.
@@ -59,7 +62,7 @@ fn label_with<Table>(term: Term, _table: Table) -> Text { label_of(term) }
 
 // Makes every call on a Unifier or a Scheme, and has each fail in every way that it can. It uses up
 // to ten variables, from `first` on.
-fn uses_unifier(edit unifier: Unifier<Term, Int>, first: Int) -> Bool {
+fn Check.use_unifier(self, edit unifier: Unifier<Term, Int>, first: Int) {
   (x, y, z) = (Term.variable(first), Term.variable(first + 1), Term.variable(first + 2))
   var next = first + 3, refusals = 0
   unifier.unify(x, nested(1, leaf(1)))
@@ -71,48 +74,55 @@ fn uses_unifier(edit unifier: Unifier<Term, Int>, first: Int) -> Bool {
   instance = instance_of(edit unifier, general, edit next)
   with_large_part = unifier.scheme_of(pair(x, nested(20, leaf(1))))
   again = instance_of(edit unifier, with_large_part, edit next)
-  refusals == 3
-    and unifier.free_variables(again).is_empty()
-    and unifier.get(first) == unifier.apply(unifier.resolve(x))
-    and unifier.free_variables(instance) == [first + 3]
-    and general.free_variables(unifier).is_empty()
-    and uncovered_at(unifier, general, special) is none
-    and uncovered_at(unifier, special, general) is some([1])
+  @that("the two failures have three bindings", refusals == 3)
+  @that("a fixed instance has no free variable", unifier.free_variables(again).is_empty())
+  @that(
+    "get agrees with apply and resolve",
+    unifier.get(first) == unifier.apply(unifier.resolve(x)),
+  )
+  @that("the instance has its fresh variable", unifier.free_variables(instance) == [first + 3])
+  @that("the scheme has no free variable", general.free_variables(unifier).is_empty())
+  @that("the special scheme is covered", uncovered_at(unifier, general, special) is none)
+  @that("the general one isn't", uncovered_at(unifier, special, general) is some([1]))
 }
 
 // Makes every call on a Syntax that starts no Unifier.
-fn uses_syntax(syntax: Syntax<Term, Int>) -> Bool {
+fn Check.use_syntax(self, syntax: Syntax<Term, Int>) {
   (one, two) = (nested(1, leaf(1)), nested(1, leaf(2)))
   template = generalise(syntax, one, two).template
-  _ = syntax.match_pattern(one, two) catch e {
-    _ = syntax.try_pattern(one, two) catch again {
-      return e.path == again.path
-        and syntax.substitute(template, syntax.match_pattern(template, one)) == one
-        and syntax.try_pattern(template, one).size == 1
-    }
-  }
+  var paths = List<List<Size>>()
+  _ = syntax.match_pattern(one, two) catch e { paths.push(e.path) }
+  _ = syntax.try_pattern(one, two) catch e { paths.push(e.path) }
+  @that("both matches fail at one path", paths is [a, b] and a == b)
 
-  false
+  bindings = syntax.match_pattern(template, one)
+  @that("matching gives the subject", syntax.substitute(template, bindings) == one)
+  @that("the template has one variable", syntax.try_pattern(template, one).size == 1)
 }
 
-fn every_call_with_tables() -> Bool {
+fn every_call_with_tables(check: Check) {
   syntax = holding(many_names())
   var unifier = Unifier.new(syntax)
 
-  // A Unifier holds its Syntax in another way once it has had a failure.
-  is_always_quick(many, at => {
+  // This loop has no failure, since a Unifier holds its Syntax in another way after the first one.
+  for at in 0..many {
     unifier.unify(:variable(-at - 1), leaf(1))
     instance = unifier.instantiate(unifier.scheme_of(:variable(0)), () => :variable(-many - at - 1))
-    unifier.free_variables(instance.term).size == 1
-  })
-    and is_always_quick(many / 5, at => uses_unifier(edit unifier, 10 * at) and uses_syntax(syntax))
+    check.that("an instance has one variable", unifier.free_variables(instance.term).size == 1)
+  }
+
+  for at in 0..many / 5 {
+    check.use_unifier(edit unifier, 10 * at)
+    check.use_syntax(syntax)
+  }
 }
 
 // Starting a Unifier copies the Syntax, so README.md advises a Frozen.
-fn new_unifiers_with_frozen_tables() -> Bool {
+fn new_unifiers_with_frozen_tables(check: Check) {
   syntax = holding(Frozen.of(many_names()))
-  is_always_quick(many, _ => {
+  for _ in 0..many {
     var unifier = Unifier.new(syntax)
-    syntax.unify(:variable(0), leaf(1)).get(0) == leaf(1) and clashes_at_root(edit unifier)
-  })
+    check.that("a one-off call binds X0", syntax.unify(:variable(0), leaf(1)).get(0) == leaf(1))
+    check.that("the leaves clash in a new Unifier", clashes_at_root(edit unifier))
+  }
 }
