@@ -1,45 +1,6 @@
+// Adds an equation to a Unifier, or says why it can't be solved.
+
 part of unify
-
-// A most general unifier. A variable's value may hold other bound variables, though never in a
-// cycle, which keeps this small even when the fully substituted terms are exponentially large.
-pub type Unifier<Term: Owned + Copy, Variable: Key + Owned + Copy> {
-  held: HeldSyntax<Term, Variable>,
-  bindings: Map<Variable, Term>,
-  // The variables that are in a value or an instance, so that `instantiate` can skip them without a
-  // search. One only leaves those once it's bound, and is skipped then too, so none is removed.
-  in_use: Set<Variable>,
-  // How many bindings there were when chains were last shortened.
-  shortened_at: Size,
-  // The variables that `instantiate` has bound to copies of fixed parts, and the mark of each.
-  // These are only hints, since a copy is compared before it's shared. See fixed_parts.stet.
-  copies: Map<Mark<Variable>, List<Term>> = Map(),
-  marks: Map<Variable, Mark<Variable>> = Map(),
-}
-  claim if @syntax().is_lawful() { @syntax().is_acyclic(@bindings) }
-  claim @syntax().values_are_over(@bindings, @in_use)
-
-// A Syntax's functions may hold large tables, so a failure's `so_far` has to share it. It's only
-// frozen for that at the first failure, since a `const` Unifier can't hold a Frozen.
-type HeldSyntax<Term: Owned + Copy, Variable: Key + Owned + Copy> =
-  | owned(Syntax<Term, Variable>)
-  | frozen(Frozen<Syntax<Term, Variable>>)
-
-fn HeldSyntax.freeze(take self) -> HeldSyntax<Term, Variable> {
-  match take self {
-    :owned(syntax) => :frozen(Frozen.of(syntax))
-    :frozen(syntax) => :frozen(syntax)
-  }
-}
-
-fn HeldSyntax.syntax(self) -> read Syntax<Term, Variable> {
-  match self {
-    :owned(syntax) => syntax
-    :frozen(syntax) => syntax.value
-  }
-}
-
-// This borrows the whole Unifier, so a call that edits another field has to use `@held.syntax()`.
-fn Unifier.syntax(self) -> read Syntax<Term, Variable> { @held.syntax() }
 
 // Either two constructors differ, or this variable would have to contain itself.
 pub type Reason<Variable> = clash | occurs(Variable)
@@ -84,17 +45,6 @@ pub fn Syntax.unify(self, left: Term, right: Term) -> Unifier<Term, Variable>
   var unifier = Unifier.new(self)
   unifier.unify(left, right)
   unifier
-}
-
-// Returns a unifier that binds nothing. If you go on using the Syntax, this copies all that its
-// functions hold, so keep a large table in a Frozen.
-pub fn Unifier.new(take syntax: Syntax<Term, Variable>) -> Unifier<Term, Variable> {
-  claim identical(result.syntax(), syntax)
-    and every values: Map<Variable, Term> { result.is_solved_by(values) }
-
-  bindings = Map<Variable, Term>()
-  proof if syntax.is_lawful() { syntax.no_bindings_are_acyclic(bindings) }
-  Unifier { held: :owned(syntax), bindings, in_use: Set(), shortened_at: 0 }
 }
 
 // Makes these two terms equal as well as all that were unified before. A failure changes nothing.
@@ -208,285 +158,7 @@ fn put_all<Term: Owned + Copy, Variable: Key + Owned + Copy>(
   for (variable, value) in take added.into_list() { bindings[variable] = value }
 }
 
-// Returns the graph's bindings, with those that it takes to make its two roots equal, or with those
-// that came before the conflict.
-fn Syntax.solve(self, graph: TermGraph<Term, Variable>) -> (Map<Variable, Term>, solver.Conflict?) {
-  spec is_valid = @is_lawful() and graph.is_read_by(self)
-
-  require graph.nodes.size >= 2
-  claim terminates
-  claim if result.1 is some(conflict) {
-    conflict.left < graph.nodes.size and conflict.right < graph.nodes.size
-  }
-
-  claim if is_valid {
-    @is_safe_to_save(graph, result.0)
-      and (every variable, _ in result.0 { graph.first_uses.has(variable) })
-      and every binding in graph.bindings {
-        @value_in(result.0, graph.terms[binding.variable]) is not none
-      }
-  }
-
-  claim if is_valid and result.1 is none {
-    every values: Map<Variable, Term> { @solves(values, result.0) == @solves_graph(values, graph) }
-  }
-
-  claim if is_valid and result.1 is some(conflict) {
-    every values: Map<Variable, Term> {
-      not @solves_graph(values, graph)
-        and if @solves(values, result.0) { @shows_conflict(values, graph, conflict) }
-    }
-  }
-
-  solution = solver.solve(graph.nodes, graph.bindings, (a, b) => graph.same_root(self, a, b))
-  bindings = @compact_bindings(graph, solution.bindings)
-  conflict = solution.conflict else {
-    prove every values: Map<Variable, Term> {
-      if is_valid { @solves(values, bindings) == @solves_graph(values, graph) }
-    } by {
-      ids = @numbering(graph, values)
-      @numbering_is_structural(graph, values, ids)
-      prove satisfies(ids, solution.bindings) == is_unifier(ids, graph.bindings)
-    }
-
-    return (bindings, none)
-  }
-
-  spec (left, right) = (graph.terms[conflict.left], graph.terms[conflict.right])
-  prove every values: Map<Variable, Term> {
-    if is_valid and @solves(values, bindings) { @shows_conflict(values, graph, conflict) }
-  } by {
-    ids = @numbering(graph, values)
-    @numbering_is_structural(graph, values, ids)
-    prove equal_by_parts(ids, graph.nodes, (a, b) => graph.same_root(self, a, b))
-    @route_is_a_path(
-      graph, values, ids, conflict.route, conflict.path, conflict.left, conflict.right,
-    )
-    @occurrence_is_unequal(graph, values, solution.bindings, conflict.left, conflict.right)
-    @occurrence_is_unequal(graph, values, solution.bindings, conflict.right, conflict.left)
-    @equality_is_mutual(under(values, left), under(values, right))
-    @equality_by_parts(under(values, left), under(values, right))
-  }
-
-  prove every values: Map<Variable, Term> {
-    if is_valid and @solves_graph(values, graph) {
-      @solves(values, bindings) and @unifies(values, left, right)
-    }
-  } by {
-    ids = @numbering(graph, values)
-    @numbering_is_structural(graph, values, ids)
-    prove is_unifier(ids, graph.bindings)
-    prove @solves_nodes(values, graph, solution.bindings)
-  }
-
-  (bindings, solution.conflict)
-}
-
-// Turns bindings of nodes into bindings of terms, without copying any node twice. The first
-// variable that's bound straight to a constructor owns it, and everything else names that variable.
-// So it's the owner in later calls too, and the variables that name it never form a chain.
-fn Syntax.compact_bindings(
-  self,
-  graph: TermGraph<Term, Variable>,
-  bindings: [Binding],
-) -> Map<Variable, Term> {
-  spec is_valid = @is_lawful() and graph.is_read_by(self) and binds_variables(graph.nodes, bindings)
-
-  require are_within(bindings, graph.nodes.size)
-  claim terminates
-  claim if is_valid {
-    every variable, _ in result { graph.first_uses.has(variable) }
-  }
-
-  claim every values: Map<Variable, Term> {
-    if is_valid {
-      @solves(values, result) == @solves_nodes(values, graph, bindings)
-    }
-  }
-
-  claim if is_valid {
-    every binding in bindings { @value_in(result, graph.terms[binding.variable]) is not none }
-  }
-
-  claim if is_valid and has_no_cycle(graph.nodes, bindings) { @is_safe_to_save(graph, result) }
-
-  ends = ends_of(graph.nodes, bindings)
-  var owners = List<Size?>.filled(graph.nodes.size, none)
-  var names = List<read Term?>.filled(graph.nodes.size, none)
-  for binding in bindings {
-    end = ends[binding.variable]
-    if binding.value == end and owners[end] is none and not graph.nodes[end].is_variable() {
-      owners[end] = binding.variable
-      names[end] = graph.terms[binding.variable]
-    }
-  }
-
-  var compact = Map<Variable, Term>()
-  for done, binding in bindings {
-    invariant every earlier in bindings[..done] {
-      @value_in(compact, graph.terms[earlier.variable]) is not none
-    }
-
-    // Each value is its variable's end, apart from the nodes that are named.
-    invariant if is_valid {
-      every variable, value in compact {
-        @is_compact_value(graph, bindings, ends, owners, names, variable, value)
-      }
-    }
-
-    variable = @variable_of(graph.terms[binding.variable]) else panic("only variables are bound")
-    end = ends[binding.variable]
-    value = if owners[end] == binding.variable {
-      graph.build_below(self, end, names)
-    } else {
-      graph.build(self, end, names)
-    }
-
-    compact[variable] = value
-  }
-
-  prove every values: Map<Variable, Term> {
-    if is_valid {
-      @solves(values, compact) == @solves_nodes(values, graph, bindings)
-    }
-  } by {
-    @compacting_keeps_solutions(graph, bindings, ends, owners, names, compact, values)
-  }
-
-  proof if is_valid and has_no_cycle(graph.nodes, bindings) {
-    @compacting_adds_no_cycle(Compaction { graph, bindings, ends, owners, names, compact })
-  }
-
-  compact
-}
-
-// Replaces bound variables until none is left. The result can be exponentially larger than the
-// terms that were unified. But each variable's value is built once and then copied, so a type that
-// keeps its children in a Frozen stays small.
-pub fn Unifier.apply(self, term: Term) -> Term {
-  claim if @syntax().is_lawful() { @syntax().expands(@bindings, term, result) }
-
-  graph = TermGraph.of(@syntax(), [term], @bindings)
-  links = links_of(graph.nodes, graph.bindings)
-  order = parents_first(graph.nodes, links) else panic("a unifier has no cycle")
-  var uses_left = count_parents(graph.nodes, links)
-  var values = List<Term?>.filled(graph.nodes.size, none)
-  for position, at in reverse order {
-    invariant values.size == graph.nodes.size and uses_left.size == graph.nodes.size
-    invariant if @syntax().is_lawful() { @are_expansions(graph, values, order.size - position) }
-
-    spec (before, levels) = (values, order.size - position)
-    node = graph.nodes[at]
-
-    // A free variable is linked to its first use too, but that may have another source position.
-    value = if node.first_use is some(first) and links[first] != first {
-      use_value(edit values, edit uses_left, links[at])
-    } else if node.child_count == 0 {
-      copy graph.terms[at]
-    } else {
-      children = use_values(edit values, edit uses_left, node.first_child, node.child_count)
-      proof @syntax().rebuild_keeps_parts(graph.terms[at], children)
-      @syntax().rebuild(graph.terms[at], children)
-    }
-
-    proof if @syntax().is_lawful() { @node_expands(graph, links, before, at, value, levels) }
-    values[at] = value
-  }
-
-  spec depth = Depth { levels: order.size }
-  prove if @syntax().is_lawful() and values[0] is some(expanded) {
-    @syntax().expands_within(@bindings, term, expanded, depth.levels)
-  }
-
-  values[0].take() else panic("nothing is above the root")
-}
-
-fn use_values<Term: Owned + Copy>(
-  edit values: List<Term?>,
-  edit uses_left: List<Int>,
-  first: Size,
-  count: Size,
-) -> List<Term> {
-  require first + count <= values.size, uses_left.size == values.size
-  claim values.size == old values.size and uses_left.size == values.size
-  claim are_left_of(values, old values) and result.size == count
-  claim every index, term in result {
-    (old values)[first + index] is some(value) and identical(term, value)
-  }
-
-  var used = List<Term>()
-  used.reserve(count)
-  for done in 0..count {
-    used.push(use_value(edit values, edit uses_left, first + done))
-  }
-
-  used
-}
-
-// The last use takes the value, since copying it every time would make a deep term quadratic.
-fn use_value<Term: Owned + Copy>(
-  edit values: List<Term?>,
-  edit uses_left: List<Int>,
-  at: Size,
-) -> Term {
-  require at < values.size, at < uses_left.size
-  claim values.size == old values.size and uses_left.size == old uses_left.size
-  claim are_left_of(values, old values)
-    and (old values)[at] is some(value)
-    and identical(result, value)
-
-  uses_left[at] -= 1
-  value = if uses_left[at] == 0 { values[at].take() } else { copy values[at] }
-  value else panic("a value is built before it's used")
-}
-
-// Returns the variable's fully substituted value, or none if it's free.
-pub fn Unifier.get(self, variable: Variable) -> Term? {
-  claim (result is not none) == @bindings.has(variable)
-  claim if @syntax().is_lawful() and result is some(expanded) {
-    @syntax().expands(@bindings, @bindings[variable], expanded)
-  }
-
-  @apply(try @bindings.get(variable))
-}
-
-// Follows a bound variable to a constructor or a free variable, and substitutes nothing below that.
-// It lets you look into a term that would be too large to `apply`.
-pub fn Unifier.resolve(self, term: Term) -> read Term {
-  claim terminates
-  claim @syntax().value_in(@bindings, result) is none
-  claim if @syntax().value_in(@bindings, term) is none { identical(result, term) }
-  claim every values: Map<Variable, Term> {
-    if @syntax().is_lawful() and @is_solved_by(values) { @syntax().unifies(values, term, result) }
-  }
-
-  prove every values: Map<Variable, Term> {
-    if @syntax().is_lawful() { @syntax().unifies(values, term, term) }
-  } by {
-    @syntax().equals_itself(under(values, term))
-  }
-
-  var current: read Term = term
-
-  // A chain has no variable twice, so it's no longer than the bindings.
-  for _ in 0..=@bindings.size {
-    variable = @syntax().variable_of(current) else return current
-    value = @bindings.get(variable) else return current
-    proof @value_stands_in(term, current, value)
-    current = value
-  }
-
-  panic("a unifier has no cycle")
-}
-
-pub fn Unifier.bound_variables(self) -> List<Variable> { @bindings.keys() }
-
-// The claims above use these definitions, and those in meaning.stet.
-
-// The substitution is a special case of this unifier.
-pub spec fn Unifier.is_solved_by(self, values: Map<Variable, Term>) -> Bool {
-  @syntax().solves(values, @bindings)
-}
+// The claims above use these definitions, and those in meaning.stet and unifier.stet.
 
 // Under any special case of `so_far`, the path leads to the failure's two terms, and they're
 // unequal. The reason fits them too.
