@@ -2,6 +2,59 @@
 
 part of unify
 
+// The place where an equation can't be solved, and what its two terms have there.
+type Obstacle<Term: Owned> { path: TermPath, left: Term, right: Term }
+
+// Returns the bindings that make the terms equal, or else an obstacle and those that came before
+// it. Either way, they include the `known` ones that the terms lead to.
+fn Syntax.solve_equation(
+  self,
+  known: Map<Variable, Term>,
+  left: Term,
+  right: Term,
+) -> (Map<Variable, Term>, Obstacle<Term>?) {
+  claim if @is_lawful() and result.1 is none { @adds_equation(known, result.0, left, right) }
+  claim if @is_lawful() and result.1 is some(obstacle) {
+    @is_acyclic(result.0)
+      and @is_in_the_way(obstacle, result.0, left, right)
+      and every values: Map<Variable, Term> {
+        not (@solves(values, known) and @unifies(values, left, right))
+      }
+  }
+
+  graph = TermGraph.of(self, [left, right], known)
+
+  // The graph's bindings are among the known ones, so a conflict with them is one with those.
+  prove every values: Map<Variable, Term> {
+    if @solves(values, known) { @solves_nodes(values, graph, graph.bindings) }
+  } by {
+    @graph_has_solutions(graph, known, values)
+  }
+
+  (solved, stopped) = @solve(graph)
+  conflict = take stopped else {
+    proof if @is_lawful() { @saving_adds_equation(graph, known, solved) }
+    return (solved, none)
+  }
+
+  proof if @is_lawful() { @safe_bindings_are_acyclic(graph, solved) }
+
+  // The solver knows a variable by its first use, which may have another source position.
+  left_part = graph.terms[graph.occurrence_at(0, conflict.path, conflict.left)]
+  right_part = graph.terms[graph.occurrence_at(1, conflict.path, conflict.right)]
+  prove every values: Map<Variable, Term> {
+    if @is_lawful() and @solves(values, solved) {
+      @has_at(values, left, conflict.path, left_part)
+        and @has_at(values, right, conflict.path, right_part)
+        and not @unifies(values, left_part, right_part)
+    }
+  } by {
+    @occurrences_show_conflict(values, graph, conflict, left_part, right_part)
+  }
+
+  (solved, Obstacle { path: conflict.path, left: left_part, right: right_part })
+}
+
 // Returns the graph's bindings, with those that it takes to make its two roots equal, or with those
 // that came before the conflict.
 fn Syntax.solve(self, graph: TermGraph<Term, Variable>) -> (Map<Variable, Term>, solver.Conflict?) {

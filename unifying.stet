@@ -71,73 +71,46 @@ pub fn Unifier.unify(edit self, left: Term, right: Term) fails NoUnifier<Term, V
 
   claim if fails failure and @syntax().is_lawful() { failure.is_true_of(@syntax(), left, right) }
 
-  graph = TermGraph.of(@syntax(), [left, right], @bindings)
-
-  // The graph's bindings are among the Unifier's, so a conflict with them is one with it.
-  prove every values: Map<Variable, Term> {
-    if @is_solved_by(values) { @syntax().solves_nodes(values, graph, graph.bindings) }
-  } by {
-    @syntax().graph_has_solutions(graph, @bindings, values)
-  }
-
-  (solved, stopped) = @syntax().solve(graph)
-  if take stopped is some(conflict) {
-    proof if @syntax().is_lawful() { @syntax().safe_bindings_are_acyclic(graph, solved) }
-
-    // The solver knows a variable by its first use, which may have another source position.
-    left_part = graph.terms[graph.occurrence_at(0, conflict.path, conflict.left)]
-    right_part = graph.terms[graph.occurrence_at(1, conflict.path, conflict.right)]
-    prove every values: Map<Variable, Term> {
-      if @syntax().is_lawful() and @syntax().solves(values, solved) {
-        @syntax().has_at(values, left, conflict.path, left_part)
-          and @syntax().has_at(values, right, conflict.path, right_part)
-          and not @syntax().unifies(values, left_part, right_part)
-      }
-    } by {
-      @syntax().occurrences_show_conflict(values, graph, conflict, left_part, right_part)
-    }
-
+  (solved, stopped) = @syntax().solve_equation(@bindings, left, right)
+  if take stopped is some(obstacle) {
+    @held = @held.freeze()
     var in_use = Set<Variable>()
     @syntax().add_variables(edit in_use, solved)
-    variable = @syntax().variable_of(left_part) else @syntax().variable_of(right_part)
-
-    // The graph borrows from the Syntax, so it's finished with before that's moved.
-    (left_copy, right_copy) = (copy left_part, copy right_part)
-    @held = @held.freeze()
-    fail NoUnifier<Term, Variable> {
-      reason: if variable is some(name) { :occurs(name) } else { :clash },
-      path: conflict.path,
-      left: left_copy,
-      right: right_copy,
-      so_far: Unifier { held: @held, in_use, shortened_at: solved.size, bindings: solved },
-    }
+    so_far = Unifier { held: @held, in_use, shortened_at: solved.size, bindings: solved }
+    fail NoUnifier.at(obstacle, so_far)
   }
 
-  spec syntax = @syntax()
-  spec (numbered, before, added, known) = (graph, @bindings, solved, @in_use)
-  @held.syntax().add_variables(edit @in_use, solved)
-
-  // This saves the old bindings that were reached too, which shortens their chains of variables.
-  put_all(edit @bindings, solved)
-
-  // Without this step, the claim about `in_use` takes a long search.
-  proof syntax.saving_keeps_record(before, known, added, @bindings, @in_use)
-  proof if syntax.is_lawful() {
-    syntax.saving_adds_no_cycle(numbered, before, added, @bindings)
-  }
-
-  prove every values: Map<Variable, Term> {
-    if syntax.is_lawful() {
-      syntax.solves(values, @bindings)
-        == (syntax.solves(values, before) and syntax.unifies(values, left, right))
-    }
-  } by {
-    syntax.saving_keeps_solutions(numbered, before, added, @bindings, values)
-  }
+  @held.syntax().save(edit @bindings, edit @in_use, solved)
 
   // This counts the bindings that `instantiate` has added too, or their turns would be missed.
   @held.syntax().shorten_chains(edit @bindings, @shortened_at)
   @shortened_at = @bindings.size
+}
+
+fn NoUnifier.at(
+  take obstacle: Obstacle<Term>,
+  take so_far: Unifier<Term, Variable>,
+) -> NoUnifier<Term, Variable> {
+  Obstacle { path, left, right } = take obstacle
+  variable = so_far.syntax().variable_of(left) else so_far.syntax().variable_of(right)
+  reason: Reason<Variable> = if variable is some(inner) { :occurs(inner) } else { :clash }
+  NoUnifier { reason, path, left, right, so_far }
+}
+
+// `solved` has new values for the old bindings that were reached too, which shortens their chains
+// of variables.
+fn Syntax.save(
+  self,
+  edit bindings: Map<Variable, Term>,
+  edit in_use: Set<Variable>,
+  take solved: Map<Variable, Term>,
+) {
+  claim is_saved_over(bindings, old bindings, solved)
+  claim if @values_are_over(old bindings, old in_use) { @values_are_over(bindings, in_use) }
+  claim every earlier in old in_use { in_use.has(earlier) }
+
+  @add_variables(edit in_use, solved)
+  put_all(edit bindings, solved)
 }
 
 fn Syntax.add_variables(self, edit in_use: Set<Variable>, bindings: Map<Variable, Term>) {

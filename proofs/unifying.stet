@@ -44,6 +44,27 @@ spec fn Syntax.shows_conflict(
     and not @joins(values, graph, conflict.left, conflict.right)
 }
 
+// Under any solution of `so_far`, the path leads to the obstacle's two terms, and they're unequal.
+// If neither is a variable, their roots differ.
+spec fn Syntax.is_in_the_way(
+  self,
+  obstacle: Obstacle<Term>,
+  so_far: Map<Variable, Term>,
+  left: Term,
+  right: Term,
+) -> Bool {
+  (@variable_of(obstacle.left) is not none
+      or @variable_of(obstacle.right) is not none
+      or not @same_root(obstacle.left, obstacle.right))
+    and every values: Map<Variable, Term> {
+      if @solves(values, so_far) {
+        @has_at(values, left, obstacle.path, obstacle.left)
+          and @has_at(values, right, obstacle.path, obstacle.right)
+          and not @unifies(values, obstacle.left, obstacle.right)
+      }
+    }
+}
+
 // The `ids` by which the solver's claims know a substitution.
 spec fn Syntax.numbering(
   self,
@@ -616,6 +637,68 @@ proof fn Syntax.compact_value_is_end(
     @variable_equals_itself(values, term, graph.terms[first])
     @equality_chains(under(values, term), under(values, graph.terms[first]), end)
     @equality_chains(under(values, value), end, under(values, term))
+  }
+}
+
+// `after` has the `added` bindings, and those from `before` that they don't replace.
+spec fn is_saved_over<Term: Owned + Copy, Variable: Key + Owned + Copy>(
+  after: Map<Variable, Term>,
+  before: Map<Variable, Term>,
+  added: Map<Variable, Term>,
+) -> Bool {
+  every variable: Variable {
+    identical(after.get(variable), added.get(variable) else before.get(variable))
+  }
+}
+
+// Saving these bindings makes no cycle, and leaves just the solutions that unify the two terms.
+spec fn Syntax.adds_equation(
+  self,
+  before: Map<Variable, Term>,
+  added: Map<Variable, Term>,
+  left: Term,
+  right: Term,
+) -> Bool {
+  every after: Map<Variable, Term> {
+    if is_saved_over(after, before, added) {
+      (if @is_acyclic(before) { @is_acyclic(after) }) and every values: Map<Variable, Term> {
+        @solves(values, after) == (@solves(values, before) and @unifies(values, left, right))
+      }
+    }
+  }
+}
+
+proof fn Syntax.saving_adds_equation(
+  self,
+  graph: TermGraph<Term, Variable>,
+  before: Map<Variable, Term>,
+  added: Map<Variable, Term>,
+) {
+  require @is_lawful(), graph.is_read_by(self), graph.takes_in(self, before), graph.terms.size >= 2
+  require @is_safe_to_save(graph, added),
+    every variable, _ in added { graph.first_uses.has(variable) }
+  require every binding in graph.bindings {
+    @value_in(added, graph.terms[binding.variable]) is not none
+  }
+
+  require every values: Map<Variable, Term> {
+    @solves(values, added) == @solves_graph(values, graph)
+  }
+
+  claim @adds_equation(before, added, graph.terms[0], graph.terms[1])
+
+  prove every after: Map<Variable, Term> {
+    if is_saved_over(after, before, added) and @is_acyclic(before) { @is_acyclic(after) }
+  } by {
+    @saving_adds_no_cycle(graph, before, added, after)
+  }
+
+  prove every after: Map<Variable, Term>, values: Map<Variable, Term> {
+    if is_saved_over(after, before, added) {
+      @solves(values, after) == (@solves(values, before) and @joins(values, graph, 0, 1))
+    }
+  } by {
+    @saving_keeps_solutions(graph, before, added, after, values)
   }
 }
 

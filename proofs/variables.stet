@@ -318,20 +318,3 @@ proof fn Reached.bindings_suffice<Variable: Key + Owned + Copy, Term: Owned + Co
     syntax.reached_bindings_suffice(both, all, kept, term, body, depth.levels)
   }
 }
-
-proof fn Syntax.saving_keeps_record(
-  self,
-  before: Map<Variable, Term>,
-  known: Set<Variable>,
-  added: Map<Variable, Term>,
-  after: Map<Variable, Term>,
-  in_use: Set<Variable>,
-) {
-  require @values_are_over(before, known), @values_are_over(added, in_use)
-  require every variable in known { in_use.has(variable) }
-  require every variable: Variable {
-    identical(after.get(variable), added.get(variable) else before.get(variable))
-  }
-
-  claim @values_are_over(after, in_use)
-}
