@@ -102,18 +102,37 @@ pub fn Unifier.resolve(self, term: Term) -> read Term {
     if @syntax().is_lawful() and @is_solved_by(values) { @syntax().unifies(values, term, result) }
   }
 
+  @follow_chain(term).resolved
+}
+
+// Where a chain of variables ends. `resolved` is a constructor or a free variable, and `last_alias`
+// is the chain's last variable. For a term that isn't a variable, both are that term.
+type ChainEnd<Term> { last_alias: read Term, resolved: read Term }
+
+fn Unifier.follow_chain(self, term: Term) -> ChainEnd<Term> {
+  claim terminates
+  claim @syntax().value_in(@bindings, result.resolved) is none
+  claim if @syntax().value_in(@bindings, term) is none { identical(result.resolved, term) }
+  claim every values: Map<Variable, Term> {
+    if @syntax().is_lawful() and @is_solved_by(values) {
+      @syntax().unifies(values, term, result.last_alias)
+        and @syntax().unifies(values, term, result.resolved)
+    }
+  }
+
   prove every values: Map<Variable, Term> {
     if @syntax().is_lawful() { @syntax().unifies(values, term, term) }
   } by {
     @syntax().equals_itself(under(values, term))
   }
 
-  var current: read Term = term
+  var last_alias: read Term = term, current: read Term = term
 
   // A chain has no variable twice, so it's no longer than the bindings.
   for _ in 0..=@bindings.size {
-    variable = @syntax().variable_of(current) else return current
-    value = @bindings.get(variable) else return current
+    variable = @syntax().variable_of(current) else return ChainEnd { last_alias, resolved: current }
+    last_alias = current
+    value = @bindings.get(variable) else return ChainEnd { last_alias, resolved: current }
     proof @value_stands_in(term, current, value)
     current = value
   }

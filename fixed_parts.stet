@@ -88,16 +88,17 @@ fn Unifier.finds_equal(self, left: Term, right: Term, limit: Size) -> Bool {
 
     if pending.size > limit - done { return false }
     pair = pending.pop() else break
-    (a, b) = (@last_alias(pair.0), @last_alias(pair.1))
+    (left_end, right_end) = (@follow_chain(pair.0), @follow_chain(pair.1))
+    (a, b) = (left_end.last_alias, right_end.last_alias)
     proof if syntax.is_lawful() { @pair_unifies_by_parts(pair.0, pair.1, a, b) }
     if syntax.variable_of(a) is some(variable) and syntax.variable_of(b) == variable { continue }
 
-    (x, y) = (@resolve(a), @resolve(b))
+    (x, y) = (left_end.resolved, right_end.resolved)
     if syntax.variable_of(x) is not none or syntax.variable_of(y) is not none { return false }
     if not syntax.same_constructor(x, y) { return false }
     (lefts, rights) = (syntax.children_of(x), syntax.children_of(y))
     if lefts.size != rights.size { return false }
-    proof if syntax.is_lawful() { @pair_unifies_by_parts(a, b, x, y) }
+    proof if syntax.is_lawful() { @pair_unifies_by_parts(pair.0, pair.1, x, y) }
     spec rest = pending
     for index, child in lefts {
       invariant every values: Map<Variable, Term> {
@@ -111,24 +112,6 @@ fn Unifier.finds_equal(self, left: Term, right: Term, limit: Size) -> Bool {
   }
 
   pending.is_empty()
-}
-
-// Follows a variable that's bound to another, and stops at one that's free or has a constructor.
-fn Unifier.last_alias(self, term: Term) -> read Term {
-  claim every values: Map<Variable, Term> {
-    if @syntax().is_lawful() and @is_solved_by(values) { @syntax().unifies(values, term, result) }
-  }
-
-  var current: read Term = term
-  for _ in 0..=@bindings.size {
-    variable = @syntax().variable_of(current) else return current
-    value = @bindings.get(variable) else return current
-    if @syntax().variable_of(value) is none { return current }
-    proof @value_stands_in(term, current, value)
-    current = value
-  }
-
-  panic("a unifier has no cycle")
 }
 
 // Returns the term with a new bound variable in place of each large part that has no `varying`
