@@ -4,47 +4,11 @@
 
 part of unify
 
-// A fixed part with fewer nodes than this stays where it's written, and takes no variable.
+// A fixed part with fewer nodes than this stays where it's written, and takes no variable. Any
+// limit would stop a part from doubling for ever, so the number is a compromise. At 16, everyday
+// types such as `fn(int, list(int))` cost no variable or binding, and what's left in place is still
+// cheap to copy. Callers can tell which parts get a variable, and README.md gives the number.
 const large_size = 16
-
-// Says where a copy came from, so that it's found again from any later scheme. It describes the
-// value as that was written when it was first copied, since `unify` may later put a variable in
-// place of any subterm. Values from two Unifiers can have the same mark and still be unequal.
-type Mark<Variable: Key + Owned + Copy> {
-  // The variable that had the value then.
-  origin: Variable,
-  size: Size,
-  sketch_hash: u64,
-  // The value's variables, by the names that they have here.
-  variables: List<Variable>,
-}
-
-// Returns the mark of `copied`, which is the value of the scheme's `variable` with new `names`.
-fn Scheme.mark_for(
-  self,
-  syntax: Syntax<Term, Variable>,
-  variable: Variable,
-  copied: Term,
-  names: Map<Variable, Term>,
-) -> Mark<Variable> {
-  if @marks.get(variable) is some(mark) {
-    variables = mark.variables.map(old_name => {
-      name = names.get(old_name) else return old_name
-      syntax.variable_of(name) else panic("each name is a variable")
-    })
-
-    return Mark { ..mark, variables }
-  }
-
-  no_bindings = Map<Variable, Term>()
-  graph = TermGraph.of(syntax, [copied], no_bindings)
-  Mark {
-    origin: variable,
-    size: graph.nodes.size,
-    sketch_hash: fnv.hash_64(graph.sketch(syntax, 0)),
-    variables: graph.first_uses.keys(),
-  }
-}
 
 // Returns the variable of an earlier copy that's equal to the value, or else binds a new one to it.
 fn Unifier.share(
@@ -58,17 +22,16 @@ fn Unifier.share(
   claim @extends(old self, scheme, old supplied) and supplied.has_all(old supplied)
   claim if @syntax().is_lawful() { @equates(value, result) }
 
-  // Any number of schemes may have used this mark, so only the latest copies are tried. Those
-  // include all that this call has made, so duplicates never pile up from round to round.
-  if @copies.get(mark) is some(copies) {
-    for name in reverse copies.last_items(scheme.bindings.size) {
-      if @finds_equal(value, name, mark.size) { return name }
-    }
+  // Earlier calls may have left any number of unequal copies with this mark, and trying them all
+  // would make a run of calls quadratic. Missing one of those only costs another copy. But this
+  // call's own copies have to be tried, or a scheme's equal parts would stay apart, and multiply
+  // from round to round. It makes at most one for each binding, so that many are enough.
+  for name in reverse @copies.latest(mark, scheme.bindings.size) {
+    if @finds_equal(value, name, mark.size) { return name }
   }
 
   (variable, name) = @bind_new(scheme, value, edit supplied, fresh)
-  @copies.get_or_insert(mark, []).push(name)
-  @marks[variable] = mark
+  @copies.add(mark, variable, name)
   name
 }
 

@@ -45,17 +45,8 @@ pub fn Unifier.scheme_of(
     bindings,
     quantified: reached.free.filter(variable => not in_environment.has(variable)),
     shared: reached.free.filter(variable => in_environment.has(variable)),
-    marks: @marks_of(reached.bound),
+    marks: @copies.marks_of(reached.bound),
   }
-}
-
-fn Unifier.marks_of(self, variables: Set<Variable>) -> Map<Variable, Mark<Variable>> {
-  var marks = Map<Variable, Mark<Variable>>()
-  for variable in variables {
-    if @marks.get(variable) is some(mark) { marks[variable] = mark }
-  }
-
-  marks
 }
 
 // Copies the bindings of some bound variables, in their order.

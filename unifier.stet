@@ -13,10 +13,8 @@ pub type Unifier<Term: Owned + Copy, Variable: Key + Owned + Copy> {
   in_use: Set<Variable>,
   // How many bindings there were when chains were last shortened.
   shortened_at: Size,
-  // The variables that `instantiate` has bound to copies of fixed parts, and the mark of each.
-  // These are only hints, since a copy is compared before it's shared. See fixed_parts.stet.
-  copies: Map<Mark<Variable>, List<Term>> = Map(),
-  marks: Map<Variable, Mark<Variable>> = Map(),
+  // The fixed parts that `instantiate` has copied in, so that later instances can reuse them.
+  copies: CopyIndex<Term, Variable> = CopyIndex {},
 }
   claim if @syntax().is_lawful() { @syntax().is_acyclic(@bindings) }
   claim @syntax().values_are_over(@bindings, @in_use)
