@@ -9,10 +9,9 @@ type CopyIndex<Term: Owned + Copy, Variable: Key + Owned + Copy> {
   marks: Map<Variable, Mark<Variable>> = Map(),
 }
 
-// `term` is the variable as a term.
-fn CopyIndex.add(edit self, take mark: Mark<Variable>, take variable: Variable, term: Term) {
-  @by_mark.get_or_insert(mark, []).push(term)
-  @marks[variable] = mark
+fn CopyIndex.add(edit self, take mark: Mark<Variable>, bound: NewVariable<Term, Variable>) {
+  @by_mark.get_or_insert(mark, []).push(bound.term)
+  @marks[bound.variable] = mark
 }
 
 // Returns the last `count` variables that were added with this mark, or all if there are fewer.

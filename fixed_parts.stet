@@ -13,26 +13,25 @@ const large_size = 16
 // Returns the variable of an earlier copy that's equal to the value, or else binds a new one to it.
 fn Unifier.share(
   edit self,
-  scheme: Scheme<Term, Variable>,
   take value: Term,
   take mark: Mark<Variable>,
-  edit supplied: Set<Variable>,
+  edit search: VariableSearch<Term, Variable>,
   fresh: fn() -> Term,
 ) -> Term {
-  claim @extends(old self, scheme, old supplied) and supplied.has_all(old supplied)
+  claim @extends(old self, old search) and search.continues(old search)
   claim if @syntax().is_lawful() { @equates(value, result) }
 
   // Earlier calls may have left any number of unequal copies with this mark, and trying them all
   // would make a run of calls quadratic. Missing one of those only costs another copy. But this
   // call's own copies have to be tried, or a scheme's equal parts would stay apart, and multiply
   // from round to round. It makes at most one for each binding, so that many are enough.
-  for name in reverse @copies.latest(mark, scheme.bindings.size) {
+  for name in reverse @copies.latest(mark, search.scheme.bindings.size) {
     if @finds_equal(value, name, mark.size) { return name }
   }
 
-  (variable, name) = @bind_new(scheme, value, edit supplied, fresh)
-  @copies.add(mark, variable, name)
-  name
+  new = @bind_new(value, edit search, fresh)
+  @copies.add(mark, new)
+  new.term
 }
 
 // Returns true if the Unifier already makes the terms equal, and it takes no more than `limit`
@@ -81,17 +80,16 @@ fn Unifier.finds_equal(self, left: Term, right: Term, limit: Size) -> Bool {
 // variable.
 fn Unifier.name_large_parts(
   edit self,
-  scheme: Scheme<Term, Variable>,
   take term: Term,
   varying: Set<Variable>,
-  edit supplied: Set<Variable>,
+  edit search: VariableSearch<Term, Variable>,
   fresh: fn() -> Term,
 ) -> Term {
-  claim @extends(old self, scheme, old supplied) and supplied.has_all(old supplied)
+  claim @extends(old self, old search) and search.continues(old search)
   claim if @syntax().is_lawful() { @equates(term, result) }
 
   proof if @syntax().is_lawful() { @equates_itself(term) }
-  (shrunk, parts) = @cut_large_parts(scheme, term, varying, edit supplied, fresh) else return term
+  (shrunk, parts) = @cut_large_parts(term, varying, edit search, fresh) else return term
   for done in 0..parts.size { @bind_unused(parts.key_at(done), parts.value_at(done)) }
 
   proof @solutions_solve(parts)
@@ -101,16 +99,15 @@ fn Unifier.name_large_parts(
 // Returns none if there's no large fixed part.
 fn Unifier.cut_large_parts(
   self,
-  scheme: Scheme<Term, Variable>,
   term: Term,
   varying: Set<Variable>,
-  edit supplied: Set<Variable>,
+  edit search: VariableSearch<Term, Variable>,
   fresh: fn() -> Term,
 ) -> (Term, Map<Variable, Term>)? {
-  claim supplied.has_all(old supplied)
+  claim search.continues(old search)
   claim if result is some((_, parts)) {
     every variable: Variable {
-      if parts.has(variable) { @could_take(scheme, old supplied, variable) }
+      if parts.has(variable) { @could_take(old search, variable) }
     }
   }
 
@@ -127,10 +124,10 @@ fn Unifier.cut_large_parts(
 
   var names = List<Term?>.filled(graph.nodes.size, none), parts = Map<Variable, Term>()
   for at in roots {
-    invariant supplied.has_all(old supplied) and names.size == graph.nodes.size
+    invariant search.continues(old search) and names.size == graph.nodes.size
     invariant every variable: Variable {
       if parts.has(variable) {
-        supplied.has(variable) and @could_take(scheme, old supplied, variable)
+        search.supplied.has(variable) and @could_take(old search, variable)
       }
     }
 
@@ -138,7 +135,7 @@ fn Unifier.cut_large_parts(
       if names[named] is some(name) { @syntax().stands_for(parts, name, graph.terms[named]) }
     }
 
-    (variable, name) = @usable_variable(scheme, edit supplied, fresh)
+    NewVariable { variable, term: name } = search.next(self, fresh)
     parts[variable] = graph.terms[at]
     names[at] = name
   }

@@ -52,8 +52,8 @@ pub fn Unifier.instantiate(
     }
   }
 
-  var supplied = Set<Variable>()
-  renamed = @rename_quantified(scheme, edit supplied, fresh)
+  var search = VariableSearch { scheme }
+  renamed = @rename_quantified(edit search, fresh)
 
   // The scheme's bound variables are renamed too, since this Unifier may use their names.
   var names = copy renamed
@@ -66,7 +66,7 @@ pub fn Unifier.instantiate(
       @in_use.has(used) and identical(@bindings.get(used), was.bindings.get(used))
     }
 
-    invariant @are_supplied_and_free(renamed, supplied)
+    invariant identical(search.scheme, scheme) and @are_supplied_and_free(renamed, search.supplied)
     invariant if @syntax().is_lawful() and scheme.is_read_by(@syntax()) {
       @has_copied(scheme.bindings, renamed, names, done)
     }
@@ -79,7 +79,7 @@ pub fn Unifier.instantiate(
     }
 
     spec part = copied
-    name = @name_part(scheme, variable, copied, names, edit varying, edit supplied, fresh)
+    name = @name_part(variable, copied, names, edit varying, edit search, fresh)
     proof if @syntax().is_lawful() { @keeps_copies(before, scheme.bindings, renamed, part, name) }
     names[variable] = name
   }
@@ -90,7 +90,7 @@ pub fn Unifier.instantiate(
   }
 
   spec (unnamed, body) = (self, whole)
-  term = @name_large_parts(scheme, whole, varying, edit supplied, fresh)
+  term = @name_large_parts(whole, varying, edit search, fresh)
   spec named = self
 
   // The instance's other variables are in the values that these lead to.
@@ -105,118 +105,57 @@ pub fn Unifier.instantiate(
 // new `names`.
 fn Unifier.name_part(
   edit self,
-  scheme: Scheme<Term, Variable>,
   variable: Variable,
   take copied: Term,
   names: Map<Variable, Term>,
   edit varying: Set<Variable>,
-  edit supplied: Set<Variable>,
+  edit search: VariableSearch<Term, Variable>,
   fresh: fn() -> Term,
 ) -> Term {
-  claim @extends(old self, scheme, old supplied) and supplied.has_all(old supplied)
+  claim @extends(old self, old search) and search.continues(old search)
   claim if @syntax().is_lawful() { @equates(copied, result) }
 
   // A variable is small already, and binding another to it would make a chain.
   if @syntax().variable_of(copied) is not none { return copied }
 
   if not @syntax().variables_in(copied).any(inner => varying.has(inner)) {
-    mark = scheme.mark_for(@syntax(), variable, copied, names)
-    return @share(scheme, copied, mark, edit supplied, fresh)
+    mark = search.scheme.mark_for(@syntax(), variable, copied, names)
+    return @share(copied, mark, edit search, fresh)
   }
 
   spec whole = copied
-  shrunk = @name_large_parts(scheme, copied, varying, edit supplied, fresh)
+  shrunk = @name_large_parts(copied, varying, edit search, fresh)
   spec (before, value) = (self, shrunk)
-  (bound, name) = @bind_new(scheme, shrunk, edit supplied, fresh)
-  proof if @syntax().is_lawful() { @equations_chain(before, whole, value, name) }
-  varying.add(bound)
-  name
+  new = @bind_new(shrunk, edit search, fresh)
+  proof if @syntax().is_lawful() { @equations_chain(before, whole, value, new.term) }
+  varying.add(new.variable)
+  take new.term
 }
 
 fn Unifier.rename_quantified(
   self,
-  scheme: Scheme<Term, Variable>,
-  edit supplied: Set<Variable>,
+  edit search: VariableSearch<Term, Variable>,
   fresh: fn() -> Term,
 ) -> Map<Variable, Term> {
-  claim @renames_apart(scheme, result) and @are_supplied_and_free(result, supplied)
-  claim @avoids_used(result)
-  claim every variable: Variable { result.has(variable) == scheme.quantified.has(variable) }
+  claim search.continues(old search) and @are_supplied_and_free(result, search.supplied)
+  claim @renames_apart(search.scheme, result) and @avoids_used(result)
+  claim every variable: Variable {
+    result.has(variable) == search.scheme.quantified.has(variable)
+  }
 
+  scheme = search.scheme
   var renamed = Map<Variable, Term>()
   for variable in scheme.quantified {
-    invariant @renames_apart(scheme, renamed) and @are_supplied_and_free(renamed, supplied)
-    invariant @avoids_used(renamed)
+    invariant search.continues(old search) and @are_supplied_and_free(renamed, search.supplied)
+    invariant @renames_apart(scheme, renamed) and @avoids_used(renamed)
     invariant every other: Variable {
       renamed.has(other) == (scheme.quantified.has(other) and not _rest.has(other))
     }
 
-    renamed[variable] = @usable_variable(scheme, edit supplied, fresh).1
+    renamed[variable] = search.next(self, fresh).term
   }
 
   renamed
-}
-
-// Returns the next supplied variable that isn't skipped.
-fn Unifier.usable_variable(
-  self,
-  scheme: Scheme<Term, Variable>,
-  edit supplied: Set<Variable>,
-  fresh: fn() -> Term,
-) -> (Variable, Term) {
-  claim @syntax().variable_of(result.1) == result.0
-  claim @is_new(scheme, result.0) and not @in_use.has(result.0)
-  claim not (old supplied).has(result.0) and supplied.has(result.0)
-  claim every earlier in old supplied { supplied.has(earlier) }
-
-  loop {
-    invariant every earlier in old supplied { supplied.has(earlier) }
-
-    term = fresh()
-    variable =
-      @syntax().variable_of(term) else panic("`fresh` returned a term that isn't a variable")
-    if not supplied.add(variable) { panic("`fresh` returned the same variable twice") }
-    is_used = scheme.quantified.has(variable)
-      or scheme.shared.has(variable)
-      or @bindings.has(variable)
-      or @in_use.has(variable)
-    if not is_used { return (variable, term) }
-  }
-}
-
-// Binds the next usable variable to the value, and returns it.
-fn Unifier.bind_new(
-  edit self,
-  scheme: Scheme<Term, Variable>,
-  take value: Term,
-  edit supplied: Set<Variable>,
-  fresh: fn() -> Term,
-) -> (Variable, Term) {
-  claim @extends(old self, scheme, old supplied) and supplied.has_all(old supplied)
-  claim if @syntax().is_lawful() { @equates(value, result.1) }
-
-  (variable, term) = @usable_variable(scheme, edit supplied, fresh)
-  @bind_unused(variable, value)
-  proof if @syntax().is_lawful() { @equates_binding(term) }
-  (variable, term)
-}
-
-// `unify` would read all the bindings that the value leads to, which makes an instance quadratic.
-// A variable that's in no value needs no such occurs check.
-fn Unifier.bind_unused(edit self, variable: Variable, take value: Term) {
-  claim identical(@syntax(), (old self).syntax())
-  claim @bindings.get(variable) is some(bound) and identical(bound, value)
-  claim every other: Variable {
-    other == variable or identical(@bindings.get(other), (old @bindings).get(other))
-  }
-
-  claim every earlier in old @in_use { @in_use.has(earlier) }
-
-  spec (syntax, before) = (@syntax(), @bindings)
-  @in_use.extend(@syntax().variables_in(value))
-  if @in_use.has(variable) { panic("a unifier has no cycle") }
-  @bindings[variable] = value
-  proof if syntax.is_lawful() { syntax.unused_adds_no_cycle(before, @bindings, @in_use) }
 }
 
 // The claims above use these definitions, and those in meaning.stet and schemes.stet.

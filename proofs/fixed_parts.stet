@@ -11,30 +11,33 @@ spec fn Unifier.equates(self, a: Term, b: Term) -> Bool {
   }
 }
 
-// This has bound only variables that the supply could still give, and all that's in use still is.
+// It's the same search, further on.
+spec fn VariableSearch.continues(self, before: VariableSearch<Term, Variable>) -> Bool {
+  identical(@scheme, before.scheme) and every earlier in before.supplied { @supplied.has(earlier) }
+}
+
+// This has bound only variables that the search could still find, and all that's in use still is.
 spec fn Unifier.extends(
   self,
   before: Unifier<Term, Variable>,
-  scheme: Scheme<Term, Variable>,
-  supplied: Set<Variable>,
+  search: VariableSearch<Term, Variable>,
 ) -> Bool {
   identical(@syntax(), before.syntax()) and every variable: Variable {
     (if before.in_use.has(variable) { @in_use.has(variable) })
       and (identical(@bindings.get(variable), before.bindings.get(variable))
-        or before.could_take(scheme, supplied, variable))
+        or before.could_take(search, variable))
   }
 }
 
 spec fn Unifier.could_take(
   self,
-  scheme: Scheme<Term, Variable>,
-  supplied: Set<Variable>,
+  search: VariableSearch<Term, Variable>,
   variable: Variable,
 ) -> Bool {
-  not (scheme.has_in_body(variable)
+  not (search.scheme.has_in_body(variable)
     or @bindings.has(variable)
     or @in_use.has(variable)
-    or supplied.has(variable))
+    or search.supplied.has(variable))
 }
 
 proof fn Unifier.equates_itself(self, term: Term) {
