@@ -39,22 +39,23 @@ type Mark<Variable: Key + Owned + Copy> {
   origin: Variable,
   size: Size,
   sketch_hash: u64,
-  // The value's variables, by the names that they have here.
+  // The value's variables, as the Unifier or the scheme that has this mark knows them.
   variables: List<Variable>,
 }
 
-// Returns the mark of `copied`, which is the value of the scheme's `variable` with new `names`.
+// Returns the mark of `copied`, which is the value of the scheme's `variable` with its stand-ins
+// put in.
 fn Scheme.mark_for(
   self,
   syntax: Syntax<Term, Variable>,
   variable: Variable,
   copied: Term,
-  names: Map<Variable, Term>,
+  stand_ins: Map<Variable, Term>,
 ) -> Mark<Variable> {
   if @marks.get(variable) is some(mark) {
-    variables = mark.variables.map(old_name => {
-      name = names.get(old_name) else return old_name
-      syntax.variable_of(name) else panic("each name is a variable")
+    variables = mark.variables.map(original => {
+      stand_in = stand_ins.get(original) else return original
+      syntax.variable_of(stand_in) else panic("each stand-in is a variable")
     })
 
     return Mark { ..mark, variables }

@@ -25,8 +25,8 @@ fn Unifier.share(
   // would make a run of calls quadratic. Missing one of those only costs another copy. But this
   // call's own copies have to be tried, or a scheme's equal parts would stay apart, and multiply
   // from round to round. It makes at most one for each binding, so that many are enough.
-  for name in reverse @copies.latest(mark, search.scheme.bindings.size) {
-    if @finds_equal(value, name, mark.size) { return name }
+  for stand_in in reverse @copies.latest(mark, search.scheme.bindings.size) {
+    if @finds_equal(value, stand_in, mark.size) { return stand_in }
   }
 
   new = @bind_new(value, edit search, fresh)
@@ -78,7 +78,7 @@ fn Unifier.finds_equal(self, left: Term, right: Term, limit: Size) -> Bool {
 
 // Returns the term with a new bound variable in place of each large part that has no `varying`
 // variable.
-fn Unifier.name_large_parts(
+fn Unifier.bind_large_parts(
   edit self,
   take term: Term,
   varying: Set<Variable>,
@@ -122,25 +122,27 @@ fn Unifier.cut_large_parts(
   roots = @syntax().large_parts(graph, varying)
   if roots.is_empty() { return none }
 
-  var names = List<Term?>.filled(graph.nodes.size, none), parts = Map<Variable, Term>()
+  var stand_ins = List<Term?>.filled(graph.nodes.size, none), parts = Map<Variable, Term>()
   for at in roots {
-    invariant search.continues(old search) and names.size == graph.nodes.size
+    invariant search.continues(old search) and stand_ins.size == graph.nodes.size
     invariant every variable: Variable {
       if parts.has(variable) {
         search.supplied.has(variable) and @could_take(old search, variable)
       }
     }
 
-    invariant every named in 0..names.size {
-      if names[named] is some(name) { @syntax().stands_for(parts, name, graph.terms[named]) }
+    invariant every replaced in 0..stand_ins.size {
+      if stand_ins[replaced] is some(stand_in) {
+        @syntax().stands_for(parts, stand_in, graph.terms[replaced])
+      }
     }
 
-    NewVariable { variable, term: name } = search.next(self, fresh)
+    NewVariable { variable, term: stand_in } = search.next(self, fresh)
     parts[variable] = graph.terms[at]
-    names[at] = name
+    stand_ins[at] = stand_in
   }
 
-  replacements = List<read Term?>.filled_by(graph.nodes.size, at => try names[at])
+  replacements = List<read Term?>.filled_by(graph.nodes.size, at => try stand_ins[at])
   shrunk = graph.build(@syntax(), 0, replacements)
   prove every values: Map<Variable, Term> {
     if @syntax().is_lawful() and @syntax().solves(values, parts) {
@@ -170,7 +172,10 @@ fn Syntax.large_parts(
   // A part that isn't fixed has no size.
   var sizes = List<PartSize?>.filled(graph.nodes.size, 1)
   for at, node in reverse graph.nodes {
-    if @variable_of(graph.terms[at]) is some(name) and varying.has(name) { sizes[at] = none }
+    if @variable_of(graph.terms[at]) is some(stand_in) and varying.has(stand_in) {
+      sizes[at] = none
+    }
+
     (first, end) = (node.first_child, node.first_child + node.child_count)
     for below in first..end { sizes[at] = joined_size(sizes[at], sizes[below]) }
     if sizes[at] is not none { continue }

@@ -53,83 +53,84 @@ pub fn Unifier.instantiate(
   }
 
   var search = VariableSearch { scheme }
-  renamed = @rename_quantified(edit search, fresh)
+  var renaming = Renaming.new(@syntax(), @rename_quantified(edit search, fresh))
+  spec renamed = renaming.quantified
 
-  // The scheme's bound variables are renamed too, since this Unifier may use their names.
-  var names = copy renamed
-
-  // These names stand for quantified variables, or for parts that have one.
-  var varying = Set.of(renamed.filter_map((_, name) => @syntax().variable_of(name)))
+  // The scheme's bound variables get stand-ins too, since this Unifier may have other uses for
+  // them.
   for done in 0..scheme.bindings.size {
     invariant identical(@syntax(), was.syntax()) and @binds_only_new(was, scheme)
     invariant every used in was.in_use {
       @in_use.has(used) and identical(@bindings.get(used), was.bindings.get(used))
     }
 
-    invariant identical(search.scheme, scheme) and @are_supplied_and_free(renamed, search.supplied)
+    invariant identical(search.scheme, scheme) and identical(renaming.quantified, renamed)
+    invariant @are_supplied_and_free(renamed, search.supplied)
     invariant if @syntax().is_lawful() and scheme.is_read_by(@syntax()) {
-      @has_copied(scheme.bindings, renamed, names, done)
+      @has_copied(scheme.bindings, renamed, renaming.stand_ins, done)
     }
 
     spec before = self
     (variable, value) = (scheme.bindings.key_at(done), scheme.bindings.value_at(done))
-    copied = @syntax().substitute(value, names)
+    copied = @syntax().substitute(value, renaming.stand_ins)
     proof if @syntax().is_lawful() and scheme.is_read_by(@syntax()) {
-      @substituting_copies(scheme, renamed, names, done, value, copied)
+      @substituting_copies(scheme, renamed, renaming.stand_ins, done, value, copied)
     }
 
     spec part = copied
-    name = @name_part(variable, copied, names, edit varying, edit search, fresh)
-    proof if @syntax().is_lawful() { @keeps_copies(before, scheme.bindings, renamed, part, name) }
-    names[variable] = name
+    @add_stand_in(variable, copied, edit renaming, edit search, fresh)
+    proof if @syntax().is_lawful() {
+      @keeps_copies(before, scheme.bindings, renamed, part, renaming.stand_ins[variable])
+    }
   }
 
-  whole = @syntax().substitute(scheme.term, names)
+  whole = @syntax().substitute(scheme.term, renaming.stand_ins)
   proof if @syntax().is_lawful() and scheme.is_read_by(@syntax()) {
-    @substituting_copies(scheme, renamed, names, scheme.bindings.size, scheme.term, whole)
+    @substituting_copies(
+      scheme, renamed, renaming.stand_ins, scheme.bindings.size, scheme.term, whole,
+    )
   }
 
-  spec (unnamed, body) = (self, whole)
-  term = @name_large_parts(whole, varying, edit search, fresh)
-  spec named = self
+  spec (uncut, body) = (self, whole)
+  term = @bind_large_parts(whole, renaming.varying, edit search, fresh)
+  spec cut = self
 
   // The instance's other variables are in the values that these lead to.
   @in_use.extend(@syntax().variables_in(term))
-  proof @keeps_equations(named)
-  proof if @syntax().is_lawful() { @keeps_copies(unnamed, scheme.bindings, renamed, body, term) }
+  proof @keeps_equations(cut)
+  proof if @syntax().is_lawful() { @keeps_copies(uncut, scheme.bindings, renamed, body, term) }
   proof @keeps_values(was)
-  Instantiation { term, fresh: renamed }
+  Instantiation { term, fresh: take renaming.quantified }
 }
 
-// Returns a variable that stands for `copied`, which is the value of the scheme's `variable` with
-// new `names`.
-fn Unifier.name_part(
+// Gives one of the scheme's bound variables a stand-in that's equal to `copied`, which is its value
+// with the earlier stand-ins put in.
+fn Unifier.add_stand_in(
   edit self,
   variable: Variable,
   take copied: Term,
-  names: Map<Variable, Term>,
-  edit varying: Set<Variable>,
+  edit renaming: Renaming<Term, Variable>,
   edit search: VariableSearch<Term, Variable>,
   fresh: fn() -> Term,
-) -> Term {
+) {
   claim @extends(old self, old search) and search.continues(old search)
-  claim if @syntax().is_lawful() { @equates(copied, result) }
+  claim renaming.adds_just(old renaming, variable)
+  claim if @syntax().is_lawful() { @equates(copied, renaming.stand_ins[variable]) }
 
-  // A variable is small already, and binding another to it would make a chain.
-  if @syntax().variable_of(copied) is not none { return copied }
-
-  if not @syntax().variables_in(copied).any(inner => varying.has(inner)) {
-    mark = search.scheme.mark_for(@syntax(), variable, copied, names)
-    return @share(copied, mark, edit search, fresh)
+  if @syntax().variable_of(copied) is not none {
+    // A variable is small already, and binding another to it would make a chain.
+    renaming.add(variable, copied)
+  } else if renaming.is_fixed(@syntax(), copied) {
+    mark = search.scheme.mark_for(@syntax(), variable, copied, renaming.stand_ins)
+    renaming.add(variable, @share(copied, mark, edit search, fresh))
+  } else {
+    spec whole = copied
+    shrunk = @bind_large_parts(copied, renaming.varying, edit search, fresh)
+    spec (before, value) = (self, shrunk)
+    new = @bind_new(shrunk, edit search, fresh)
+    proof if @syntax().is_lawful() { @equations_chain(before, whole, value, new.term) }
+    renaming.add_varying(variable, new)
   }
-
-  spec whole = copied
-  shrunk = @name_large_parts(copied, varying, edit search, fresh)
-  spec (before, value) = (self, shrunk)
-  new = @bind_new(shrunk, edit search, fresh)
-  proof if @syntax().is_lawful() { @equations_chain(before, whole, value, new.term) }
-  varying.add(new.variable)
-  take new.term
 }
 
 fn Unifier.rename_quantified(
@@ -175,13 +176,11 @@ pub spec fn Unifier.renames_apart(
 ) -> Bool {
   every variable: Variable {
     if renamed.get(variable) is some(term) {
-      @syntax().variable_of(term) is some(name)
-        and @is_new(scheme, name)
-        and every other: Variable {
-          if renamed.get(other) is some(second) and @syntax().variable_of(second) == name {
-            other == variable
-          }
+      @syntax().variable_of(term) is some(new) and @is_new(scheme, new) and every other: Variable {
+        if renamed.get(other) is some(second) and @syntax().variable_of(second) == new {
+          other == variable
         }
+      }
     }
   }
 }
@@ -190,7 +189,7 @@ pub spec fn Unifier.renames_apart(
 pub spec fn Unifier.avoids_used(self, renamed: Map<Variable, Term>) -> Bool {
   every variable: Variable {
     if renamed.get(variable) is some(term) {
-      @syntax().variable_of(term) is some(name) and not @in_use.has(name)
+      @syntax().variable_of(term) is some(new) and not @in_use.has(new)
     }
   }
 }

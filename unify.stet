@@ -8,7 +8,16 @@ pub module
 must only panic explicitly
 
 part applying, chains, compacting, copies, fixed_parts, generalising, held_syntax, instances, laws
-part matching, meaning, new_variables, schemes, signatures, solving, unifier, unifying, variables
+part matching
+part meaning
+part new_variables
+part renamings
+part schemes
+part signatures
+part solving
+part unifier
+part unifying
+part variables
 part proofs/accepting, proofs/acyclic, proofs/applying, proofs/chains, proofs/equality
 part proofs/fixed_parts, proofs/generalising, proofs/instances, proofs/matching, proofs/reading
 part proofs/refusing, proofs/scopes, proofs/signatures, proofs/substituting, proofs/unifying

@@ -1,4 +1,4 @@
-// An instance stands for its scheme's body, since each binding's new name stands for its value.
+// An instance stands for its scheme's body, since each binding's stand-in is equal to its value.
 
 part of unify
 
@@ -9,25 +9,33 @@ spec fn Unifier.are_supplied_and_free(
 ) -> Bool {
   every variable: Variable {
     if renamed.get(variable) is some(term) {
-      @syntax().variable_of(term) is some(name) and supplied.has(name) and not @bindings.has(name)
+      @syntax().variable_of(term) is some(new) and supplied.has(new) and not @bindings.has(new)
     }
   }
 }
 
-// `names` is `renamed`, with a copy of each of the first `count` parts.
+// The variable now has a stand-in, and no other's has changed.
+spec fn Renaming.adds_just(self, before: Renaming<Term, Variable>, variable: Variable) -> Bool {
+  identical(@quantified, before.quantified) and @stand_ins.has(variable) and every other: Variable {
+    other == variable or identical(@stand_ins.get(other), before.stand_ins.get(other))
+  }
+}
+
+// `stand_ins` is `renamed`, with a copy of each of the first `count` parts.
 spec fn Unifier.has_copied(
   self,
   parts: Map<Variable, Term>,
   renamed: Map<Variable, Term>,
-  names: Map<Variable, Term>,
+  stand_ins: Map<Variable, Term>,
   count: Int,
 ) -> Bool {
   every variable: Variable {
     if parts.position(variable) is some(at) {
       at >= count
-        or (names.get(variable) is some(name) and @is_copy(parts, renamed, parts[variable], name))
+        or (stand_ins.get(variable) is some(stand_in)
+          and @is_copy(parts, renamed, parts[variable], stand_in))
     } else {
-      identical(names.get(variable), renamed.get(variable))
+      identical(stand_ins.get(variable), renamed.get(variable))
     }
   }
 }
@@ -36,7 +44,7 @@ proof fn Unifier.substituting_copies(
   self,
   scheme: Scheme<Term, Variable>,
   renamed: Map<Variable, Term>,
-  names: Map<Variable, Term>,
+  stand_ins: Map<Variable, Term>,
   count: Int,
   original: Term,
   copied: Term,
@@ -44,8 +52,8 @@ proof fn Unifier.substituting_copies(
   require @syntax().is_lawful(),
     scheme.is_read_by(@syntax()),
     scheme.accounts_for(@syntax(), original, count)
-  require @has_copied(scheme.bindings, renamed, names, count),
-    @syntax().turns_into(names, original, copied)
+  require @has_copied(scheme.bindings, renamed, stand_ins, count),
+    @syntax().turns_into(stand_ins, original, copied)
   claim @is_copy(scheme.bindings, renamed, original, copied)
 
   prove every values: Map<Variable, Term>, body: Term, target: Term, depth: Depth {
@@ -56,7 +64,7 @@ proof fn Unifier.substituting_copies(
     }
   } by {
     @copy_meets_target(
-      scheme, renamed, names, count, values, original, copied, body, target, depth.levels,
+      scheme, renamed, stand_ins, count, values, original, copied, body, target, depth.levels,
     )
   }
 }
@@ -65,7 +73,7 @@ proof fn Unifier.copy_meets_target(
   self,
   scheme: Scheme<Term, Variable>,
   renamed: Map<Variable, Term>,
-  names: Map<Variable, Term>,
+  stand_ins: Map<Variable, Term>,
   count: Int,
   values: Map<Variable, Term>,
   original: Term,
@@ -77,26 +85,26 @@ proof fn Unifier.copy_meets_target(
   require @syntax().is_lawful(),
     scheme.is_read_by(@syntax()),
     scheme.accounts_for(@syntax(), original, count)
-  require @has_copied(scheme.bindings, renamed, names, count),
-    @syntax().turns_into(names, original, copied)
+  require @has_copied(scheme.bindings, renamed, stand_ins, count),
+    @syntax().turns_into(stand_ins, original, copied)
   require @is_solved_by(values), @syntax().turns_into(renamed, body, target)
   require @syntax().expands_within(scheme.bindings, original, body, levels)
   decreases levels
   claim @syntax().unifies(values, copied, target)
 
   @syntax().variables_by_parts(original)
-  @syntax().equality_by_parts(under(names, original), as_is(copied))
+  @syntax().equality_by_parts(under(stand_ins, original), as_is(copied))
   @syntax().equality_by_parts(under(renamed, body), as_is(target))
-  if @syntax().value_in(names, original) is some(name) {
-    @syntax().equal_terms_unify(values, name, copied)
+  if @syntax().value_in(stand_ins, original) is some(stand_in) {
+    @syntax().equal_terms_unify(values, stand_in, copied)
     if @syntax().value_in(scheme.bindings, original) is some(value) {
       @syntax().expands_at(scheme.bindings, value, body, Depth { levels: levels - 1 })
-      prove @is_copy(scheme.bindings, renamed, value, name)
+      prove @is_copy(scheme.bindings, renamed, value, stand_in)
     } else {
-      @syntax().equal_terms_unify(values, name, target)
+      @syntax().equal_terms_unify(values, stand_in, target)
     }
 
-    @syntax().equality_chains(under(values, name), under(values, copied), under(values, target))
+    @syntax().equality_chains(under(values, stand_in), under(values, copied), under(values, target))
     return
   }
 
@@ -110,7 +118,7 @@ proof fn Unifier.copy_meets_target(
     @copy_meets_target(
       scheme,
       renamed,
-      names,
+      stand_ins,
       count,
       values,
       @syntax().child(original, index),
@@ -175,9 +183,9 @@ proof fn Unifier.keeps_copies(
   parts: Map<Variable, Term>,
   renamed: Map<Variable, Term>,
   value: Term,
-  name: Term,
+  stand_in: Term,
 ) {
-  require @syntax().is_lawful(), identical(@syntax(), before.syntax()), @equates(value, name)
+  require @syntax().is_lawful(), identical(@syntax(), before.syntax()), @equates(value, stand_in)
   require every variable: Variable {
     if before.bindings.has(variable) {
       identical(@bindings.get(variable), before.bindings.get(variable))
@@ -191,7 +199,9 @@ proof fn Unifier.keeps_copies(
   }
 
   claim every original: Term {
-    if before.is_copy(parts, renamed, original, value) { @is_copy(parts, renamed, original, name) }
+    if before.is_copy(parts, renamed, original, value) {
+      @is_copy(parts, renamed, original, stand_in)
+    }
   }
 
   prove every values: Map<Variable, Term> {
@@ -200,10 +210,10 @@ proof fn Unifier.keeps_copies(
 
   prove every values: Map<Variable, Term>, target: Term {
     if @is_solved_by(values) and @syntax().unifies(values, value, target) {
-      @syntax().unifies(values, name, target)
+      @syntax().unifies(values, stand_in, target)
     }
   } by {
-    @syntax().equality_chains(under(values, value), under(values, name), under(values, target))
+    @syntax().equality_chains(under(values, value), under(values, stand_in), under(values, target))
   }
 }
 
