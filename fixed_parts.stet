@@ -1,5 +1,5 @@
 // Keeps a scheme's fixed parts, which have no quantified variable, from multiplying in a run of
-// lets. One that's a bound variable's value is copied into a Unifier once, and then shared. Any
+// lets. One that's a bound variable's value is copied into a Unifier once, and then reused. Any
 // other has to keep its source positions, so it's copied, but becomes a variable's value.
 
 part of unify
@@ -11,7 +11,7 @@ part of unify
 const large_size = 16
 
 // Returns the variable of an earlier copy that's equal to the value, or else binds a new one to it.
-fn Unifier.share(
+fn Unifier.reuse_or_bind(
   edit self,
   take value: Term,
   take mark: Mark<Variable>,

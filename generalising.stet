@@ -8,8 +8,8 @@ pub data Generalisation<Term: Owned, Variable: Key + Owned> {
   right: Map<Variable, Term>,
 }
 
-// Returns the most specific template that both terms are instances of. Where they differ it has a
-// fresh variable, which is the same one wherever they differ in the same way.
+// Returns the most specific template that both terms are special cases of. Where they differ it has
+// a fresh variable, which is the same one wherever they differ in the same way.
 //
 // `fresh` has to return another variable each time, or this panics. One that either term already
 // has is skipped.

@@ -122,7 +122,7 @@ fn Unifier.add_stand_in(
     renaming.add(variable, copied)
   } else if renaming.is_fixed(@syntax(), copied) {
     mark = search.scheme.mark_for(@syntax(), variable, copied, renaming.stand_ins)
-    renaming.add(variable, @share(copied, mark, edit search, fresh))
+    renaming.add(variable, @reuse_or_bind(copied, mark, edit search, fresh))
   } else {
     spec whole = copied
     shrunk = @bind_large_parts(copied, renaming.varying, edit search, fresh)

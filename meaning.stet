@@ -88,22 +88,26 @@ pub spec fn Syntax.has_parts(self, term: Term, root: Term, children: [Term]) -> 
 }
 
 // A term as it would read if its variables were replaced by `values`, all at once.
-pub spec data Instance<Term: Owned + Copy, Variable: Key + Owned + Copy> {
+pub spec data Substituted<Term: Owned + Copy, Variable: Key + Owned + Copy> {
   term: Term,
   values: Map<Variable, Term>?,
 }
 
+// Its earlier name, which is only here so that users' claims still compile. An instance now always
+// means what `instantiate` makes of a scheme.
+pub type Instance<Term: Owned + Copy, Variable: Key + Owned + Copy> = Substituted<Term, Variable>
+
 pub spec fn as_is<Term: Owned + Copy, Variable: Key + Owned + Copy>(
   term: Term,
-) -> Instance<Term, Variable> {
-  Instance { term, values: none }
+) -> Substituted<Term, Variable> {
+  Substituted { term, values: none }
 }
 
 pub spec fn under<Term: Owned + Copy, Variable: Key + Owned + Copy>(
   values: Map<Variable, Term>,
   term: Term,
-) -> Instance<Term, Variable> {
-  Instance { term, values }
+) -> Substituted<Term, Variable> {
+  Substituted { term, values }
 }
 
 // Returns none unless the term is a variable that has a value.
@@ -112,7 +116,7 @@ pub spec fn Syntax.value_in(self, values: Map<Variable, Term>, term: Term) -> Te
 }
 
 // Replaces a variable at the root. Nothing inside its value is replaced.
-pub spec fn Syntax.head(self, x: Instance<Term, Variable>) -> Instance<Term, Variable> {
+pub spec fn Syntax.head(self, x: Substituted<Term, Variable>) -> Substituted<Term, Variable> {
   if x.values is some(values) and @value_in(values, x.term) is some(value) {
     as_is(value)
   } else {
@@ -120,21 +124,21 @@ pub spec fn Syntax.head(self, x: Instance<Term, Variable>) -> Instance<Term, Var
   }
 }
 
-pub spec fn Syntax.width(self, x: Instance<Term, Variable>) -> Int { @arity(@head(x).term) }
+pub spec fn Syntax.width(self, x: Substituted<Term, Variable>) -> Int { @arity(@head(x).term) }
 
 pub spec fn Syntax.branch(
   self,
-  x: Instance<Term, Variable>,
+  x: Substituted<Term, Variable>,
   index: Int,
-) -> Instance<Term, Variable> {
-  Instance { term: @child(@head(x).term, index), values: @head(x).values }
+) -> Substituted<Term, Variable> {
+  Substituted { term: @child(@head(x).term, index), values: @head(x).values }
 }
 
 // Structural equality. It's defined a depth at a time, since nothing is known of the user's type.
 pub spec fn Syntax.are_equal(
   self,
-  x: Instance<Term, Variable>,
-  y: Instance<Term, Variable>,
+  x: Substituted<Term, Variable>,
+  y: Substituted<Term, Variable>,
 ) -> Bool {
   opaque
 
@@ -143,8 +147,8 @@ pub spec fn Syntax.are_equal(
 
 pub spec fn Syntax.agree(
   self,
-  x: Instance<Term, Variable>,
-  y: Instance<Term, Variable>,
+  x: Substituted<Term, Variable>,
+  y: Substituted<Term, Variable>,
   levels: Int,
 ) -> Bool {
   decreases levels
@@ -154,7 +158,7 @@ pub spec fn Syntax.agree(
       and every index in 0..@width(x) { @agree(@branch(x, index), @branch(y, index), levels - 1) })
 }
 
-pub spec fn Syntax.is_within(self, x: Instance<Term, Variable>, levels: Int) -> Bool {
+pub spec fn Syntax.is_within(self, x: Substituted<Term, Variable>, levels: Int) -> Bool {
   decreases levels
 
   levels > 0 and every index in 0..@width(x) { @is_within(@branch(x, index), levels - 1) }
@@ -248,9 +252,9 @@ pub spec fn Syntax.ends_within(
 // Returns none if the term has no such path.
 pub spec fn Syntax.at_path(
   self,
-  x: Instance<Term, Variable>,
+  x: Substituted<Term, Variable>,
   path: [Size],
-) -> Instance<Term, Variable>? {
+) -> Substituted<Term, Variable>? {
   index = path.last() else return x
   parent = try @at_path(x, path[..path.size - 1])
   if index < @width(parent) { @branch(parent, index) } else { none }

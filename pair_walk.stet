@@ -2,7 +2,7 @@
 
 part proofs/pair_walk
 
-import ./unify { Instance, Syntax, TermPath, as_is }
+import ./unify { Substituted, Syntax, TermPath, as_is }
 
 // The subterms at one place. `index` is their position among their siblings.
 pub type Pair<Term> { pub left: read Term, pub right: read Term, depth: Int, index: Size }
@@ -124,7 +124,7 @@ pub spec fn Pair.matches<Term: Owned + Copy, Variable: Key + Owned + Copy>(
   syntax: Syntax<Term, Variable>,
   values: Map<Variable, Term>?,
 ) -> Bool {
-  syntax.are_equal(Instance { term: @left, values }, as_is(@right))
+  syntax.are_equal(Substituted { term: @left, values }, as_is(@right))
 }
 
 pub spec fn PairWalk.rest_matches<Term: Owned + Copy, Variable: Key + Owned + Copy>(

@@ -3,7 +3,7 @@
 part proofs/sketches, proofs/term_graph
 
 import ./nodes { Binding, Node, Nodes, are_within, binds_variables, has_first_uses, is_forest }
-import ./unify { Instance, Syntax, TermPath, as_is }
+import ./unify { Substituted, Syntax, TermPath, as_is }
 
 // `terms` and `nodes` have an item for each subterm. The terms are borrowed, and never copied.
 pub type TermGraph<Term: Owned + Copy, Variable: Key + Owned + Copy> {
@@ -115,7 +115,7 @@ pub fn TermGraph.sketch(self, syntax: Syntax<Term, Variable>, root: Size) -> Tex
       for index in 0..node.child_count { parts.push(node.first_child + index) }
     }
 
-    prove text.bytes == written.bytes + @mark(syntax, at)
+    prove text.bytes == written.bytes + @piece(syntax, at)
     prove parts[done + 1..] == advanced(@nodes, queue)
   }
 

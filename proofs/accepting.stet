@@ -27,7 +27,7 @@ spec fn Trial.suits(self, solved: [Binding], variable: Variable, choice: Term) -
   opaque
 
   every at in @graph.bindings.size..solved.size {
-    if @variable_at(solved[at].variable) == variable { @is_fixed_as(solved[at].value, choice) }
+    if @variable_at(solved[at].variable) == variable { @always_reads_as(solved[at].value, choice) }
   }
 }
 
@@ -38,7 +38,8 @@ proof fn Trial.some_choice_suits(self, solved: [Binding], variable: Variable) {
   // Any term suits a variable that wasn't bound.
   if @suits(solved, variable, @scopes.scheme.term) { return }
   prove every at in @graph.bindings.size..solved.size, choice: Term {
-    if @variable_at(solved[at].variable) == variable and @is_fixed_as(solved[at].value, choice) {
+    if @variable_at(solved[at].variable) == variable
+        and @always_reads_as(solved[at].value, choice) {
       @suits(solved, variable, choice)
     }
   } by {
@@ -52,7 +53,7 @@ proof fn Trial.some_choice_suits(self, solved: [Binding], variable: Variable) {
     }
   }
 
-  prove every at in @graph.bindings.size..solved.size { @is_fixed(solved[at].value) }
+  prove every at in @graph.bindings.size..solved.size { @is_rigid(solved[at].value) }
 }
 
 // `chosen` has a suitable term for each of the first `count` quantified variables.
@@ -130,7 +131,7 @@ proof fn Trial.choices_satisfy(self, solved: [Binding], ids: [Int]) {
     x = @reading(@graph.parts[solved[at].variable])
     choice = @root(solved[at].variable)
     prove @scopes.unifier.choice_for(x) is not none
-    prove @is_fixed_as(solved[at].value, choice)
+    prove @always_reads_as(solved[at].value, choice)
     prove @choosing(@chosen).reads_as(solved[at].value, choice)
     @scopes.unifier.reading_by_parts(x, choice)
     @same_target_is_alike(solved[at].variable, solved[at].value, choice)
@@ -172,18 +173,18 @@ proof fn Trial.alike_by_parts(self, ids: [Int], a: Size, b: Size) {
   }
 }
 
-// What's fixed doesn't depend on what's chosen.
-proof fn Trial.choosing_keeps_fixed(self, chosen: Map<Variable, Term>, solved: [Binding]) {
+// What's rigid doesn't depend on what's chosen.
+proof fn Trial.choosing_keeps_rigid(self, chosen: Map<Variable, Term>, solved: [Binding]) {
   claim @choosing(chosen).is_matched_by(solved) == @is_matched_by(solved)
   claim every variable: Variable, choice: Term {
     @choosing(chosen).suits(solved, variable, choice) == @suits(solved, variable, choice)
   }
 
   prove every at: Size, target: Term {
-    @choosing(chosen).is_fixed_as(at, target) == @is_fixed_as(at, target)
+    @choosing(chosen).always_reads_as(at, target) == @always_reads_as(at, target)
   }
 
-  prove every at: Size { @choosing(chosen).is_fixed(at) == @is_fixed(at) }
+  prove every at: Size { @choosing(chosen).is_rigid(at) == @is_rigid(at) }
 }
 
 proof fn Trial.route_is_a_path(
@@ -273,7 +274,7 @@ proof fn Scopes.solution_is_real(
   } by {
     trial = start.choosing(chosen)
     ids = trial.numbering()
-    start.choosing_keeps_fixed(chosen, solved)
+    start.choosing_keeps_rigid(chosen, solved)
     trial.choices_satisfy(solved, ids)
     trial.numbering_is_structural(ids)
     prove trial.reads_as(1, target)

@@ -14,7 +14,7 @@ internal proof fn Syntax.rebuild_keeps_parts(self, term: Term, children: List<Te
   }
 }
 
-proof fn Syntax.agrees_with_itself(self, x: Instance<Term, Variable>, levels: Int) {
+proof fn Syntax.agrees_with_itself(self, x: Substituted<Term, Variable>, levels: Int) {
   require @is_lawful()
   decreases levels
   claim @agree(x, x, levels)
@@ -30,9 +30,9 @@ proof fn Syntax.agrees_with_itself(self, x: Instance<Term, Variable>, levels: In
 
 proof fn Syntax.agreement_chains(
   self,
-  x: Instance<Term, Variable>,
-  y: Instance<Term, Variable>,
-  z: Instance<Term, Variable>,
+  x: Substituted<Term, Variable>,
+  y: Substituted<Term, Variable>,
+  z: Substituted<Term, Variable>,
   levels: Int,
 ) {
   require @is_lawful(), @agree(x, y, levels), @agree(x, z, levels)
@@ -48,7 +48,7 @@ proof fn Syntax.agreement_chains(
   }
 }
 
-internal proof fn Syntax.equals_itself(self, x: Instance<Term, Variable>) {
+internal proof fn Syntax.equals_itself(self, x: Substituted<Term, Variable>) {
   require @is_lawful()
   claim @are_equal(x, x) and @are_equal(x, @head(x)) and @are_equal(@head(x), x)
 
@@ -63,9 +63,9 @@ internal proof fn Syntax.equals_itself(self, x: Instance<Term, Variable>) {
 
 proof fn Syntax.both_equal(
   self,
-  x: Instance<Term, Variable>,
-  y: Instance<Term, Variable>,
-  z: Instance<Term, Variable>,
+  x: Substituted<Term, Variable>,
+  y: Substituted<Term, Variable>,
+  z: Substituted<Term, Variable>,
 ) {
   require @is_lawful()
   claim if @are_equal(x, y) and @are_equal(x, z) { @are_equal(y, z) }
@@ -80,9 +80,9 @@ proof fn Syntax.both_equal(
 // Two equal terms can stand in for each other in a comparison with a third.
 internal proof fn Syntax.equality_chains(
   self,
-  x: Instance<Term, Variable>,
-  y: Instance<Term, Variable>,
-  z: Instance<Term, Variable>,
+  x: Substituted<Term, Variable>,
+  y: Substituted<Term, Variable>,
+  z: Substituted<Term, Variable>,
 ) {
   require @is_lawful()
   claim @are_equal(x, y) == @are_equal(y, x)
@@ -97,8 +97,8 @@ internal proof fn Syntax.equality_chains(
 
 internal proof fn Syntax.equality_is_mutual(
   self,
-  x: Instance<Term, Variable>,
-  y: Instance<Term, Variable>,
+  x: Substituted<Term, Variable>,
+  y: Substituted<Term, Variable>,
 ) {
   require @is_lawful()
   claim @are_equal(x, y) == @are_equal(y, x)
@@ -109,8 +109,8 @@ internal proof fn Syntax.equality_is_mutual(
 
 internal spec fn Syntax.parts_match(
   self,
-  x: Instance<Term, Variable>,
-  y: Instance<Term, Variable>,
+  x: Substituted<Term, Variable>,
+  y: Substituted<Term, Variable>,
 ) -> Bool {
   @same_root(@head(x).term, @head(y).term)
     and every index in 0..@width(x) { @are_equal(@branch(x, index), @branch(y, index)) }
@@ -118,8 +118,8 @@ internal spec fn Syntax.parts_match(
 
 internal proof fn Syntax.equality_by_parts(
   self,
-  x: Instance<Term, Variable>,
-  y: Instance<Term, Variable>,
+  x: Substituted<Term, Variable>,
+  y: Substituted<Term, Variable>,
 ) {
   claim @are_equal(x, y) == @parts_match(x, y)
 
@@ -145,8 +145,8 @@ internal proof fn Syntax.equality_by_parts(
 
 proof fn Syntax.equal_terms_agree(
   self,
-  x: Instance<Term, Variable>,
-  y: Instance<Term, Variable>,
+  x: Substituted<Term, Variable>,
+  y: Substituted<Term, Variable>,
   depth: Depth,
 ) {
   require @are_equal(x, y)

@@ -1,4 +1,4 @@
-// Sharing or naming a part changes nothing that a special case of the Unifier could tell.
+// Reusing or binding a part changes nothing that a special case of the Unifier could tell.
 
 part of unify
 

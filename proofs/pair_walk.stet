@@ -36,7 +36,7 @@ pub proof fn PairWalk.descended<Term: Owned + Copy, Variable: Key + Owned + Copy
     @rest_matches(syntax, values)
       == (before.rest_matches(syntax, values) and pair.matches(syntax, values))
   } by {
-    (x, y) = (Instance { term: pair.left, values }, as_is<Term, Variable>(pair.right))
+    (x, y) = (Substituted { term: pair.left, values }, as_is<Term, Variable>(pair.right))
     syntax.equality_by_parts(x, y)
     prove every index in 0..syntax.width(x) {
       syntax.are_equal(syntax.branch(x, index), syntax.branch(y, index))

@@ -155,33 +155,34 @@ spec fn Trial.choosing(self, chosen: Map<Variable, Term>) -> Trial<Term, Variabl
 }
 
 // The node reads as the target whatever is chosen.
-spec fn Trial.is_fixed_as(self, at: Int, target: Term) -> Bool {
+spec fn Trial.always_reads_as(self, at: Int, target: Term) -> Bool {
   opaque
 
   every chosen: Map<Variable, Term> { @choosing(chosen).reads_as(at, target) }
 }
 
-spec fn Trial.is_fixed(self, at: Int) -> Bool {
+// The node isn't the scheme's own, and no choice changes what it reads as.
+spec fn Trial.is_rigid(self, at: Int) -> Bool {
   opaque
 
   part = @graph.parts.get(at) else return false
   (@scopes.name_of(part)?.scope else part.scope) != :scheme
-    and any target: Term { @is_fixed_as(at, target) }
+    and any target: Term { @always_reads_as(at, target) }
 }
 
 spec fn Trial.ground(self) -> [Bool] {
   opaque
 
-  claim result.size == @size() and every at in 0..@size() { result[at] == @is_fixed(at) }
+  claim result.size == @size() and every at in 0..@size() { result[at] == @is_rigid(at) }
 
-  range_list(0, @size()).map(at => @is_fixed(at))
+  range_list(0, @size()).map(at => @is_rigid(at))
 }
 
-proof fn Trial.step_down_is_fixed(self, above: Int, below: Int, target: Term) {
+proof fn Trial.step_down_is_rigid(self, above: Int, below: Int, target: Term) {
   require @is_valid(), 0 <= above < @size(), 0 <= below < @size()
   require leads_down(@graph.nodes, @graph.bindings, above, below)
-  require @is_fixed(above), @is_fixed_as(above, target)
-  claim @is_fixed(below)
+  require @is_rigid(above), @always_reads_as(above, target)
+  claim @is_rigid(below)
 
   node = @graph.nodes[above]
   if node.first_use is none {
@@ -190,13 +191,13 @@ proof fn Trial.step_down_is_fixed(self, above: Int, below: Int, target: Term) {
       @choosing(chosen).node_reads_by_parts(above, target)
     }
 
-    prove @is_fixed_as(below, part)
+    prove @always_reads_as(below, part)
   } else {
     prove every chosen: Map<Variable, Term> { @choosing(chosen).reads_as(below, target) } by {
       @choosing(chosen).links_are_alike()
     }
 
-    prove @is_fixed_as(below, target)
+    prove @always_reads_as(below, target)
   }
 }
 
@@ -204,14 +205,14 @@ proof fn Trial.signature_is_ground(self, target: Term) {
   require @is_valid(), @scopes.unifier.becomes(@scopes.signature, @given, target)
   claim is_ground(@ground(), @graph.nodes, @graph.bindings)
 
-  prove @is_fixed_as(1, target)
+  prove @always_reads_as(1, target)
   prove every above in 0..@size(), below in 0..@size(), part: Term {
     if leads_down(@graph.nodes, @graph.bindings, above, below)
-        and @is_fixed(above)
-        and @is_fixed_as(above, part) {
-      @is_fixed(below)
+        and @is_rigid(above)
+        and @always_reads_as(above, part) {
+      @is_rigid(below)
     }
   } by {
-    @step_down_is_fixed(above, below, part)
+    @step_down_is_rigid(above, below, part)
   }
 }

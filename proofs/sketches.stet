@@ -16,7 +16,7 @@ pub spec fn TermGraph.is_sketch_of(
   }
 }
 
-// The marks of the next `steps` nodes, in a walk that goes a level at a time.
+// The pieces of the next `steps` nodes, in a walk that goes a level at a time.
 spec fn TermGraph.sketch_from(
   self,
   syntax: Syntax<Term, Variable>,
@@ -26,7 +26,7 @@ spec fn TermGraph.sketch_from(
   decreases steps
 
   if steps <= 0 or queue.size == 0 { return [] }
-  @mark(syntax, queue[0]) + @sketch_from(syntax, advanced(@nodes, queue), steps - 1)
+  @piece(syntax, queue[0]) + @sketch_from(syntax, advanced(@nodes, queue), steps - 1)
 }
 
 // Takes the first node off the queue, and puts its children at the end.
@@ -36,14 +36,14 @@ spec fn advanced(nodes: [Node], queue: [Int]) -> [Int] {
   queue[1..] + range_list(node.first_child, node.first_child + node.child_count)
 }
 
-// What a sketch says of one node.
-spec fn TermGraph.mark(self, syntax: Syntax<Term, Variable>, at: Int) -> [u8] {
+// The piece of a sketch that describes one node.
+spec fn TermGraph.piece(self, syntax: Syntax<Term, Variable>, at: Int) -> [u8] {
   node = @nodes.get(at) else return []
   if node.first_use is some(variable) { return ['?'] + decimal(variable) + [' '] }
-  @label_mark(syntax, @terms[at]) + ['/'] + decimal(node.child_count) + [' ']
+  @label_piece(syntax, @terms[at]) + ['/'] + decimal(node.child_count) + [' ']
 }
 
-spec fn TermGraph.label_mark(self, syntax: Syntax<Term, Variable>, term: Term) -> [u8] {
+spec fn TermGraph.label_piece(self, syntax: Syntax<Term, Variable>, term: Term) -> [u8] {
   if syntax.label_of is none { return [] }
   decimal(syntax.label(term).size) + [':'] + syntax.label(term)
 }
@@ -59,10 +59,10 @@ spec fn TermGraph.are_equal_at(self, syntax: Syntax<Term, Variable>, a: Int, b: 
     and syntax.are_equal(as_is(@terms[a]), as_is(@terms[b]))
 }
 
-proof fn TermGraph.same_roots_have_one_mark(self, syntax: Syntax<Term, Variable>, a: Int, b: Int) {
+proof fn TermGraph.same_roots_have_one_piece(self, syntax: Syntax<Term, Variable>, a: Int, b: Int) {
   require syntax.labels_lawfully(), @is_read_by(syntax), 0 <= a < @nodes.size, 0 <= b < @nodes.size
   require syntax.same_root(@terms[a], @terms[b])
-  claim @mark(syntax, a) == @mark(syntax, b)
+  claim @piece(syntax, a) == @piece(syntax, b)
 }
 
 proof fn TermGraph.equals_sketch_alike(
@@ -78,7 +78,7 @@ proof fn TermGraph.equals_sketch_alike(
 
   if steps <= 0 or xs.size == 0 { return }
   syntax.equality_by_parts(as_is(@terms[xs[0]]), as_is(@terms[ys[0]]))
-  @same_roots_have_one_mark(syntax, xs[0], ys[0])
+  @same_roots_have_one_piece(syntax, xs[0], ys[0])
   @equals_sketch_alike(syntax, advanced(@nodes, xs), advanced(@nodes, ys), steps - 1)
 }
 
@@ -110,8 +110,8 @@ proof fn number_ends(m: Int, after_m: [u8], n: Int, after_n: [u8]) {
   claim m == n and after_m == after_n
 }
 
-// Whatever follows a mark, it's plain where the mark ends and what root it was made from.
-proof fn TermGraph.mark_reads_back(
+// Whatever follows a piece, it's plain where the piece ends and what root it was made from.
+proof fn TermGraph.piece_reads_back(
   self,
   syntax: Syntax<Term, Variable>,
   a: Int,
@@ -120,11 +120,11 @@ proof fn TermGraph.mark_reads_back(
   after_b: [u8],
 ) {
   require syntax.has_own_labels(), @is_read_by(syntax), 0 <= a < @nodes.size, 0 <= b < @nodes.size
-  require @mark(syntax, a) + after_a == @mark(syntax, b) + after_b
+  require @piece(syntax, a) + after_a == @piece(syntax, b) + after_b
   claim syntax.same_root(@terms[a], @terms[b]) and after_a == after_b
 
   (x, y) = (@nodes[a], @nodes[b])
-  prove ((@mark(syntax, a) + after_a)[0] == '?') == x.is_variable()
+  prove ((@piece(syntax, a) + after_a)[0] == '?') == x.is_variable()
   if not x.is_variable() {
     constructor_reads_back(
       syntax.label(@terms[a]),
@@ -174,7 +174,7 @@ proof fn TermGraph.sketches_read_back(
   if xs.size == 0 { return }
   (x, y) = (xs[0], ys[0])
   (next_xs, next_ys) = (advanced(@nodes, xs), advanced(@nodes, ys))
-  @mark_reads_back(
+  @piece_reads_back(
     syntax,
     x,
     @sketch_from(syntax, next_xs, steps - 1),

@@ -49,13 +49,13 @@ pub spec fn TermGraph.meets_goal(
   at: Int,
   replacements: [read Term?],
   values: Map<Variable, Term>?,
-  goals: [Instance<Term, Variable>],
+  goals: [Substituted<Term, Variable>],
   reached: [Bool],
 ) -> Bool {
   require 0 <= at < @nodes.size, replacements.size == goals.size == reached.size == @nodes.size
 
   if replacements[at] is some(term) {
-    syntax.are_equal(Instance { term, values }, goals[at])
+    syntax.are_equal(Substituted { term, values }, goals[at])
   } else {
     @passes_goal_down(syntax, at, values, goals, reached)
   }
@@ -66,14 +66,14 @@ pub spec fn TermGraph.passes_goal_down(
   syntax: Syntax<Term, Variable>,
   at: Int,
   values: Map<Variable, Term>?,
-  goals: [Instance<Term, Variable>],
+  goals: [Substituted<Term, Variable>],
   reached: [Bool],
 ) -> Bool {
   require 0 <= at < @nodes.size, goals.size == reached.size == @nodes.size
 
   node = @nodes[at]
   if node.child_count == 0 {
-    return syntax.are_equal(Instance { term: @terms[at], values }, goals[at])
+    return syntax.are_equal(Substituted { term: @terms[at], values }, goals[at])
   }
 
   syntax.same_root(@terms[at], syntax.head(goals[at]).term) and every index in 0..node.child_count {
@@ -88,7 +88,7 @@ pub proof fn TermGraph.built_meets_goal(
   at: Int,
   replacements: [read Term?],
   values: Map<Variable, Term>?,
-  goals: [Instance<Term, Variable>],
+  goals: [Substituted<Term, Variable>],
   reached: [Bool],
   term: Term,
 ) {
@@ -103,7 +103,7 @@ pub proof fn TermGraph.built_meets_goal(
   }
 
   decreases (@nodes.size - at, 1)
-  claim syntax.are_equal(Instance { term, values }, goals[at])
+  claim syntax.are_equal(Substituted { term, values }, goals[at])
 
   if replacements[at] is none {
     @built_below_meets_goal(syntax, at, replacements, values, goals, reached, term)
@@ -116,7 +116,7 @@ pub proof fn TermGraph.built_below_meets_goal(
   at: Int,
   replacements: [read Term?],
   values: Map<Variable, Term>?,
-  goals: [Instance<Term, Variable>],
+  goals: [Substituted<Term, Variable>],
   reached: [Bool],
   term: Term,
 ) {
@@ -132,11 +132,11 @@ pub proof fn TermGraph.built_below_meets_goal(
   }
 
   decreases (@nodes.size - at, 0)
-  claim syntax.are_equal(Instance { term, values }, goals[at])
+  claim syntax.are_equal(Substituted { term, values }, goals[at])
 
   node = @nodes[at]
   if node.child_count == 0 { return }
-  built = Instance { term, values }
+  built = Substituted { term, values }
   prove every index in 0..node.child_count {
     syntax.are_equal(syntax.branch(built, index), syntax.branch(goals[at], index))
   } by {

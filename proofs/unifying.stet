@@ -406,8 +406,8 @@ proof fn Syntax.step_down_is_no_deeper(
 
 proof fn Syntax.equal_terms_are_as_deep(
   self,
-  x: Instance<Term, Variable>,
-  y: Instance<Term, Variable>,
+  x: Substituted<Term, Variable>,
+  y: Substituted<Term, Variable>,
   levels: Int,
   limit: Int,
 ) {

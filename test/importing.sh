@@ -31,6 +31,11 @@ fn rebuild(term: Term, take children: List<Term>) -> Term {
 
 const terms: Syntax<Term, u8> = Syntax { variable_of, same_constructor, children_of, rebuild }
 
+// A user's claims may still have the earlier name of Substituted.
+pub spec fn written(term: Term) -> unify.Instance<Term, u8> {
+  unify.Instance { term, values: none }
+}
+
 fn main() {
   x = Term { code: -1 }
   pattern = Term { code: 1, children: [x] }

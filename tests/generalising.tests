@@ -133,7 +133,8 @@ fn check_generalise(left: Term, right: Term) {
   expect found.left.keys() == in_order.filter(name => not given.has(name))
 
   expected = model.generalise(left, right)
-  expect model.is_instance(found.template, expected) and model.is_instance(expected, found.template)
+  expect model.is_special_case(found.template, expected)
+    and model.is_special_case(expected, found.template)
 }
 
 test "every small pair generalises as in the textbook" {
@@ -167,10 +168,10 @@ test "large differences share a variable just when they're equal" (seed: Int) {
 test "every other small template is more general" {
   all = small_terms(4)
   for other in all {
-    instances = all.filter(term => model.is_instance(term, other))
-    for left in instances {
-      for right in instances {
-        expect model.is_instance(generalise(left, right).template, other)
+    special_cases = all.filter(term => model.is_special_case(term, other))
+    for left in special_cases {
+      for right in special_cases {
+        expect model.is_special_case(generalise(left, right).template, other)
       }
     }
   }

@@ -54,7 +54,7 @@ test "a pattern can be tried for its bindings or just a path" {
 
 fn check_match(pattern: Term, subject: Term) {
   bindings = terms.match_pattern(pattern, subject) catch e {
-    expect not model.is_instance(subject, pattern)
+    expect not model.is_special_case(subject, pattern)
     expect model.subterm(subject, e.path) == e.found
     expect not model.same_root(e.expected, e.found)
     expect model.mismatch(pattern, subject)
@@ -70,14 +70,14 @@ fn check_match(pattern: Term, subject: Term) {
   expect terms.substitute(pattern, bindings) == subject
 }
 
-test "every small pattern matches just its instances" {
+test "every small pattern matches just its special cases" {
   all = small_terms(4)
   for pattern in all {
     for subject in all { check_match(pattern, subject) }
   }
 }
 
-test "random patterns match just their instances" (seed: Int) {
+test "random patterns match just their special cases" (seed: Int) {
   var rng = random.new(seed)
   for _ in 0..20 {
     (pattern, subject) = random_pair(edit rng)

@@ -29,7 +29,7 @@ pub fn same_root(a: Term, b: Term) -> Bool {
 
 // Whether some substitution turns `general` into `special`. The only one that could gives each
 // variable the subterm that's opposite it.
-pub fn is_instance(special: Term, general: Term) -> Bool {
+pub fn is_special_case(special: Term, general: Term) -> Bool {
   substitute(general, Map.of_pairs(opposites(general, special))) == special
 }
 

@@ -119,7 +119,7 @@ test "every other small unifier is a special case" {
         for y in values {
           other = Map<Text, Term>.of_pairs([("X", x), ("Y", y)])
           if model.substitute(left, other) == model.substitute(right, other) {
-            expect general is some(term) and model.is_instance(:node("t", [x, y]), term)
+            expect general is some(term) and model.is_special_case(:node("t", [x, y]), term)
           }
         }
       }

@@ -10,7 +10,7 @@ fn run_fixed_parts() {
   run("deep and wide fixed parts", deep_and_wide_fixed_parts)
 }
 
-// The second instance shares all of the first one's values, which differ only in their constants.
+// The second instance reuses all of the first one's values, which differ only in their constants.
 fn many_fixed_parts(check: Check) {
   values = wide(at => nested(1, leaf(at + 1)))
   scheme = unlabelled.unify(variables_from(0), values).scheme_of(variables_from(0))
