@@ -149,7 +149,8 @@ fn Unifier.cut_large_parts(
       @syntax().unifies(values, term, shrunk)
     }
   } by {
-    @syntax().naming_keeps_meaning(graph, parts, replacements, shrunk, values)
+    @syntax().naming_keeps_term(values, graph, replacements, 0, shrunk)
+    @syntax().equality_is_mutual(under(values, shrunk), under(values, term))
   }
 
   (shrunk, parts)

@@ -18,6 +18,7 @@ part solving
 part unifier
 part unifying
 part variables
+part proofs/numbering
 part proofs/accepting, proofs/acyclic, proofs/applying, proofs/chains, proofs/equality
 part proofs/fixed_parts, proofs/generalising, proofs/instances, proofs/matching, proofs/reading
 part proofs/refusing, proofs/scopes, proofs/signatures, proofs/substituting, proofs/unifying

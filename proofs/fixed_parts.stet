@@ -149,31 +149,3 @@ proof fn Unifier.pair_unifies_by_parts(self, a: Term, b: Term, x: Term, y: Term)
 spec fn Syntax.stands_for(self, parts: Map<Variable, Term>, stand_in: Term, part: Term) -> Bool {
   @value_in(parts, stand_in) is some(value) and identical(value, part)
 }
-
-proof fn Syntax.naming_keeps_meaning(
-  self,
-  graph: TermGraph<Term, Variable>,
-  parts: Map<Variable, Term>,
-  stand_ins: [read Term?],
-  built: Term,
-  values: Map<Variable, Term>,
-) {
-  require @is_lawful(), graph.is_read_by(self), stand_ins.size == graph.terms.size > 0
-  require every at in 0..stand_ins.size {
-    if stand_ins[at] is some(stand_in) { @stands_for(parts, stand_in, graph.terms[at]) }
-  }
-
-  require graph.is_built(self, 0, stand_ins, built), @solves(values, parts)
-  claim @unifies(values, graph.terms[0], built)
-
-  goals = graph.terms.map(term => under(values, term))
-  reached = graph.terms.map(_ => true)
-  prove every at in 0..stand_ins.size {
-    graph.meets_goal(self, at, stand_ins, values, goals, reached)
-  } by {
-    @equals_itself(goals[at])
-  }
-
-  graph.built_meets_goal(self, 0, stand_ins, values, goals, reached, built)
-  @equality_is_mutual(under(values, built), goals[0])
-}

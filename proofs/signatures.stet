@@ -39,38 +39,17 @@ spec fn Trial.are_alike(self, a: Int, b: Int) -> Bool {
   every target: Term { @reads_as(a, target) == @reads_as(b, target) }
 }
 
-spec fn Trial.first_alike(self, at: Int, from: Int) -> Int {
-  decreases @size() - from
-  claim from <= result <= max(from, @size())
-
-  if from >= @size() or @are_alike(at, from) { from } else { @first_alike(at, from + 1) }
-}
-
-proof fn Trial.first_alike_is_shared(self, a: Int, b: Int, from: Int) {
-  require 0 <= from <= a < @size(), from <= b < @size()
-  decreases @size() - from
-  claim (@first_alike(a, from) == @first_alike(b, from)) == @are_alike(a, b)
-
-  if from < a and from < b { @first_alike_is_shared(a, b, from + 1) }
-}
-
 // The `ids` by which the solver's claims know this trial.
 spec fn Trial.numbering(self) -> [Int] {
   opaque
 
   claim @is_numbering(result) and every id in result { 0 <= id <= @size() }
 
-  ids = range_list(0, @size()).map(at => @first_alike(at, 0))
-  prove every a in 0..ids.size, b in 0..ids.size { equal(ids, a, b) == @are_alike(a, b) } by {
-    @first_alike_is_shared(a, b, 0)
-  }
-
-  ids
+  numbering_by(@size(), (a, b) => @are_alike(a, b))
 }
 
 spec fn Trial.is_numbering(self, ids: [Int]) -> Bool {
-  ids.size == @size()
-    and every a in 0..ids.size, b in 0..ids.size { equal(ids, a, b) == @are_alike(a, b) }
+  ids.size == @size() and is_numbering_by(ids, (a, b) => @are_alike(a, b))
 }
 
 proof fn Trial.name_decides(self, a: Int, b: Int) {

@@ -76,14 +76,26 @@ spec fn Syntax.numbering(
   claim result.size == graph.terms.size and every id in result { 0 <= id <= graph.terms.size }
   claim if @is_lawful() { @is_numbering(graph, values, result) }
 
-  ids = range_list(0, graph.terms.size).map(at => @first_equal(graph, values, at, 0))
-  prove every a in 0..ids.size, b in 0..ids.size {
-    if @is_lawful() { equal(ids, a, b) == @joins(values, graph, a, b) }
+  size = graph.terms.size
+  prove every a in 0..size {
+    if @is_lawful() { @joins(values, graph, a, a) }
   } by {
-    @first_equal_is_shared(graph, values, a, b, 0)
+    @equals_itself(under(values, graph.terms[a]))
   }
 
-  ids
+  prove every a in 0..size, b in 0..size, c in 0..size {
+    if @is_lawful() and @joins(values, graph, a, b) {
+      @joins(values, graph, a, c) == @joins(values, graph, b, c)
+    }
+  } by {
+    @equality_chains(
+      under(values, graph.terms[a]),
+      under(values, graph.terms[b]),
+      under(values, graph.terms[c]),
+    )
+  }
+
+  numbering_by(size, (a, b) => @joins(values, graph, a, b))
 }
 
 spec fn Syntax.is_numbering(
@@ -92,44 +104,7 @@ spec fn Syntax.is_numbering(
   values: Map<Variable, Term>,
   ids: [Int],
 ) -> Bool {
-  ids.size == graph.terms.size
-    and every a in 0..ids.size, b in 0..ids.size { equal(ids, a, b) == @joins(values, graph, a, b) }
-}
-
-spec fn Syntax.first_equal(
-  self,
-  graph: TermGraph<Term, Variable>,
-  values: Map<Variable, Term>,
-  at: Int,
-  from: Int,
-) -> Int {
-  decreases graph.terms.size - from
-  claim from <= result <= max(from, graph.terms.size)
-
-  if from >= graph.terms.size or @joins(values, graph, at, from) {
-    from
-  } else {
-    @first_equal(graph, values, at, from + 1)
-  }
-}
-
-proof fn Syntax.first_equal_is_shared(
-  self,
-  graph: TermGraph<Term, Variable>,
-  values: Map<Variable, Term>,
-  a: Int,
-  b: Int,
-  from: Int,
-) {
-  require @is_lawful(), 0 <= from <= a < graph.terms.size, from <= b < graph.terms.size
-  decreases graph.terms.size - from
-  claim (@first_equal(graph, values, a, from) == @first_equal(graph, values, b, from))
-    == @joins(values, graph, a, b)
-
-  tried = under(values, graph.terms[from])
-  @equals_itself(tried)
-  @equality_chains(under(values, graph.terms[a]), under(values, graph.terms[b]), tried)
-  if from < a and from < b { @first_equal_is_shared(graph, values, a, b, from + 1) }
+  ids.size == graph.terms.size and is_numbering_by(ids, (a, b) => @joins(values, graph, a, b))
 }
 
 proof fn Syntax.numbering_is_structural(
@@ -462,45 +437,6 @@ spec fn Syntax.is_compact_value(
         graph.is_built(self, end, names, value)
       }
     }
-}
-
-// Under `values`, each node from this one on is equal to its name.
-spec fn Syntax.names_are_true(
-  self,
-  values: Map<Variable, Term>,
-  graph: TermGraph<Term, Variable>,
-  names: [read Term?],
-  from: Int,
-) -> Bool {
-  names.size == graph.terms.size and every at in max(from, 0)..names.size {
-    if names[at] is some(name) { @unifies(values, name, graph.terms[at]) }
-  }
-}
-
-proof fn Syntax.naming_keeps_term(
-  self,
-  values: Map<Variable, Term>,
-  graph: TermGraph<Term, Variable>,
-  names: [read Term?],
-  at: Int,
-  term: Term,
-) {
-  require @is_lawful(),
-    graph.is_read_by(self),
-    0 <= at < graph.terms.size,
-    @names_are_true(values, graph, names, at + 1)
-  claim if graph.is_built_below(self, at, names, term) { @unifies(values, term, graph.terms[at]) }
-
-  if not graph.is_built_below(self, at, names, term) { return }
-  goals = graph.terms.map(part => under(values, part))
-  reached = graph.terms.map(_ => true)
-  prove every other in 0..goals.size {
-    graph.passes_goal_down(self, other, values, goals, reached)
-  } by {
-    @equals_itself(goals[other])
-  }
-
-  graph.built_below_meets_goal(self, at, names, values, goals, reached, term)
 }
 
 proof fn Syntax.solution_joins(
