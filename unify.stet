@@ -8,21 +8,12 @@ pub module
 must only panic explicitly
 
 part applying, chains, compacting, copies, fixed_parts, generalising, held_syntax, instances, laws
-part matching
-part meaning
-part new_variables
-part renamings
-part schemes
-part signatures
-part solving
-part unifier
-part unifying
+part matching, meaning, new_variables, renamings, schemes, signatures, solving, unifier, unifying
 part variables
-part proofs/numbering
-part proofs/accepting, proofs/acyclic, proofs/applying, proofs/chains, proofs/equality
-part proofs/fixed_parts, proofs/generalising, proofs/instances, proofs/matching, proofs/reading
-part proofs/refusing, proofs/scopes, proofs/signatures, proofs/substituting, proofs/unifying
-part proofs/variables
+part proofs/accepting, proofs/acyclic, proofs/applying, proofs/chains, proofs/compacting
+part proofs/equality, proofs/fixed_parts, proofs/generalising, proofs/instances, proofs/matching
+part proofs/new_variables, proofs/numbering, proofs/reading, proofs/refusing, proofs/scopes
+part proofs/signatures, proofs/solutions, proofs/substituting, proofs/unifying, proofs/variables
 
 import fnv
 import ./cycles { count_parents, has_no_cycle, leads_down, occurs_in, parents_first, steps_rise }

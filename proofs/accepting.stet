@@ -138,6 +138,7 @@ proof fn Trial.choices_satisfy(self, solved: [Binding], ids: [Int]) {
   }
 }
 
+// Syntax's lemma of this name is about a TermGraph, which has no scopes or constants.
 proof fn Trial.numbering_is_structural(self, ids: [Int]) {
   require @is_valid(), @is_numbering(ids)
   claim @scopes.is_structural(@graph, ids)
@@ -187,6 +188,7 @@ proof fn Trial.choosing_keeps_rigid(self, chosen: Map<Variable, Term>, solved: [
   prove every at: Size { @choosing(chosen).is_rigid(at) == @is_rigid(at) }
 }
 
+// Syntax's lemma of this name is about substituted terms, and this one is about what nodes read as.
 proof fn Trial.route_is_a_path(
   self,
   ids: [Int],

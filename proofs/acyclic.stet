@@ -2,6 +2,8 @@
 
 part of unify
 
+// Like `expands_within_more` and `reads_within_more`. Each is an induction on its own spec
+// function, so they can't be one lemma.
 proof fn Syntax.ends_within_more(
   self,
   bindings: Map<Variable, Term>,
@@ -39,6 +41,8 @@ spec fn Syntax.children_end_within(
   every index in 0..count { @ends_within(bindings, @child(term, index), depth.levels) }
 }
 
+// The deepest child's depth does for them all. `children_read_together` is the same argument, which
+// the prover needs again because it unfolds another spec function.
 proof fn Syntax.children_end_together(
   self,
   bindings: Map<Variable, Term>,

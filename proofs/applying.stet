@@ -1,3 +1,5 @@
+// What `apply` builds is the term's expansion, and general facts about expansions.
+
 part of unify
 
 spec fn Unifier.are_expansions(
@@ -58,6 +60,19 @@ proof fn Unifier.node_expands(
   }
 }
 
+proof fn Syntax.expands_at(
+  self,
+  bindings: Map<Variable, Term>,
+  term: Term,
+  expanded: Term,
+  depth: Depth,
+) {
+  require @expands_within(bindings, term, expanded, depth.levels)
+  claim @expands(bindings, term, expanded)
+}
+
+// Like `ends_within_more` and `reads_within_more`. Each is an induction on its own spec function,
+// so they can't be one lemma.
 proof fn Syntax.expands_within_more(
   self,
   bindings: Map<Variable, Term>,
@@ -77,19 +92,6 @@ proof fn Syntax.expands_within_more(
     } by {
       @expands_within_more(bindings, @child(term, index), @child(expanded, index), levels - 1)
     }
-  }
-}
-
-proof fn Unifier.value_stands_in(self, term: Term, variable: Term, value: Term) {
-  require @syntax().value_in(@bindings, variable) is some(bound) and identical(bound, value)
-  claim every values: Map<Variable, Term> {
-    if @syntax().is_lawful()
-        and @is_solved_by(values)
-        and @syntax().unifies(values, term, variable) {
-      @syntax().unifies(values, term, value)
-    }
-  } by {
-    @syntax().equality_chains(under(values, term), under(values, variable), under(values, value))
   }
 }
 

@@ -152,3 +152,62 @@ proof fn Syntax.equal_terms_agree(
   require @are_equal(x, y)
   claim @agree(x, y, depth.levels)
 }
+
+// Terms that are equal as they're written stay equal under any substitution.
+proof fn Syntax.equal_terms_unify(self, values: Map<Variable, Term>, a: Term, b: Term) {
+  require @is_lawful(), @are_equal(as_is(a), as_is(b))
+  claim @unifies(values, a, b)
+
+  prove every depth: Depth { @agree(under(values, a), under(values, b), depth.levels) } by {
+    @equal_terms_agree_under(values, a, b, depth.levels)
+  }
+}
+
+proof fn Syntax.equal_terms_agree_under(
+  self,
+  values: Map<Variable, Term>,
+  a: Term,
+  b: Term,
+  levels: Int,
+) {
+  require @is_lawful(), @are_equal(as_is(a), as_is(b))
+  decreases levels
+  claim @agree(under(values, a), under(values, b), levels)
+
+  if levels <= 0 { return }
+  @equality_by_parts(as_is(a), as_is(b))
+  if @value_in(values, a) is some(value) {
+    @agrees_with_itself(as_is(value), levels)
+  } else {
+    prove every index in 0..@arity(a) {
+      @agree(under(values, @child(a, index)), under(values, @child(b, index)), levels - 1)
+    } by {
+      @equal_terms_agree_under(values, @child(a, index), @child(b, index), levels - 1)
+    }
+  }
+}
+
+// Two occurrences of a variable may differ in what the Syntax ignores.
+proof fn Syntax.variable_equals_itself(self, values: Map<Variable, Term>, a: Term, b: Term) {
+  require @is_lawful(), @variable_of(a) is not none, @variable_of(a) == @variable_of(b)
+  claim @unifies(values, a, b)
+
+  @equals_itself(under(values, a))
+}
+
+proof fn Syntax.equal_terms_are_as_deep(
+  self,
+  x: Substituted<Term, Variable>,
+  y: Substituted<Term, Variable>,
+  levels: Int,
+  limit: Int,
+) {
+  require @are_equal(x, y), @is_within(x, levels), levels <= limit
+  decreases levels
+  claim @is_within(y, limit)
+
+  @equality_by_parts(x, y)
+  prove every index in 0..@width(y) { @is_within(@branch(y, index), limit - 1) } by {
+    @equal_terms_are_as_deep(@branch(x, index), @branch(y, index), levels - 1, limit - 1)
+  }
+}

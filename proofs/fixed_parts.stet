@@ -2,103 +2,6 @@
 
 part of unify
 
-// Every special case of this Unifier makes the two terms equal.
-spec fn Unifier.equates(self, a: Term, b: Term) -> Bool {
-  opaque
-
-  every values: Map<Variable, Term> {
-    if @is_solved_by(values) { @syntax().unifies(values, a, b) }
-  }
-}
-
-// It's the same search, further on.
-spec fn VariableSearch.continues(self, before: VariableSearch<Term, Variable>) -> Bool {
-  identical(@scheme, before.scheme) and every earlier in before.supplied { @supplied.has(earlier) }
-}
-
-// This has bound only variables that the search could still find, and all that's in use still is.
-spec fn Unifier.extends(
-  self,
-  before: Unifier<Term, Variable>,
-  search: VariableSearch<Term, Variable>,
-) -> Bool {
-  identical(@syntax(), before.syntax()) and every variable: Variable {
-    (if before.in_use.has(variable) { @in_use.has(variable) })
-      and (identical(@bindings.get(variable), before.bindings.get(variable))
-        or before.could_take(search, variable))
-  }
-}
-
-spec fn Unifier.could_take(
-  self,
-  search: VariableSearch<Term, Variable>,
-  variable: Variable,
-) -> Bool {
-  not (search.scheme.has_in_body(variable)
-    or @bindings.has(variable)
-    or @in_use.has(variable)
-    or search.supplied.has(variable))
-}
-
-proof fn Unifier.equates_itself(self, term: Term) {
-  require @syntax().is_lawful()
-  claim @equates(term, term)
-  claim every values: Map<Variable, Term> { @syntax().unifies(values, term, term) }
-
-  prove every values: Map<Variable, Term> { @syntax().unifies(values, term, term) } by {
-    @syntax().equals_itself(under(values, term))
-  }
-}
-
-proof fn Unifier.equates_binding(self, stand_in: Term) {
-  require @syntax().is_lawful()
-  claim if @syntax().value_in(@bindings, stand_in) is some(value) { @equates(value, stand_in) }
-
-  if @syntax().value_in(@bindings, stand_in) is some(value) {
-    prove every values: Map<Variable, Term> {
-      if @is_solved_by(values) { @syntax().unifies(values, value, stand_in) }
-    } by {
-      @syntax().equality_is_mutual(under(values, stand_in), under(values, value))
-    }
-  }
-}
-
-proof fn Unifier.keeps_equations(self, before: Unifier<Term, Variable>) {
-  require identical(@syntax(), before.syntax()), identical(@bindings, before.bindings)
-  claim every a: Term, b: Term {
-    if before.equates(a, b) { @equates(a, b) }
-  }
-}
-
-proof fn Unifier.equations_chain(self, before: Unifier<Term, Variable>, a: Term, b: Term, c: Term) {
-  require @syntax().is_lawful(), identical(@syntax(), before.syntax())
-  require before.equates(a, b), @equates(b, c)
-  require every variable: Variable {
-    if before.bindings.has(variable) {
-      identical(@bindings.get(variable), before.bindings.get(variable))
-    }
-  }
-
-  claim @equates(a, c)
-
-  prove every values: Map<Variable, Term> {
-    if @is_solved_by(values) { @syntax().unifies(values, a, c) }
-  } by {
-    @solutions_solve(before.bindings)
-    @syntax().equality_chains(under(values, a), under(values, b), under(values, c))
-  }
-}
-
-proof fn Unifier.solutions_solve(self, parts: Map<Variable, Term>) {
-  require every variable: Variable {
-    if parts.has(variable) { identical(@bindings.get(variable), parts.get(variable)) }
-  }
-
-  claim every values: Map<Variable, Term> {
-    if @is_solved_by(values) { @syntax().solves(values, parts) }
-  }
-}
-
 spec fn Syntax.unifies_all(
   self,
   values: Map<Variable, Term>,

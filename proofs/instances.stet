@@ -2,18 +2,6 @@
 
 part of unify
 
-spec fn Unifier.are_supplied_and_free(
-  self,
-  renamed: Map<Variable, Term>,
-  supplied: Set<Variable>,
-) -> Bool {
-  every variable: Variable {
-    if renamed.get(variable) is some(term) {
-      @syntax().variable_of(term) is some(new) and supplied.has(new) and not @bindings.has(new)
-    }
-  }
-}
-
 // The variable now has a stand-in, and no other's has changed.
 spec fn Renaming.adds_just(self, before: Renaming<Term, Variable>, variable: Variable) -> Bool {
   identical(@quantified, before.quantified) and @stand_ins.has(variable) and every other: Variable {
@@ -132,50 +120,6 @@ proof fn Unifier.copy_meets_target(
   @syntax().equality_by_parts(under(values, copied), under(values, target))
 }
 
-proof fn Syntax.expands_at(
-  self,
-  bindings: Map<Variable, Term>,
-  term: Term,
-  expanded: Term,
-  depth: Depth,
-) {
-  require @expands_within(bindings, term, expanded, depth.levels)
-  claim @expands(bindings, term, expanded)
-}
-
-proof fn Syntax.equal_terms_unify(self, values: Map<Variable, Term>, a: Term, b: Term) {
-  require @is_lawful(), @are_equal(as_is(a), as_is(b))
-  claim @unifies(values, a, b)
-
-  prove every depth: Depth { @agree(under(values, a), under(values, b), depth.levels) } by {
-    @equal_terms_agree_under(values, a, b, depth.levels)
-  }
-}
-
-proof fn Syntax.equal_terms_agree_under(
-  self,
-  values: Map<Variable, Term>,
-  a: Term,
-  b: Term,
-  levels: Int,
-) {
-  require @is_lawful(), @are_equal(as_is(a), as_is(b))
-  decreases levels
-  claim @agree(under(values, a), under(values, b), levels)
-
-  if levels <= 0 { return }
-  @equality_by_parts(as_is(a), as_is(b))
-  if @value_in(values, a) is some(value) {
-    @agrees_with_itself(as_is(value), levels)
-  } else {
-    prove every index in 0..@arity(a) {
-      @agree(under(values, @child(a, index)), under(values, @child(b, index)), levels - 1)
-    } by {
-      @equal_terms_agree_under(values, @child(a, index), @child(b, index), levels - 1)
-    }
-  }
-}
-
 // More bindings leave fewer special cases, and a term that's equal to a copy is one too.
 proof fn Unifier.keeps_copies(
   self,
@@ -235,27 +179,5 @@ proof fn Unifier.keeps_values(self, before: Unifier<Term, Variable>) {
       expanded,
       depth.levels,
     )
-  }
-}
-
-proof fn Unifier.expansion_is_in_use(self, term: Term, expanded: Term, levels: Int) {
-  require @syntax().is_over(term, @in_use),
-    @syntax().expands_within(@bindings, term, expanded, levels)
-  decreases levels
-  claim @syntax().is_over(expanded, @in_use)
-
-  @syntax().variables_by_parts(term)
-  if @syntax().value_in(@bindings, term) is some(value) {
-    @expansion_is_in_use(value, expanded, levels - 1)
-  } else {
-    prove every index in 0..@syntax().arity(term) {
-      @syntax().is_over(@syntax().child(expanded, index), @in_use)
-    } by {
-      @expansion_is_in_use(
-        @syntax().child(term, index),
-        @syntax().child(expanded, index),
-        levels - 1,
-      )
-    }
   }
 }

@@ -7,6 +7,8 @@ proof fn Unifier.reads_at(self, x: Reading<Term, Variable>, target: Term, depth:
   claim @reads_as(x, target)
 }
 
+// Like `ends_within_more` and `expands_within_more`. Each is an induction on its own spec function,
+// so they can't be one lemma.
 proof fn Unifier.reads_within_more(
   self,
   x: Reading<Term, Variable>,
@@ -49,7 +51,8 @@ spec fn Unifier.parts_read_as(self, x: Reading<Term, Variable>, target: Term) ->
   }
 }
 
-// The deepest child's depth does for them all.
+// The deepest child's depth does for them all. `children_end_together` is the same argument, which
+// the prover needs again because it unfolds another spec function.
 proof fn Unifier.children_read_together(
   self,
   x: Reading<Term, Variable>,

@@ -318,3 +318,25 @@ proof fn Reached.bindings_suffice<Variable: Key + Owned + Copy, Term: Owned + Co
     syntax.reached_bindings_suffice(both, all, kept, term, body, depth.levels)
   }
 }
+
+proof fn Unifier.expansion_is_in_use(self, term: Term, expanded: Term, levels: Int) {
+  require @syntax().is_over(term, @in_use),
+    @syntax().expands_within(@bindings, term, expanded, levels)
+  decreases levels
+  claim @syntax().is_over(expanded, @in_use)
+
+  @syntax().variables_by_parts(term)
+  if @syntax().value_in(@bindings, term) is some(value) {
+    @expansion_is_in_use(value, expanded, levels - 1)
+  } else {
+    prove every index in 0..@syntax().arity(term) {
+      @syntax().is_over(@syntax().child(expanded, index), @in_use)
+    } by {
+      @expansion_is_in_use(
+        @syntax().child(term, index),
+        @syntax().child(expanded, index),
+        levels - 1,
+      )
+    }
+  }
+}
