@@ -11,9 +11,10 @@ part applying, chains, compacting, copies, fixed_parts, generalising, held_synta
 part matching, meaning, new_variables, renamings, schemes, signatures, solving, unifier, unifying
 part variables
 part proofs/accepting, proofs/acyclic, proofs/applying, proofs/chains, proofs/compacting
-part proofs/equality, proofs/fixed_parts, proofs/generalising, proofs/instances, proofs/matching
-part proofs/new_variables, proofs/numbering, proofs/reading, proofs/refusing, proofs/scopes
-part proofs/signatures, proofs/solutions, proofs/substituting, proofs/unifying, proofs/variables
+part proofs/depths, proofs/equality, proofs/fixed_parts, proofs/generalising, proofs/instances
+part proofs/matching, proofs/new_variables, proofs/numbering, proofs/reading, proofs/refusing
+part proofs/scopes, proofs/signatures, proofs/solutions, proofs/substituting, proofs/unifying
+part proofs/variables
 
 import fnv
 import ./cycles { count_parents, has_no_cycle, leads_down, occurs_in, parents_first, steps_rise }

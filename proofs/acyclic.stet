@@ -31,60 +31,6 @@ proof fn Syntax.ends_at(self, bindings: Map<Variable, Term>, term: Term, depth: 
   claim @ends(bindings, term)
 }
 
-spec fn Syntax.children_end_within(
-  self,
-  bindings: Map<Variable, Term>,
-  term: Term,
-  count: Int,
-  depth: Depth,
-) -> Bool {
-  every index in 0..count { @ends_within(bindings, @child(term, index), depth.levels) }
-}
-
-// The deepest child's depth does for them all. `children_read_together` is the same argument, which
-// the prover needs again because it unfolds another spec function.
-proof fn Syntax.children_end_together(
-  self,
-  bindings: Map<Variable, Term>,
-  term: Term,
-  count: Int,
-  done: Int,
-  reached: Depth,
-) {
-  require @value_in(bindings, term) is none, 0 <= done <= count, count == @arity(term)
-  require @children_end_within(bindings, term, done, reached), reached.levels >= 0
-  require every index in 0..count { @ends(bindings, @child(term, index)) }
-  decreases count - done
-  claim @ends(bindings, term)
-
-  if done == count {
-    @ends_at(bindings, term, Depth { levels: reached.levels + 1 })
-    return
-  }
-
-  next = @child(term, done)
-  prove every depth: Depth {
-    if @ends_within(bindings, next, depth.levels) { @ends(bindings, term) }
-  } by {
-    deeper = Depth { levels: max(reached.levels, depth.levels) }
-    prove every index in 0..done + 1 {
-      @ends_within(bindings, @child(term, index), deeper.levels)
-    } by {
-      @ends_within_more(
-        bindings,
-        @child(term, index),
-        if index == done { depth.levels } else { reached.levels },
-        deeper.levels,
-      )
-    }
-
-    @children_end_together(bindings, term, count, done + 1, deeper)
-  }
-
-  prove @ends(bindings, next)
-  unfold @ends(bindings, next)
-}
-
 proof fn Syntax.ends_by_parts(self, bindings: Map<Variable, Term>, term: Term) {
   require if @value_in(bindings, term) is some(value) {
     @ends(bindings, value)
@@ -102,7 +48,28 @@ proof fn Syntax.ends_by_parts(self, bindings: Map<Variable, Term>, term: Term) {
       @ends_at(bindings, term, Depth { levels: depth.levels + 1 })
     }
   } else {
-    @children_end_together(bindings, term, @arity(term), 0, Depth { levels: 0 })
+    prove every index in 0..@arity(term), depth: Depth, deeper: Depth {
+      if @ends_within(bindings, @child(term, index), depth.levels)
+          and depth.levels <= deeper.levels {
+        @ends_within(bindings, @child(term, index), deeper.levels)
+      }
+    } by {
+      @ends_within_more(bindings, @child(term, index), depth.levels, deeper.levels)
+    }
+
+    one_depth_does_for_all(
+      @arity(term),
+      (index, depth) => @ends_within(bindings, @child(term, index), depth.levels),
+    )
+    prove every depth: Depth {
+      if depth.levels >= 0 and every index in 0..@arity(term) {
+        @ends_within(bindings, @child(term, index), depth.levels)
+      } {
+        @ends(bindings, term)
+      }
+    } by {
+      @ends_at(bindings, term, Depth { levels: depth.levels + 1 })
+    }
   }
 }
 

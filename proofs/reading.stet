@@ -31,18 +31,6 @@ proof fn Unifier.reads_within_more(
   }
 }
 
-spec fn Unifier.children_read_within(
-  self,
-  x: Reading<Term, Variable>,
-  target: Term,
-  count: Int,
-  depth: Depth,
-) -> Bool {
-  every index in 0..count {
-    @reads_within(@below(x, index), @syntax().child(target, index), depth.levels)
-  }
-}
-
 spec fn Unifier.parts_read_as(self, x: Reading<Term, Variable>, target: Term) -> Bool {
   if @value_behind(x) is some(value) { return @reads_as(value, target) }
   if @choice_for(x) is some(choice) { return @syntax().are_equal(as_is(choice), as_is(target)) }
@@ -51,45 +39,43 @@ spec fn Unifier.parts_read_as(self, x: Reading<Term, Variable>, target: Term) ->
   }
 }
 
-// The deepest child's depth does for them all. `children_end_together` is the same argument, which
-// the prover needs again because it unfolds another spec function.
-proof fn Unifier.children_read_together(
+spec fn Unifier.child_reads_within(
   self,
   x: Reading<Term, Variable>,
   target: Term,
-  count: Int,
-  done: Int,
-  reached: Depth,
-) {
+  index: Int,
+  depth: Depth,
+) -> Bool {
+  @reads_within(@below(x, index), @syntax().child(target, index), depth.levels)
+}
+
+proof fn Unifier.children_read_together(self, x: Reading<Term, Variable>, target: Term) {
   require @value_behind(x) is none, @choice_for(x) is none, @parts_read_as(x, target)
-  require 0 <= done <= count, count == @syntax().arity(x.term)
-  require @children_read_within(x, target, done, reached), reached.levels >= 0
-  decreases count - done
   claim @reads_as(x, target)
 
-  if done == count {
-    @reads_at(x, target, Depth { levels: reached.levels + 1 })
-    return
+  count = @syntax().arity(x.term)
+  prove every index in 0..count, depth: Depth, deeper: Depth {
+    if @child_reads_within(x, target, index, depth) and depth.levels <= deeper.levels {
+      @child_reads_within(x, target, index, deeper)
+    }
+  } by {
+    @reads_within_more(
+      @below(x, index),
+      @syntax().child(target, index),
+      depth.levels,
+      deeper.levels,
+    )
   }
 
+  one_depth_does_for_all(count, (index, depth) => @child_reads_within(x, target, index, depth))
   prove every depth: Depth {
-    if @reads_within(@below(x, done), @syntax().child(target, done), depth.levels) {
+    if depth.levels >= 0
+        and every index in 0..count { @child_reads_within(x, target, index, depth) } {
       @reads_as(x, target)
     }
   } by {
-    deeper = Depth { levels: max(reached.levels, depth.levels) }
-    prove every index in 0..done + 1 {
-      @reads_within(@below(x, index), @syntax().child(target, index), deeper.levels)
-    } by {
-      levels = if index == done { depth.levels } else { reached.levels }
-      @reads_within_more(@below(x, index), @syntax().child(target, index), levels, deeper.levels)
-    }
-
-    @children_read_together(x, target, count, done + 1, deeper)
+    @reads_at(x, target, Depth { levels: depth.levels + 1 })
   }
-
-  prove @reads_as(@below(x, done), @syntax().child(target, done))
-  unfold @reads_as(@below(x, done), @syntax().child(target, done))
 }
 
 proof fn Unifier.reading_by_parts(self, x: Reading<Term, Variable>, target: Term) {
@@ -121,7 +107,7 @@ proof fn Unifier.reading_by_parts(self, x: Reading<Term, Variable>, target: Term
 
     unfold @reads_as(value, target)
   } else if @choice_for(x) is none {
-    @children_read_together(x, target, @syntax().arity(x.term), 0, Depth { levels: 0 })
+    @children_read_together(x, target)
   } else {
     @reads_at(x, target, Depth { levels: 1 })
   }
