@@ -109,7 +109,8 @@ pub fn Unifier.resolve(self, term: Term) -> read Term {
 // is the chain's last variable. For a term that isn't a variable, both are that term.
 type ChainEnd<Term> { last_alias: read Term, resolved: read Term }
 
-fn Unifier.follow_chain(self, term: Term) -> ChainEnd<Term> {
+// This is inline so that `resolve` does no work for the `last_alias` that it ignores.
+inline fn Unifier.follow_chain(self, term: Term) -> ChainEnd<Term> {
   claim terminates
   claim @syntax().value_in(@bindings, result.resolved) is none
   claim if @syntax().value_in(@bindings, term) is none { identical(result.resolved, term) }
