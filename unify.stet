@@ -42,7 +42,9 @@ pub data Syntax<Term: Owned + Copy, Variable: Key + Owned + Copy> {
   // fields have to be put in one order, such as that of their names.
   children_of: fn(Term) -> List<read Term>,
   // Returns a term like this one, with other children. It's given as many as the term has, in the
-  // order of `children_of`, and isn't called for a term that has none.
+  // order of `children_of`, and isn't called for a term that has none. It should move the children,
+  // as with `children.remove(0)`. Copying them, as `children[0]` does, is lawful, but makes each
+  // call quadratic in a term's depth.
   rebuild: fn(Term, take List<Term>) -> Term,
   // Names a term's constructor, so that `generalise` and `instantiate` can look subterms up instead
   // of comparing each with the others. Terms with the same constructor must have the same label.

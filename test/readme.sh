@@ -1,18 +1,34 @@
 #!/bin/sh
-# Runs the examples in README.md, as the tests of a new project that adds the package. One more
-# test tries the page's named fields in every order.
+# Does as README.md says: runs its commands and its first program, compares what that prints, and
+# runs its other examples as tests. One more test tries the page's named fields in every order.
 set -eu
 
 package=$(pwd)
 project=$(mktemp -d)
 trap 'rm -rf "$project"' EXIT
 cd "$project"
-stet new app tool empty
-cd app
-stet add "$package" scope/unify
-awk '/^```/ { inside = ($0 == "```stet"); print ""; next } inside' "$package/README.md" \
-  > src/examples.tests
-cat >> src/examples.tests <<'END'
+ln -s "$package" unify
+
+# Prints the page's blocks in the language $1, from number $2 to number $3.
+blocks() {
+  awk -v fence="\`\`\`$1" -v first="$2" -v last="$3" '
+    /^```/ {
+      inside = $0 == fence && ++count >= first && count <= last
+      if (inside && count > first) print ""
+      next
+    }
+    inside
+  ' "$package/README.md"
+}
+
+eval "$(blocks sh 1 1)"
+blocks stet 1 1 > src/main.stet
+eval "$(blocks sh 2 2)" > ../printed
+blocks text 1 1 | diff - ../printed
+
+blocks stet 2 99 > src/main.tests
+cat >> src/main.tests <<'END'
+
 type Field = user | status | code | host
 
 // Each field gets a value of its own, so a swap can't go unseen.
@@ -35,4 +51,4 @@ test "no call swaps the named fields, in any two orders" (one: List<Field>, othe
   expect messages.generalise(reordered, subject, () => :blank("V")).template == subject
 }
 END
-stet test src/examples.tests
+stet test
