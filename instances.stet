@@ -64,8 +64,9 @@ pub fn Unifier.instantiate(
       @in_use.has(used) and identical(@bindings.get(used), was.bindings.get(used))
     }
 
-    invariant identical(search.scheme, scheme) and identical(renaming.quantified, renamed)
     invariant @are_supplied_and_free(renamed, search.supplied)
+
+    // Each binding that's done has a stand-in that's a copy of its value.
     invariant if @syntax().is_lawful() and scheme.is_read_by(@syntax()) {
       @has_copied(scheme.bindings, renamed, renaming.stand_ins, done)
     }
@@ -93,11 +94,9 @@ pub fn Unifier.instantiate(
 
   spec (uncut, body) = (self, whole)
   term = @bind_large_parts(whole, renaming.varying, edit search, fresh)
-  spec cut = self
 
   // The instance's other variables are in the values that these lead to.
   @in_use.extend(@syntax().variables_in(term))
-  proof @keeps_equations(cut)
   proof if @syntax().is_lawful() { @keeps_copies(uncut, scheme.bindings, renamed, body, term) }
   proof @keeps_values(was)
   Instantiation { term, fresh: take renaming.quantified }

@@ -27,8 +27,6 @@ fn Syntax.solve_equation(
   // The graph's bindings are among the known ones, so a conflict with them is one with those.
   prove every values: Map<Variable, Term> {
     if @solves(values, known) { @solves_nodes(values, graph, graph.bindings) }
-  } by {
-    @graph_has_solutions(graph, known, values)
   }
 
   (solved, stopped) = @solve(graph)

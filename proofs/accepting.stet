@@ -43,8 +43,9 @@ proof fn Trial.some_choice_suits(self, solved: [Binding], variable: Variable) {
       @suits(solved, variable, choice)
     }
   } by {
-    // No other binding is of the same variable.
     @binds_quantified(solved, at)
+
+    // No other binding is of the same variable.
     prove every other in @graph.bindings.size..solved.size {
       if @variable_at(solved[other].variable) == variable { other == at }
     } by {

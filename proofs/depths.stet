@@ -19,11 +19,14 @@ proof fn one_depth_does_for_all(count: Int, holds: fn(Int, Depth) -> Bool) {
   claim any depth: Depth { all_hold_at(count, holds, depth) }
 
   if count <= 0 {
+    // Any depth does if there are no children.
     prove all_hold_at(count, holds, Depth { levels: 0 })
     return
   }
 
   one_depth_does_for_all(count - 1, holds)
+
+  // The greater of the two depths does for the last child and the others.
   prove every earlier: Depth, last: Depth {
     if all_hold_at(count - 1, holds, earlier) and holds(count - 1, last) {
       all_hold_at(count, holds, if earlier.levels < last.levels { last } else { earlier })

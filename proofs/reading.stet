@@ -81,6 +81,7 @@ proof fn Unifier.children_read_together(self, x: Reading<Term, Variable>, target
 proof fn Unifier.reading_by_parts(self, x: Reading<Term, Variable>, target: Term) {
   claim @reads_as(x, target) == @parts_read_as(x, target)
 
+  // If the term reads as the target, its parts do so one level lower.
   prove every depth: Depth {
     if @reads_within(x, target, depth.levels) { @parts_read_as(x, target) }
   } by {
@@ -96,6 +97,7 @@ proof fn Unifier.reading_by_parts(self, x: Reading<Term, Variable>, target: Term
     }
   }
 
+  // If its parts do, the term does so one level higher.
   if not @parts_read_as(x, target) {
     unfold @reads_as(x, target)
   } else if @value_behind(x) is some(value) {

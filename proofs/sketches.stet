@@ -103,13 +103,6 @@ pub proof fn TermGraph.equal_terms_have_one_sketch(
   }
 }
 
-proof fn number_ends(m: Int, after_m: [u8], n: Int, after_n: [u8]) {
-  require m >= 0, after_m.size > 0, not '0' <= after_m[0] <= '9'
-  require n >= 0, after_n.size > 0, not '0' <= after_n[0] <= '9'
-  require decimal(m) + after_m == decimal(n) + after_n
-  claim m == n and after_m == after_n
-}
-
 // Whatever follows a piece, it's plain where the piece ends and what root it was made from.
 proof fn TermGraph.piece_reads_back(
   self,
@@ -141,9 +134,6 @@ proof fn constructor_reads_back(f: [u8], m: Size, after_f: [u8], g: [u8], n: Siz
   require decimal(f.size) + [':'] + f + ['/'] + decimal(m) + [' '] + after_f
     == decimal(g.size) + [':'] + g + ['/'] + decimal(n) + [' '] + after_g
   claim f == g and m == n and after_f == after_g
-
-  (f_end, g_end) = (decimal(m) + [' '] + after_f, decimal(n) + [' '] + after_g)
-  number_ends(f.size, [':'] + f + ['/'] + f_end, g.size, [':'] + g + ['/'] + g_end)
 }
 
 // The queue's nodes rise from `from`, and come before any child that's still to be added. So the

@@ -68,13 +68,6 @@ proof fn Unifier.equates_binding(self, stand_in: Term) {
   }
 }
 
-proof fn Unifier.keeps_equations(self, before: Unifier<Term, Variable>) {
-  require identical(@syntax(), before.syntax()), identical(@bindings, before.bindings)
-  claim every a: Term, b: Term {
-    if before.equates(a, b) { @equates(a, b) }
-  }
-}
-
 proof fn Unifier.equations_chain(self, before: Unifier<Term, Variable>, a: Term, b: Term, c: Term) {
   require @syntax().is_lawful(), identical(@syntax(), before.syntax())
   require before.equates(a, b), @equates(b, c)
